@@ -1,0 +1,36 @@
+// The tables. `stet test` checks every statement in the program against them.
+import server/db
+
+pub type Migrations {}
+
+// At startup the server runs any of these that it hasn't run before. To change a table, add a step
+// at the end, and never edit one that has run.
+pub Migrations is db.Schema {
+  steps = [
+    db.app_id("a3f1e7313d13c0fc"),
+    db.step(
+      "create_account",
+      """
+        create table account (
+          id bigserial primary key,
+          name text not null,
+          role text not null,
+          department text,
+          token_hash bytea unique);
+        insert into account (name, role) values ('admin', 'coordinator')
+        """,
+    ),
+    db.step(
+      "create_shot",
+      """
+        create table shot (
+          id bigserial primary key,
+          name text not null unique,
+          output text not null,
+          cut_first bigint not null,
+          cut_last bigint not null,
+          check (cut_first <= cut_last))
+        """,
+    ),
+  ]
+}
