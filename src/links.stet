@@ -1,0 +1,101 @@
+// Which frames of an input its user reads, through a speed change, a hold, a dissolve or blur.
+import json { Json }
+import ./frames { Frame, Frames, Span, covers }
+import ./names { Name }
+import ./speed { Speed }
+
+// The user's frame `at` shows the input's frame `shows`, and the input plays at `speed` on both
+// sides of it. So a speed of 0 holds that frame. Between two of the input's frames, the earlier one
+// is read, or with `blend` both are.
+pub data Retime is Json {
+  at: Frame,
+  shows: Frame,
+  speed: Speed = speed.normal,
+  blend: Bool = false,
+}
+
+pub type Neighbors = Int where 0 <= it <= frames.max_frame
+
+// The user's frames for which a link is read. Both ends are included.
+pub data During is Json { first: Frame = -frames.max_frame, last: Frame = frames.max_frame }
+  where first <= last
+
+// One input of an element. `before` and `after` count the input's frames, as blur reads them.
+pub data Link is Json {
+  from: Name,
+  during: During? = none,
+  retime: Retime? = none,
+  before: Neighbors = 0,
+  after: Neighbors = 0,
+}
+
+// Whether the user's `frame` reads the input's frame `source`. It's worded with no rounding, so
+// that it can't share a slip in the code's.
+pub spec fn Link.reads(self, frame: Int, source: Int) -> Bool {
+  if @during is some(during) and not during.first <= frame <= during.last { return false }
+  retime = @retime else return frame - @before <= source <= frame + @after
+
+  per = retime.speed.per
+  position = retime.shows * per + (frame - retime.at) * retime.speed.frames
+  position < (source + @before + 1) * per
+    and if retime.blend {
+      (source - @after - 1) * per < position
+    } else {
+      (source - @after) * per <= position
+    }
+}
+
+// The input's frames that one frame of the user reads.
+pub fn Link.window(self, frame: Frame) -> Span? {
+  claim every source: Int {
+    @reads(frame, source) == (result is some(span) and span.has(source))
+  }
+
+  if @during is some(during) and not during.first <= frame <= during.last { return none }
+  retime = @retime else return Span { first: frame - @before, last: frame + @after }
+
+  moved = (frame - retime.at) * retime.speed.frames
+  earlier = retime.shows + moved.floor_div(retime.speed.per)
+  later = if retime.blend { retime.shows + moved.ceil_div(retime.speed.per) } else { earlier }
+  Span { first: earlier - @before, last: later + @after }
+}
+
+pub spec fn Link.needs(self, wanted: Frames, source: Int) -> Bool {
+  any frame: Int { wanted.holds(frame) and @reads(frame, source) }
+}
+
+// Adds the input's frames that the user's `wanted` frames read. It goes a frame at a time, since
+// fast motion skips frames, and those aren't owed.
+pub fn Link.add_needs(self, wanted: Frames, edit needs: List<Span>) {
+  claim every source: Int {
+    covers(needs, source) == (covers(old needs, source) or @needs(wanted, source))
+  }
+
+  for at, span in wanted.spans {
+    invariant every source: Int {
+      covers(needs, source)
+        == (covers(old needs, source)
+          or any frame: Int { covers(wanted.spans[..at], frame) and @reads(frame, source) })
+    }
+
+    @add_needs_of_span(span, edit needs)
+  }
+}
+
+fn Link.add_needs_of_span(self, wanted: Span, edit needs: List<Span>) {
+  claim every source: Int {
+    covers(needs, source)
+      == (covers(old needs, source)
+        or any frame: Int { wanted.has(frame) and @reads(frame, source) })
+  }
+
+  for frame in wanted.first..wanted.last + 1 {
+    invariant every source: Int {
+      covers(needs, source)
+        == (covers(old needs, source)
+          or any done: Int { wanted.first <= done < frame and @reads(done, source) })
+    }
+
+    if @window(frame) is some(window) { frames.add_span(edit needs, window) }
+  }
+}

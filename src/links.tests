@@ -1,0 +1,50 @@
+// The frames of the input that `wanted` reads, through a link with these JSON fields.
+fn needed(wanted: Str, fields: Str) -> Text {
+  link = json.decode_strict<Link>("\{\"from\":\"plate\",{fields}}")
+  var needs = List<Span>()
+  link.add_needs(Frames.read(wanted) else panic("not frames"), edit needs)
+  "{Frames.of(needs)}"
+}
+
+test "blur reads the neighbors" {
+  expect needed("10-12,20", `"before":2,"after":1`) == "8-13,18-21"
+}
+
+test "slow motion reads fewer frames, and one more if it blends" {
+  expect needed("10-13", `"retime":{"at":10,"shows":50,"speed":"1/2"}`) == "50-51"
+  expect needed("10-13", `"retime":{"at":10,"shows":50,"speed":0.5,"blend":true}`) == "50-52"
+  expect needed("10-14", `"retime":{"at":10,"shows":50,"speed":"1/2","blend":true}`) == "50-52"
+}
+
+test "a position before the anchor, or before zero, rounds to the earlier frame" {
+  expect needed("9", `"retime":{"at":10,"shows":0,"speed":"1/3"}`) == "-1"
+  expect needed("9", `"retime":{"at":10,"shows":0,"speed":"1/3","blend":true}`) == "-1-0"
+}
+
+test "a speed that a float can't hold lands exactly" {
+  expect needed("100", `"retime":{"at":0,"shows":0,"speed":0.29,"blend":true}`) == "29"
+}
+
+test "fast motion skips frames, unless blur fills them in" {
+  expect needed("0-3", `"retime":{"at":0,"shows":0,"speed":"2"}`) == "0,2,4,6"
+  expect needed("0-3", `"retime":{"at":0,"shows":0,"speed":"2"},"after":1`) == "0-7"
+}
+
+test "a held frame is the only one read" {
+  expect needed("1-100", `"retime":{"at":1,"shows":42,"speed":"0","blend":true}`) == "42"
+}
+
+test "reverse motion reads backward" {
+  expect needed("10-12", `"retime":{"at":10,"shows":50,"speed":"-3/2"}`) == "47-48,50"
+}
+
+test "one side of a dissolve is only read while it's seen" {
+  expect needed("1-20", `"during":{"last":12}`) == "1-12"
+  expect needed("1-20", `"during":{"first":8},"before":1`) == "7-20"
+  expect needed("1-20", `"during":{"first":30,"last":40}`) == ""
+}
+
+test "the largest numbers don't overflow" {
+  retime = `"retime":{"at":-10000000,"shows":10000000,"speed":"1000000000"}`
+  expect needed("10000000", retime) == "20000000010000000"
+}
