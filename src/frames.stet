@@ -84,6 +84,17 @@ pub fn Frames.is_empty(self) -> Bool {
 
 pub fn Frames.count(self) -> Int { @spans.sum(span => span.last - span.first + 1) }
 
+// The set's greatest frame that isn't after `limit`.
+pub fn Frames.last_up_to(self, limit: Int) -> Int? {
+  claim if result is some(found) { @holds(found) and found <= limit }
+  claim every frame: Int {
+    if @holds(frame) and frame <= limit { result is some(found) and frame <= found }
+  }
+
+  begun = @spans.partition_point(span => span.first <= limit)
+  if begun == 0 { none } else { min(@spans[begun - 1].last, limit) }
+}
+
 pub fn Frames.union(self, other: Frames) -> Frames {
   claim every frame: Int { result.holds(frame) == (@holds(frame) or other.holds(frame)) }
 
