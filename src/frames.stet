@@ -82,7 +82,13 @@ pub fn Frames.is_empty(self) -> Bool {
   @spans.is_empty()
 }
 
-pub fn Frames.count(self) -> Int { @spans.sum(span => span.last - span.first + 1) }
+pub spec fn Frames.frame_count(self) -> Int { @spans.sum(span => span.last - span.first + 1) }
+
+pub fn Frames.count(self) -> Int {
+  claim result == @frame_count()
+
+  @spans.sum(span => span.last - span.first + 1)
+}
 
 // The set's greatest frame that isn't after `limit`.
 pub fn Frames.last_up_to(self, limit: Int) -> Int? {
