@@ -1,6 +1,7 @@
 // A shot's elements, put in the order in which a cut is carried back through them.
 import graph
 import ./elements { Element, Progress }
+import ./frames { Frames }
 import ./links { Link }
 import ./names { Name }
 
@@ -8,6 +9,19 @@ import ./names { Name }
 pub data Use { user: Size, link: Link }
 
 pub data Node { element: Element, progress: Progress, is_output: Bool, used_by: List<Use> }
+
+// Whether someone would have to make this frame, if it were required.
+pub spec fn Node.is_undone(self, frame: Int) -> Bool {
+  @element.department() is not none and not @progress.delivered.holds(frame)
+}
+
+pub fn Node.missing(self, required: Frames) -> Frames {
+  claim every frame: Int {
+    result.holds(frame) == (required.holds(frame) and @is_undone(frame))
+  }
+
+  if @element.department() is none { Frames.empty() } else { required.minus(@progress.delivered) }
+}
 
 // Each node comes after all of its users.
 pub type Flow { pub readonly nodes: List<Node> }

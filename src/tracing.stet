@@ -43,6 +43,12 @@ pub spec fn is_exact(node: Node, cut: Cut, users: [Frames], own: Frames) -> Bool
   }
 }
 
+// Whether `required` has exactly the required frames of every node, and the cut can be made.
+pub spec fn is_solution(shot: Flow, cut: Cut, required: [Frames]) -> Bool {
+  required.size == shot.nodes.size
+    and every at, own in required { is_exact(shot.nodes[at], cut, required[..at], own) }
+}
+
 pub spec fn reads_of(nodes: [Node], required: [Frames]) -> Int {
   last = required.last() else return 0
   node = nodes.get(required.size - 1) else return 0

@@ -1,0 +1,48 @@
+import ./samples { explosion, flow_of, frames_of }
+
+const cut = Cut { first: 1001, last: 1008 }
+
+fn owed(shot: Flow) -> List<Text> {
+  Plan.of(shot, cut).departments.map((name, owed) => "{name} {json.encode(owed)}")
+}
+
+test "each department owes what's required and isn't delivered" {
+  done: List<(Name, Str, Str)> = [("comp", "1-2000", ""), ("smoke", "921-999,1003", "")]
+  expect owed(flow_of(explosion, done)) == [
+    `fx {"count":5,"missing":{"smoke":"1000-1002,1004-1005"}}`,
+    `matchmove {"count":85,"missing":{"track":"921-1005"}}`,
+  ]
+}
+
+test "a department's elements are counted together, and a plate can be owed" {
+  shot =
+    explosion.replace(`"900-1100"`, `"900-1100","department":"scan"`).replace("matchmove", "fx")
+  expect owed(flow_of(shot))[1..] == [
+    `fx {"count":170,"missing":{"smoke":"921-1005","track":"921-1005"}}`,
+    `scan {"count":89,"missing":{"plate":"921-1009"}}`,
+  ]
+}
+
+test "frames that were never filmed are refused, whatever has been delivered" {
+  shot = flow_of(explosion.replace("900-1100", "900-1007"), [("comp", "1-2000", "")])
+  expect Plan.of(shot, cut) fails Refusal.shortage(Shortage {
+    reason: :never_filmed,
+    element: "plate",
+    frames: frames_of("1008-1009"),
+    chain: [
+      ChainStep { element: "comp", frame: 1007 },
+      ChainStep { element: "plate", frame: 1008 },
+    ],
+  })
+}
+
+test "other frames that can't exist have reasons of their own" {
+  late_start = flow_of(explosion.replace("921", "1002"))
+  expect Plan.of(late_start, cut) fails Refusal.shortage(Shortage {
+    reason: :before_simulation_start,
+    ..,
+  })
+
+  too_fast = flow_of(explosion.replace("1/2", "1000000000"))
+  expect Plan.of(too_fast, cut) fails Refusal.shortage(Shortage { reason: :frame_out_of_range, .. })
+}
