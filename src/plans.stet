@@ -2,6 +2,7 @@
 import json { Json }
 import ./chain
 import ./elements { Element }
+import ./extension
 import ./flow { Flow, Node }
 import ./frames { Frames }
 import ./names { Name }
@@ -12,8 +13,16 @@ pub data ElementPlan is Json { required: Frames, delivered: Frames, saved_states
 // `missing` has the department's elements that lack any frames, and `count` is their total.
 pub data Owed is Json { count: Int = 0, missing: Map<Name, Frames> = Map() }
 
+// How many frames can be added before and after a cut with no new work, and the cut that makes.
+pub data Extension is Json { head: Int, tail: Int, cut: Cut }
+
 // `departments` leaves out those that owe nothing.
-pub data Plan is Json { cut: Cut, departments: Map<Name, Owed>, elements: Map<Name, ElementPlan> }
+pub data Plan is Json {
+  cut: Cut,
+  departments: Map<Name, Owed>,
+  free_extension: Extension,
+  elements: Map<Name, ElementPlan>,
+}
 
 pub type Reason = never_filmed | before_simulation_start | frame_out_of_range
 
@@ -36,7 +45,14 @@ pub fn Plan.of(shot: Flow, cut: Cut) -> Plan {
     }
   }
 
-  Plan { cut, departments: owed_by_department(shot, required), elements: by_name }
+  longest = extension.longest_free(shot, cut, required)
+  free_extension = Extension {
+    head: cut.first - longest.first,
+    tail: longest.last - cut.last,
+    cut: longest,
+  }
+
+  Plan { cut, departments: owed_by_department(shot, required), free_extension, elements: by_name }
 }
 
 // The required frames of each node. It refuses a cut that asks for a frame that can't be had.

@@ -7,6 +7,8 @@ import ./run_up
 // The output's frames that the edit uses. Both ends are included.
 pub data Cut is Json { first: Frame, last: Frame } where first <= last
 
+pub spec fn Cut.includes(self, other: Cut) -> Bool { @first <= other.first and other.last <= @last }
+
 // The quota on a trace's work. A required frame counts once for each input of its element.
 pub const max_reads = 2_000_000
 
@@ -90,6 +92,48 @@ pub fn follow(shot: Flow, cut: Cut) -> Trace {
   }
 
   Trace { required, outcome: :complete }
+}
+
+// Lengthening a cut never lets anyone off a frame. `required` may be from a trace that stopped
+// early.
+pub proof fn longer_never_needs_less(
+  shot: Flow,
+  cut: Cut,
+  required: [Frames],
+  longer: Cut,
+  after: [Frames],
+) {
+  require longer.includes(cut) and is_solution(shot, longer, after)
+  require required.size <= shot.nodes.size
+  require every at, own in required { is_exact(shot.nodes[at], cut, required[..at], own) }
+  claim every at, own in required {
+    every frame: Int {
+      if own.holds(frame) { after[at].holds(frame) }
+    }
+  }
+
+  decreases required.size
+
+  if required.size > 0 {
+    last = required.size - 1
+    longer_never_needs_less(shot, cut, required[..last], longer, after)
+    asks_no_less(shot.nodes[last], cut, required[..last], longer, after[..last])
+    prove is_exact(shot.nodes[last], cut, required[..last], required[last])
+    prove is_exact(shot.nodes[last], longer, after[..last], after[last])
+  }
+}
+
+pub proof fn asks_no_less(node: Node, cut: Cut, users: [Frames], longer: Cut, after: [Frames]) {
+  require longer.includes(cut) and users.size == after.size
+  require every at, own in users {
+    every frame: Int {
+      if own.holds(frame) { after[at].holds(frame) }
+    }
+  }
+
+  claim every frame: Int {
+    if is_asked(node, cut, users, frame) { is_asked(node, longer, after, frame) }
+  }
 }
 
 pub fn asked_of(node: Node, cut: Cut, required: [Frames]) -> Frames {

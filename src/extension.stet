@@ -1,0 +1,167 @@
+// Finds how far a cut can be lengthened before anyone has new work to do.
+import ./flow { Flow }
+import ./frames { Frames }
+import ./tracing { Cut }
+
+// Whether every frame that `after` requires is on hand, delivered, or was required `before`.
+pub spec fn adds_no_work(shot: Flow, before: [Frames], after: [Frames]) -> Bool {
+  before.size == shot.nodes.size
+    and after.size == shot.nodes.size
+    and every at, node in shot.nodes {
+      every frame: Int {
+        if after[at].holds(frame) and node.is_undone(frame) { before[at].holds(frame) }
+      }
+    }
+}
+
+pub spec fn is_free(shot: Flow, before: [Frames], cut: Cut) -> Bool {
+  any after: List<Frames> {
+    tracing.is_solution(shot, cut, after) and adds_no_work(shot, before, after)
+  }
+}
+
+// Whether no cut that includes this one is free.
+pub spec fn is_too_long(shot: Flow, before: [Frames], cut: Cut) -> Bool {
+  every longer: Cut {
+    if longer.includes(cut) { not is_free(shot, before, longer) }
+  }
+}
+
+pub type End = head | tail
+
+// How many frames can be added at this end before frame numbers run out.
+fn room(cut: Cut, end: End) -> Int {
+  match end {
+    :head => cut.first + frames.max_frame
+    :tail => frames.max_frame - cut.last
+  }
+}
+
+fn extended(cut: Cut, end: End, count: Int) -> Cut {
+  require 0 <= count <= room(cut, end)
+
+  match end {
+    :head => Cut { first: cut.first - count, last: cut.last }
+    :tail => Cut { first: cut.first, last: cut.last + count }
+  }
+}
+
+// The longest cut that includes `cut` and adds nothing to the frames that it has `required`.
+pub fn longest_free(shot: Flow, cut: Cut, required: [Frames]) -> Cut {
+  proved require tracing.is_solution(shot, cut, required)
+  claim result.includes(cut) and is_free(shot, required, result)
+
+  // Nothing longer is free, unless one more frame would have been over the quota.
+  claim every longer: Cut {
+    if longer.includes(result) and longer.last > result.last and is_free(shot, required, longer) {
+      tracing.follow(shot, Cut { first: cut.first, last: result.last + 1 }).outcome is :too_large
+    }
+  }
+
+  claim every longer: Cut {
+    if longer.includes(result) and longer.first < result.first and is_free(shot, required, longer) {
+      tracing.follow(shot, Cut { first: result.first - 1, last: result.last }).outcome is :too_large
+    }
+  }
+
+  prove adds_no_work(shot, required, required)
+
+  // The ends only affect each other through the quota, which the two have to fit in together.
+  stretch(shot, required, stretch(shot, required, cut, :tail), :head)
+}
+
+// A longer cut never requires less, so this doubles the extension until it costs, and then bisects.
+fn stretch(shot: Flow, before: [Frames], cut: Cut, end: End) -> Cut {
+  proved require is_free(shot, before, cut)
+  claim is_free(shot, before, result) and result.includes(cut)
+  claim if end is :head { result.last == cut.last } else { result.first == cut.first }
+  claim if room(result, end) > 0 { not fits(shot, before, extended(result, end, 1)) }
+
+  var free = 0, costly = room(cut, end) + 1
+  while costly - free > 1 {
+    invariant 0 <= free < costly <= room(cut, end) + 1
+    invariant is_free(shot, before, extended(cut, end, free))
+    invariant costly > room(cut, end) or not fits(shot, before, extended(cut, end, costly))
+
+    tried = min(2 * free + 1, (free + costly) / 2)
+    if fits(shot, before, extended(cut, end, tried)) { free = tried } else { costly = tried }
+  }
+
+  extended(cut, end, free)
+}
+
+// Whether the cut would be accepted, and is free.
+fn fits(shot: Flow, before: [Frames], cut: Cut) -> Bool {
+  require before.size == shot.nodes.size
+  claim if result { is_free(shot, before, cut) }
+  claim result or is_too_long(shot, before, cut) or tracing.follow(shot, cut).outcome is :too_large
+
+  traced = tracing.follow(shot, cut)
+  match traced.outcome {
+    :complete => {}
+    :too_large => return false
+    :lacking(lacked) => {
+      prove lacked.holds(lacked.spans[0].first)
+      proof still_lacking(shot, before, cut, traced.required, lacked.spans[0].first)
+      return false
+    }
+  }
+
+  for at, node in shot.nodes {
+    new_work = node.missing(traced.required[at]).minus(before[at])
+    if not new_work.is_empty() {
+      prove new_work.holds(new_work.spans[0].first)
+      proof still_new_work(shot, before, cut, traced.required, at, new_work.spans[0].first)
+      return false
+    }
+  }
+
+  true
+}
+
+// A frame that a cut lacks is lacked by every longer one.
+proof fn still_lacking(shot: Flow, before: [Frames], cut: Cut, required: [Frames], frame: Int) {
+  require required.size < shot.nodes.size
+  require every at, own in required { tracing.is_exact(shot.nodes[at], cut, required[..at], own) }
+  require tracing.is_asked(shot.nodes[required.size], cut, required, frame)
+  require not shot.nodes[required.size].element.can_supply(frame)
+  claim is_too_long(shot, before, cut)
+
+  at = required.size
+  prove every longer: Cut {
+    every after: List<Frames> {
+      if longer.includes(cut) and tracing.is_solution(shot, longer, after) { false }
+    }
+  } by {
+    tracing.longer_never_needs_less(shot, cut, required, longer, after)
+    tracing.asks_no_less(shot.nodes[at], cut, required, longer, after[..at])
+    prove tracing.is_exact(shot.nodes[at], longer, after[..at], after[at])
+  }
+}
+
+// A frame that's new work for a cut is new work for every longer one.
+proof fn still_new_work(
+  shot: Flow,
+  before: [Frames],
+  cut: Cut,
+  required: [Frames],
+  at: Size,
+  frame: Int,
+) {
+  require tracing.is_solution(shot, cut, required) and at < required.size == before.size
+  require required[at].holds(frame)
+    and shot.nodes[at].is_undone(frame)
+    and not before[at].holds(frame)
+  claim is_too_long(shot, before, cut)
+
+  prove every longer: Cut {
+    every after: List<Frames> {
+      if longer.includes(cut) and tracing.is_solution(shot, longer, after) {
+        not adds_no_work(shot, before, after)
+      }
+    }
+  } by {
+    tracing.longer_never_needs_less(shot, cut, required, longer, after)
+    prove after[at].holds(frame)
+  }
+}
