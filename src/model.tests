@@ -1,0 +1,245 @@
+// Compares plans of random shots with a slow model, which follows one frame at a time.
+// The model is written from the spec, and mustn't call the code that it checks.
+import random
+import ./elements { Element, Plate, Progress, Render, Simulation }
+import ./flow { Flow }
+import ./frames { Frames, Span }
+import ./links { During, Link, Retime }
+import ./names { Name }
+import ./plans { Plan, Refusal }
+import ./speed { Speed }
+import ./tracing { Cut }
+
+// ## The model
+
+// A frame of an element.
+type Item = (Text, Int)
+
+data Part { element: Element, progress: Progress }
+data Model { output: Name, parts: Map<Name, Part> }
+
+fn has(set: Frames, frame: Int) -> Bool { set.spans.any(span => span.first <= frame <= span.last) }
+
+fn whole(number: F64) -> Int { number.to_int() else panic("it's small") }
+
+fn read_through(link: Link, frame: Int) -> List<Item> {
+  if link.during is some(during) and (frame < during.first or frame > during.last) { return [] }
+  var low = frame, high = frame
+  if link.retime is some(retime) {
+    moved = F64((frame - retime.at) * retime.speed.frames) / F64(retime.speed.per)
+    low = retime.shows + whole(moved.floor())
+    high = if retime.blend { retime.shows + whole(moved.ceil()) } else { low }
+  }
+
+  var items = List<Item>()
+  for source in low - link.before..=high + link.after { items.push((link.from, source)) }
+  items
+}
+
+fn Model.exists(self, item: Item) -> Bool {
+  match @parts[item.0].element {
+    :plate(plate) => has(plate.filmed, item.1)
+    :render(_) => true
+    :simulation(simulation) => item.1 >= simulation.start
+  }
+}
+
+// What has to be there before this frame can be made.
+fn Model.needs(self, item: Item) -> List<Item> {
+  (name, frame) = item
+  match @parts[name].element {
+    :plate(_) => []
+    :render(render) => render.inputs.flat_map(link => read_through(link, frame))
+    :simulation(simulation) => {
+      var items = simulation.inputs.flat_map(link => read_through(link, frame))
+      if frame > simulation.start and not has(@parts[name].progress.saved_states, frame) {
+        items.push((name, frame - 1))
+      }
+
+      items
+    }
+  }
+}
+
+fn Model.required(self, first: Int, last: Int) -> Set<Item> {
+  var seen = Set<Item>(), waiting = List<Item>()
+  for frame in first..=last { waiting.push((@output, frame)) }
+  while waiting.pop() is some(item) {
+    if seen.has(item) { continue }
+    seen.add(item)
+    waiting.append(@needs(item))
+  }
+
+  seen
+}
+
+fn Model.department(self, name: Str) -> Text? {
+  match @parts[name].element {
+    :plate(plate) => plate.department
+    :render(render) => render.department
+    :simulation(simulation) => simulation.department
+  }
+}
+
+// Each missing frame with its department, or none if the cut can't be made.
+fn Model.owed(self, first: Int, last: Int) -> Set<(Text, Item)>? {
+  var owed = Set<(Text, Item)>()
+  for item in @required(first, last) {
+    if not @exists(item) { return none }
+    if @department(item.0) is some(department)
+        and not has(@parts[item.0].progress.delivered, item.1) {
+      owed.add((department, item))
+    }
+  }
+
+  owed
+}
+
+// ## Random shots
+
+fn between(edit rng: random.Rng, low: Int, high: Int) -> Int { low + rng.below(high - low + 1) }
+
+// Most of the frames from `low` to `high`.
+fn most_frames(edit rng: random.Rng, low: Int, high: Int) -> Frames {
+  var spans = List<Span>()
+  for frame in low..=high {
+    if rng.below(50) > 0 { spans.push(Span { first: frame, last: frame }) }
+  }
+
+  Frames.of(spans)
+}
+
+fn random_link(edit rng: random.Rng, from: Name) -> Link {
+  var link = Link { from }
+  if rng.below(2) == 0 {
+    speed = Speed { frames: between(edit rng, -3, 4), per: between(edit rng, 1, 3) }
+    link.retime = Retime {
+      at: between(edit rng, -3, 3),
+      shows: between(edit rng, -3, 3),
+      speed,
+      blend: rng.below(2) == 0,
+    }
+  }
+
+  if rng.below(4) == 0 {
+    link.during = During { first: between(edit rng, -9, 1), last: between(edit rng, 1, 9) }
+  }
+
+  if rng.below(3) == 0 { link.before = rng.below(3) }
+  if rng.below(3) == 0 { link.after = rng.below(3) }
+  link
+}
+
+// Its inputs are among the elements with lower numbers.
+fn random_part(edit rng: random.Rng, number: Int) -> Part {
+  name: Name = "e{number}"
+  department: Name = "d{rng.below(3)}"
+  var inputs = List<Link>(), progress = Progress {}
+  if number > 0 {
+    for _ in 0..=rng.below(3) { inputs.push(random_link(edit rng, "e{rng.below(number)}")) }
+  }
+
+  if rng.below(6) > 0 {
+    progress.delivered = most_frames(edit rng, -rng.below(30), rng.below(30))
+  }
+
+  if number == 0 or rng.below(6) == 0 {
+    filmed = most_frames(edit rng, -40, 40)
+    plate = Plate { name, filmed, department: if rng.below(2) == 0 { department } else { none } }
+    return Part { element: :plate(plate), progress }
+  }
+
+  if rng.below(3) > 0 {
+    return Part { element: :render(Render { name, department, inputs }), progress }
+  }
+
+  start = between(edit rng, -20, -2)
+  for _ in 0..rng.below(4) {
+    state = between(edit rng, start, 10)
+    progress.saved_states = progress.saved_states.union(Frames.between(state, state))
+  }
+
+  Part { element: :simulation(Simulation { name, department, start, inputs }), progress }
+}
+
+// ## The comparison
+
+fn items_of(name: Str, set: Frames) -> List<Item> {
+  var items = List<Item>()
+  for span in set.spans {
+    for frame in span.first..=span.last { items.push((name, frame)) }
+  }
+
+  items
+}
+
+fn check_plan(model: Model, cut: Cut, plan: Plan) {
+  var required = Set<Item>(), owed = Set<(Text, Item)>()
+  for name, element in plan.elements { required.extend(items_of(name, element.required)) }
+  expect required == model.required(cut.first, cut.last)
+
+  for department, debt in plan.departments {
+    items = debt.missing.map((name, missing) => items_of(name, missing)).flat_map(each => each)
+    expect 0 < debt.count == items.size
+    for item in items { owed.add((department, item)) }
+  }
+
+  expect model.owed(cut.first, cut.last) == owed
+
+  var head = 0, tail = 0
+  while model.owed(cut.first - head - 1, cut.last) == owed { head += 1 }
+  while model.owed(cut.first, cut.last + tail + 1) == owed { tail += 1 }
+  longest = Cut { first: cut.first - head, last: cut.last + tail }
+  expect plan.free_extension == plans.Extension { head, tail, cut: longest }
+  expect model.owed(longest.first, longest.last) == owed
+}
+
+fn check_shortage(model: Model, cut: Cut, shortage: plans.Shortage) {
+  required = model.required(cut.first, cut.last)
+  lacked = items_of(shortage.element, shortage.frames)
+  expect Set.of(lacked)
+    == required.filter(item => item.0 == shortage.element and not model.exists(item))
+
+  chain: List<Item> = shortage.chain.map(step => (step.element, step.frame))
+  expect chain[0].0 == model.output and cut.first <= chain[0].1 <= cut.last
+  expect chain.last() == lacked[0]
+  for i in 1..chain.size {
+    // A run-up is shown as one step.
+    var from = copy chain[i - 1]
+    while from.0 == chain[i].0 and from.1 > chain[i].1 + 1 {
+      expect model.needs(from).has((from.0, from.1 - 1))
+      from.1 -= 1
+    }
+
+    expect model.needs(from).has(chain[i])
+  }
+}
+
+test "plans and refusals agree with the model" {
+  set_time_limit(120s)
+  var refused = 0, extended = 0, owing = 0
+  for seed in 0..1500 {
+    var rng = random.new(u64(seed)), parts = Map<Name, Part>()
+    count = between(edit rng, 1, 6)
+    for number in 0..count { parts["e{number}"] = random_part(edit rng, number) }
+    model = Model { output: "e{max(count - 1 - rng.below(4) / 3, 0)}", parts }
+    cut = Cut { first: between(edit rng, -4, 0), last: between(edit rng, 0, 4) }
+
+    var listed = model.parts.map((_, part) => part.element)
+    rng.shuffle(edit listed)
+    progress = Map.of_pairs(model.parts.map((name, part) => (name, part.progress)))
+    plan = Plan.of(Flow.of(model.output, listed, progress), cut) catch Refusal(refusal) {
+      :shortage(shortage) = refusal else panic("these shots are far below the quota")
+      check_shortage(model, cut, shortage)
+      refused += 1
+      continue
+    }
+
+    check_plan(model, cut, plan)
+    if plan.free_extension.cut != cut { extended += 1 }
+    if not plan.departments.is_empty() { owing += 1 }
+  }
+
+  // The random shots reach each kind of answer.
+  expect refused > 200 and extended > 200 and owing > 200
+}
