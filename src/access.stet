@@ -5,7 +5,7 @@ import json { Json }
 import keys
 import sql { Row }
 import server/auth
-import server/http { MaybeStaff, SignedIn, Staff }
+import server/http { Staff }
 import server/tables
 
 // ## Callers
@@ -49,8 +49,14 @@ Accounts is tables.OfMember {
 pub type Shots {}
 Shots is tables.Shared { name = "shot" }
 
+pub type Elements {}
+Elements is tables.Shared { name = "element" }
+
 pub fn accounts_for_staff(staff: Staff<Text>) -> sql.Writable<Accounts, sql.Everyone> {
   Accounts.whole().for_staff(staff)
 }
 
-pub fn shots(_: SignedIn<Text>) -> sql.Rows<Shots> { Shots.rows().read_only() }
+// package.stet lets only store.stet call these two.
+pub fn shots() -> sql.Writable<Shots, sql.Everyone> { Shots.rows() }
+
+pub fn elements() -> sql.Writable<Elements, sql.Everyone> { Elements.rows() }

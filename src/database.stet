@@ -32,5 +32,19 @@ pub Migrations is db.Schema {
           check (cut_first <= cut_last))
         """,
     ),
+    db.step(
+      "create_element",
+      """
+        create table element (
+          shot_id bigint not null references shot on delete cascade,
+          name text not null,
+          position bigint not null,
+          department text,
+          definition jsonb not null,
+          delivered text not null,
+          saved_states text not null,
+          primary key (shot_id, name))
+        """,
+    ),
   ]
 }

@@ -11,6 +11,7 @@ import server/http
 import ./access { Role }
 import ./accounts
 import ./database
+import ./refusals
 import ./routes
 
 fn add_routes(edit router: http.Router<Text>) {
@@ -32,7 +33,7 @@ fn main() {
     fail config.invalid("ADMIN_TOKEN", "it's under 16 bytes, so it could be guessed")
   }
 
-  http_config = http.Config { max_body: 65_536, staff_role: Int(Role.coordinator) }
+  http_config = http.Config { max_body: 1 << 20, staff_role: Int(Role.coordinator) }
 
   // Check the settings first, since a migration can't be undone.
   http_config.validate(host)
@@ -50,7 +51,7 @@ fn main() {
         port,
         http_config,
         request => access.sign_in(request, admin_token),
-        http.json_errors,
+        refusals.respond,
         add_routes,
       )
     }

@@ -7,6 +7,7 @@ import server/scenarios {
   Reply, TestClient, anonymous, as_user, becomes_true, day, kill, start, wait,
 }
 import server/test_db
+import ./samples { explosion }
 
 with scenarios
 
@@ -50,5 +51,88 @@ test "an artist has a department, and a coordinator has none" {
         .status()
       == 400
     expect admin().post("/accounts", `{"name":"bo","role":"coordinator"}`).status() == 201
+  })
+}
+
+fn shot_json(name: Str, elements: Str = explosion) -> Text {
+  `{"name":"@","cut":{"first":1001,"last":1008},"output":"comp","elements":`.replace("@", name)
+    + elements
+    + "}"
+}
+
+fn add_shot(name: Str, elements: Str = explosion) {
+  expect admin().post("/shots", shot_json(name, elements)).status() == 201
+}
+
+test "a shot is saved with its plan, and outlasts a restart" {
+  with_server(() => {
+    added = admin().post("/shots", shot_json("boom"))
+    expect added.status() == 201
+    expect added.json_at("departments.fx") == `{"count":85,"missing":{"smoke":"921-1005"}}`
+    expect added.text_at("elements.plate.required") == "921-1009"
+
+    kill()
+    start([])
+    ann = add_artist("ann", "fx")
+    expect ann.get("/shots/boom/plan").body == added.body
+    expect ann.get("/shots").json_at("items") == `[{"name":"boom"}]`
+
+    // What's shown can be sent back.
+    twin = ann.get("/shots/boom").body.replace("boom", "twin")
+    expect admin().post("/shots", twin).body == added.body
+  })
+}
+
+test "only a coordinator adds or deletes a shot, and its name is its own" {
+  with_server(() => {
+    ann = add_artist("ann", "fx")
+    expect ann.post("/shots", shot_json("boom")).status() == 403
+    add_shot("boom")
+    expect admin().post("/shots", shot_json("boom")).text_at("code") == "name_taken"
+    expect ann.delete("/shots/boom").status() == 403
+    expect admin().delete("/shots/boom").status() == 204
+    expect ann.get("/shots/boom/plan").status() == 404
+    expect test_db.rows("select name from element").is_empty()
+  })
+}
+
+test "a shot that needs unfilmed frames is refused with the chain" {
+  with_server(() => {
+    refused = admin().post("/shots", shot_json("boom", explosion.replace("900-1100", "930-1100")))
+    expect refused.status() == 422 and refused.text_at("code") == "never_filmed"
+    expect refused.text_at("element") == "plate" and refused.text_at("frames") == "921-929"
+    expect refused.json_at("chain")
+      == `[{"element":"comp","frame":1001},{"element":"smoke","frame":1001},`
+        + `{"element":"smoke","frame":921},{"element":"track","frame":921},`
+        + `{"element":"plate","frame":921}]`
+    expect admin().get("/shots/boom").status() == 404
+  })
+}
+
+test "a shot that makes no sense is refused" {
+  with_server(() => {
+    for (right, wrong, code) in [
+      (`"from":"track"`, `"from":"comp"`, "cycle"),
+      (`"from":"track"`, `"from":"trak"`, "unknown_element"),
+      (`"name":"track"`, `"name":"plate"`, "duplicate_element"),
+      ("921", "-9000000", "too_large"),
+    ] {
+      refused = admin().post("/shots", shot_json("boom").replace(right, wrong))
+      expect refused.status() == 422 and refused.text_at("code") == code
+    }
+
+    for (right, wrong) in [
+      ("1008", "1000"),
+      ("1008", "10000001"),
+      ("1/2", "1/0"),
+      ("900-1100", "1100-900"),
+      (`"before":1`, `"before":-1`),
+      (`"before":1`, `"befor":1`),
+      (`"before":1`, `"during":{"first":2,"last":1}`),
+      (`"department":"fx",`, ""),
+      (`"kind":"plate"`, `"kind":"plate","inputs":[]`),
+    ] {
+      expect admin().post("/shots", shot_json("boom").replace(right, wrong)).status() == 400
+    }
   })
 }

@@ -1,0 +1,93 @@
+// Loads and saves shots. Nothing is saved until the shot that it makes has been planned, so every
+// saved cut can be made.
+import error
+import json
+import sql { Row }
+import server/db { Page, PageRequest, Tx }
+import ./access
+import ./elements { Element, Progress }
+import ./frames { Frame, Frames }
+import ./names { Name }
+import ./plans { Plan }
+import ./refusals
+import ./shots { Definition, Shot }
+import ./tracing { Cut }
+
+data ShotRow is Row { id: Int, name: Name, output: Name, cut_first: Frame, cut_last: Frame }
+
+// `name` and `department` repeat the definition's, so that they can be indexed.
+data ElementRow is Row {
+  shot_id: Int,
+  name: Name,
+  position: Int,
+  department: Name?,
+  definition: json.AsText<Element>,
+  delivered: Frames,
+  saved_states: Frames,
+}
+
+pub data Listed is json.Json, Row { name: Name }
+
+pub fn list(wanted: PageRequest) -> Page<Listed> { db.page<Listed>(access.shots(), "name", wanted) }
+
+pub fn load(edit tx: Tx, name: Name) -> Shot {
+  row = error.found(tx.one<ShotRow>("select * from {access.shots()} where name = {name}"))
+  shot_from(row, element_rows(edit tx, row.id))
+}
+
+pub fn add(edit tx: Tx, take definition: Definition) -> Plan {
+  shot = Shot { definition }
+  plan = refusals.plan_or_refuse(shot)
+  id = tx.execute_one<Int>("""
+    insert into {access.shots()} (name, output, cut_first, cut_last)
+    values ({shot.definition.name}, {shot.definition.output}, {plan.cut.first}, {plan.cut.last})
+    on conflict (name) do nothing returning id
+    """)
+    else fail error.conflict("a shot already has that name", code: "name_taken")
+
+  _ = tx.insert_all(access.elements(), rows_of(id, shot))
+  plan
+}
+
+pub fn remove(edit tx: Tx, name: Name) {
+  tx.must_change("delete from {access.shots()} where name = {name}")
+}
+
+fn element_rows(edit tx: Tx, shot_id: Int) -> List<ElementRow> {
+  tx.all<ElementRow>(
+    "select * from {access.elements()} where shot_id = {shot_id} order by position"
+  )
+}
+
+fn shot_from(row: ShotRow, rows: [ElementRow]) -> Shot {
+  var progress = Map<Name, Progress>()
+  for element in rows {
+    done = Progress { delivered: element.delivered, saved_states: element.saved_states }
+    if done != Progress {} { progress[element.name] = done }
+  }
+
+  definition = Definition {
+    name: row.name,
+    cut: Cut { first: row.cut_first, last: row.cut_last },
+    output: row.output,
+    elements: rows.map(element => element.definition.value),
+  }
+
+  Shot { definition, progress }
+}
+
+fn rows_of(shot_id: Int, shot: Shot) -> List<ElementRow> {
+  List.filled_by(shot.definition.elements.size, position => {
+    element = shot.definition.elements[position]
+    done = shot.progress.get(element.name()) else Progress {}
+    ElementRow {
+      shot_id,
+      name: element.name(),
+      position,
+      department: element.department(),
+      definition: json.AsText(element),
+      delivered: done.delivered,
+      saved_states: done.saved_states,
+    }
+  })
+}
