@@ -136,3 +136,37 @@ test "a shot that makes no sense is refused" {
     }
   })
 }
+
+test "a preview shows what a cut would add, and saves nothing" {
+  with_server(() => {
+    add_shot("boom")
+    ann = add_artist("ann", "fx")
+    before = ann.get("/shots/boom/plan").body
+    preview = ann.get("/shots/boom/preview?last=1016")
+    expect preview.json_at("cut") == `{"first":1001,"last":1016}`
+    expect preview.json_at("new_work.fx") == `{"count":4,"missing":{"smoke":"1006-1009"}}`
+    expect preview.json_at("departments.fx") == `{"count":89,"missing":{"smoke":"921-1009"}}`
+    expect preview.json_at("free_extension.cut") == `{"first":1001,"last":1008}`
+    expect ann.get("/shots/boom/preview?first=1003").json_at("new_work") == "\{}"
+    expect ann.get("/shots/boom/preview?last=1100").text_at("code") == "never_filmed"
+    expect ann.get("/shots/boom/preview?last=1000").status() == 400
+    expect ann.get("/shots/boom/plan").body == before
+  })
+}
+
+test "a coordinator changes the cut, but not to frames that were never filmed" {
+  with_server(() => {
+    add_shot("boom")
+    longer = `{"first":1001,"last":1016}`
+    expect add_artist("ann", "fx").put("/shots/boom/cut", longer).status() == 403
+    expect admin().put("/shots/bang/cut", longer).status() == 404
+    changed = admin().put("/shots/boom/cut", longer)
+    expect changed.text_at("departments.comp.missing.comp") == "1001-1016"
+
+    refused = admin().put("/shots/boom/cut", `{"first":1001,"last":1100}`)
+    expect refused.status() == 422
+    expect refused.json_at("chain")
+      == `[{"element":"comp","frame":1100},{"element":"plate","frame":1101}]`
+    expect admin().get("/shots/boom/plan").body == changed.body
+  })
+}

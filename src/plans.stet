@@ -24,6 +24,16 @@ pub data Plan is Json {
   elements: Map<Name, ElementPlan>,
 }
 
+// The plan for a cut that isn't saved. `new_work` is the part of `departments` that the saved cut
+// doesn't owe, and `free_extension` is the saved cut's, to offer in its place.
+pub data Preview is Json {
+  cut: Cut,
+  new_work: Map<Name, Owed>,
+  departments: Map<Name, Owed>,
+  free_extension: Extension,
+  elements: Map<Name, ElementPlan>,
+}
+
 pub type Reason = never_filmed | before_simulation_start | frame_out_of_range
 
 pub data ChainStep is Json { element: Name, frame: Int }
@@ -36,23 +46,27 @@ pub type Refusal = shortage(Shortage) | too_large
 
 pub fn Plan.of(shot: Flow, cut: Cut) -> Plan {
   required = required_for(shot, cut)
-  var by_name = Map<Name, ElementPlan>()
-  for at, node in shot.nodes {
-    by_name[node.element.name()] = ElementPlan {
-      required: required[at],
-      delivered: node.progress.delivered,
-      saved_states: node.progress.saved_states,
-    }
+  Plan {
+    cut,
+    departments: owed_by_department(shot, required),
+    free_extension: free_extension(shot, cut, required),
+    elements: element_plans(shot, required),
   }
+}
 
-  longest = extension.longest_free(shot, cut, required)
-  free_extension = Extension {
-    head: cut.first - longest.first,
-    tail: longest.last - cut.last,
-    cut: longest,
+pub fn Preview.of(shot: Flow, saved: Cut, proposed: Cut) -> Preview {
+  before = required_for(shot, saved)
+  after = required_for(shot, proposed)
+  Preview {
+    cut: proposed,
+    new_work: owed_by_department(
+      shot,
+      List.filled_by(after.size, at => after[at].minus(before[at])),
+    ),
+    departments: owed_by_department(shot, after),
+    free_extension: free_extension(shot, saved, before),
+    elements: element_plans(shot, after),
   }
-
-  Plan { cut, departments: owed_by_department(shot, required), free_extension, elements: by_name }
 }
 
 // The required frames of each node. It refuses a cut that asks for a frame that can't be had.
@@ -101,4 +115,24 @@ fn owed_by_department(shot: Flow, required: [Frames]) -> Map<Name, Owed> {
   }
 
   departments
+}
+
+fn free_extension(shot: Flow, cut: Cut, required: [Frames]) -> Extension {
+  proved require tracing.is_solution(shot, cut, required)
+
+  longest = extension.longest_free(shot, cut, required)
+  Extension { head: cut.first - longest.first, tail: longest.last - cut.last, cut: longest }
+}
+
+fn element_plans(shot: Flow, required: [Frames]) -> Map<Name, ElementPlan> {
+  var by_name = Map<Name, ElementPlan>()
+  for at, node in shot.nodes {
+    by_name[node.element.name()] = ElementPlan {
+      required: required[at],
+      delivered: node.progress.delivered,
+      saved_states: node.progress.saved_states,
+    }
+  }
+
+  by_name
 }

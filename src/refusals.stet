@@ -5,8 +5,7 @@ import server/http
 import ./flow { Flaw }
 import ./frames { Frames }
 import ./names { Name }
-import ./plans { ChainStep, Plan, Refusal }
-import ./shots { Shot }
+import ./plans { ChainStep, Refusal }
 import ./tracing
 
 // A refusal's reply. Its first two fields are those of every other error.
@@ -19,8 +18,9 @@ data Body is Json {
   cycle: List<Name>? = none,
 }
 
-pub fn plan_or_refuse(shot: Shot) -> Plan {
-  shot.plan() catch e {
+// Makes a plan or a preview, or fails with a 422 that says why there's none.
+pub fn or_refuse<T>(make: fn() -> T fails Flaw | Refusal) -> T {
+  make() catch e {
     fail unprocessable(match e {
       Flaw(flaw) => describe_flaw(flaw)
       Refusal(refusal) => describe_refusal(refusal)

@@ -1,13 +1,16 @@
 // The routes for shots.
+import error
 import server/db { Page, Tx }
 import server/http { Created, SignedIn, Staff }
 import server/owned
 import server/verbs { Verbs }
+import ./frames { Frame }
 import ./names { Name }
-import ./plans { Plan }
+import ./plans { Plan, Preview }
 import ./refusals
 import ./shots { Definition }
 import ./store
+import ./tracing { Cut }
 
 pub fn add_routes(edit router: http.Router<Text>) {
   router.read("GET /shots", list_shots)
@@ -15,6 +18,8 @@ pub fn add_routes(edit router: http.Router<Text>) {
   router.query("GET /shots/:shot", show_shot)
   router.change("DELETE /shots/:shot", remove_shot)
   router.query("GET /shots/:shot/plan", show_plan)
+  router.query("GET /shots/:shot/preview", preview_cut)
+  router.change("PUT /shots/:shot/cut", set_cut)
 }
 
 fn list_shots(_: SignedIn<Text>, paging: owned.Wanted<100>) -> Page<store.Listed> {
@@ -32,5 +37,21 @@ fn show_shot(_: SignedIn<Text>, edit tx: Tx, shot: Name) -> Definition {
 fn remove_shot(_: Staff<Text>, edit tx: Tx, shot: Name) { store.remove(edit tx, shot) }
 
 fn show_plan(_: SignedIn<Text>, edit tx: Tx, shot: Name) -> Plan {
-  refusals.plan_or_refuse(store.load(edit tx, shot))
+  saved = store.load(edit tx, shot)
+  refusals.or_refuse(() => saved.plan())
+}
+
+// An end that's left out stays where it is.
+data Proposal is http.Query { first: Frame? = none, last: Frame? = none }
+
+fn preview_cut(_: SignedIn<Text>, edit tx: Tx, shot: Name, proposal: Proposal) -> Preview {
+  saved = store.load(edit tx, shot)
+  first = proposal.first else saved.definition.cut.first
+  last = proposal.last else saved.definition.cut.last
+  if first > last { fail error.bad_request("a cut can't end before it begins") }
+  refusals.or_refuse(() => saved.preview(Cut { first, last }))
+}
+
+fn set_cut(_: Staff<Text>, edit tx: Tx, shot: Name, cut: Cut) -> Plan {
+  store.change(edit tx, shot, saved => saved.definition.cut = cut)
 }

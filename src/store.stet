@@ -37,7 +37,7 @@ pub fn load(edit tx: Tx, name: Name) -> Shot {
 
 pub fn add(edit tx: Tx, take definition: Definition) -> Plan {
   shot = Shot { definition }
-  plan = refusals.plan_or_refuse(shot)
+  plan = refusals.or_refuse(() => shot.plan())
   id = tx.execute_one<Int>("""
     insert into {access.shots()} (name, output, cut_first, cut_last)
     values ({shot.definition.name}, {shot.definition.output}, {plan.cut.first}, {plan.cut.last})
@@ -46,6 +46,25 @@ pub fn add(edit tx: Tx, take definition: Definition) -> Plan {
     else fail error.conflict("a shot already has that name", code: "name_taken")
 
   _ = tx.insert_all(access.elements(), rows_of(id, shot))
+  plan
+}
+
+// Every change to a saved shot goes through here, and waits its turn for the lock on the shot's
+// row.
+pub fn change(edit tx: Tx, name: Name, apply: fn(edit Shot)) -> Plan {
+  row = error.found(
+    tx.one<ShotRow>("select * from {access.shots()} where name = {name} for update")
+  )
+  var shot = shot_from(row, element_rows(edit tx, row.id))
+  apply(edit shot)
+  plan = refusals.or_refuse(() => shot.plan())
+
+  tx.save(access.shots(), row, ShotRow {
+    ..copy row,
+    cut_first: plan.cut.first,
+    cut_last: plan.cut.last,
+  })
+
   plan
 }
 
