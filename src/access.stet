@@ -1,12 +1,15 @@
 // Who is calling, and which rows they may reach. A statement takes each table from one of these
 // functions. The server is for one studio, so everyone who is signed in may read every shot.
 
+import error
 import json { Json }
 import keys
 import sql { Row }
 import server/auth
-import server/http { Staff }
+import server/db { Tx }
+import server/http { MaybeStaff, Staff }
 import server/tables
+import ./names { Name }
 
 // ## Callers
 // A coordinator is what the library calls staff.
@@ -35,6 +38,24 @@ pub fn sign_in(request: http.SignInRequest, admin_token: keys.Key) -> auth.SignI
     owner = Accounts.whole().find_by_token<TokenOwner>("token_hash", hash) else return :unknown
     :found("{owner.id}", Int(owner.role))
   })
+}
+
+// Whose work a caller may deliver or withdraw.
+pub type Remit = every_department | only(Name)
+
+pub fn remit(user: MaybeStaff<Text>, edit tx: Tx) -> Remit {
+  if user.staff is not none { return :every_department }
+  department = tx.one<Name>(
+    "select department from {Accounts.readable(user.caller.owner())} where department is not null"
+  )
+  :only(department else fail error.forbidden("you aren't in a department"))
+}
+
+pub fn Remit.covers(self, department: Name?) -> Bool {
+  match self {
+    :every_department => true
+    :only(own) => department == own
+  }
 }
 
 // ## Tables

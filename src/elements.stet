@@ -18,6 +18,20 @@ pub Element is Json { tag = :member("kind") }
 
 pub data Progress { delivered: Frames = Frames.empty(), saved_states: Frames = Frames.empty() }
 
+pub fn Progress.plus(self, other: Progress) -> Progress {
+  Progress {
+    delivered: @delivered.union(other.delivered),
+    saved_states: @saved_states.union(other.saved_states),
+  }
+}
+
+pub fn Progress.minus(self, other: Progress) -> Progress {
+  Progress {
+    delivered: @delivered.minus(other.delivered),
+    saved_states: @saved_states.minus(other.saved_states),
+  }
+}
+
 pub fn Element.name(self) -> Name {
   match self {
     :plate(plate) => plate.name

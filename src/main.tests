@@ -170,3 +170,91 @@ test "a coordinator changes the cut, but not to frames that were never filmed" {
     expect admin().get("/shots/boom/plan").body == changed.body
   })
 }
+
+fn deliver(client: TestClient, element: Str, frames: Str, saved_states: Str = "") -> Reply {
+  body = json.object().put("frames", frames).put("saved_states", saved_states).finish()
+  client.post("/shots/boom/elements/{element}/deliveries", body)
+}
+
+test "deliveries add up, and a withdrawal is owed again" {
+  with_server(() => {
+    add_shot("boom")
+    ann = add_artist("ann", "fx")
+    expect deliver(ann, "smoke", "921-999").text_at("departments.fx.missing.smoke") == "1000-1005"
+    expect not deliver(ann, "smoke", "990-1020").json_at("departments").contains("smoke")
+    _ = deliver(admin(), "track", "921-1010")
+    plan = deliver(admin(), "comp", "999-1040")
+    expect plan.json_at("departments") == "\{}"
+    expect plan.json_at("free_extension") == `{"head":2,"tail":11,"cut":{"first":999,"last":1019}}`
+
+    _ = ann.post("/shots/boom/elements/smoke/withdrawals", `{"frames":"1003"}`)
+    expect ann.get("/shots/boom/plan").json_at("departments")
+      == `{"fx":{"count":1,"missing":{"smoke":"1003"}}}`
+  })
+}
+
+test "a saved state spares the departments behind a simulation, until it's withdrawn" {
+  with_server(() => {
+    add_shot("boom")
+    ann = add_artist("ann", "fx")
+    expect deliver(ann, "smoke", "", "990").text_at("departments.matchmove.missing.track")
+      == "990-1005"
+    withdrawn = ann.post("/shots/boom/elements/smoke/withdrawals", `{"saved_states":"990"}`)
+    expect withdrawn.text_at("departments.matchmove.missing.track") == "921-1005"
+  })
+}
+
+test "an artist delivers and withdraws only for their own department" {
+  with_server(() => {
+    add_shot("boom")
+    ann = add_artist("ann", "fx")
+    before = deliver(admin(), "comp", "1001").body
+    expect deliver(ann, "comp", "1002").status() == 403
+    expect deliver(ann, "plate", "1002").status() == 403
+    expect ann.post("/shots/boom/elements/comp/withdrawals", `{"frames":"1001"}`).status() == 403
+    expect deliver(anonymous(), "smoke", "1002").status() == 401
+    expect deliver(ann, "fire", "1002").status() == 404
+    expect ann.get("/shots/boom/plan").body == before
+  })
+}
+
+test "work that can't exist is refused whole" {
+  with_server(() => {
+    add_shot("boom")
+    expect deliver(admin(), "smoke", "900-930").text_at("frames") == "900-920"
+    expect deliver(admin(), "smoke", "930", "920").text_at("code") == "impossible_frames"
+    expect deliver(admin(), "comp", "1001", "1001").text_at("code") == "not_a_simulation"
+    expect admin().get("/shots/boom/plan").text_at("elements.smoke.delivered") == ""
+  })
+}
+
+test "deliveries and a new cut that arrive together are all kept" {
+  with_server(() => {
+    add_shot("boom")
+    ann = add_artist("ann", "fx")
+    statuses = tasks.map_index(9, i => {
+      if i == 4 {
+        return admin().put("/shots/boom/cut", `{"first":1001,"last":1016}`).status()
+      }
+
+      deliver(ann, "smoke", "{1000 + i}").status()
+    })
+
+    expect statuses.all(status => status == 200)
+    expect ann.get("/shots/boom/plan").text_at("departments.fx.missing.smoke")
+      == "921-999,1004,1009"
+  })
+}
+
+test "whatever fails, a delivery is saved whole or not at all, and is saved if it was accepted" {
+  set_time_limit(120s)
+  with_server(() => {
+    add_shot("boom")
+    reply = simulate(() => deliver(admin(), "smoke", "921-999", "990"))
+    kill()
+    start([])
+    plan = admin().get("/shots/boom/plan")
+    saved = (plan.text_at("elements.smoke.delivered"), plan.text_at("elements.smoke.saved_states"))
+    expect saved == ("921-999", "990") or (saved == ("", "") and reply.end is not :status(200))
+  })
+}

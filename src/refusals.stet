@@ -6,6 +6,7 @@ import ./flow { Flaw }
 import ./frames { Frames }
 import ./names { Name }
 import ./plans { ChainStep, Refusal }
+import ./shots { Rejection }
 import ./tracing
 
 // A refusal's reply. Its first two fields are those of every other error.
@@ -18,13 +19,35 @@ data Body is Json {
   cycle: List<Name>? = none,
 }
 
-// Makes a plan or a preview, or fails with a 422 that says why there's none.
-pub fn or_refuse<T>(make: fn() -> T fails Flaw | Refusal) -> T {
-  make() catch e {
-    fail unprocessable(match e {
-      Flaw(flaw) => describe_flaw(flaw)
-      Refusal(refusal) => describe_refusal(refusal)
-    })
+// Runs `work` on a shot, and if that's refused, fails with a 422 that says why.
+pub fn or_refuse<T>(work: fn() -> T fails Flaw | Refusal | Rejection | Error) -> T {
+  work() catch e {
+    fail match e {
+      Flaw(flaw) => unprocessable(describe_flaw(flaw))
+      Refusal(refusal) => unprocessable(describe_refusal(refusal))
+      Rejection(rejection) => unprocessable(describe_rejection(rejection))
+      Error(other) => other
+    }
+  }
+}
+
+fn describe_rejection(rejection: Rejection) -> Body {
+  match rejection {
+    :impossible_frames(element, frames) => Body {
+      error: "{element} can't have those frames",
+      code: "impossible_frames",
+      element,
+      frames,
+    }
+    :not_a_simulation(element) => Body {
+      error: "only a simulation has saved states",
+      code: "not_a_simulation",
+      element,
+    }
+    :too_fragmented => Body {
+      error: "the shot's work would be in over {shots.max_spans} separate runs",
+      code: "too_fragmented",
+    }
   }
 }
 

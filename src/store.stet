@@ -51,13 +51,20 @@ pub fn add(edit tx: Tx, take definition: Definition) -> Plan {
 
 // Every change to a saved shot goes through here, and waits its turn for the lock on the shot's
 // row.
-pub fn change(edit tx: Tx, name: Name, apply: fn(edit Shot)) -> Plan {
+pub fn change(
+  edit tx: Tx,
+  name: Name,
+  apply: fn(edit Shot) fails error.Error | shots.Rejection,
+) -> Plan {
   row = error.found(
     tx.one<ShotRow>("select * from {access.shots()} where name = {name} for update")
   )
-  var shot = shot_from(row, element_rows(edit tx, row.id))
-  apply(edit shot)
-  plan = refusals.or_refuse(() => shot.plan())
+  rows = element_rows(edit tx, row.id)
+  var shot = shot_from(row, rows)
+  plan = refusals.or_refuse(() => {
+    apply(edit shot)
+    shot.plan()
+  })
 
   tx.save(access.shots(), row, ShotRow {
     ..copy row,
@@ -65,7 +72,20 @@ pub fn change(edit tx: Tx, name: Name, apply: fn(edit Shot)) -> Plan {
     cut_last: plan.cut.last,
   })
 
+  save_elements(edit tx, rows, rows_of(row.id, shot))
   plan
+}
+
+// Writes the rows that differ.
+fn save_elements(edit tx: Tx, before: [ElementRow], after: [ElementRow]) {
+  var changed = List<ElementRow>()
+  for position, element in after {
+    if before.get(position) != element { changed.push(element) }
+  }
+
+  _ = tx.insert_all(access.elements(), changed, on_conflict: """
+    (shot_id, name) do update set delivered = excluded.delivered, saved_states = excluded.saved_states
+    """)
 }
 
 pub fn remove(edit tx: Tx, name: Name) {
@@ -81,8 +101,10 @@ fn element_rows(edit tx: Tx, shot_id: Int) -> List<ElementRow> {
 fn shot_from(row: ShotRow, rows: [ElementRow]) -> Shot {
   var progress = Map<Name, Progress>()
   for element in rows {
-    done = Progress { delivered: element.delivered, saved_states: element.saved_states }
-    if done != Progress {} { progress[element.name] = done }
+    progress[element.name] = Progress {
+      delivered: element.delivered,
+      saved_states: element.saved_states,
+    }
   }
 
   definition = Definition {
@@ -98,7 +120,7 @@ fn shot_from(row: ShotRow, rows: [ElementRow]) -> Shot {
 fn rows_of(shot_id: Int, shot: Shot) -> List<ElementRow> {
   List.filled_by(shot.definition.elements.size, position => {
     element = shot.definition.elements[position]
-    done = shot.progress.get(element.name()) else Progress {}
+    done = shot.progress_of(element.name())
     ElementRow {
       shot_id,
       name: element.name(),

@@ -1,0 +1,51 @@
+// The routes by which artists deliver frames and saved states, and take them back.
+import error
+import json { Json }
+import server/db { Tx }
+import server/http { MaybeStaff }
+import server/verbs { Verbs }
+import ./access { Remit }
+import ./elements { Element, Progress }
+import ./frames { Frames }
+import ./names { Name }
+import ./plans { Plan }
+import ./shots { Shot }
+import ./store
+
+pub fn add_routes(edit router: http.Router<Text>) {
+  router.change("POST /shots/:shot/elements/:element/deliveries", deliver)
+  router.change("POST /shots/:shot/elements/:element/withdrawals", withdraw)
+}
+
+data Work is Json { frames: Frames = Frames.empty(), saved_states: Frames = Frames.empty() }
+
+fn Work.as_progress(self) -> Progress {
+  Progress { delivered: @frames, saved_states: @saved_states }
+}
+
+fn deliver(user: MaybeStaff<Text>, edit tx: Tx, shot: Name, element: Name, work: Work) -> Plan {
+  remit = access.remit(user, edit tx)
+  store.change(
+    edit tx,
+    shot,
+    saved => saved.deliver(own_element(remit, saved, element), work.as_progress()),
+  )
+}
+
+fn withdraw(user: MaybeStaff<Text>, edit tx: Tx, shot: Name, element: Name, work: Work) -> Plan {
+  remit = access.remit(user, edit tx)
+  store.change(
+    edit tx,
+    shot,
+    saved => saved.withdraw(own_element(remit, saved, element), work.as_progress()),
+  )
+}
+
+fn own_element(remit: Remit, shot: Shot, name: Name) -> Element {
+  element = shot.element(name) else fail error.not_found("the shot has no such element")
+  if not remit.covers(element.department()) {
+    fail error.forbidden("that element isn't your department's")
+  }
+
+  element
+}
