@@ -258,3 +258,66 @@ test "whatever fails, a delivery is saved whole or not at all, and is saved if i
     expect saved == ("921-999", "990") or (saved == ("", "") and reply.end is not :status(200))
   })
 }
+
+fn revise(client: TestClient, elements: Str, output: Str = "comp") -> Reply {
+  client.put("/shots/boom/elements", "\{\"output\":\"{output}\",\"elements\":{elements}}")
+}
+
+test "revised elements are saved, and keep their deliveries" {
+  with_server(() => {
+    add_shot("boom")
+    ann = add_artist("ann", "fx")
+    _ = deliver(ann, "smoke", "921-1005")
+    revised = explosion
+      .replace("1/2", "1")
+      .replace("track", "camera")
+      .replace(`"name":"comp"`, `"name":"final"`)
+    expect revise(ann, revised, "final").status() == 403
+    plan = revise(admin(), revised, "final")
+    expect plan.text_at("departments.fx.missing.smoke") == "1006-1008"
+    expect plan.json_at("departments.matchmove.missing") == `{"camera":"921-1008"}`
+    expect ann.get("/shots/boom/plan").body == plan.body
+  })
+}
+
+test "an element with work on it can't be removed until that's withdrawn" {
+  with_server(() => {
+    add_shot("boom")
+    before = deliver(admin(), "track", "921-930").body
+    expect revise(admin(), explosion.replace("track", "camera")).text_at("code") == "has_work"
+    expect admin().get("/shots/boom/plan").body == before
+    _ = admin().post("/shots/boom/elements/track/withdrawals", `{"frames":"1-2000"}`)
+    expect revise(admin(), explosion.replace("track", "camera")).status() == 200
+  })
+}
+
+test "no revision or withdrawal leaves the saved cut needing unfilmed frames" {
+  with_server(() => {
+    add_shot("boom")
+    trimmed = explosion.replace("900-1100", "980-1100")
+    expect revise(admin(), trimmed).text_at("code") == "never_filmed"
+    _ = deliver(admin(), "smoke", "", "990")
+    saved = revise(admin(), trimmed)
+    expect saved.status() == 200
+
+    withdrawn = admin().post("/shots/boom/elements/smoke/withdrawals", `{"saved_states":"990"}`)
+    expect withdrawn.text_at("code") == "never_filmed"
+    expect admin().get("/shots/boom/plan").body == saved.body
+  })
+}
+
+test "of a longer cut and a shorter plate that arrive together, just one is saved" {
+  with_server(() => {
+    add_shot("boom")
+    statuses = tasks.map_index(2, i => {
+      if i == 0 {
+        return admin().put("/shots/boom/cut", `{"first":1001,"last":1090}`).status()
+      }
+
+      revise(admin(), explosion.replace("900-1100", "900-1050")).status()
+    })
+
+    expect statuses.sorted() == [200, 422]
+    expect admin().get("/shots/boom/plan").status() == 200
+  })
+}

@@ -44,6 +44,11 @@ fn describe_rejection(rejection: Rejection) -> Body {
       code: "not_a_simulation",
       element,
     }
+    :has_work(element) => Body {
+      error: "withdraw the work on {element} before removing it",
+      code: "has_work",
+      element,
+    }
     :too_fragmented => Body {
       error: "the shot's work would be in over {shots.max_spans} separate runs",
       code: "too_fragmented",

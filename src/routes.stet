@@ -1,5 +1,6 @@
 // The routes for shots.
 import error
+import json { Json }
 import server/db { Page, Tx }
 import server/http { Created, SignedIn, Staff }
 import server/owned
@@ -8,7 +9,7 @@ import ./frames { Frame }
 import ./names { Name }
 import ./plans { Plan, Preview }
 import ./refusals
-import ./shots { Definition }
+import ./shots { Definition, Elements }
 import ./store
 import ./tracing { Cut }
 
@@ -20,6 +21,7 @@ pub fn add_routes(edit router: http.Router<Text>) {
   router.query("GET /shots/:shot/plan", show_plan)
   router.query("GET /shots/:shot/preview", preview_cut)
   router.change("PUT /shots/:shot/cut", set_cut)
+  router.change("PUT /shots/:shot/elements", revise_elements)
 }
 
 fn list_shots(_: SignedIn<Text>, paging: owned.Wanted<100>) -> Page<store.Listed> {
@@ -54,4 +56,11 @@ fn preview_cut(_: SignedIn<Text>, edit tx: Tx, shot: Name, proposal: Proposal) -
 
 fn set_cut(_: Staff<Text>, edit tx: Tx, shot: Name, cut: Cut) -> Plan {
   store.change(edit tx, shot, saved => saved.definition.cut = cut)
+}
+
+data Revision is Json { output: Name, elements: Elements }
+
+// They're replaced all at once, since the steps between two valid shots needn't be valid.
+fn revise_elements(_: Staff<Text>, edit tx: Tx, shot: Name, revision: Revision) -> Plan {
+  store.change(edit tx, shot, saved => saved.revise(revision.output, revision.elements))
 }

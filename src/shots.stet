@@ -17,8 +17,12 @@ pub data Definition is Json { name: Name, cut: Cut, output: Name, elements: Elem
 
 pub data Shot { definition: Definition, progress: Map<Name, Progress> = Map() }
 
-// Why a delivery or a withdrawal can't be recorded.
-pub type Rejection = impossible_frames(Name, Frames) | not_a_simulation(Name) | too_fragmented
+// Why a change can't be recorded.
+pub type Rejection =
+  | impossible_frames(Name, Frames)
+  | not_a_simulation(Name)
+  | too_fragmented
+  | has_work(Name)
 
 pub fn Shot.element(self, name: Name) -> read Element? {
   @definition.elements.first_where(element => element.name() == name)
@@ -38,6 +42,18 @@ pub fn Shot.deliver(edit self, element: Element, work: Progress) {
 
 pub fn Shot.withdraw(edit self, element: Element, work: Progress) {
   @set_progress(element.name(), @progress_of(element.name()).minus(work))
+}
+
+// An element keeps its work for as long as it keeps its name.
+pub fn Shot.revise(edit self, output: Name, take elements: Elements) {
+  for name, done in @progress {
+    if done != Progress {} and not elements.any(element => element.name() == name) {
+      fail Rejection.has_work(name)
+    }
+  }
+
+  @definition.output = output
+  @definition.elements = elements
 }
 
 fn Shot.set_progress(edit self, name: Name, take progress: Progress) {

@@ -68,23 +68,30 @@ pub fn change(
 
   tx.save(access.shots(), row, ShotRow {
     ..copy row,
+    output: shot.definition.output,
     cut_first: plan.cut.first,
     cut_last: plan.cut.last,
   })
 
-  save_elements(edit tx, rows, rows_of(row.id, shot))
+  save_elements(edit tx, row.id, rows, rows_of(row.id, shot))
   plan
 }
 
 // Writes the rows that differ.
-fn save_elements(edit tx: Tx, before: [ElementRow], after: [ElementRow]) {
+fn save_elements(edit tx: Tx, shot_id: Int, before: [ElementRow], after: [ElementRow]) {
+  names = after.map(element => element.name)
+  tx.execute("delete from {access.elements()} where shot_id = {shot_id} and name <> all({names})")
+
   var changed = List<ElementRow>()
   for position, element in after {
     if before.get(position) != element { changed.push(element) }
   }
 
   _ = tx.insert_all(access.elements(), changed, on_conflict: """
-    (shot_id, name) do update set delivered = excluded.delivered, saved_states = excluded.saved_states
+    (shot_id, name) do update set
+        position = excluded.position, department = excluded.department,
+        definition = excluded.definition, delivered = excluded.delivered,
+        saved_states = excluded.saved_states
     """)
 }
 
