@@ -46,5 +46,9 @@ pub Migrations is db.Schema {
           primary key (shot_id, name))
         """,
     ),
+    db.step(
+      "index_departments",
+      "create index element_by_department on element (department, shot_id)",
+    ),
   ]
 }

@@ -321,3 +321,19 @@ test "of a longer cut and a shorter plate that arrive together, just one is save
     expect admin().get("/shots/boom/plan").status() == 200
   })
 }
+
+test "a department sees what it owes on each of its shots, a page at a time" {
+  with_server(() => {
+    add_shot("crash", explosion.replace("921", "1000"))
+    add_shot("boom")
+    add_shot("calm", explosion.replace("fx", "cloth"))
+    ann = add_artist("ann", "fx")
+    _ = deliver(ann, "smoke", "921-1005")
+
+    page = ann.get("/departments/fx/owed?limit=1")
+    expect page.json_at("items") == `[{"shot":"boom","count":0,"missing":{}}]`
+    expect ann.get("/departments/fx/owed?after={page.text_at("next")}").json_at("items")
+      == `[{"shot":"crash","count":6,"missing":{"smoke":"1000-1005"}}]`
+    expect ann.get("/departments/roto/owed").json_at("items") == "[]"
+  })
+}

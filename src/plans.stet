@@ -69,6 +69,10 @@ pub fn Preview.of(shot: Flow, saved: Cut, proposed: Cut) -> Preview {
   }
 }
 
+pub fn owed_by(department: Name, shot: Flow, cut: Cut) -> Owed {
+  owed_by_department(shot, required_for(shot, cut)).get(department) else Owed {}
+}
+
 // The required frames of each node. It refuses a cut that asks for a frame that can't be had.
 fn required_for(shot: Flow, cut: Cut) -> List<Frames> {
   claim if succeeds { tracing.is_solution(shot, cut, result) }

@@ -5,7 +5,7 @@ import server/db { Page, Tx }
 import server/http { Created, SignedIn, Staff }
 import server/owned
 import server/verbs { Verbs }
-import ./frames { Frame }
+import ./frames { Frame, Frames }
 import ./names { Name }
 import ./plans { Plan, Preview }
 import ./refusals
@@ -22,6 +22,7 @@ pub fn add_routes(edit router: http.Router<Text>) {
   router.query("GET /shots/:shot/preview", preview_cut)
   router.change("PUT /shots/:shot/cut", set_cut)
   router.change("PUT /shots/:shot/elements", revise_elements)
+  router.query("GET /departments/:department/owed", list_owed)
 }
 
 fn list_shots(_: SignedIn<Text>, paging: owned.Wanted<100>) -> Page<store.Listed> {
@@ -63,4 +64,24 @@ data Revision is Json { output: Name, elements: Elements }
 // They're replaced all at once, since the steps between two valid shots needn't be valid.
 fn revise_elements(_: Staff<Text>, edit tx: Tx, shot: Name, revision: Revision) -> Plan {
   store.change(edit tx, shot, saved => saved.revise(revision.output, revision.elements))
+}
+
+data OwedOnShot is Json { shot: Name, count: Int, missing: Map<Name, Frames> }
+
+// Each shot is traced afresh, so there's no saved total that could go stale.
+fn list_owed(
+  _: SignedIn<Text>,
+  edit tx: Tx,
+  department: Name,
+  paging: owned.Wanted<20>,
+) -> Page<OwedOnShot> {
+  page = store.list_for(edit tx, department, paging.page())
+  var items = List<OwedOnShot>()
+  for listed in page.items {
+    saved = store.load(edit tx, listed.name)
+    owed = refusals.or_refuse(() => saved.owed_by(department))
+    items.push(OwedOnShot { shot: listed.name, count: owed.count, missing: owed.missing })
+  }
+
+  Page { items, next: page.next }
 }

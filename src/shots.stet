@@ -4,7 +4,7 @@ import ./elements { Element, Progress }
 import ./flow { Flow }
 import ./frames { Frames }
 import ./names { Name }
-import ./plans { Plan, Preview }
+import ./plans { Owed, Plan, Preview }
 import ./tracing { Cut }
 
 pub type Elements = List<Element> where it.size <= 1000
@@ -73,6 +73,10 @@ pub fn Shot.plan(self) -> Plan { Plan.of(@as_flow(), @definition.cut) }
 
 pub fn Shot.preview(self, proposed: Cut) -> Preview {
   Preview.of(@as_flow(), @definition.cut, proposed)
+}
+
+pub fn Shot.owed_by(self, department: Name) -> Owed {
+  plans.owed_by(department, @as_flow(), @definition.cut)
 }
 
 fn Shot.as_flow(self) -> Flow { Flow.of(@definition.output, @definition.elements, @progress) }

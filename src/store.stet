@@ -30,6 +30,14 @@ pub data Listed is json.Json, Row { name: Name }
 
 pub fn list(wanted: PageRequest) -> Page<Listed> { db.page<Listed>(access.shots(), "name", wanted) }
 
+// The shots in which the department has an element.
+pub fn list_for(edit tx: Tx, department: Name, wanted: PageRequest) -> Page<Listed> {
+  theirs = access.shots().where(
+    "id in (select element.shot_id from {access.elements()} where element.department = {department})"
+  )
+  tx.page<Listed>(theirs, "name", wanted)
+}
+
 pub fn load(edit tx: Tx, name: Name) -> Shot {
   row = error.found(tx.one<ShotRow>("select * from {access.shots()} where name = {name}"))
   shot_from(row, element_rows(edit tx, row.id))
