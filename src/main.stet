@@ -15,13 +15,20 @@ import ./deliveries
 import ./refusals
 import ./routes
 
+// A usual shot takes about a millisecond, and the worst that the quotas allow takes a second or
+// two.
+const planning_time = 10s
+
 fn add_routes(edit router: http.Router<Text>) {
   // Sending a write to a shot twice leaves it as sending it once does.
   router.ignore_idempotency_keys()
 
   accounts.add_routes(edit router)
-  routes.add_routes(edit router)
-  deliveries.add_routes(edit router)
+  router.with(http.Options { max_body: 1 << 20, cpu: planning_time }, group => {
+    routes.add_routes(edit group)
+    deliveries.add_routes(edit group)
+  })
+
   router.health("/healthz", () => true)
 }
 
@@ -35,7 +42,7 @@ fn main() {
     fail config.invalid("ADMIN_TOKEN", "it's under 16 bytes, so it could be guessed")
   }
 
-  http_config = http.Config { max_body: 1 << 20, staff_role: Int(Role.coordinator) }
+  http_config = http.Config { max_body: 65_536, staff_role: Int(Role.coordinator) }
 
   // Check the settings first, since a migration can't be undone.
   http_config.validate(host)
@@ -43,6 +50,7 @@ fn main() {
   // Changes to a shot take turns by a lock (store.change), so a farm's deliveries needn't be
   // retried.
   var opened = db.open_from_settings(db.all_read_committed())
+  opened.idle_transaction_timeout = planning_time * 2  // A shot is planned inside its transaction.
   opened.migrate<database.Migrations>()
 
   // Up to four cores serve requests. They share the database's connections.

@@ -10,7 +10,7 @@ pub data Cut is Json { first: Frame, last: Frame } where first <= last
 pub spec fn Cut.includes(self, other: Cut) -> Bool { @first <= other.first and other.last <= @last }
 
 // The quota on a trace's work. A required frame counts once for each input of its element.
-pub const max_reads = 2_000_000
+pub const max_reads = 500_000
 
 pub type Outcome =
   | complete

@@ -50,6 +50,6 @@ test "the quota counts each required frame once for each input" {
       {"name":"comp","kind":"render","department":"comp","inputs":[{"from":"sky"},{"from":"sky"}]}
     ]
     `)
-  expect follow(shot, Cut { first: 1, last: 1_000_000 }).outcome is :complete
-  expect follow(shot, Cut { first: 0, last: 1_000_000 }).outcome is :too_large
+  expect follow(shot, Cut { first: 1, last: 250_000 }).outcome is :complete
+  expect follow(shot, Cut { first: 0, last: 250_000 }).outcome is :too_large
 }

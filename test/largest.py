@@ -1,0 +1,124 @@
+#!/usr/bin/env python3
+"""Sends the built server the largest and most fragmented shots that its quotas allow."""
+import json
+import os
+import subprocess
+import time
+import urllib.error
+import urllib.request
+
+TOKEN = "the-token-for-this-script"
+EVERYTHING = "-10000000-9980000"
+DOUBLE_SPEED = {"at": 0, "shows": 0, "speed": "2"}
+
+
+def call(method, path, body=None, status=200):
+    request = urllib.request.Request(
+        os.environ["URL"] + path,
+        method=method,
+        data=None if body is None else json.dumps(body, separators=(",", ":")).encode(),
+        headers={"authorization": f"Bearer {TOKEN}", "content-type": "application/json"},
+    )
+    began = time.monotonic()
+    try:
+        reply = urllib.request.urlopen(request, timeout=60)
+    except urllib.error.HTTPError as refusal:
+        reply = refusal
+    text = reply.read()
+    print(f"{time.monotonic() - began:5.2f} s {len(text):9} B {method} {path}", flush=True)
+    assert reply.status == status, (reply.status, text[:300])
+    return json.loads(text) if text else None
+
+
+def render(name, *inputs):
+    return {"name": name, "kind": "render", "department": "fx", "inputs": list(inputs)}
+
+
+def add(name, last, elements, status=201):
+    shot = {"name": name, "cut": {"first": 1, "last": last}, "output": "out", "elements": elements}
+    return call("POST", "/shots", shot, status)
+
+
+def deliver(shot, element, frames, status=200):
+    return call("POST", f"/shots/{shot}/elements/{element}/deliveries", {"frames": frames}, status)
+
+
+def every_other(first, count):
+    return ",".join(str(first + 2 * i) for i in range(count))
+
+
+def deepest():
+    """1,000 elements in a row, each of which needs every other frame."""
+    elements = [render("out", {"from": "e1", "retime": DOUBLE_SPEED})]
+    elements += [render(f"e{i}", {"from": f"e{i + 1}"}) for i in range(1, 999)]
+    elements += [{"name": "e999", "kind": "plate", "filmed": "0-998"}]
+    plan = add("deep", 499, elements)
+    assert plan["departments"]["fx"]["count"] == 999 * 499
+    assert plan["elements"]["e999"]["required"] == every_other(2, 499)
+
+    refusal = call("PUT", "/shots/deep/cut", {"first": 1, "last": 500}, 422)
+    assert refusal["frames"] == "1000" and len(refusal["chain"]) == 1000
+    assert call("GET", "/shots/deep/preview?last=501", status=422)["code"] == "too_large"
+    call("PUT", "/shots/deep/elements", {"output": "out", "elements": elements[::-1]})
+    add("too_many", 1, elements + [render("extra")], 400)
+
+
+def widest():
+    """As many inputs as fit in a request."""
+    elements = [render("out", *[{"from": "a"}] * 80_000), render("a")]
+    add("wide", 1, elements)
+    deliver("wide", "out", EVERYTHING)
+    assert deliver("wide", "a", EVERYTHING)["free_extension"]["tail"] == 5
+    assert len(call("GET", "/shots/wide")["elements"][0]["inputs"]) == 80_000
+
+
+def longest_search():
+    """The free extension runs to the quota, through inputs that interleave and skip frames."""
+    inputs = [{"from": "a", "retime": {"at": 0, "shows": 2 * i, "speed": "-8"}} for i in range(4)]
+    add("search", 1, [render("out", *inputs), render("a")])
+    deliver("search", "a", EVERYTHING)
+    assert deliver("search", "out", EVERYTHING)["free_extension"]["tail"] == 124_999
+    call("POST", "/shots/search/elements/out/withdrawals", {"frames": "100001"})
+    extension = call("GET", "/shots/search/preview?last=125000")["free_extension"]
+    assert (extension["head"], extension["tail"]) == (25_000, 99_999)
+
+
+def most_fragmented():
+    """The longest replies, and the most separate runs of delivered frames."""
+    elements = [render("out", {"from": "a", "retime": DOUBLE_SPEED}), render("a")]
+    for i in range(20):
+        add(f"bits{i}", 500_000, elements)
+    deliver("bits0", "a", every_other(2, 100_000))
+    plan = deliver("bits0", "a", every_other(200_002, 100_000))
+    assert plan["departments"]["fx"]["count"] == 800_000
+    assert deliver("bits0", "a", "-5", 422)["code"] == "too_fragmented"
+    call("GET", "/shots/bits0/preview?first=-499999&last=0")
+
+    shots, query = [], ""
+    while query is not None:
+        page = call("GET", "/departments/fx/owed" + query)
+        shots += [item["shot"] for item in page["items"]]
+        query = "?after=" + page["next"] if page.get("next") else None
+    assert len(shots) == len(set(shots)) == 23
+    call("DELETE", "/shots/bits0", status=204)
+
+
+def wait_until_ready():
+    for _ in range(600):
+        try:
+            return urllib.request.urlopen(os.environ["URL"] + "/healthz", timeout=5)
+        except OSError:
+            time.sleep(0.1)
+    raise SystemExit("the server didn't start")
+
+
+server = subprocess.Popen([os.environ["PROGRAM"]], env={**os.environ, "ADMIN_TOKEN": TOKEN})
+try:
+    wait_until_ready()
+    deepest()
+    widest()
+    longest_search()
+    most_fragmented()
+finally:
+    server.terminate()
+    server.wait()
