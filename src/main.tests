@@ -2,6 +2,7 @@
 import json
 import keys { FakeKeys }
 import tasks
+import server/access_test { Customer }
 import server/db { Schema }
 import server/scenarios {
   Reply, TestClient, anonymous, as_user, becomes_true, day, kill, start, wait,
@@ -336,4 +337,41 @@ test "a department sees what it owes on each of its shots, a page at a time" {
       == `[{"shot":"crash","count":6,"missing":{"smoke":"1000-1005"}}]`
     expect ann.get("/departments/roto/owed").json_at("items") == "[]"
   })
+}
+
+fn set_up_artist(name: Str) -> Customer {
+  artist = add_artist(name, "fx")
+  _ = admin().post("/accounts", json.object().put("name", name).put("role", "coordinator").finish())
+  scanned = explosion.replace(`"900-1100"`, `"900-1100","department":"scan"`)
+  add_shot(name, scanned)
+  add_shot("{name}.2")
+  _ = admin().put("/shots/{name}/cut", `{"first":1001,"last":1016}`)
+  _ = admin().put("/shots/{name}/elements", `{"output":"comp","elements":` + scanned + "}")
+  _ = artist.post(
+    "/shots/{name}/elements/smoke/deliveries",
+    `{"frames":"921-999","saved_states":"950,990"}`,
+  )
+  _ = artist.post(
+    "/shots/{name}/elements/smoke/withdrawals",
+    `{"frames":"999","saved_states":"990"}`,
+  )
+  _ = artist.get("/shots?after={artist.get("/shots?limit=1").text_at("next")}")
+  _ = artist.get("/departments/fx/owed")
+  Customer {
+    people: [artist],
+    staff: [admin()],
+    staff_only: ["/accounts/*", "POST /shots", "DELETE /shots/:shot", "PUT /shots/*"],
+    never_changes: [
+      ([artist], "select account::text from account"),
+      ([artist], "select * from shot"),
+      ([artist], "select shot_id, name, definition from element"),
+      ([artist], "select * from element where department is distinct from 'fx'"),
+    ],
+  }
+}
+
+// This finds each route by itself, including any that's added later.
+test "no route lets an artist change more than their department's work" {
+  set_time_limit(5m)
+  access_test.run(with_server, set_up_artist, [:shared("/*")], read_rows: test_db.rows)
 }
