@@ -32,9 +32,6 @@ pub fn to(shot: Flow, cut: Cut, required: [Frames], goal: Step) -> List<Step> {
 
   var steps: List<Step> = [goal]
   loop {
-    invariant steps.size > 0 and steps[steps.size - 1] == goal
-    invariant every i in 1..steps.size { leads_to(shot.nodes, steps[i - 1], steps[i]) }
-
     step = steps[0]
     if shot.nodes[step.at].is_output and cut.first <= step.frame <= cut.last { return steps }
 

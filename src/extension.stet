@@ -64,8 +64,6 @@ pub fn longest_free(shot: Flow, cut: Cut, required: [Frames]) -> Cut {
     }
   }
 
-  prove adds_no_work(shot, required, required)
-
   // The ends only affect each other through the quota, which the two have to fit in together.
   stretch(shot, required, stretch(shot, required, cut, :tail), :head)
 }
@@ -79,7 +77,7 @@ fn stretch(shot: Flow, before: [Frames], cut: Cut, end: End) -> Cut {
 
   var free = 0, costly = room(cut, end) + 1
   while costly - free > 1 {
-    invariant 0 <= free < costly <= room(cut, end) + 1
+    // The answer is at least `free`, and less than `costly`.
     invariant is_free(shot, before, extended(cut, end, free))
     invariant costly > room(cut, end) or not fits(shot, before, extended(cut, end, costly))
 
@@ -101,7 +99,6 @@ fn fits(shot: Flow, before: [Frames], cut: Cut) -> Bool {
     :complete => {}
     :too_large => return false
     :lacking(lacked) => {
-      prove lacked.holds(lacked.spans[0].first)
       proof still_lacking(shot, before, cut, traced.required, lacked.spans[0].first)
       return false
     }
@@ -110,7 +107,6 @@ fn fits(shot: Flow, before: [Frames], cut: Cut) -> Bool {
   for at, node in shot.nodes {
     new_work = node.missing(traced.required[at]).minus(before[at])
     if not new_work.is_empty() {
-      prove new_work.holds(new_work.spans[0].first)
       proof still_new_work(shot, before, cut, traced.required, at, new_work.spans[0].first)
       return false
     }
@@ -127,15 +123,17 @@ proof fn still_lacking(shot: Flow, before: [Frames], cut: Cut, required: [Frames
   require not shot.nodes[required.size].element.can_supply(frame)
   claim is_too_long(shot, before, cut)
 
-  at = required.size
   prove every longer: Cut {
     every after: List<Frames> {
-      if longer.includes(cut) and tracing.is_solution(shot, longer, after) { false }
+      if longer.includes(cut) and tracing.is_solution(shot, longer, after) {
+        tracing.is_asked(shot.nodes[required.size], longer, after[..required.size], frame)
+      }
     }
   } by {
     tracing.longer_never_needs_less(shot, cut, required, longer, after)
-    tracing.asks_no_less(shot.nodes[at], cut, required, longer, after[..at])
-    prove tracing.is_exact(shot.nodes[at], longer, after[..at], after[at])
+
+    // The longer cut asks for the frame too, so it has no solution.
+    tracing.asks_no_less(shot.nodes[required.size], cut, required, longer, after[..required.size])
   }
 }
 
@@ -162,6 +160,5 @@ proof fn still_new_work(
     }
   } by {
     tracing.longer_never_needs_less(shot, cut, required, longer, after)
-    prove after[at].holds(frame)
   }
 }

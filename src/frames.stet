@@ -42,7 +42,6 @@ pub fn Frames.of(take spans: List<Span>) -> Frames {
   spans.sort_by_int(span => span.first)
   var joined = List<Span>()
   for at, span in spans {
-    invariant are_apart(joined)
     invariant every done in joined {
       every left in spans[at..] { done.first <= left.first }
     }

@@ -71,15 +71,7 @@ pub fn Link.add_needs(self, wanted: Frames, edit needs: List<Span>) {
     covers(needs, source) == (covers(old needs, source) or @needs(wanted, source))
   }
 
-  for at, span in wanted.spans {
-    invariant every source: Int {
-      covers(needs, source)
-        == (covers(old needs, source)
-          or any frame: Int { covers(wanted.spans[..at], frame) and @reads(frame, source) })
-    }
-
-    @add_needs_of_span(span, edit needs)
-  }
+  for span in wanted.spans { @add_needs_of_span(span, edit needs) }
 }
 
 fn Link.add_needs_of_span(self, wanted: Span, edit needs: List<Span>) {

@@ -46,10 +46,5 @@ fn run_through(start: Int, saved: Frames, needed: Span) -> Span {
     result.has(frame) == any goal: Int { needed.has(goal) and passes(start, saved, goal, frame) }
   }
 
-  prove every frame: Int {
-    if needed.has(frame) { passes(start, saved, frame, frame) }
-  }
-
-  prove passes(start, saved, needed.first, needed.first)
   Span { first: resume_point(start, saved, needed.first), last: needed.last }
 }

@@ -78,6 +78,8 @@ pub fn follow(shot: Flow, cut: Cut) -> Trace {
   for at, node in shot.nodes {
     invariant required.size == at
     invariant reads == reads_of(shot.nodes, required) and reads <= max_reads
+
+    // A node's users all come before it, so its set is final once it's pushed.
     invariant every done, own in required { is_exact(shot.nodes[done], cut, required[..done], own) }
 
     asked = asked_of(node, cut, required)
@@ -118,8 +120,6 @@ pub proof fn longer_never_needs_less(
     last = required.size - 1
     longer_never_needs_less(shot, cut, required[..last], longer, after)
     asks_no_less(shot.nodes[last], cut, required[..last], longer, after[..last])
-    prove is_exact(shot.nodes[last], cut, required[..last], required[last])
-    prove is_exact(shot.nodes[last], longer, after[..last], after[last])
   }
 }
 
