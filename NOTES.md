@@ -15,3 +15,19 @@
 5. The free extension adds no work for anyone, and one more frame at either end would add work or be refused.
 6. A delivery that was accepted is never lost, unless someone withdraws it or deletes the shot.
 7. Only a coordinator changes a shot or its cut, and an artist delivers only for their own department.
+
+## Other rules
+- A server is for one studio. There are no separate productions, and no shot is hidden from anyone who's signed in.
+- A name has 1 to 100 letters, digits, `_`, `-` or `.`, and begins with a letter or a digit. Names are compared exactly, so `FX` and `fx` are two departments.
+- An element that the output doesn't use is kept, and requires nothing.
+- If several elements lack frames, a refusal names one of them, with a chain to its earliest lacking frame. A run-up is one step of a chain.
+- A cut that reaches the quota before the trace gets to its unfilmed frames is refused as `too_large`, with no chain.
+- A cut can't use a simulation's frames from before its start. To bring one in partway through a shot, give its input a `during`.
+- The free extension stops short of a cut that would be refused. If the quota is what limits it, the tail gets its frames first.
+- Frames may be delivered before they're required, but not if the element could never have them. A saved state needn't be a delivered frame, and doesn't count as one.
+- An element keeps its deliveries and saved states while it keeps its name. It can't be removed or renamed until they're withdrawn.
+- A saved state is ignored if a revision puts it before the simulation's start, or makes the element another kind.
+- A saved state can't be withdrawn if the cut would then be refused. Change the cut or the elements first.
+- Withdrawing what was never delivered does nothing, and isn't an error.
+- Of two cuts, or two revisions, the later one wins. An `idempotency-key` header is ignored.
+- A department's list includes its shots on which it owes nothing, with a count of 0.

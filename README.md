@@ -1,3 +1,102 @@
 # Frames Each Department Owes
 
-An HTTP service on Postgres that carries a shot's cut back through its elements, to find the frames that each effects department must supply.
+An HTTP service that carries a shot's cut back through speed changes, holds, dissolves, blur and simulations. It tells each effects department exactly which frames it still owes, and how far the cut can grow before anyone has new work. It keeps its data in Postgres 14 or later, and several copies can share a database.
+
+## Running it
+
+    stet build
+    export ADMIN_TOKEN=$(openssl rand -hex 16)
+    DATABASE_URL=postgres://user:password@localhost/frames tmp/main
+
+It makes its own tables, and listens on `HOST` and `PORT` (127.0.0.1:8080). `ADMIN_TOKEN` signs in the first coordinator.
+
+## An example
+
+A comp reads a plate with a frame of blur on each side, and smoke at half speed. The smoke starts at frame 921, and needs a camera track.
+
+    api() { p=$1; shift; curl -s "127.0.0.1:8080$p" -H "Authorization: Bearer $ADMIN_TOKEN" "$@"; echo; }
+
+    api /shots --json '{
+      "name": "boom", "cut": {"first": 1001, "last": 1008}, "output": "comp",
+      "elements": [
+        {"name": "plate", "kind": "plate", "filmed": "900-1100"},
+        {"name": "track", "kind": "render", "department": "matchmove", "inputs": [{"from": "plate"}]},
+        {"name": "smoke", "kind": "simulation", "department": "fx", "start": 921, "inputs": [{"from": "track"}]},
+        {"name": "comp", "kind": "render", "department": "comp", "inputs": [
+          {"from": "plate", "before": 1, "after": 1},
+          {"from": "smoke", "retime": {"at": 1001, "shows": 1001, "speed": "1/2", "blend": true}}]}]}'
+
+For those eight frames, fx and matchmove each owe 85. They deliver, and then the client asks for eight more:
+
+    api /shots/boom/elements/track/deliveries --json '{"frames": "921-1006"}'
+    api /shots/boom/elements/smoke/deliveries --json '{"frames": "921-1020", "saved_states": "990"}'
+    api /shots/boom/elements/comp/deliveries --json '{"frames": "1001-1012"}'
+    api '/shots/boom/preview?last=1016'
+
+The reply says that three frames are free, and what the rest would cost:
+
+    "new_work": {"comp": {"count": 4, "missing": {"comp": "1013-1016"}},
+                 "matchmove": {"count": 3, "missing": {"track": "1007-1009"}}},
+    "free_extension": {"head": 0, "tail": 3, "cut": {"first": 1001, "last": 1011}}
+
+A cut that goes too far gets a 422, and isn't saved:
+
+    api /shots/boom/cut -X PUT --json '{"first": 1001, "last": 1100}'
+
+    {"error": "the cut needs frames of plate that were never filmed", "code": "never_filmed",
+     "element": "plate", "frames": "1101",
+     "chain": [{"element": "comp", "frame": 1100}, {"element": "plate", "frame": 1101}]}
+
+## Describing a shot
+
+Ranges include both ends, and a set of frames is text such as `"1001-1048,1060"`. The cut counts the frames of the `output` element.
+
+| An element's `kind` | Its fields, besides `name` |
+|-|-|
+| `plate` | `filmed`. It's on hand, unless it has a `department` that must scan it |
+| `render` | `department`, and any `inputs` |
+| `simulation` | `department`, `start`, and any `inputs` |
+
+| An input's field | Meaning |
+|-|-|
+| `from` | The element that's read. With nothing else, each frame reads the frame of the same number |
+| `retime` | The user's frame `at` `shows` this frame of the input, which plays at `speed`: `"1/3"`, `0.5`, `-1` for reverse, or `0` for a held frame. A position between two frames reads the earlier one, or both with `"blend": true` |
+| `before`, `after` | How many neighboring frames of the input are read too |
+| `during` | The `first` and `last` of the user's frames that read this input. Use overlapping ones for a dissolve, and one input for each piece of a speed ramp |
+
+## Routes
+
+Send a token as `Authorization: Bearer …`. Everyone who's signed in may read everything.
+
+| Route | Who | What it does |
+|-|-|-|
+| `POST /accounts` | coordinator | Adds `{name, role}`. The role is `coordinator`, or `artist` with a `department` |
+| `POST /accounts/:id/token` | coordinator | Makes a token, and ends the account's last one |
+| `POST /shots` | coordinator | Adds a shot |
+| `PUT /shots/:shot/cut` | coordinator | Saves `{first, last}` |
+| `PUT /shots/:shot/elements` | coordinator | Replaces `{output, elements}` |
+| `DELETE /shots/:shot` | coordinator | Deletes a shot and its deliveries |
+| `POST /shots/:shot/elements/:element/deliveries` | its department, or a coordinator | Adds `{frames, saved_states}`, or either one |
+| `POST /shots/:shot/elements/:element/withdrawals` | the same | Takes those back |
+| `GET /shots`, `GET /shots/:shot` | anyone | The shots' names, and one shot as it was described |
+| `GET /shots/:shot/plan` | anyone | What the `departments` owe, the `free_extension`, and what's required of the `elements` |
+| `GET /shots/:shot/preview?first=&last=` | anyone | The plan for another cut, with the `new_work` that it adds and the saved cut's `free_extension` |
+| `GET /departments/:department/owed` | anyone | What a department owes on each of its shots |
+
+Adding or changing a shot replies with its plan. A list has `items`, and a `next` to send as `?after=`. A 422's `code` is `never_filmed`, `before_simulation_start` or `frame_out_of_range`, which come with a chain, or else `cycle`, `unknown_element`, `duplicate_element`, `impossible_frames`, `not_a_simulation`, `has_work`, `too_large` or `too_fragmented`.
+
+Frame numbers run from -10,000,000 to 10,000,000. A shot may have 1,000 elements, in a request of 1 MiB, and 200,000 separate runs of delivered frames and saved states. A cut may read 500,000 frames, counting each required frame once for each input of its element.
+
+## What's proved, and what's tested
+
+Proved, once a shot's elements have been linked up and put in order:
+- Each element's required frames are exactly those that the cut and its users read, and for a simulation, every frame back to its start or last saved state as well. A longer cut never requires less.
+- A cut gets a plan only if every frame that it needs can exist. Tracing it stops early only at frames that are really needed and can't exist, or at the quota.
+- A chain starts in the cut, ends at the frame that it explains, and has only true steps. That one is always found is only tested.
+- An element's missing frames are exactly the required ones that aren't delivered, and a plate that's on hand has none.
+- The free extension adds no work. No cut that includes it and is longer is free, unless the search ran into the quota.
+
+Only tested:
+- Linking the elements by name, grouping and counting by department, a preview's `new_work`, and reading and writing text and JSON. Plans of 1,500 random shots are compared with a frame-by-frame model. That the order puts users first is also checked on every call.
+- That no change is saved unless the cut can still be made, and that deliveries survive races, crashes and revisions.
+- Who may do what, and the largest shots that the quotas allow.
