@@ -18,7 +18,7 @@ pub type Neighbors = Int where 0 <= it <= frames.max_frame
 
 // The user's frames for which a link is read. Both ends are included.
 pub data During is Json { first: Frame = -frames.max_frame, last: Frame = frames.max_frame }
-  where first <= last
+  where first <= last, "can't end before it begins"
 
 // One input of an element. `before` and `after` count the input's frames, as blur reads them.
 pub data Link is Json {

@@ -15,7 +15,7 @@ import ./deliveries
 import ./refusals
 import ./routes
 
-// A usual shot takes about a millisecond, and the worst that the quotas allow takes a second or
+// A usual shot takes a few milliseconds, and the worst that the quotas allow takes a second or
 // two.
 const planning_time = 10s
 

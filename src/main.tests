@@ -161,6 +161,9 @@ test "a coordinator changes the cut, but not to frames that were never filmed" {
     longer = `{"first":1001,"last":1016}`
     expect add_artist("ann", "fx").put("/shots/boom/cut", longer).status() == 403
     expect admin().put("/shots/bang/cut", longer).status() == 404
+    expect admin()
+      .put("/shots/boom/cut", `{"first":5,"last":1}`)
+      .contains("can't end before it begins")
     changed = admin().put("/shots/boom/cut", longer)
     expect changed.text_at("departments.comp.missing.comp") == "1001-1016"
 

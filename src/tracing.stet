@@ -5,7 +5,7 @@ import ./frames { Frame, Frames, Span, covers }
 import ./run_up
 
 // The output's frames that the edit uses. Both ends are included.
-pub data Cut is Json { first: Frame, last: Frame } where first <= last
+pub data Cut is Json { first: Frame, last: Frame } where first <= last, "can't end before it begins"
 
 pub spec fn Cut.includes(self, other: Cut) -> Bool { @first <= other.first and other.last <= @last }
 
