@@ -1,4 +1,5 @@
 import ./names { Name }
+import ./plans { Plan }
 import ./samples { explosion, flow_of }
 
 fn longest(
@@ -6,8 +7,7 @@ fn longest(
   done: [(Name, Str, Str)],
   cut: Cut = Cut { first: 1001, last: 1008 },
 ) -> Text {
-  shot = flow_of(elements, done)
-  found = longest_free(shot, cut, tracing.follow(shot, cut).required)
+  found = Plan.of(flow_of(elements, done), cut).free_extension.cut
   "{found.first} to {found.last}"
 }
 
