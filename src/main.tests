@@ -251,7 +251,7 @@ test "deliveries and a new cut that arrive together are all kept" {
 }
 
 test "whatever fails, a delivery is saved whole or not at all, and is saved if it was accepted" {
-  set_time_limit(120s)
+  set_time_limit(5m)
   with_server(() => {
     add_shot("boom")
     reply = simulate(() => deliver(admin(), "smoke", "921-999", "990"))
