@@ -6,7 +6,7 @@ import ./flow { Flow }
 import ./frames { Frames, Span }
 import ./links { During, Link, Retime }
 import ./names { Name }
-import ./plans { Plan, Refusal }
+import ./plans { ElementPlan, Owed, Plan, Preview, Refusal }
 import ./speed { Speed }
 import ./tracing { Cut }
 
@@ -97,6 +97,8 @@ fn Model.owed(self, first: Int, last: Int) -> Set<(Text, Item)>? {
 
 // ## Random shots
 
+const department_names: List<Name> = ["d0", "d1", "d2"]
+
 fn between(edit rng: random.Rng, low: Int, high: Int) -> Int { low + rng.below(high - low + 1) }
 
 // Most of the frames from `low` to `high`.
@@ -133,7 +135,7 @@ fn random_link(edit rng: random.Rng, from: Name) -> Link {
 // Its inputs are among the elements with lower numbers.
 fn random_part(edit rng: random.Rng, number: Int) -> Part {
   name: Name = "e{number}"
-  department: Name = "d{rng.below(3)}"
+  department = department_names[rng.below(3)]
   var inputs = List<Link>(), progress = Progress {}
   if number > 0 {
     for _ in 0..=rng.below(3) { inputs.push(random_link(edit rng, "e{rng.below(number)}")) }
@@ -173,17 +175,35 @@ fn items_of(name: Str, set: Frames) -> List<Item> {
   items
 }
 
-fn check_plan(model: Model, cut: Cut, plan: Plan) {
-  var required = Set<Item>(), owed = Set<(Text, Item)>()
-  for name, element in plan.elements { required.extend(items_of(name, element.required)) }
-  expect required == model.required(cut.first, cut.last)
-
-  for department, debt in plan.departments {
+// Each missing frame with its department. The counts have to match, and nothing may be empty.
+fn frames_owed(departments: Map<Name, Owed>) -> Set<(Text, Item)> {
+  var owed = Set<(Text, Item)>()
+  for department, debt in departments {
     items = debt.missing.map((name, missing) => items_of(name, missing)).flat_map(each => each)
     expect 0 < debt.count == items.size
+    expect debt.missing.all((_, missing) => missing.spans.size > 0)
     for item in items { owed.add((department, item)) }
   }
 
+  owed
+}
+
+fn check_elements(model: Model, cut: Cut, elements: Map<Name, ElementPlan>) {
+  var required = Set<Item>()
+  for name, element in elements {
+    required.extend(items_of(name, element.required))
+    expect element.delivered == model.parts[name].progress.delivered
+    expect element.saved_states == model.parts[name].progress.saved_states
+  }
+
+  expect elements.size == model.parts.size
+  expect required == model.required(cut.first, cut.last)
+}
+
+fn check_plan(model: Model, cut: Cut, plan: Plan) {
+  expect plan.cut == cut
+  check_elements(model, cut, plan.elements)
+  owed = frames_owed(plan.departments)
   expect model.owed(cut.first, cut.last) == owed
 
   var head = 0, tail = 0
@@ -194,7 +214,19 @@ fn check_plan(model: Model, cut: Cut, plan: Plan) {
   expect model.owed(longest.first, longest.last) == owed
 }
 
+// `saved` is the saved cut's plan, which has been checked.
+fn check_preview(model: Model, saved: Plan, proposed: Cut, preview: Preview) {
+  expect preview.cut == proposed and preview.free_extension == saved.free_extension
+  check_elements(model, proposed, preview.elements)
+  owed = frames_owed(preview.departments)
+  expect model.owed(proposed.first, proposed.last) == owed
+  expect frames_owed(preview.new_work) == owed.difference(frames_owed(saved.departments))
+}
+
 fn check_shortage(model: Model, cut: Cut, shortage: plans.Shortage) {
+  is_plate = model.parts[shortage.element].element is :plate(_)
+  expect shortage.reason == if is_plate { :never_filmed } else { :before_simulation_start }
+
   required = model.required(cut.first, cut.last)
   lacked = items_of(shortage.element, shortage.frames)
   expect Set.of(lacked)
@@ -215,9 +247,9 @@ fn check_shortage(model: Model, cut: Cut, shortage: plans.Shortage) {
   }
 }
 
-test "plans and refusals agree with the model" {
+test "plans, previews and refusals agree with the model" {
   set_time_limit(120s)
-  var refused = 0, extended = 0, owing = 0
+  var refused = 0, extended = 0, owing = 0, quoted = 0, unquoted = 0
   for seed in 0..1500 {
     var rng = random.new(u64(seed)), parts = Map<Name, Part>()
     count = between(edit rng, 1, 6)
@@ -228,7 +260,8 @@ test "plans and refusals agree with the model" {
     var listed = model.parts.map((_, part) => part.element)
     rng.shuffle(edit listed)
     progress = Map.of_pairs(model.parts.map((name, part) => (name, part.progress)))
-    plan = Plan.of(Flow.of(model.output, listed, progress), cut) catch Refusal(refusal) {
+    shot = Flow.of(model.output, listed, progress)
+    plan = Plan.of(shot, cut) catch Refusal(refusal) {
       :shortage(shortage) = refusal else panic("these shots are far below the quota")
       check_shortage(model, cut, shortage)
       refused += 1
@@ -238,8 +271,24 @@ test "plans and refusals agree with the model" {
     check_plan(model, cut, plan)
     if plan.free_extension.cut != cut { extended += 1 }
     if not plan.departments.is_empty() { owing += 1 }
+    for department in department_names {
+      expect plans.owed_by(department, shot, cut) == (plan.departments.get(department) else Owed {})
+    }
+
+    // It may be longer than the saved cut, shorter, or elsewhere.
+    first = between(edit rng, -10, 6)
+    proposed = Cut { first, last: between(edit rng, first, 10) }
+    preview = Preview.of(shot, cut, proposed) catch Refusal(refusal) {
+      :shortage(shortage) = refusal else panic("these shots are far below the quota")
+      check_shortage(model, proposed, shortage)
+      unquoted += 1
+      continue
+    }
+
+    check_preview(model, plan, proposed, preview)
+    if not preview.new_work.is_empty() and preview.new_work != preview.departments { quoted += 1 }
   }
 
   // The random shots reach each kind of answer.
-  expect refused > 200 and extended > 200 and owing > 200
+  expect refused > 200 and extended > 200 and owing > 200 and quoted > 100 and unquoted > 50
 }
