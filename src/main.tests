@@ -8,6 +8,8 @@ import server/scenarios {
   Reply, TestClient, anonymous, as_user, becomes_true, day, kill, start, wait,
 }
 import server/test_db
+import ./history
+import ./model
 import ./samples { explosion }
 
 with scenarios
@@ -340,6 +342,45 @@ test "a department sees what it owes on each of its shots, a page at a time" {
       == `[{"shot":"crash","count":6,"missing":{"smoke":"1000-1005"}}]`
     expect ann.get("/departments/roto/owed").json_at("items") == "[]"
   })
+}
+
+fn run_history(seed: u64, steps: Int) -> Set<Text> {
+  artists = model.department_names.map(department => add_artist(department, department))
+  history.run(history.Staff { coordinator: admin(), artists }, seed, steps)
+}
+
+test "after each of a long run of changes, what's saved agrees with the model" {
+  set_time_limit(5m)
+  with_server(() => {
+    happened = run_history(1, 800)
+    for kind in [
+      "add saved",
+      "add shortage",
+      "cut saved",
+      "cut shortage",
+      "delete",
+      "restart",
+      "preview",
+      "preview shortage",
+      "deliver saved",
+      "deliver forbidden",
+      "deliver impossible_frames",
+      "deliver not_a_simulation",
+      "revise saved",
+      "revise has_work",
+      "revise shortage",
+      "revise unknown_element",
+      "withdraw saved",
+      "withdraw forbidden",
+    ] {
+      expect happened.has(kind)
+    }
+  })
+}
+
+test "so it does after each of a short run, from any seed" (seed: u64) {
+  set_time_limit(5m)
+  with_server(() => { _ = run_history(seed, 20) })
 }
 
 fn set_up_artist(name: Str) -> Customer {

@@ -13,10 +13,10 @@ import ./tracing { Cut }
 // ## The model
 
 // A frame of an element.
-type Item = (Text, Int)
+pub type Item = (Text, Int)
 
-data Part { element: Element, progress: Progress }
-data Model { output: Name, parts: Map<Name, Part> }
+pub data Part { element: Element, progress: Progress }
+pub data Model { output: Name, parts: Map<Name, Part> }
 
 fn has(set: Frames, frame: Int) -> Bool { set.spans.any(span => span.first <= frame <= span.last) }
 
@@ -36,7 +36,7 @@ fn read_through(link: Link, frame: Int) -> List<Item> {
   items
 }
 
-fn Model.exists(self, item: Item) -> Bool {
+pub fn Model.exists(self, item: Item) -> Bool {
   match @parts[item.0].element {
     :plate(plate) => has(plate.filmed, item.1)
     :render(_) => true
@@ -73,7 +73,7 @@ fn Model.required(self, first: Int, last: Int) -> Set<Item> {
   seen
 }
 
-fn Model.department(self, name: Str) -> Text? {
+pub fn Model.department(self, name: Str) -> Text? {
   match @parts[name].element {
     :plate(plate) => plate.department
     :render(render) => render.department
@@ -82,7 +82,7 @@ fn Model.department(self, name: Str) -> Text? {
 }
 
 // Each missing frame with its department, or none if the cut can't be made.
-fn Model.owed(self, first: Int, last: Int) -> Set<(Text, Item)>? {
+pub fn Model.owed(self, first: Int, last: Int) -> Set<(Text, Item)>? {
   var owed = Set<(Text, Item)>()
   for item in @required(first, last) {
     if not @exists(item) { return none }
@@ -97,9 +97,9 @@ fn Model.owed(self, first: Int, last: Int) -> Set<(Text, Item)>? {
 
 // ## Random shots
 
-const department_names: List<Name> = ["d0", "d1", "d2"]
+pub const department_names: List<Name> = ["d0", "d1", "d2"]
 
-fn between(edit rng: random.Rng, low: Int, high: Int) -> Int { low + rng.below(high - low + 1) }
+pub fn between(edit rng: random.Rng, low: Int, high: Int) -> Int { low + rng.below(high - low + 1) }
 
 // Most of the frames from `low` to `high`.
 fn most_frames(edit rng: random.Rng, low: Int, high: Int) -> Frames {
@@ -133,7 +133,7 @@ fn random_link(edit rng: random.Rng, from: Name) -> Link {
 }
 
 // Its inputs are among the elements with lower numbers.
-fn random_part(edit rng: random.Rng, number: Int) -> Part {
+pub fn random_part(edit rng: random.Rng, number: Int) -> Part {
   name: Name = "e{number}"
   department = department_names[rng.below(3)]
   var inputs = List<Link>(), progress = Progress {}
@@ -166,7 +166,7 @@ fn random_part(edit rng: random.Rng, number: Int) -> Part {
 
 // ## The comparison
 
-fn items_of(name: Str, set: Frames) -> List<Item> {
+pub fn items_of(name: Str, set: Frames) -> List<Item> {
   var items = List<Item>()
   for span in set.spans {
     for frame in span.first..=span.last { items.push((name, frame)) }
@@ -176,7 +176,7 @@ fn items_of(name: Str, set: Frames) -> List<Item> {
 }
 
 // Each missing frame with its department. The counts have to match, and nothing may be empty.
-fn frames_owed(departments: Map<Name, Owed>) -> Set<(Text, Item)> {
+pub fn frames_owed(departments: Map<Name, Owed>) -> Set<(Text, Item)> {
   var owed = Set<(Text, Item)>()
   for department, debt in departments {
     items = debt.missing.map((name, missing) => items_of(name, missing)).flat_map(each => each)
@@ -200,7 +200,7 @@ fn check_elements(model: Model, cut: Cut, elements: Map<Name, ElementPlan>) {
   expect required == model.required(cut.first, cut.last)
 }
 
-fn check_plan(model: Model, cut: Cut, plan: Plan) {
+pub fn check_plan(model: Model, cut: Cut, plan: Plan) {
   expect plan.cut == cut
   check_elements(model, cut, plan.elements)
   owed = frames_owed(plan.departments)
@@ -215,7 +215,7 @@ fn check_plan(model: Model, cut: Cut, plan: Plan) {
 }
 
 // `saved` is the saved cut's plan, which has been checked.
-fn check_preview(model: Model, saved: Plan, proposed: Cut, preview: Preview) {
+pub fn check_preview(model: Model, saved: Plan, proposed: Cut, preview: Preview) {
   expect preview.cut == proposed and preview.free_extension == saved.free_extension
   check_elements(model, proposed, preview.elements)
   owed = frames_owed(preview.departments)
@@ -223,7 +223,7 @@ fn check_preview(model: Model, saved: Plan, proposed: Cut, preview: Preview) {
   expect frames_owed(preview.new_work) == owed.difference(frames_owed(saved.departments))
 }
 
-fn check_shortage(model: Model, cut: Cut, shortage: plans.Shortage) {
+pub fn check_shortage(model: Model, cut: Cut, shortage: plans.Shortage) {
   is_plate = model.parts[shortage.element].element is :plate(_)
   expect shortage.reason == if is_plate { :never_filmed } else { :before_simulation_start }
 

@@ -1,0 +1,275 @@
+// Sends the server a random run of changes, and after each one compares all that it has saved with
+// a model, which keeps every delivered frame in a plain set.
+import json { Json }
+import random
+import server/scenarios { Reply, TestClient, kill, start }
+import ./elements { Element, Progress }
+import ./frames { Frames, Span }
+import ./model { Item, Model, Part, between, department_names }
+import ./names { Name }
+import ./plans { ChainStep, Owed, Plan, Preview, Reason, Shortage }
+import ./shots { Definition }
+import ./tracing { Cut }
+
+// ## The model
+// Like model.tests, it mustn't call the code that it checks.
+
+data Saved { definition: Definition, delivered: Set<Item> = Set(), states: Set<Item> = Set() }
+
+fn frames_in(items: Set<Item>, name: Str) -> Frames {
+  Frames.of(items.filter(item => item.0 == name).map(item => Span { first: item.1, last: item.1 }))
+}
+
+fn Saved.as_model(self) -> Model {
+  parts = Map.of(@definition.elements, element => {
+    name = element.name()
+    progress = Progress {
+      delivered: frames_in(@delivered, name),
+      saved_states: frames_in(@states, name),
+    }
+
+    (name, Part { element, progress })
+  })
+
+  Model { output: @definition.output, parts }
+}
+
+fn Saved.can_make(self, cut: Cut) -> Bool { @as_model().owed(cut.first, cut.last) is not none }
+
+// The code with which this shot is refused, if it is. A shortage has several, so it's "shortage".
+fn Saved.flaw(self) -> Text? {
+  names = @definition.elements.map(element => element.name())
+  if @delivered.union(@states).any(item => not names.any(name => name == item.0)) {
+    return "has_work"
+  }
+
+  if not names.has(@definition.output)
+      or @definition.elements.any(
+        element => element.inputs().any(link => not names.has(link.from))
+      ) {
+    return "unknown_element"
+  }
+
+  if not @can_make(@definition.cut) { return "shortage" }
+  none
+}
+
+// ## Random changes
+
+fn random_cut(edit rng: random.Rng) -> Cut {
+  first = between(edit rng, -8, 4)
+  Cut { first, last: first + rng.below(8) }
+}
+
+fn random_frames(edit rng: random.Rng, longest: Int) -> Frames {
+  first = between(edit rng, -14, 8)
+  Frames.between(first, first + rng.below(longest))
+}
+
+fn random_element(edit rng: random.Rng, number: Int) -> Element {
+  model.random_part(edit rng, number).element
+}
+
+// Element "e3" only reads those with lower numbers, so no revision makes a cycle.
+fn revise(edit rng: random.Rng, edit definition: Definition) {
+  var elements: List<Element> = copy definition.elements
+  at = rng.below(elements.size)
+  department = department_names[rng.below(3)]
+  match rng.below(6) {
+    0 => rng.shuffle(edit elements)
+    1 => match edit elements[at] {
+      :plate(plate) => plate.department = if rng.below(2) == 0 { department } else { none }
+      :render(render) => render.department = department
+      :simulation(simulation) => simulation.department = department
+    }
+    2 => for edit element in elements {
+      if edit element is :simulation(simulation) { simulation.start = between(edit rng, -20, 0) }
+    }
+    3 => if elements.size > 1 { elements.remove(at) }
+    4 => definition.output = elements[at].name()
+    else => {
+      // It's new, or takes the place of one that may be of another kind.
+      fresh = random_element(edit rng, rng.below(5))
+      elements.retain(element => element.name() != fresh.name())
+      elements.insert(rng.below(elements.size + 1), fresh)
+    }
+  }
+
+  definition.elements = elements
+}
+
+// ## The comparison
+
+// `artists` has one for each of `department_names`.
+pub data Staff { coordinator: TestClient, artists: List<TestClient> }
+
+data Refused is Json { code: Reason, element: Name, frames: Frames, chain: List<ChainStep> }
+data Listed is Json { shot: Name, count: Int, missing: Map<Name, Frames> }
+data Page is Json { items: List<Listed> }
+
+fn check_shortage(saved: Saved, cut: Cut, reply: Reply) {
+  expect reply.status() == 422
+  Refused { code, element, frames, chain } = json.decode<Refused>(reply.body)
+  model.check_shortage(saved.as_model(), cut, Shortage { reason: code, element, frames, chain })
+}
+
+// `reply` is to a change that would leave the shot as `wanted`. Returns how it ended.
+fn settle(edit shots: Map<Name, Saved>, wanted: Saved, reply: Reply) -> Text {
+  cut = wanted.definition.cut
+  if wanted.flaw() is some(flaw) {
+    if flaw == "shortage" {
+      check_shortage(wanted, cut, reply)
+    } else {
+      expect reply.status() == 422 and reply.text_at("code") == flaw
+    }
+
+    return flaw
+  }
+
+  expect reply.status() == if shots.has(wanted.definition.name) { 200 } else { 201 }
+  model.check_plan(wanted.as_model(), cut, json.decode<Plan>(reply.body))
+  shots[wanted.definition.name] = wanted
+  "saved"
+}
+
+fn send_work(
+  edit rng: random.Rng,
+  staff: Staff,
+  edit shots: Map<Name, Saved>,
+  name: Name,
+  is_delivery: Bool,
+) -> Text {
+  var saved = copy shots[name]
+  element = saved.definition.elements[rng.below(saved.definition.elements.size)]
+  frames = random_frames(edit rng, if is_delivery { 12 } else { 30 })
+  has_states = rng.below(if element is :simulation(_) { 2 } else { 8 }) == 0
+  states = if has_states {
+    random_frames(edit rng, if is_delivery { 2 } else { 30 })
+  } else {
+    Frames.empty()
+  }
+
+  artist = rng.below(10)
+  reply = (staff.artists.get(artist) else staff.coordinator).post(
+    "/shots/{name}/elements/{element.name()}/{if is_delivery { "deliveries" } else { "withdrawals" }}",
+    json.object().put("frames", "{frames}").put("saved_states", "{states}").finish(),
+  )
+
+  known = saved.as_model()
+  if department_names.get(artist) is some(own) and known.department(element.name()) != Text(own) {
+    expect reply.status() == 403
+    return "forbidden"
+  }
+
+  frame_items = Set.of(model.items_of(element.name(), frames))
+  state_items = Set.of(model.items_of(element.name(), states))
+  if not is_delivery {
+    saved.delivered = saved.delivered.difference(frame_items)
+    saved.states = saved.states.difference(state_items)
+  } else if has_states and element is not :simulation(_) {
+    expect reply.text_at("code") == "not_a_simulation"
+    return "not_a_simulation"
+  } else if frame_items.union(state_items).any(item => not known.exists(item)) {
+    expect reply.text_at("code") == "impossible_frames"
+    return "impossible_frames"
+  } else {
+    saved.delivered.add_all(frame_items)
+    saved.states.add_all(state_items)
+  }
+
+  settle(edit shots, saved, reply)
+}
+
+// Does one thing to a shot, on the server and in the model, and says what it was and how it ended.
+fn act(edit rng: random.Rng, staff: Staff, edit shots: Map<Name, Saved>, name: Name) -> Text {
+  var saved = copy shots.get(name) else {
+    elements = List.filled_by(4, number => random_element(edit rng, number))
+    definition = Definition { name, cut: random_cut(edit rng), output: "e3", elements }
+    reply = staff.coordinator.post("/shots", json.encode(definition))
+    return "add " + settle(edit shots, Saved { definition }, reply)
+  }
+
+  match rng.below(50) {
+    0..=14 => "deliver " + send_work(edit rng, staff, edit shots, name, true)
+    15..=22 => "withdraw " + send_work(edit rng, staff, edit shots, name, false)
+    23..=38 => {
+      revise(edit rng, edit saved.definition)
+      body = json.object()
+        .put("output", saved.definition.output)
+        .put("elements", saved.definition.elements)
+      reply = staff.coordinator.put("/shots/{name}/elements", body.finish())
+      "revise " + settle(edit shots, saved, reply)
+    }
+    39..=43 => {
+      saved.definition.cut = random_cut(edit rng)
+      reply = staff.coordinator.put("/shots/{name}/cut", json.encode(saved.definition.cut))
+      "cut " + settle(edit shots, saved, reply)
+    }
+    44..=47 => preview(staff.artists[0], saved, random_cut(edit rng))
+    48 => {
+      expect staff.coordinator.delete("/shots/{name}").status() == 204
+      _ = shots.swap_remove(name)
+      "delete"
+    }
+    else => {
+      kill()
+      start([])
+      "restart"
+    }
+  }
+}
+
+fn preview(reader: TestClient, saved: Saved, cut: Cut) -> Text {
+  path = "/shots/{saved.definition.name}"
+  reply = reader.get("{path}/preview?first={cut.first}&last={cut.last}")
+  if not saved.can_make(cut) {
+    check_shortage(saved, cut, reply)
+    return "preview shortage"
+  }
+
+  plan = json.decode<Plan>(reader.get("{path}/plan").body)
+  model.check_preview(saved.as_model(), plan, cut, json.decode<Preview>(reply.body))
+  "preview"
+}
+
+// They have the same element names, so that a change to the wrong shot's rows would show.
+const shot_names: List<Name> = ["a", "b"]
+
+fn check_saved(reader: TestClient, shots: Map<Name, Saved>) {
+  var plans = Map<Name, Plan>()
+  for name in shot_names {
+    shown = reader.get("/shots/{name}")
+    saved = shots.get(name) else {
+      expect shown.status() == 404
+      continue
+    }
+
+    expect json.decode<Definition>(shown.body) == saved.definition
+    plans[name] = json.decode<Plan>(reader.get("/shots/{name}/plan").body)
+    model.check_plan(saved.as_model(), saved.definition.cut, plans[name])
+  }
+
+  for department in department_names {
+    var expected = List<Listed>()
+    for name, plan in plans {
+      known = shots[name].as_model()
+      if not known.parts.any((part, _) => known.department(part) == Text(department)) { continue }
+      owed = plan.departments.get(department) else Owed {}
+      expected.push(Listed { shot: name, count: owed.count, missing: owed.missing })
+    }
+
+    expect json.decode<Page>(reader.get("/departments/{department}/owed").body).items == expected
+  }
+}
+
+// Returns each kind of thing that happened, such as "revise has_work".
+pub fn run(staff: Staff, seed: u64, steps: Int) -> Set<Text> {
+  var rng = random.new(seed), shots = Map<Name, Saved>(), happened = Set<Text>()
+  for _ in 0..steps {
+    name = shot_names[rng.below(2)]
+    happened.add(act(edit rng, staff, edit shots, name))
+    check_saved(staff.artists[0], shots)
+  }
+
+  happened
+}
