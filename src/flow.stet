@@ -28,6 +28,59 @@ pub type Flow { pub readonly nodes: List<Node> }
   where every at, node in nodes {
     every use in node.used_by { use.user < at }
   }
+  claim have_own_names(@nodes)
+
+pub spec fn have_own_names(nodes: [Node]) -> Bool {
+  opaque
+  every j in 0..nodes.size {
+    every i in 0..j { nodes[i].element.name() != nodes[j].element.name() }
+  }
+}
+
+// Whether the nodes are the elements, each with its own progress, and just the output is marked.
+pub spec fn Flow.has_elements(
+  self,
+  output: Name,
+  all: [Element],
+  progress: Map<Name, Progress>,
+) -> Bool {
+  @nodes.size == all.size
+    and (every element in all {
+      any node in @nodes { node.element == element }
+    })
+    and (any node in @nodes { node.is_output })
+    and every node in @nodes {
+      all.has(node.element)
+        and node.progress == (progress.get(node.element.name()) else Progress {})
+        and node.is_output == (node.element.name() == output)
+    }
+}
+
+// Whether each input of each element is a use of the node that it names.
+pub spec fn Flow.has_every_link(self) -> Bool {
+  every user, reader in @nodes {
+    every link in reader.element.inputs() {
+      any node in @nodes {
+        node.element.name() == link.from and is_used(node, user, link)
+      }
+    }
+  }
+}
+
+pub spec fn is_used(node: Node, user: Int, link: Link) -> Bool {
+  any use in node.used_by { use.user == user and use.link == link }
+}
+
+// Whether each use of a node is an input of its user, and names that node.
+pub spec fn has_only_links(nodes: [Node]) -> Bool {
+  every node in nodes {
+    every use in node.used_by {
+      use.user < nodes.size
+        and nodes[use.user].element.inputs().has(use.link)
+        and use.link.from == node.element.name()
+    }
+  }
+}
 
 // Why some elements don't make a shot.
 pub type Flaw =
@@ -35,10 +88,45 @@ pub type Flaw =
   | unknown_element(Name)  // It's named as the output or as an input.
   | cycle(List<Name>)
 
+pub spec fn is_named(all: [Element], name: Name) -> Bool {
+  any element in all { element.name() == name }
+}
+
+// Whether the elements really have this flaw. A cycle is the graph library's word, and is only
+// tested.
+pub spec fn Flaw.is_in(self, output: Name, all: [Element]) -> Bool {
+  match self {
+    :duplicate_element(name) => any j in 0..all.size {
+      any i in 0..j { all[i].name() == name and all[j].name() == name }
+    }
+    :unknown_element(name) => not is_named(all, name)
+      and (name == output or any element in all {
+        any link in element.inputs() { link.from == name }
+      })
+    :cycle(_) => true
+  }
+}
+
 // An element that has no entry in `progress` has had no work done.
 pub fn Flow.of(output: Name, all: [Element], progress: Map<Name, Progress>) -> Flow {
+  claim if succeeds { result.has_elements(output, all, progress) }
+  claim if succeeds { result.has_every_link() and has_only_links(result.nodes) }
+  claim if fails Flaw(flaw) { flaw.is_in(output, all) }
+
   var nodes = List<Node>(), positions = Map<Name, Size>()
-  for element in users_first(all) {
+  ordered = users_first(all)
+  for at, element in ordered {
+    invariant nodes.size == at
+    invariant every i, node in nodes {
+      node.element == ordered[i]
+        and node.used_by.size == 0
+        and node.progress == (progress.get(node.element.name()) else Progress {})
+        and node.is_output == (node.element.name() == output)
+    }
+
+    invariant every i in 0..at { positions.get(ordered[i].name()) == i }
+    invariant every name, i in positions { i < at and ordered[i].name() == name }
+
     name = element.name()
     positions[name] = nodes.size
     nodes.push(Node {
@@ -50,24 +138,90 @@ pub fn Flow.of(output: Name, all: [Element], progress: Map<Name, Progress>) -> F
   }
 
   if not positions.has(output) { fail Flaw.unknown_element(output) }
-  for element in all {
-    user = positions[element.name()]
-    for link in element.inputs() { nodes[positions[link.from]].used_by.push(Use { user, link }) }
+  spec unlinked = nodes
+  for done, element in all {
+    invariant differ_only_in_uses(unlinked, nodes) and has_only_links(nodes)
+    invariant every linked in all[..done] {
+      has_links_of(nodes, positions, positions[linked.name()], linked.inputs())
+    }
+
+    add_uses(edit nodes, positions, positions[element.name()], element.inputs())
   }
 
   Flow { nodes }
 }
 
+spec fn differ_only_in_uses(before: [Node], after: [Node]) -> Bool {
+  before.size == after.size and every at, node in after {
+    node.element == before[at].element
+      and node.progress == before[at].progress
+      and node.is_output == before[at].is_output
+  }
+}
+
+spec fn has_links_of(nodes: [Node], positions: Map<Name, Size>, user: Int, links: [Link]) -> Bool {
+  every link in links {
+    positions.get(link.from) is some(at) and at < nodes.size and is_used(nodes[at], user, link)
+  }
+}
+
+// Adds the `links` of the node at `user` to the nodes that they read.
+fn add_uses(edit nodes: List<Node>, positions: Map<Name, Size>, user: Size, links: [Link]) {
+  proved require user < nodes.size and links == nodes[user].element.inputs()
+  proved require every name, at in positions {
+    at < nodes.size and nodes[at].element.name() == name
+  }
+
+  proved require has_only_links(nodes)
+  claim differ_only_in_uses(old nodes, nodes) and has_only_links(nodes)
+  claim every at, node in old nodes { node.used_by.is_prefix_of(nodes[at].used_by) }
+  claim has_links_of(nodes, positions, user, links)
+
+  for done, link in links {
+    invariant differ_only_in_uses(old nodes, nodes) and has_only_links(nodes)
+    invariant every at, node in old nodes { node.used_by.is_prefix_of(nodes[at].used_by) }
+    invariant has_links_of(nodes, positions, user, links[..done])
+
+    nodes[positions[link.from]].used_by.push(Use { user, link })
+  }
+}
+
 fn users_first(all: [Element]) -> List<Element> {
+  claim if succeeds { result.size == all.size }
+  claim if succeeds {
+    every element in all { result.has(element) }
+  }
+
+  claim if succeeds {
+    every element in result { all.has(element) }
+  }
+
+  claim if succeeds {
+    every j in 0..result.size {
+      every i in 0..j { result[i].name() != result[j].name() }
+    }
+  }
+
+  claim every output: Name {
+    if fails Flaw(flaw) { flaw.is_in(output, all) }
+  }
+
   var positions = Map<Name, Size>()
   for at, element in all {
+    invariant every name, i in positions { i < at and all[i].name() == name }
+    invariant every i in 0..at { positions.get(all[i].name()) == i }
+
     if positions.has(element.name()) { fail Flaw.duplicate_element(element.name()) }
     positions[element.name()] = at
   }
 
   var inputs = graph.Graph.new()
-  for element in all {
+  for at, element in all {
+    invariant inputs.node_count == at
+
     for link in element.inputs() {
+      invariant inputs.node_count == at
+
       inputs.add(positions.get(link.from) else fail Flaw.unknown_element(link.from))
     }
 
@@ -76,6 +230,12 @@ fn users_first(all: [Element]) -> List<Element> {
 
   inputs_first = inputs.reverse_toposort() catch cycle {
     fail Flaw.cycle(cycle.nodes.map(at => all[at].name()))
+  }
+
+  prove every n in 0..all.size { inputs_first.has(u32(n)) }
+  proof pigeonhole(range_list(0, all.size), n => u32.wrap(n), inputs_first)
+  prove every j in 0..all.size {
+    every i in 0..j { inputs_first[i] != inputs_first[j] }
   }
 
   inputs_first.reversed().map(at => all[at])
