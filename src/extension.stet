@@ -27,6 +27,19 @@ pub spec fn is_too_long(shot: Flow, before: [Frames], cut: Cut) -> Bool {
   }
 }
 
+// Whether `found` is a free extension of `cut`, and nothing longer is free, unless one more frame
+// would have been over the quota.
+pub spec fn is_longest_free(shot: Flow, cut: Cut, before: [Frames], found: Cut) -> Bool {
+  found.includes(cut) and is_free(shot, before, found) and every longer: Cut {
+    if longer.includes(found) and is_free(shot, before, longer) {
+      (longer.last == found.last
+          or tracing.is_over_quota(shot, Cut { first: cut.first, last: found.last + 1 }))
+        and (longer.first == found.first
+          or tracing.is_over_quota(shot, Cut { first: found.first - 1, last: found.last }))
+    }
+  }
+}
+
 pub type End = head | tail
 
 // How many frames can be added at this end before frame numbers run out.
@@ -49,23 +62,14 @@ fn extended(cut: Cut, end: End, count: Int) -> Cut {
 // The longest cut that includes `cut` and adds nothing to the frames that it has `required`.
 pub fn longest_free(shot: Flow, cut: Cut, required: [Frames]) -> Cut {
   proved require tracing.is_solution(shot, cut, required)
-  claim result.includes(cut) and is_free(shot, required, result)
-
-  // Nothing longer is free, unless one more frame would have been over the quota.
-  claim every longer: Cut {
-    if longer.includes(result) and longer.last > result.last and is_free(shot, required, longer) {
-      tracing.follow(shot, Cut { first: cut.first, last: result.last + 1 }).outcome is :too_large
-    }
-  }
-
-  claim every longer: Cut {
-    if longer.includes(result) and longer.first < result.first and is_free(shot, required, longer) {
-      tracing.follow(shot, Cut { first: result.first - 1, last: result.last }).outcome is :too_large
-    }
-  }
+  claim is_longest_free(shot, cut, required, result)
 
   // The ends only affect each other through the quota, which the two have to fit in together.
   stretch(shot, required, stretch(shot, required, cut, :tail), :head)
+}
+
+spec fn is_ruled_out(shot: Flow, before: [Frames], cut: Cut) -> Bool {
+  is_too_long(shot, before, cut) or tracing.is_over_quota(shot, cut)
 }
 
 // A longer cut never requires less, so this doubles the extension until it costs, and then bisects.
@@ -73,13 +77,13 @@ fn stretch(shot: Flow, before: [Frames], cut: Cut, end: End) -> Cut {
   proved require is_free(shot, before, cut)
   claim is_free(shot, before, result) and result.includes(cut)
   claim if end is :head { result.last == cut.last } else { result.first == cut.first }
-  claim if room(result, end) > 0 { not fits(shot, before, extended(result, end, 1)) }
+  claim if room(result, end) > 0 { is_ruled_out(shot, before, extended(result, end, 1)) }
 
   var free = 0, costly = room(cut, end) + 1
   while costly - free > 1 {
     // The answer is at least `free`, and less than `costly`.
     invariant is_free(shot, before, extended(cut, end, free))
-    invariant costly > room(cut, end) or not fits(shot, before, extended(cut, end, costly))
+    invariant costly > room(cut, end) or is_ruled_out(shot, before, extended(cut, end, costly))
 
     tried = min(2 * free + 1, (free + costly) / 2)
     if fits(shot, before, extended(cut, end, tried)) { free = tried } else { costly = tried }
@@ -92,7 +96,7 @@ fn stretch(shot: Flow, before: [Frames], cut: Cut, end: End) -> Cut {
 fn fits(shot: Flow, before: [Frames], cut: Cut) -> Bool {
   require before.size == shot.nodes.size
   claim if result { is_free(shot, before, cut) }
-  claim result or is_too_long(shot, before, cut) or tracing.follow(shot, cut).outcome is :too_large
+  claim result or is_ruled_out(shot, before, cut)
 
   traced = tracing.follow(shot, cut)
   match traced.outcome {

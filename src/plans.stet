@@ -44,7 +44,129 @@ pub data Shortage { reason: Reason, element: Name, frames: Frames, chain: List<C
 // Why a cut has no plan.
 pub type Refusal = shortage(Shortage) | too_large
 
+// ## What a reply says
+// In each of these, `required` has a set for each node.
+
+// Whether the element is the department's, and requires this frame, which is undone.
+pub spec fn is_owed(
+  shot: Flow,
+  required: [Frames],
+  department: Name,
+  element: Name,
+  frame: Int,
+) -> Bool {
+  any at, node in shot.nodes {
+    node.element.name() == element
+      and node.element.department() == department
+      and at < required.size
+      and required[at].holds(frame)
+      and node.is_undone(frame)
+  }
+}
+
+pub spec fn Owed.lists(self, element: Name, frame: Int) -> Bool {
+  @missing.get(element) is some(missing) and missing.holds(frame)
+}
+
+pub spec fn Owed.adds_up(self) -> Bool {
+  @count == @missing.values().sum(missing => missing.frame_count())
+}
+
+pub spec fn lists(
+  departments: Map<Name, Owed>,
+  department: Name,
+  element: Name,
+  frame: Int,
+) -> Bool {
+  departments.get(department) is some(owed) and owed.lists(element, frame)
+}
+
+// Whether `departments` lists exactly what's owed, under the right names and with the right counts.
+pub spec fn shows_owed(departments: Map<Name, Owed>, shot: Flow, required: [Frames]) -> Bool {
+  (every _, owed in departments { owed.adds_up() }) and every department: Name {
+    every element: Name {
+      every frame: Int {
+        lists(departments, department, element, frame)
+          == is_owed(shot, required, department, element, frame)
+      }
+    }
+  }
+}
+
+pub spec fn shows_elements(
+  elements: Map<Name, ElementPlan>,
+  shot: Flow,
+  required: [Frames],
+) -> Bool {
+  elements.size == shot.nodes.size == required.size and every at, node in shot.nodes {
+    elements.get(node.element.name()) is some(shown)
+      and shown.required == required[at]
+      and shown.delivered == node.progress.delivered
+      and shown.saved_states == node.progress.saved_states
+  }
+}
+
+pub spec fn Extension.is_right(self, shot: Flow, cut: Cut, required: [Frames]) -> Bool {
+  extension.is_longest_free(shot, cut, required, @cut)
+    and @cut.first == cut.first - @head
+    and @cut.last == cut.last + @tail
+}
+
+pub spec fn Plan.is_right(self, shot: Flow, cut: Cut) -> Bool {
+  @cut == cut and any required: List<Frames> {
+    tracing.is_solution(shot, cut, required)
+      and shows_owed(@departments, shot, required)
+      and shows_elements(@elements, shot, required)
+      and @free_extension.is_right(shot, cut, required)
+  }
+}
+
+// Whether `new_work` has exactly the frames that are owed `after` and weren't `before`.
+pub spec fn shows_new_work(
+  new_work: Map<Name, Owed>,
+  shot: Flow,
+  before: [Frames],
+  after: [Frames],
+) -> Bool {
+  (every _, owed in new_work { owed.adds_up() }) and every department: Name {
+    every element: Name {
+      every frame: Int {
+        lists(new_work, department, element, frame)
+          == (is_owed(shot, after, department, element, frame)
+            and not is_owed(shot, before, department, element, frame))
+      }
+    }
+  }
+}
+
+pub spec fn Preview.is_right(self, shot: Flow, saved: Cut, proposed: Cut) -> Bool {
+  @cut == proposed and any before: List<Frames> {
+    any after: List<Frames> {
+      tracing.is_solution(shot, saved, before)
+        and tracing.is_solution(shot, proposed, after)
+        and shows_new_work(@new_work, shot, before, after)
+        and shows_owed(@departments, shot, after)
+        and shows_elements(@elements, shot, after)
+        and @free_extension.is_right(shot, saved, before)
+    }
+  }
+}
+
+pub spec fn Owed.is_right(self, department: Name, shot: Flow, cut: Cut) -> Bool {
+  @adds_up() and any required: List<Frames> {
+    tracing.is_solution(shot, cut, required) and every element: Name {
+      every frame: Int {
+        @lists(element, frame) == is_owed(shot, required, department, element, frame)
+      }
+    }
+  }
+}
+
+// ## Planning
+
 pub fn Plan.of(shot: Flow, cut: Cut) -> Plan {
+  claim if succeeds { result.is_right(shot, cut) }
+
   required = required_for(shot, cut)
   Plan {
     cut,
@@ -55,14 +177,13 @@ pub fn Plan.of(shot: Flow, cut: Cut) -> Plan {
 }
 
 pub fn Preview.of(shot: Flow, saved: Cut, proposed: Cut) -> Preview {
+  claim if succeeds { result.is_right(shot, saved, proposed) }
+
   before = required_for(shot, saved)
   after = required_for(shot, proposed)
   Preview {
     cut: proposed,
-    new_work: owed_by_department(
-      shot,
-      List.filled_by(after.size, at => after[at].minus(before[at])),
-    ),
+    new_work: new_work(shot, before, after),
     departments: owed_by_department(shot, after),
     free_extension: free_extension(shot, saved, before),
     elements: element_plans(shot, after),
@@ -70,6 +191,8 @@ pub fn Preview.of(shot: Flow, saved: Cut, proposed: Cut) -> Preview {
 }
 
 pub fn owed_by(department: Name, shot: Flow, cut: Cut) -> Owed {
+  claim if succeeds { result.is_right(department, shot, cut) }
+
   owed_by_department(shot, required_for(shot, cut)).get(department) else Owed {}
 }
 
@@ -107,8 +230,24 @@ fn reason_for(element: Element, lacked: Int) -> Reason {
 }
 
 fn owed_by_department(shot: Flow, required: [Frames]) -> Map<Name, Owed> {
+  claim shows_owed(result, shot, required)
+
   var departments = Map<Name, Owed>()
   for at, node in shot.nodes {
+    invariant every _, owed in departments { owed.adds_up() }
+    invariant every _, owed in departments {
+      every later in shot.nodes[at..] { not owed.missing.has(later.element.name()) }
+    }
+
+    invariant every department: Name {
+      every element: Name {
+        every frame: Int {
+          lists(departments, department, element, frame)
+            == is_owed(shot, required[..min(at, required.size)], department, element, frame)
+        }
+      }
+    }
+
     department = node.element.department() else continue
     missing = node.missing(required[at])
     if missing.is_empty() { continue }
@@ -121,16 +260,36 @@ fn owed_by_department(shot: Flow, required: [Frames]) -> Map<Name, Owed> {
   departments
 }
 
+fn new_work(shot: Flow, before: [Frames], after: [Frames]) -> Map<Name, Owed> {
+  proved require before.size == after.size == shot.nodes.size
+  claim shows_new_work(result, shot, before, after)
+
+  owed_by_department(shot, List.filled_by(after.size, at => after[at].minus(before[at])))
+}
+
 fn free_extension(shot: Flow, cut: Cut, required: [Frames]) -> Extension {
   proved require tracing.is_solution(shot, cut, required)
+  claim result.is_right(shot, cut, required)
 
   longest = extension.longest_free(shot, cut, required)
   Extension { head: cut.first - longest.first, tail: longest.last - cut.last, cut: longest }
 }
 
 fn element_plans(shot: Flow, required: [Frames]) -> Map<Name, ElementPlan> {
+  proved require required.size == shot.nodes.size
+  claim shows_elements(result, shot, required)
+
   var by_name = Map<Name, ElementPlan>()
   for at, node in shot.nodes {
+    invariant by_name.size == at
+    invariant every later in shot.nodes[at..] { not by_name.has(later.element.name()) }
+    invariant every i in 0..at {
+      by_name.get(shot.nodes[i].element.name()) is some(shown)
+        and shown.required == required[i]
+        and shown.delivered == shot.nodes[i].progress.delivered
+        and shown.saved_states == shot.nodes[i].progress.saved_states
+    }
+
     by_name[node.element.name()] = ElementPlan {
       required: required[at],
       delivered: node.progress.delivered,

@@ -57,6 +57,15 @@ pub spec fn reads_of(nodes: [Node], required: [Frames]) -> Int {
   reads_of(nodes, required[..required.size - 1]) + last.frame_count() * node.element.inputs().size
 }
 
+// Whether the cut's exact frames, for some or all of the nodes, come to more than the quota.
+pub spec fn is_over_quota(shot: Flow, cut: Cut) -> Bool {
+  any required: List<Frames> {
+    required.size <= shot.nodes.size
+      and reads_of(shot.nodes, required) > max_reads
+      and every at, own in required { is_exact(shot.nodes[at], cut, required[..at], own) }
+  }
+}
+
 pub fn follow(shot: Flow, cut: Cut) -> Trace {
   claim result.required.size <= shot.nodes.size
   claim every at, own in result.required {
@@ -66,6 +75,7 @@ pub fn follow(shot: Flow, cut: Cut) -> Trace {
   // It only stops early for a reason that's true.
   claim if result.outcome is :complete { result.required.size == shot.nodes.size }
   claim (result.outcome is :too_large) == (reads_of(shot.nodes, result.required) > max_reads)
+  claim if result.outcome is :too_large { is_over_quota(shot, cut) }
   claim if result.outcome is :lacking(lacked) {
     result.required.size < shot.nodes.size and lacked.spans.size > 0 and every frame: Int {
       lacked.holds(frame)
