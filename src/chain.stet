@@ -24,25 +24,71 @@ pub spec fn is_in_cut(nodes: [Node], cut: Cut, step: Step) -> Bool {
   nodes.get(step.at) is some(node) and node.is_output and cut.first <= step.frame <= cut.last
 }
 
-// `required` is from a trace of `cut` that asked for `goal`.
+// Whether the steps start in the cut, end at `goal`, and are all true.
+pub spec fn explains(nodes: [Node], cut: Cut, steps: [Step], goal: Step) -> Bool {
+  steps.size > 0
+    and is_in_cut(nodes, cut, steps[0])
+    and steps[steps.size - 1] == goal
+    and every i in 1..steps.size { leads_to(nodes, steps[i - 1], steps[i]) }
+}
+
+// Whether the step's frame is needed directly, and not just as part of a run-up.
+spec fn is_asked(shot: Flow, cut: Cut, required: [Frames], step: Step) -> Bool {
+  step.at <= required.size
+    and step.at < shot.nodes.size
+    and tracing.is_asked(shot.nodes[step.at], cut, required, step.frame)
+}
+
+spec fn is_traced(required: [Frames], step: Step) -> Bool {
+  step.at < required.size and required[step.at].holds(step.frame)
+}
+
+// `required` is from a trace of `cut` that stopped at `goal`.
 pub fn to(shot: Flow, cut: Cut, required: [Frames], goal: Step) -> List<Step> {
-  claim result.size > 0 and is_in_cut(shot.nodes, cut, result[0])
-  claim every i in 1..result.size { leads_to(shot.nodes, result[i - 1], result[i]) }
-  claim result[result.size - 1] == goal
+  proved require tracing.is_exact_so_far(shot, cut, required)
+  proved require goal.at == required.size < shot.nodes.size
+  proved require tracing.is_asked(shot.nodes[goal.at], cut, required, goal.frame)
+  claim explains(shot.nodes, cut, result, goal)
+  claim never panics
+  claim terminates
 
   var steps: List<Step> = [goal]
   loop {
+    invariant steps.size > 0
+      and (is_asked(shot, cut, required, steps[0]) or is_traced(required, steps[0]))
+    invariant steps.size + stages_left(shot, cut, required, steps[0]) <= 2 * goal.at + 2
+    decreases stages_left(shot, cut, required, steps[0])
+
     step = steps[0]
     if shot.nodes[step.at].is_output and cut.first <= step.frame <= cut.last { return steps }
 
+    proof tracing.users_are_in_range(shot, cut, required, step.at)
+    prove every frame: Int {
+      tracing.is_asked(shot.nodes[step.at], cut, required, frame)
+        == tracing.is_asked(shot.nodes[step.at], cut, required[..step.at], frame)
+    }
+
+    prove is_asked(shot, cut, required, step)
+      or tracing.is_required(shot.nodes[step.at], cut, required, step.frame)
     cause = reader_of(shot, required, step) else end_of_run(shot, cut, required, step)
+    prove cause is not none
     steps.insert(0, cause else panic("a required frame is read by a user, or is part of a run-up"))
   }
 }
 
+// Each step goes to an earlier node, or from a run-up to the frame that it leads up to.
+spec fn stages_left(shot: Flow, cut: Cut, required: [Frames], step: Step) -> Int {
+  2 * step.at + if is_asked(shot, cut, required, step) { 0 } else { 1 }
+}
+
 // A required frame of a user that reads this one.
 fn reader_of(shot: Flow, required: [Frames], step: Step) -> Step? {
+  proved require step.at < shot.nodes.size and tracing.can_ask(shot.nodes[step.at], required)
   claim if result is some(reader) { leads_to(shot.nodes, reader, step) }
+  claim if result is some(reader) { reader.at < step.at and is_traced(required, reader) }
+  claim if result is none {
+    every use in shot.nodes[step.at].used_by { not use.link.needs(required[use.user], step.frame) }
+  }
 
   for use in shot.nodes[step.at].used_by {
     if first_to_read(use.link, required[use.user], step.frame) is some(frame) {
@@ -54,9 +100,13 @@ fn reader_of(shot: Flow, required: [Frames], step: Step) -> Step? {
 }
 
 fn first_to_read(link: Link, wanted: Frames, source: Int) -> Int? {
-  claim if result is some(frame) { link.reads(frame, source) }
+  proved require wanted.is_in_range()
+  claim never panics
+  claim if result is some(frame) { wanted.holds(frame) and link.reads(frame, source) }
+  claim if result is none { not link.needs(wanted, source) }
 
   for span in wanted.spans {
+    prove wanted.holds(span.first) and wanted.holds(span.last)
     for frame in span.first..=span.last {
       if link.window(frame) is some(window) and window.has(source) { return frame }
     }
@@ -67,7 +117,15 @@ fn first_to_read(link: Link, wanted: Frames, source: Int) -> Int? {
 
 // A later frame that's asked of a simulation, which it runs through this one to reach.
 fn end_of_run(shot: Flow, cut: Cut, required: [Frames], step: Step) -> Step? {
+  proved require step.at < shot.nodes.size and tracing.can_ask(shot.nodes[step.at], required)
   claim if result is some(later) { leads_to(shot.nodes, later, step) }
+  claim if result is some(later) {
+    later.at == step.at and tracing.is_asked(shot.nodes[step.at], cut, required, later.frame)
+  }
+
+  claim if result is none and tracing.is_required(shot.nodes[step.at], cut, required, step.frame) {
+    tracing.is_asked(shot.nodes[step.at], cut, required, step.frame)
+  }
 
   node = shot.nodes[step.at]
   :simulation(simulation) = node.element else return none

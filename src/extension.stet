@@ -103,7 +103,7 @@ fn fits(shot: Flow, before: [Frames], cut: Cut) -> Bool {
     :complete => {}
     :too_large => return false
     :lacking(lacked) => {
-      proof still_lacking(shot, before, cut, traced.required, lacked.spans[0].first)
+      proof tracing.still_lacking(shot, cut, traced.required, lacked.spans[0].first)
       return false
     }
   }
@@ -117,28 +117,6 @@ fn fits(shot: Flow, before: [Frames], cut: Cut) -> Bool {
   }
 
   true
-}
-
-// A frame that a cut lacks is lacked by every longer one.
-proof fn still_lacking(shot: Flow, before: [Frames], cut: Cut, required: [Frames], frame: Int) {
-  require required.size < shot.nodes.size
-  require every at, own in required { tracing.is_exact(shot.nodes[at], cut, required[..at], own) }
-  require tracing.is_asked(shot.nodes[required.size], cut, required, frame)
-  require not shot.nodes[required.size].element.can_supply(frame)
-  claim is_too_long(shot, before, cut)
-
-  prove every longer: Cut {
-    every after: List<Frames> {
-      if longer.includes(cut) and tracing.is_solution(shot, longer, after) {
-        tracing.is_asked(shot.nodes[required.size], longer, after[..required.size], frame)
-      }
-    }
-  } by {
-    tracing.longer_never_needs_less(shot, cut, required, longer, after)
-
-    // The longer cut asks for the frame too, so it has no solution.
-    tracing.asks_no_less(shot.nodes[required.size], cut, required, longer, after[..required.size])
-  }
 }
 
 // A frame that's new work for a cut is new work for every longer one.

@@ -28,7 +28,7 @@ pub type Flow { pub readonly nodes: List<Node> }
   where every at, node in nodes {
     every use in node.used_by { use.user < at }
   }
-  claim have_own_names(@nodes)
+  claim have_own_names(@nodes) and has_only_links(@nodes)
 
 pub spec fn have_own_names(nodes: [Node]) -> Bool {
   opaque
@@ -73,6 +73,7 @@ pub spec fn is_used(node: Node, user: Int, link: Link) -> Bool {
 
 // Whether each use of a node is an input of its user, and names that node.
 pub spec fn has_only_links(nodes: [Node]) -> Bool {
+  opaque
   every node in nodes {
     every use in node.used_by {
       use.user < nodes.size
@@ -110,7 +111,7 @@ pub spec fn Flaw.is_in(self, output: Name, all: [Element]) -> Bool {
 // An element that has no entry in `progress` has had no work done.
 pub fn Flow.of(output: Name, all: [Element], progress: Map<Name, Progress>) -> Flow {
   claim if succeeds { result.has_elements(output, all, progress) }
-  claim if succeeds { result.has_every_link() and has_only_links(result.nodes) }
+  claim if succeeds { result.has_every_link() }
   claim if fails Flaw(flaw) { flaw.is_in(output, all) }
 
   var nodes = List<Node>(), positions = Map<Name, Size>()

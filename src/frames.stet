@@ -2,11 +2,14 @@
 
 pub const max_frame = 10_000_000  // A day of timecode at 96 frames a second fits.
 
-// A frame number that a client may send. One that's worked out from others is an Int.
+// A frame number that a client may send.
 pub type Frame = Int where -max_frame <= it <= max_frame
 
+// One that's worked out from others. The fastest retime reaches less than 2^55.
+type Reached = Int where -(1 << 60) <= it <= 1 << 60
+
 // Both ends are included.
-pub data Span { first: Int, last: Int } where first <= last
+pub data Span { first: Reached, last: Reached } where first <= last
 
 pub fn Span.has(self, frame: Int) -> Bool { @first <= frame <= @last }
 
@@ -25,6 +28,12 @@ pub type Frames { pub readonly spans: List<Span> = [] }
   claim are_apart(@spans)
 
 pub spec fn Frames.holds(self, frame: Int) -> Bool { covers(@spans, frame) }
+
+pub spec fn Frames.is_in_range(self) -> Bool {
+  every frame: Int {
+    if @holds(frame) { -max_frame <= frame <= max_frame }
+  }
+}
 
 pub fn Frames.empty() -> Frames { Frames {} }
 

@@ -67,11 +67,17 @@ pub spec fn Link.needs(self, wanted: Frames, source: Int) -> Bool {
 // Adds the input's frames that the user's `wanted` frames read. It goes a frame at a time, since
 // fast motion skips frames, and those aren't owed.
 pub fn Link.add_needs(self, wanted: Frames, edit needs: List<Span>) {
+  proved require wanted.is_in_range()
   claim every source: Int {
     covers(needs, source) == (covers(old needs, source) or @needs(wanted, source))
   }
 
-  for span in wanted.spans { @add_needs_of_span(span, edit needs) }
+  claim never panics
+
+  for span in wanted.spans {
+    prove wanted.holds(span.first) and wanted.holds(span.last)
+    @add_needs_of_span(span, edit needs)
+  }
 }
 
 fn Link.add_needs_of_span(self, wanted: Span, edit needs: List<Span>) {

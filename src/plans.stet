@@ -162,10 +162,45 @@ pub spec fn Owed.is_right(self, department: Name, shot: Flow, cut: Cut) -> Bool 
   }
 }
 
+pub spec fn Shortage.is_right(self, shot: Flow, cut: Cut) -> Bool {
+  not tracing.can_be_made(shot, cut) and any required: List<Frames> {
+    tracing.is_exact_so_far(shot, cut, required)
+      and tracing.is_lacked(shot, cut, required, @frames)
+      and shot.nodes[required.size].element.name() == @element
+      and (@reason is :never_filmed) == (shot.nodes[required.size].element is :plate(_))
+      and shows_chain(@chain, shot, cut, chain.Step {
+        at: required.size,
+        frame: @frames.spans[0].first,
+      })
+  }
+}
+
+// Whether `shown` names the steps of a true chain from the cut to `goal`.
+pub spec fn shows_chain(shown: [ChainStep], shot: Flow, cut: Cut, goal: chain.Step) -> Bool {
+  any steps: List<chain.Step> {
+    chain.explains(shot.nodes, cut, steps, goal)
+      and shown.size == steps.size
+      and every i, step in steps {
+        shot.nodes.get(step.at) is some(node)
+          and shown[i].element == node.element.name()
+          and shown[i].frame == step.frame
+      }
+  }
+}
+
+pub spec fn Refusal.is_right(self, shot: Flow, cut: Cut) -> Bool {
+  match self {
+    :shortage(shortage) => shortage.is_right(shot, cut)
+    :too_large => tracing.is_over_quota(shot, cut)
+  }
+}
+
 // ## Planning
 
 pub fn Plan.of(shot: Flow, cut: Cut) -> Plan {
   claim if succeeds { result.is_right(shot, cut) }
+  claim if fails Refusal(refusal) { refusal.is_right(shot, cut) }
+  claim terminates
 
   required = required_for(shot, cut)
   Plan {
@@ -178,6 +213,11 @@ pub fn Plan.of(shot: Flow, cut: Cut) -> Plan {
 
 pub fn Preview.of(shot: Flow, saved: Cut, proposed: Cut) -> Preview {
   claim if succeeds { result.is_right(shot, saved, proposed) }
+  claim if fails Refusal(refusal) {
+    refusal.is_right(shot, proposed) or refusal.is_right(shot, saved)
+  }
+
+  claim terminates
 
   before = required_for(shot, saved)
   after = required_for(shot, proposed)
@@ -192,6 +232,7 @@ pub fn Preview.of(shot: Flow, saved: Cut, proposed: Cut) -> Preview {
 
 pub fn owed_by(department: Name, shot: Flow, cut: Cut) -> Owed {
   claim if succeeds { result.is_right(department, shot, cut) }
+  claim if fails Refusal(refusal) { refusal.is_right(shot, cut) }
 
   owed_by_department(shot, required_for(shot, cut)).get(department) else Owed {}
 }
@@ -199,6 +240,7 @@ pub fn owed_by(department: Name, shot: Flow, cut: Cut) -> Owed {
 // The required frames of each node. It refuses a cut that asks for a frame that can't be had.
 fn required_for(shot: Flow, cut: Cut) -> List<Frames> {
   claim if succeeds { tracing.is_solution(shot, cut, result) }
+  claim if fails Refusal(refusal) { refusal.is_right(shot, cut) }
 
   traced = tracing.follow(shot, cut)
   match traced.outcome {
@@ -209,6 +251,13 @@ fn required_for(shot: Flow, cut: Cut) -> List<Frames> {
 }
 
 fn shortage(shot: Flow, cut: Cut, required: [Frames], lacked: Frames) -> Shortage {
+  proved require tracing.is_exact_so_far(shot, cut, required)
+  proved require tracing.is_lacked(shot, cut, required, lacked)
+  claim result.is_right(shot, cut)
+  claim never panics
+
+  prove lacked.holds(lacked.spans[0].first)
+  proof tracing.still_lacking(shot, cut, required, lacked.spans[0].first)
   goal = chain.Step { at: required.size, frame: lacked.spans[0].first }
   element = shot.nodes[goal.at].element
   Shortage {

@@ -45,10 +45,19 @@ pub spec fn is_exact(node: Node, cut: Cut, users: [Frames], own: Frames) -> Bool
   }
 }
 
+// Whether `required` has exactly the required frames of the first few nodes.
+pub spec fn is_exact_so_far(shot: Flow, cut: Cut, required: [Frames]) -> Bool {
+  required.size <= shot.nodes.size
+    and every at, own in required { is_exact(shot.nodes[at], cut, required[..at], own) }
+}
+
 // Whether `required` has exactly the required frames of every node, and the cut can be made.
 pub spec fn is_solution(shot: Flow, cut: Cut, required: [Frames]) -> Bool {
-  required.size == shot.nodes.size
-    and every at, own in required { is_exact(shot.nodes[at], cut, required[..at], own) }
+  required.size == shot.nodes.size and is_exact_so_far(shot, cut, required)
+}
+
+pub spec fn can_be_made(shot: Flow, cut: Cut) -> Bool {
+  any required: List<Frames> { is_solution(shot, cut, required) }
 }
 
 pub spec fn reads_of(nodes: [Node], required: [Frames]) -> Int {
@@ -60,29 +69,27 @@ pub spec fn reads_of(nodes: [Node], required: [Frames]) -> Int {
 // Whether the cut's exact frames, for some or all of the nodes, come to more than the quota.
 pub spec fn is_over_quota(shot: Flow, cut: Cut) -> Bool {
   any required: List<Frames> {
-    required.size <= shot.nodes.size
-      and reads_of(shot.nodes, required) > max_reads
-      and every at, own in required { is_exact(shot.nodes[at], cut, required[..at], own) }
+    is_exact_so_far(shot, cut, required) and reads_of(shot.nodes, required) > max_reads
+  }
+}
+
+// Whether `lacked` is exactly what the next node is asked for and can never have, and isn't empty.
+pub spec fn is_lacked(shot: Flow, cut: Cut, required: [Frames], lacked: Frames) -> Bool {
+  node = shot.nodes.get(required.size) else return false
+  lacked.spans.size > 0 and every frame: Int {
+    lacked.holds(frame)
+      == (is_asked(node, cut, required, frame) and not node.element.can_supply(frame))
   }
 }
 
 pub fn follow(shot: Flow, cut: Cut) -> Trace {
-  claim result.required.size <= shot.nodes.size
-  claim every at, own in result.required {
-    is_exact(shot.nodes[at], cut, result.required[..at], own)
-  }
+  claim is_exact_so_far(shot, cut, result.required)
 
   // It only stops early for a reason that's true.
   claim if result.outcome is :complete { result.required.size == shot.nodes.size }
   claim (result.outcome is :too_large) == (reads_of(shot.nodes, result.required) > max_reads)
   claim if result.outcome is :too_large { is_over_quota(shot, cut) }
-  claim if result.outcome is :lacking(lacked) {
-    result.required.size < shot.nodes.size and lacked.spans.size > 0 and every frame: Int {
-      lacked.holds(frame)
-        == (is_asked(shot.nodes[result.required.size], cut, result.required, frame)
-          and not shot.nodes[result.required.size].element.can_supply(frame))
-    }
-  }
+  claim if result.outcome is :lacking(lacked) { is_lacked(shot, cut, result.required, lacked) }
 
   var required = List<Frames>(), reads = 0
   for at, node in shot.nodes {
@@ -92,6 +99,7 @@ pub fn follow(shot: Flow, cut: Cut) -> Trace {
     // A node's users all come before it, so its set is final once it's pushed.
     invariant every done, own in required { is_exact(shot.nodes[done], cut, required[..done], own) }
 
+    proof users_are_in_range(shot, cut, required, at)
     asked = asked_of(node, cut, required)
     lacked = node.element.lacks(asked)
     if not lacked.is_empty() { return Trace { required, outcome: :lacking(lacked) } }
@@ -116,8 +124,7 @@ pub proof fn longer_never_needs_less(
   after: [Frames],
 ) {
   require longer.includes(cut) and is_solution(shot, longer, after)
-  require required.size <= shot.nodes.size
-  require every at, own in required { is_exact(shot.nodes[at], cut, required[..at], own) }
+  require is_exact_so_far(shot, cut, required)
   claim every at, own in required {
     every frame: Int {
       if own.holds(frame) { after[at].holds(frame) }
@@ -133,7 +140,30 @@ pub proof fn longer_never_needs_less(
   }
 }
 
-pub proof fn asks_no_less(node: Node, cut: Cut, users: [Frames], longer: Cut, after: [Frames]) {
+// A frame that a cut lacks is lacked by every longer one, so none of them can be made.
+pub proof fn still_lacking(shot: Flow, cut: Cut, required: [Frames], frame: Int) {
+  require is_exact_so_far(shot, cut, required) and required.size < shot.nodes.size
+  require is_asked(shot.nodes[required.size], cut, required, frame)
+  require not shot.nodes[required.size].element.can_supply(frame)
+  claim every longer: Cut {
+    if longer.includes(cut) { not can_be_made(shot, longer) }
+  }
+
+  prove every longer: Cut {
+    every after: List<Frames> {
+      if longer.includes(cut) and is_solution(shot, longer, after) {
+        is_asked(shot.nodes[required.size], longer, after[..required.size], frame)
+      }
+    }
+  } by {
+    longer_never_needs_less(shot, cut, required, longer, after)
+
+    // The longer cut asks for the frame too, so it has no solution.
+    asks_no_less(shot.nodes[required.size], cut, required, longer, after[..required.size])
+  }
+}
+
+proof fn asks_no_less(node: Node, cut: Cut, users: [Frames], longer: Cut, after: [Frames]) {
   require longer.includes(cut) and users.size == after.size
   require every at, own in users {
     every frame: Int {
@@ -146,8 +176,27 @@ pub proof fn asks_no_less(node: Node, cut: Cut, users: [Frames], longer: Cut, af
   }
 }
 
+// Whether each of the node's users has been traced, and only requires frames that a link accepts.
+pub spec fn can_ask(node: Node, required: [Frames]) -> Bool {
+  every use in node.used_by {
+    use.user < required.size and required[use.user].is_in_range()
+  }
+}
+
+pub proof fn users_are_in_range(shot: Flow, cut: Cut, required: [Frames], at: Size) {
+  require is_exact_so_far(shot, cut, required) and at <= required.size and at < shot.nodes.size
+  claim can_ask(shot.nodes[at], required)
+
+  prove every use in shot.nodes[at].used_by { shot.nodes[use.user].element is not :plate(_) }
+  prove every user, own in required {
+    if shot.nodes[user].element is not :plate(_) { own.is_in_range() }
+  }
+}
+
 pub fn asked_of(node: Node, cut: Cut, required: [Frames]) -> Frames {
+  proved require can_ask(node, required)
   claim every frame: Int { result.holds(frame) == is_asked(node, cut, required, frame) }
+  claim never panics
 
   var needs = List<Span>()
   if node.is_output {
