@@ -4,7 +4,8 @@ import ./elements { Element, Progress }
 import ./flow { Flow }
 import ./frames { Frames }
 import ./names { Name }
-import ./plans { Owed, Plan, Preview }
+import ./plans { Owed, Plan, Preview, Refusal }
+import ./rules
 import ./tracing { Cut }
 
 pub type Elements = List<Element> where it.size <= 1000
@@ -69,13 +70,55 @@ fn span_count(progress: Progress) -> Int {
   progress.delivered.spans.size + progress.saved_states.spans.size
 }
 
-pub fn Shot.plan(self) -> Plan { Plan.of(@as_flow(), @definition.cut) }
+// Whether `linked` has exactly the shot's elements, links and progress.
+pub spec fn Shot.is_linked_as(self, linked: Flow) -> Bool {
+  linked.has_elements(@definition.output, @definition.elements, @progress)
+    and linked.has_every_link()
+}
+
+pub fn Shot.plan(self) -> Plan {
+  claim if succeeds { rules.are_required(self, @definition.cut, result.elements) }
+  claim if succeeds { rules.are_owed(self, result.elements, result.departments) }
+  claim if succeeds {
+    any linked: Flow {
+      @is_linked_as(linked) and result.is_right(linked, @definition.cut)
+    }
+  }
+
+  claim if fails Refusal(refusal) {
+    any linked: Flow {
+      @is_linked_as(linked) and refusal.is_right(linked, @definition.cut)
+    }
+  }
+
+  linked = @as_flow()
+  plan = Plan.of(linked, @definition.cut)
+  proof rules.hold_by_name(self, linked, @definition.cut, plan.elements, plan.departments)
+  plan
+}
 
 pub fn Shot.preview(self, proposed: Cut) -> Preview {
-  Preview.of(@as_flow(), @definition.cut, proposed)
+  claim if succeeds { rules.are_required(self, proposed, result.elements) }
+  claim if succeeds { rules.are_owed(self, result.elements, result.departments) }
+  claim if succeeds {
+    any linked: Flow {
+      @is_linked_as(linked) and result.is_right(linked, @definition.cut, proposed)
+    }
+  }
+
+  linked = @as_flow()
+  preview = Preview.of(linked, @definition.cut, proposed)
+  proof rules.hold_by_name(self, linked, proposed, preview.elements, preview.departments)
+  preview
 }
 
 pub fn Shot.owed_by(self, department: Name) -> Owed {
+  claim if succeeds {
+    any linked: Flow {
+      @is_linked_as(linked) and result.is_right(department, linked, @definition.cut)
+    }
+  }
+
   plans.owed_by(department, @as_flow(), @definition.cut)
 }
 

@@ -1,0 +1,167 @@
+// Rules 1 to 4 of NOTES.md, worded with the names that a coordinator records and a reply shows.
+// They don't mention a Flow, so they hold however the elements were linked and put in order.
+import ./elements { Element }
+import ./flow { Flow }
+import ./frames { Frames }
+import ./names { Name }
+import ./plans { ElementPlan, Owed }
+import ./run_up
+import ./shots { Shot }
+import ./tracing { Cut }
+
+// Whether the cut needs this frame of the named element, or a required frame of any element reads
+// it.
+spec fn is_needed(
+  shot: Shot,
+  cut: Cut,
+  shown: Map<Name, ElementPlan>,
+  name: Name,
+  frame: Int,
+) -> Bool {
+  (name == shot.definition.output and cut.first <= frame <= cut.last)
+    or any user in shot.definition.elements {
+      any link in user.inputs() {
+        link.from == name
+          and shown.get(user.name()) is some(plan)
+          and link.needs(plan.required, frame)
+      }
+    }
+}
+
+spec fn is_required(
+  shot: Shot,
+  cut: Cut,
+  shown: Map<Name, ElementPlan>,
+  element: Element,
+  frame: Int,
+) -> Bool {
+  :simulation(simulation) = element else return is_needed(shot, cut, shown, element.name(), frame)
+  any goal: Int {
+    is_needed(shot, cut, shown, element.name(), goal)
+      and run_up.passes(
+        simulation.start,
+        shot.progress_of(element.name()).saved_states,
+        goal,
+        frame,
+      )
+  }
+}
+
+// Whether each element is shown with exactly its required frames, and can have all that's needed of
+// it.
+pub spec fn are_required(shot: Shot, cut: Cut, shown: Map<Name, ElementPlan>) -> Bool {
+  every element in shot.definition.elements {
+    shown.get(element.name()) is some(plan) and every frame: Int {
+      plan.required.holds(frame) == is_required(shot, cut, shown, element, frame)
+        and (element.can_supply(frame) or not is_needed(shot, cut, shown, element.name(), frame))
+    }
+  }
+}
+
+// Whether each department is asked for just those required frames of its elements that aren't
+// delivered.
+pub spec fn are_owed(
+  shot: Shot,
+  shown: Map<Name, ElementPlan>,
+  departments: Map<Name, Owed>,
+) -> Bool {
+  every department: Name {
+    every name: Name {
+      every frame: Int {
+        plans.lists(departments, department, name, frame)
+          == (shown.get(name) is some(plan)
+            and plan.required.holds(frame)
+            and not shot.progress_of(name).delivered.holds(frame)
+            and any element in shot.definition.elements {
+              element.name() == name and element.department() == department
+            })
+      }
+    }
+  }
+}
+
+// Whether the shot's cut needs no frame that can't exist.
+pub spec fn can_be_made(shot: Shot) -> Bool {
+  any shown: Map<Name, ElementPlan> { are_required(shot, shot.definition.cut, shown) }
+}
+
+// What's proved of a Flow is true of the shot that it was linked from.
+pub proof fn hold_by_name(
+  shot: Shot,
+  linked: Flow,
+  cut: Cut,
+  shown: Map<Name, ElementPlan>,
+  departments: Map<Name, Owed>,
+) {
+  require shot.is_linked_as(linked)
+  require any required: List<Frames> {
+    tracing.is_solution(linked, cut, required)
+      and plans.shows_elements(shown, linked, required)
+      and plans.shows_owed(departments, linked, required)
+  }
+
+  claim are_required(shot, cut, shown) and are_owed(shot, shown, departments)
+
+  prove every required: List<Frames> {
+    if tracing.is_solution(linked, cut, required)
+        and plans.shows_elements(shown, linked, required)
+        and plans.shows_owed(departments, linked, required) {
+      are_required(shot, cut, shown) and are_owed(shot, shown, departments)
+    }
+  } by {
+    required_by_name(shot, linked, cut, required, shown)
+    owed_by_name(shot, linked, required, shown, departments)
+  }
+}
+
+proof fn owed_by_name(
+  shot: Shot,
+  linked: Flow,
+  required: [Frames],
+  shown: Map<Name, ElementPlan>,
+  departments: Map<Name, Owed>,
+) {
+  require shot.is_linked_as(linked)
+  require plans.shows_elements(shown, linked, required)
+    and plans.shows_owed(departments, linked, required)
+  claim are_owed(shot, shown, departments)
+}
+
+proof fn required_by_name(
+  shot: Shot,
+  linked: Flow,
+  cut: Cut,
+  required: [Frames],
+  shown: Map<Name, ElementPlan>,
+) {
+  require shot.is_linked_as(linked)
+  require tracing.is_solution(linked, cut, required)
+    and plans.shows_elements(shown, linked, required)
+  claim are_required(shot, cut, shown)
+
+  prove every at, node in linked.nodes {
+    every frame: Int {
+      tracing.is_asked(node, cut, required[..at], frame)
+        == is_needed(shot, cut, shown, node.element.name(), frame)
+    }
+  } by {
+    asked_by_name(shot, linked, cut, required, shown, at)
+  }
+}
+
+proof fn asked_by_name(
+  shot: Shot,
+  linked: Flow,
+  cut: Cut,
+  required: [Frames],
+  shown: Map<Name, ElementPlan>,
+  at: Size,
+) {
+  require shot.is_linked_as(linked)
+    and plans.shows_elements(shown, linked, required)
+    and at < linked.nodes.size
+  claim every frame: Int {
+    tracing.is_asked(linked.nodes[at], cut, required[..at], frame)
+      == is_needed(shot, cut, shown, linked.nodes[at].element.name(), frame)
+  }
+}
