@@ -18,7 +18,22 @@ pub Element is Json { tag = :member("kind") }
 
 pub data Progress { delivered: Frames = Frames.empty(), saved_states: Frames = Frames.empty() }
 
+pub type WorkKind = delivered | saved_state
+
+pub spec fn Progress.holds(self, kind: WorkKind, frame: Int) -> Bool {
+  match kind {
+    :delivered => @delivered.holds(frame)
+    :saved_state => @saved_states.holds(frame)
+  }
+}
+
 pub fn Progress.plus(self, other: Progress) -> Progress {
+  claim every kind: WorkKind {
+    every frame: Int {
+      result.holds(kind, frame) == (@holds(kind, frame) or other.holds(kind, frame))
+    }
+  }
+
   Progress {
     delivered: @delivered.union(other.delivered),
     saved_states: @saved_states.union(other.saved_states),
@@ -26,6 +41,12 @@ pub fn Progress.plus(self, other: Progress) -> Progress {
 }
 
 pub fn Progress.minus(self, other: Progress) -> Progress {
+  claim every kind: WorkKind {
+    every frame: Int {
+      result.holds(kind, frame) == (@holds(kind, frame) and not other.holds(kind, frame))
+    }
+  }
+
   Progress {
     delivered: @delivered.minus(other.delivered),
     saved_states: @saved_states.minus(other.saved_states),

@@ -1,6 +1,6 @@
 // All that's recorded about one shot.
 import json { Json }
-import ./elements { Element, Progress }
+import ./elements { Element, Progress, WorkKind }
 import ./flow { Flow }
 import ./frames { Frames }
 import ./names { Name }
@@ -31,7 +31,53 @@ pub fn Shot.element(self, name: Name) -> read Element? {
 
 pub fn Shot.progress_of(self, name: Name) -> Progress { @progress.get(name) else Progress {} }
 
+// A frame that was delivered, or a state that was saved, for the named element.
+pub data Piece { element: Name, kind: WorkKind, frame: Int }
+
+pub spec fn Shot.has(self, piece: Piece) -> Bool {
+  @progress.get(piece.element) is some(done) and done.holds(piece.kind, piece.frame)
+}
+
+pub spec fn Piece.is_in(self, element: Element, work: Progress) -> Bool {
+  @element == element.name() and work.holds(@kind, @frame)
+}
+
+// Whether the element could ever have all of this work.
+pub spec fn is_possible(element: Element, work: Progress) -> Bool {
+  every frame: Int {
+    (not work.delivered.holds(frame) or element.can_supply(frame))
+      and (not work.saved_states.holds(frame)
+        or (element is :simulation(_) and element.can_supply(frame)))
+  }
+}
+
+// Whether the shot's work would be over the quota, if the named element's were `changed`.
+pub spec fn Shot.is_over_quota(self, name: Name, changed: Progress) -> Bool {
+  @progress.entry_list()
+        .filter(entry => entry.key != name)
+        .sum(entry => entry.value.delivered.spans.size + entry.value.saved_states.spans.size)
+      + changed.delivered.spans.size
+      + changed.saved_states.spans.size
+    > max_spans
+}
+
 pub fn Shot.deliver(edit self, element: Element, work: Progress) {
+  claim if succeeds {
+    every piece: Piece {
+      @has(piece) == ((old self).has(piece) or piece.is_in(element, work))
+    }
+  }
+
+  claim identical(@definition, old @definition)
+  claim if fails { identical(self, old self) }
+
+  // Work is refused just if it's impossible, or for the quota.
+  claim if succeeds { is_possible(element, work) }
+  claim if fails Rejection(why) { (why is :too_fragmented) == is_possible(element, work) }
+  claim if fails Rejection.too_fragmented {
+    @is_over_quota(element.name(), @progress_of(element.name()).plus(work))
+  }
+
   if element is not :simulation(_) and not work.saved_states.is_empty() {
     fail Rejection.not_a_simulation(element.name())
   }
@@ -42,13 +88,46 @@ pub fn Shot.deliver(edit self, element: Element, work: Progress) {
 }
 
 pub fn Shot.withdraw(edit self, element: Element, work: Progress) {
+  claim if succeeds {
+    every piece: Piece {
+      @has(piece) == ((old self).has(piece) and not piece.is_in(element, work))
+    }
+  }
+
+  claim identical(@definition, old @definition)
+  claim if fails {
+    identical(self, old self)
+      and @is_over_quota(element.name(), @progress_of(element.name()).minus(work))
+  }
+
   @set_progress(element.name(), @progress_of(element.name()).minus(work))
 }
 
 // An element keeps its work for as long as it keeps its name.
 pub fn Shot.revise(edit self, output: Name, take elements: Elements) {
+  claim identical(@progress, old @progress)
+  claim if succeeds {
+    @definition == Definition { ..old @definition, output, elements: old elements }
+  }
+
+  claim if fails { identical(self, old self) }
+
+  // It's refused just if some work would be left with no element.
+  claim succeeds == every piece: Piece {
+    not (old self).has(piece) or flow.is_named(old elements, piece.element)
+  }
+
   for name, done in @progress {
     if done != Progress {} and not elements.any(element => element.name() == name) {
+      // This is the work that would be lost.
+      prove if done.delivered.spans.first() is some(span) {
+        @has(Piece { element: name, kind: :delivered, frame: span.first })
+      }
+
+      prove if done.saved_states.spans.first() is some(span) {
+        @has(Piece { element: name, kind: :saved_state, frame: span.first })
+      }
+
       fail Rejection.has_work(name)
     }
   }
