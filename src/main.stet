@@ -14,6 +14,23 @@ import ./database
 import ./deliveries
 import ./refusals
 import ./routes
+import ./store
+
+// These hold for every route, including any that's added later.
+
+// Only these functions write. The first two have to be given a shot whose cut can be made.
+claim never uses Db.write except [
+  store.insert,
+  store.update,
+  store.remove,
+  accounts.add_account,
+  accounts.replace_token,
+]
+
+// A shot is only changed under its lock, and from the rows that were read under it.
+claim before store.update(_, locked, _) inside db.change {
+  last store.lock returned held and held == locked
+}
 
 // A usual shot takes a few milliseconds, and the worst that the quotas allow takes a second or
 // two.

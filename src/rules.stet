@@ -4,7 +4,7 @@ import ./elements { Element }
 import ./flow { Flow }
 import ./frames { Frames }
 import ./names { Name }
-import ./plans { ElementPlan, Owed }
+import ./plans { ElementPlan, Owed, Plan }
 import ./run_up
 import ./shots { Shot }
 import ./tracing { Cut }
@@ -78,6 +78,12 @@ pub spec fn are_owed(
       }
     }
   }
+}
+
+pub spec fn is_plan_of(shot: Shot, plan: Plan) -> Bool {
+  plan.cut == shot.definition.cut
+    and are_required(shot, plan.cut, plan.elements)
+    and are_owed(shot, plan.elements, plan.departments)
 }
 
 // Whether the shot's cut needs no frame that can't exist.

@@ -156,8 +156,7 @@ pub spec fn Shot.is_linked_as(self, linked: Flow) -> Bool {
 }
 
 pub fn Shot.plan(self) -> Plan {
-  claim if succeeds { rules.are_required(self, @definition.cut, result.elements) }
-  claim if succeeds { rules.are_owed(self, result.elements, result.departments) }
+  claim if succeeds { rules.is_plan_of(self, result) }
   claim if succeeds {
     any linked: Flow {
       @is_linked_as(linked) and result.is_right(linked, @definition.cut)

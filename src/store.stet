@@ -10,6 +10,7 @@ import ./frames { Frame, Frames }
 import ./names { Name }
 import ./plans { Plan }
 import ./refusals
+import ./rules
 import ./shots { Definition, Shot }
 import ./tracing { Cut }
 
@@ -44,45 +45,79 @@ pub fn load(edit tx: Tx, name: Name) -> Shot {
 }
 
 pub fn add(edit tx: Tx, take definition: Definition) -> Plan {
+  claim if refusals.or_refuse failed _ { insert never called }
+  claim if succeeds {
+    last insert(_, saved) returned _
+      and saved.definition == old definition
+      and rules.is_plan_of(saved, result)
+  }
+
   shot = Shot { definition }
   plan = refusals.or_refuse(() => shot.plan())
-  id = tx.execute_one<Int>("""
-    insert into {access.shots()} (name, output, cut_first, cut_last)
-    values ({shot.definition.name}, {shot.definition.output}, {plan.cut.first}, {plan.cut.last})
-    on conflict (name) do nothing returning id
-    """)
-    else fail error.conflict("a shot already has that name", code: "name_taken")
-
-  _ = tx.insert_all(access.elements(), rows_of(id, shot))
+  insert(edit tx, shot)
   plan
 }
 
-// Every change to a saved shot goes through here, and waits its turn for the lock on the shot's
-// row.
+// Every change to a saved shot goes through here.
 pub fn change(
   edit tx: Tx,
   name: Name,
   apply: fn(edit Shot) fails error.Error | shots.Rejection,
 ) -> Plan {
-  row = error.found(
-    tx.one<ShotRow>("select * from {access.shots()} where name = {name} for update")
-  )
-  rows = element_rows(edit tx, row.id)
-  var shot = shot_from(row, rows)
+  // A change that's refused writes nothing, and one that's accepted replies with the plan of what
+  // it wrote.
+  claim if refusals.or_refuse failed _ { update never called }
+  claim if succeeds {
+    last update(_, _, saved) returned _ and rules.is_plan_of(saved, result)
+  }
+
+  locked = lock(edit tx, name)
+  var shot = shot_from(locked.row, locked.elements)
   plan = refusals.or_refuse(() => {
     apply(edit shot)
     shot.plan()
   })
 
-  tx.save(access.shots(), row, ShotRow {
-    ..copy row,
+  update(edit tx, locked, shot)
+  plan
+}
+
+// A shot's rows, which nobody else can change until the transaction ends.
+data Locked { row: ShotRow, elements: List<ElementRow> }
+
+// Waits its turn for the shot's row, and only then reads the elements.
+fn lock(edit tx: Tx, name: Name) -> Locked {
+  row = error.found(
+    tx.one<ShotRow>("select * from {access.shots()} where name = {name} for update")
+  )
+  Locked { row, elements: element_rows(edit tx, row.id) }
+}
+
+fn insert(edit tx: Tx, shot: Shot) {
+  proved require rules.can_be_made(shot)
+
+  Definition { name, cut, output, elements: _ } = shot.definition
+  id = tx.execute_one<Int>("""
+    insert into {access.shots()} (name, output, cut_first, cut_last)
+    values ({name}, {output}, {cut.first}, {cut.last})
+    on conflict (name) do nothing returning id
+    """)
+    else fail error.conflict("a shot already has that name", code: "name_taken")
+
+  _ = tx.insert_all(access.elements(), rows_of(id, shot))
+}
+
+fn update(edit tx: Tx, locked: Locked, shot: Shot) {
+  proved require rules.can_be_made(shot)
+
+  tx.save(access.shots(), locked.row, ShotRow {
+    ..copy locked.row,
     output: shot.definition.output,
-    cut_first: plan.cut.first,
-    cut_last: plan.cut.last,
+    cut_first: shot.definition.cut.first,
+    cut_last: shot.definition.cut.last,
   })
 
-  save_elements(edit tx, row.id, rows, rows_of(row.id, shot))
-  plan
+  save_elements(edit tx, locked.row.id, locked.elements, rows_of(locked.row.id, shot))
 }
 
 // Writes the rows that differ.
