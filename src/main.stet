@@ -14,6 +14,7 @@ import ./database
 import ./deliveries
 import ./refusals
 import ./routes
+import ./shots { Piece, Shot }
 import ./store
 
 // These hold for every route, including any that's added later.
@@ -31,6 +32,27 @@ claim never uses Db.write except [
 claim before store.update(_, locked, _) inside db.change {
   last store.lock returned held and held == locked
 }
+
+// A change's rows have all the work that the shot's had, except what that change withdraws.
+claim before store.save_elements(_, _, before, after) inside store.change {
+  every piece: Piece {
+    if store.are_well_named(before) and store.have(before, piece) and not store.have(after, piece) {
+      any Shot.withdraw(_, element, work) returned _ { piece.is_in(element, work) }
+    }
+  }
+}
+
+// They have all the work that it delivers.
+claim before store.save_elements(_, _, _, after) inside store.change {
+  every Shot.deliver(_, element, work) returned _ {
+    every piece: Piece {
+      if piece.is_in(element, work) { store.have(after, piece) }
+    }
+  }
+}
+
+// Only the route that's for it deletes a shot.
+claim never uses store.remove except [routes.remove_shot]
 
 // A usual shot takes a few milliseconds, and the worst that the quotas allow takes a second or
 // two.

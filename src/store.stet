@@ -6,12 +6,13 @@ import sql { Row }
 import server/db { Page, PageRequest, Tx }
 import ./access
 import ./elements { Element, Progress }
+import ./flow
 import ./frames { Frame, Frames }
 import ./names { Name }
 import ./plans { Plan }
 import ./refusals
 import ./rules
-import ./shots { Definition, Shot }
+import ./shots { Definition, Piece, Shot }
 import ./tracing { Cut }
 
 data ShotRow is Row { id: Int, name: Name, output: Name, cut_first: Frame, cut_last: Frame }
@@ -25,6 +26,22 @@ data ElementRow is Row {
   definition: json.AsText<Element>,
   delivered: Frames,
   saved_states: Frames,
+}
+
+pub spec fn have(rows: [ElementRow], piece: Piece) -> Bool {
+  any row in rows {
+    row.name == piece.element
+      and Progress { delivered: row.delivered, saved_states: row.saved_states }.holds(
+        piece.kind, piece.frame,
+      )
+  }
+}
+
+// `rows_of` names each row after its definition, and the table's key keeps a shot's names apart.
+pub spec fn are_well_named(rows: [ElementRow]) -> Bool {
+  every j, row in rows {
+    row.name == row.definition.value.name() and every i in 0..j { rows[i].name != row.name }
+  }
 }
 
 pub data Listed is json.Json, Row { name: Name }
@@ -149,8 +166,27 @@ fn element_rows(edit tx: Tx, shot_id: Int) -> List<ElementRow> {
 }
 
 fn shot_from(row: ShotRow, rows: [ElementRow]) -> Shot {
+  claim if are_well_named(rows) {
+    every piece: Piece { result.has(piece) == have(rows, piece) }
+  }
+
+  claim if are_well_named(rows) {
+    every element in rows { flow.is_named(result.definition.elements, element.name) }
+  }
+
   var progress = Map<Name, Progress>()
-  for element in rows {
+  for at, element in rows {
+    invariant every name, _ in progress {
+      any i in 0..at { rows[i].name == name }
+    }
+
+    invariant if are_well_named(rows) {
+      every done in rows[..at] {
+        progress.get(done.name)
+          == Progress { delivered: done.delivered, saved_states: done.saved_states }
+      }
+    }
+
     progress[element.name] = Progress {
       delivered: element.delivered,
       saved_states: element.saved_states,
@@ -168,6 +204,11 @@ fn shot_from(row: ShotRow, rows: [ElementRow]) -> Shot {
 }
 
 fn rows_of(shot_id: Int, shot: Shot) -> List<ElementRow> {
+  claim every piece: Piece {
+    have(result, piece)
+      == (shot.has(piece) and flow.is_named(shot.definition.elements, piece.element))
+  }
+
   List.filled_by(shot.definition.elements.size, position => {
     element = shot.definition.elements[position]
     done = shot.progress_of(element.name())
