@@ -9,7 +9,9 @@ import server/auth
 import server/db { Tx }
 import server/http { MaybeStaff, Staff }
 import server/tables
+import ./elements { Element }
 import ./names { Name }
+import ./shots { Shot }
 
 // ## Callers
 // A coordinator is what the library calls staff.
@@ -44,6 +46,8 @@ pub fn sign_in(request: http.SignInRequest, admin_token: keys.Key) -> auth.SignI
 pub type Remit = every_department | only(Name)
 
 pub fn remit(user: MaybeStaff<Text>, edit tx: Tx) -> Remit {
+  claim if succeeds { (result is :every_department) == (user.staff is not none) }
+
   if user.staff is not none { return :every_department }
   department = tx.one<Name>(
     "select department from {Accounts.readable(user.caller.owner())} where department is not null"
@@ -56,6 +60,11 @@ pub fn Remit.covers(self, department: Name?) -> Bool {
     :every_department => true
     :only(own) => department == own
   }
+}
+
+pub spec fn Remit.allows(self, shot: Shot, element: Element) -> Bool {
+  shot.definition.elements.has(element)
+    and (self is :every_department or (self is :only(own) and element.department() == own))
 }
 
 // ## Tables

@@ -54,6 +54,16 @@ claim before store.save_elements(_, _, _, after) inside store.change {
 // Only the route that's for it deletes a shot.
 claim never uses store.remove except [routes.remove_shot]
 
+// Work is delivered and withdrawn only on one of the shot's elements, and within the caller's
+// remit.
+claim before Shot.deliver(shot, element, _) inside db.change {
+  last access.remit returned remit and remit.allows(shot, element)
+}
+
+claim before Shot.withdraw(shot, element, _) inside db.change {
+  last access.remit returned remit and remit.allows(shot, element)
+}
+
 // A usual shot takes a few milliseconds, and the worst that the quotas allow takes a second or
 // two.
 const planning_time = 10s
