@@ -328,6 +328,48 @@ test "of a longer cut and a shorter plate that arrive together, just one is save
   })
 }
 
+test "a delivery that races with its element's removal is kept, or is refused" {
+  set_time_limit(5m)
+  with_server(() => {
+    add_shot("boom")
+    renamed = explosion.replace("track", "camera").replace(`"name":"comp"`, `"name":"final"`)
+    replies = simulate(only: [], () => tasks.map_index(3, i => match i {
+      0 => deliver(admin(), "track", "921-930")
+      1 => revise(admin(), renamed, "final")
+      else => admin().get("/shots/boom/plan")
+    }))
+
+    plan = admin().get("/shots/boom/plan")
+    if replies[0].status() == 200 {
+      expect replies[1].text_at("code") == "has_work"
+      expect plan.text_at("elements.track.delivered") == "921-930"
+    } else {
+      expect replies[0].status() == 404 and plan.body == replies[1].body
+    }
+
+    // The reader never gets the old output with the new elements.
+    expect replies[2].status() == 200
+  })
+}
+
+test "whatever fails, a revision is saved whole or not at all, and keeps the deliveries" {
+  set_time_limit(5m)
+  with_server(() => {
+    add_shot("boom")
+    before = deliver(admin(), "smoke", "921-999", "990").body
+    renamed = explosion.replace("track", "camera").replace(`"name":"comp"`, `"name":"final"`)
+    after = before
+      .replace("track", "camera")
+      .replace(`"comp":"`, `"final":"`)
+      .replace(`"comp":{"required"`, `"final":{"required"`)
+    reply = simulate(() => revise(admin(), renamed, "final"))
+    kill()
+    start([])
+    saved = admin().get("/shots/boom/plan").body
+    expect saved == after or (saved == before and reply.end is not :status(200))
+  })
+}
+
 test "a department sees what it owes on each of its shots, a page at a time" {
   with_server(() => {
     add_shot("crash", explosion.replace("921", "1000"))
