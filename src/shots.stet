@@ -184,6 +184,13 @@ pub fn Shot.preview(self, proposed: Cut) -> Preview {
     }
   }
 
+  claim if fails Refusal(refusal) {
+    any linked: Flow {
+      @is_linked_as(linked)
+        and (refusal.is_right(linked, proposed) or refusal.is_right(linked, @definition.cut))
+    }
+  }
+
   linked = @as_flow()
   preview = Preview.of(linked, @definition.cut, proposed)
   proof rules.hold_by_name(self, linked, proposed, preview.elements, preview.departments)
