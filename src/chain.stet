@@ -56,21 +56,22 @@ pub fn to(shot: Flow, cut: Cut, required: [Frames], goal: Step) -> List<Step> {
   loop {
     invariant steps.size > 0
       and (is_asked(shot, cut, required, steps[0]) or is_traced(required, steps[0]))
-    invariant steps.size + stages_left(shot, cut, required, steps[0]) <= 2 * goal.at + 2
     decreases stages_left(shot, cut, required, steps[0])
 
     step = steps[0]
     if shot.nodes[step.at].is_output and cut.first <= step.frame <= cut.last { return steps }
 
     proof tracing.users_are_in_range(shot, cut, required, step.at)
+
+    // Only the nodes before this one ask anything of it.
     prove every frame: Int {
       tracing.is_asked(shot.nodes[step.at], cut, required, frame)
         == tracing.is_asked(shot.nodes[step.at], cut, required[..step.at], frame)
     }
 
-    prove is_asked(shot, cut, required, step)
-      or tracing.is_required(shot.nodes[step.at], cut, required, step.frame)
     cause = reader_of(shot, required, step) else end_of_run(shot, cut, required, step)
+
+    // A required frame that no user reads is part of a run-up.
     prove cause is not none
     steps.insert(0, cause else panic("a required frame is read by a user, or is part of a run-up"))
   }

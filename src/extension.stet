@@ -81,8 +81,10 @@ fn stretch(shot: Flow, before: [Frames], cut: Cut, end: End) -> Cut {
 
   var free = 0, costly = room(cut, end) + 1
   while costly - free > 1 {
-    // The answer is at least `free`, and less than `costly`.
+    // The answer is at least `free`.
     invariant is_free(shot, before, extended(cut, end, free))
+
+    // It's less than `costly`.
     invariant costly > room(cut, end) or is_ruled_out(shot, before, extended(cut, end, costly))
 
     tried = min(2 * free + 1, (free + costly) / 2)

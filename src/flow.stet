@@ -178,13 +178,7 @@ fn add_uses(edit nodes: List<Node>, positions: Map<Name, Size>, user: Size, link
   claim every at, node in old nodes { node.used_by.is_prefix_of(nodes[at].used_by) }
   claim has_links_of(nodes, positions, user, links)
 
-  for done, link in links {
-    invariant differ_only_in_uses(old nodes, nodes) and has_only_links(nodes)
-    invariant every at, node in old nodes { node.used_by.is_prefix_of(nodes[at].used_by) }
-    invariant has_links_of(nodes, positions, user, links[..done])
-
-    nodes[positions[link.from]].used_by.push(Use { user, link })
-  }
+  for link in links { nodes[positions[link.from]].used_by.push(Use { user, link }) }
 }
 
 fn users_first(all: [Element]) -> List<Element> {
@@ -217,12 +211,8 @@ fn users_first(all: [Element]) -> List<Element> {
   }
 
   var inputs = graph.Graph.new()
-  for at, element in all {
-    invariant inputs.node_count == at
-
+  for element in all {
     for link in element.inputs() {
-      invariant inputs.node_count == at
-
       inputs.add(positions.get(link.from) else fail Flaw.unknown_element(link.from))
     }
 
@@ -233,11 +223,7 @@ fn users_first(all: [Element]) -> List<Element> {
     fail Flaw.cycle(cycle.nodes.map(at => all[at].name()))
   }
 
-  prove every n in 0..all.size { inputs_first.has(u32(n)) }
+  // The order has every element and no room to spare, so it has none twice.
   proof pigeonhole(range_list(0, all.size), n => u32.wrap(n), inputs_first)
-  prove every j in 0..all.size {
-    every i in 0..j { inputs_first[i] != inputs_first[j] }
-  }
-
   inputs_first.reversed().map(at => all[at])
 }

@@ -256,7 +256,6 @@ fn shortage(shot: Flow, cut: Cut, required: [Frames], lacked: Frames) -> Shortag
   claim result.is_right(shot, cut)
   claim never panics
 
-  prove lacked.holds(lacked.spans[0].first)
   proof tracing.still_lacking(shot, cut, required, lacked.spans[0].first)
   goal = chain.Step { at: required.size, frame: lacked.spans[0].first }
   element = shot.nodes[goal.at].element
@@ -330,7 +329,6 @@ fn element_plans(shot: Flow, required: [Frames]) -> Map<Name, ElementPlan> {
 
   var by_name = Map<Name, ElementPlan>()
   for at, node in shot.nodes {
-    invariant by_name.size == at
     invariant every later in shot.nodes[at..] { not by_name.has(later.element.name()) }
     invariant every i in 0..at {
       by_name.get(shot.nodes[i].element.name()) is some(shown)

@@ -186,11 +186,6 @@ pub spec fn can_ask(node: Node, required: [Frames]) -> Bool {
 pub proof fn users_are_in_range(shot: Flow, cut: Cut, required: [Frames], at: Size) {
   require is_exact_so_far(shot, cut, required) and at <= required.size and at < shot.nodes.size
   claim can_ask(shot.nodes[at], required)
-
-  prove every use in shot.nodes[at].used_by { shot.nodes[use.user].element is not :plate(_) }
-  prove every user, own in required {
-    if shot.nodes[user].element is not :plate(_) { own.is_in_range() }
-  }
 }
 
 pub fn asked_of(node: Node, cut: Cut, required: [Frames]) -> Frames {
