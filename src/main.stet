@@ -51,6 +51,15 @@ claim before store.save_elements(_, _, _, after) inside store.change {
   }
 }
 
+// They have no other work, so nothing counts as done unless it was delivered.
+claim before store.save_elements(_, _, before, after) inside store.change {
+  every piece: Piece {
+    if store.are_well_named(before) and store.have(after, piece) and not store.have(before, piece) {
+      any Shot.deliver(_, element, work) returned _ { piece.is_in(element, work) }
+    }
+  }
+}
+
 // Only the route that's for it deletes a shot.
 claim never uses store.remove except [routes.remove_shot]
 
