@@ -89,14 +89,26 @@ Frame numbers run from -10,000,000 to 10,000,000. A shot may have 1,000 elements
 
 ## What's proved, and what's tested
 
-Proved, once a shot's elements have been linked up and put in order:
+Proved of planning, from a shot as it's recorded to the plan, the preview or the department's entry that's returned:
+- Linking keeps every element, input, delivery and saved state, adds none, and marks just the output. A name is refused as a duplicate or as unknown only if it is.
 - Each element's required frames are exactly those that the cut and its users read, and for a simulation, every frame back to its start or last saved state as well. A longer cut never requires less.
-- A cut gets a plan only if every frame that it needs can exist. Tracing it stops early only at frames that are really needed and can't exist, or at the quota.
-- A chain starts in the cut, ends at the frame that it explains, and has only true steps. That one is always found is only tested.
-- An element's missing frames are exactly the required ones that aren't delivered, and a plate that's on hand has none.
-- The free extension adds no work. No cut that includes it and is longer is free, unless the search ran into the quota.
+- Each department is asked for exactly the required frames of its elements that aren't delivered, and its `count` is their total. Nobody is asked for a plate that's on hand.
+- A preview's `new_work` is exactly what the proposed cut owes and the saved cut doesn't.
+- The free extension adds no work, and `head` and `tail` are the frames that it adds. No cut that includes it and is longer is free, unless the search ran into the quota.
+- A cut gets a plan only if every frame that it needs can exist. It's refused only if it needs one that can't, or is over the quota.
+- A refusal for such frames names an element and exactly the frames that it lacks. Its chain is always found, with no panic and no endless loop. The chain starts in the cut, ends at the first of those frames, and has only true steps.
 
-Only tested:
-- Linking the elements by name, grouping and counting by department, a preview's `new_work`, and reading and writing text and JSON. Plans of 1,500 random shots are compared with a frame-by-frame model. That the order puts users first is also checked on every call.
-- That no change is saved unless the cut can still be made, and that deliveries survive races, crashes and revisions.
-- Who may do what, and the largest shots that the quotas allow.
+Proved of changes:
+- A delivery adds exactly its frames and saved states, and a withdrawal takes away exactly its own. A delivery is refused only if it's impossible or over the quota, and a withdrawal only for the quota. A revision keeps all work, and `has_work` refuses it just if some would be left with no element. Any of them can still be refused when the shot is planned.
+- Every route, including any that's added later, writes a shot only if its cut can be made, and changes one only after asking for its lock. A refused change writes nothing, and an accepted one replies with the required and missing frames of what it wrote.
+- The rows that a change is to leave have all that it delivers, all the work that was loaded except what it withdraws, and no other work. That assumes that the loaded rows have different names, which match their definitions. Only `DELETE /shots/:shot` reaches the function that deletes a shot.
+- Work is delivered or withdrawn only by a coordinator, or for the department that was looked up for the caller.
+
+Checked on every call: that the elements' order puts users first, and that the rest of planning doesn't overflow or index out of range. A failure there is a 500, and saves nothing.
+
+The proofs stop at SQL, at text and JSON, and at how a handler turns its request into a call and the answer into a reply. So these are only tested:
+- That a shot's cut and elements go into its rows and come back, that the statements lock, load and save the rows that they should, and that a change survives races and crashes whole or not at all.
+- That each route makes the change that was asked for, and that a department's list has the right shots. After each step of random runs of deliveries, withdrawals, cuts, revisions, deletions and restarts, the server's shots, plans and lists are compared with a frame-by-frame model.
+- Reading and writing frames, speeds and JSON, and reading an element's name, department and inputs, which the claims do as the code does. Plans, previews and refusals of 1,500 random shots are compared with the model.
+- That only a real loop is refused as a `cycle`, and whether a refusal says `before_simulation_start` or `frame_out_of_range`.
+- Signing in, finding an artist's department, that only a coordinator changes a shot or its cut, and the largest shots that the quotas allow.
