@@ -46,3 +46,29 @@ test "other frames that can't exist have reasons of their own" {
   too_fast = flow_of(explosion.replace("1/2", "1000000000"))
   expect Plan.of(too_fast, cut) fails Refusal.shortage(Shortage { reason: :frame_out_of_range, .. })
 }
+
+// A comp that eases the plate in, with one input for each of `count` frames from 1001.
+fn ramp(count: Int) -> Text {
+  pieces = List.filled_by(count, i => {
+    `{"from":"plate","during":{"first":@,"last":@},"retime":{"at":@,"shows":#}}`
+      .replace("@", "{1001 + i}")
+      .replace("#", "{i * i / count}")
+  })
+
+  `
+    [
+      {"name":"plate","kind":"plate","filmed":"0-999"},
+      {"name":"comp","kind":"render","department":"comp","inputs":[@]}
+    ]
+    `.replace("@", pieces.join(","))
+}
+
+test "a speed ramp of thirty seconds has a plan" {
+  plan = Plan.of(flow_of(ramp(720)), Cut { first: 1001, last: 1720 })
+  expect plan.departments["comp"].count == 720
+}
+
+test "a speed ramp's cut can grow to all that's delivered" {
+  shot = flow_of(ramp(760), [("comp", "1001-1760", "")])
+  expect Plan.of(shot, Cut { first: 1001, last: 1600 }).free_extension.tail == 160
+}
