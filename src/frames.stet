@@ -92,6 +92,11 @@ pub fn Frames.is_empty(self) -> Bool {
 
 pub spec fn Frames.frame_count(self) -> Int { @spans.sum(span => span.last - span.first + 1) }
 
+// How many of the set's frames are from `first` to `last`.
+pub spec fn Frames.count_between(self, first: Int, last: Int) -> Int {
+  @spans.sum(span => max(min(span.last, last) - max(span.first, first) + 1, 0))
+}
+
 pub fn Frames.count(self) -> Int {
   claim result == @frame_count()
 

@@ -64,6 +64,12 @@ pub spec fn Link.needs(self, wanted: Frames, source: Int) -> Bool {
   any frame: Int { wanted.holds(frame) and @reads(frame, source) }
 }
 
+// How many of the user's `wanted` frames read anything through this link.
+pub spec fn Link.read_count(self, wanted: Frames) -> Int {
+  during = @during else return wanted.frame_count()
+  wanted.count_between(during.first, during.last)
+}
+
 // Adds the input's frames that the user's `wanted` frames read. It goes a frame at a time, since
 // fast motion skips frames, and those aren't owed.
 pub fn Link.add_needs(self, wanted: Frames, edit needs: List<Span>) {

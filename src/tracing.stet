@@ -9,7 +9,7 @@ pub data Cut is Json { first: Frame, last: Frame } where first <= last, "can't e
 
 pub spec fn Cut.includes(self, other: Cut) -> Bool { @first <= other.first and other.last <= @last }
 
-// The quota on a trace's work. A required frame counts once for each input of its element.
+// The quota on a trace's work. A required frame counts once for each input that it reads.
 pub const max_reads = 500_000
 
 pub type Outcome =
@@ -63,7 +63,8 @@ pub spec fn can_be_made(shot: Flow, cut: Cut) -> Bool {
 pub spec fn reads_of(nodes: [Node], required: [Frames]) -> Int {
   last = required.last() else return 0
   node = nodes.get(required.size - 1) else return 0
-  reads_of(nodes, required[..required.size - 1]) + last.frame_count() * node.element.inputs().size
+  reads_of(nodes, required[..required.size - 1])
+    + node.element.inputs().sum(link => link.read_count(last))
 }
 
 // Whether the cut's exact frames, for some or all of the nodes, come to more than the quota.
