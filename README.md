@@ -85,7 +85,7 @@ Send a token as `Authorization: Bearer …`. Everyone who's signed in may read e
 
 Adding or changing a shot replies with its plan. A list has `items`, and a `next` to send as `?after=`. A 422's `code` is `never_filmed`, `before_simulation_start` or `frame_out_of_range`, which come with a chain, or else `cycle`, `unknown_element`, `duplicate_element`, `impossible_frames`, `not_a_simulation`, `has_work`, `too_large` or `too_fragmented`.
 
-Frame numbers run from -10,000,000 to 10,000,000. A shot may have 1,000 elements, in a request of 1 MiB, and 200,000 separate runs of delivered frames and saved states. A cut may read 500,000 frames, counting each required frame once for each input of its element.
+Frame numbers run from -10,000,000 to 10,000,000. A shot may have 1,000 elements, in a request of 1 MiB, and 200,000 separate runs of delivered frames and saved states. A cut may read 500,000 frames, counting each required frame once for each input that it reads. So a frame outside an input's `during` doesn't count for that input.
 
 ## What's proved, and what's tested
 

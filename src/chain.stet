@@ -106,9 +106,16 @@ fn first_to_read(link: Link, wanted: Frames, source: Int) -> Int? {
   claim if result is some(frame) { wanted.holds(frame) and link.reads(frame, source) }
   claim if result is none { not link.needs(wanted, source) }
 
-  for span in wanted.spans {
-    prove wanted.holds(span.first) and wanted.holds(span.last)
-    for frame in span.first..=span.last {
+  readers = link.readers(wanted)
+  for at, span in readers.spans {
+    invariant every frame: Int {
+      not (frames.covers(readers.spans[..at], frame) and link.reads(frame, source))
+    }
+
+    prove readers.holds(span.first) and readers.holds(span.last)
+    for frame in span.first..span.last + 1 {
+      invariant every done in span.first..frame { not link.reads(done, source) }
+
       if link.window(frame) is some(window) and window.has(source) { return frame }
     }
   }

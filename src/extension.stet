@@ -72,7 +72,8 @@ spec fn is_ruled_out(shot: Flow, before: [Frames], cut: Cut) -> Bool {
   is_too_long(shot, before, cut) or tracing.is_over_quota(shot, cut)
 }
 
-// A longer cut never requires less, so this doubles the extension until it costs, and then bisects.
+// A longer cut never requires less, so this grows the extension until it costs, and then bisects.
+// Each try is a whole trace, and growing eightfold keeps an end to about 32 of them.
 fn stretch(shot: Flow, before: [Frames], cut: Cut, end: End) -> Cut {
   proved require is_free(shot, before, cut)
   claim is_free(shot, before, result) and result.includes(cut)
@@ -87,7 +88,7 @@ fn stretch(shot: Flow, before: [Frames], cut: Cut, end: End) -> Cut {
     // It's less than `costly`.
     invariant costly > room(cut, end) or is_ruled_out(shot, before, extended(cut, end, costly))
 
-    tried = min(2 * free + 1, (free + costly) / 2)
+    tried = min(8 * free + 1, (free + costly) / 2)
     if fits(shot, before, extended(cut, end, tried)) { free = tried } else { costly = tried }
   }
 

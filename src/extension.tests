@@ -53,8 +53,8 @@ test "it ends where frame numbers do" {
 }
 
 test "it ends at the quota, so the longer cut can be saved" {
-  held = `{"from":"still","during":{"last":0}}`
-  shot = `[{"name":"still","kind":"plate","filmed":""},{"name":"comp","kind":"render","department":"comp","inputs":[@]}]`
+  held = `{"from":"still","retime":{"at":0,"shows":1,"speed":"0"}}`
+  shot = `[{"name":"still","kind":"plate","filmed":"1"},{"name":"comp","kind":"render","department":"comp","inputs":[@]}]`
   inputs = List.filled(200, Text(held)).join(",")
   expect longest(shot.replace("@", inputs), [("comp", "1-20000", "")]) == "1001 to 3500"
 }

@@ -114,6 +114,26 @@ pub fn Frames.last_up_to(self, limit: Int) -> Int? {
   if begun == 0 { none } else { min(@spans[begun - 1].last, limit) }
 }
 
+// The set's frames from `first` to `last`. It doesn't visit the other spans.
+pub fn Frames.part_between(self, first: Int, last: Int) -> Frames {
+  proved require first <= last
+  claim every frame: Int {
+    result.holds(frame) == (@holds(frame) and first <= frame <= last)
+  }
+
+  claim result.frame_count() == @count_between(first, last)
+  claim never panics
+
+  from = @spans.partition_point(span => span.last < first)
+  to = @spans.partition_point(span => span.first <= last)
+  Frames {
+    spans: @spans[from..to].map(span => Span {
+      first: max(span.first, first),
+      last: min(span.last, last),
+    }),
+  }
+}
+
 pub fn Frames.union(self, other: Frames) -> Frames {
   claim every frame: Int { result.holds(frame) == (@holds(frame) or other.holds(frame)) }
 

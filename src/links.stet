@@ -70,6 +70,22 @@ pub spec fn Link.read_count(self, wanted: Frames) -> Int {
   wanted.count_between(during.first, during.last)
 }
 
+// Those of the user's `wanted` frames that read anything through this link. The quota only counts
+// these, so a loop over a link's frames has to keep to them.
+pub fn Link.readers(self, wanted: Frames) -> Frames {
+  claim every frame: Int {
+    result.holds(frame)
+      == (wanted.holds(frame)
+        and (@during is none or (@during is some(during) and during.first <= frame <= during.last)))
+  }
+
+  claim result.frame_count() == @read_count(wanted)
+  claim never panics
+
+  during = @during else return wanted
+  wanted.part_between(during.first, during.last)
+}
+
 // Adds the input's frames that the user's `wanted` frames read. It goes a frame at a time, since
 // fast motion skips frames, and those aren't owed.
 pub fn Link.add_needs(self, wanted: Frames, edit needs: List<Span>) {
@@ -80,8 +96,9 @@ pub fn Link.add_needs(self, wanted: Frames, edit needs: List<Span>) {
 
   claim never panics
 
-  for span in wanted.spans {
-    prove wanted.holds(span.first) and wanted.holds(span.last)
+  readers = @readers(wanted)
+  for span in readers.spans {
+    prove readers.holds(span.first) and readers.holds(span.last)
     @add_needs_of_span(span, edit needs)
   }
 }

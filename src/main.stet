@@ -73,8 +73,8 @@ claim before Shot.withdraw(shot, element, _) inside db.change {
   last access.remit returned remit and remit.allows(shot, element)
 }
 
-// A usual shot takes a few milliseconds, and the worst that the quotas allow takes a second or
-// two.
+// A usual shot takes a few milliseconds, and the worst that the quotas allow takes about six
+// seconds.
 const planning_time = 10s
 
 fn add_routes(edit router: http.Router<Text>) {

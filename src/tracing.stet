@@ -2,6 +2,7 @@
 import json { Json }
 import ./flow { Flow, Node }
 import ./frames { Frame, Frames, Span, covers }
+import ./links { Link }
 import ./run_up
 
 // The output's frames that the edit uses. Both ends are included.
@@ -107,12 +108,27 @@ pub fn follow(shot: Flow, cut: Cut) -> Trace {
 
     own = with_run_up(node, asked)
     prove is_exact(node, cut, required, own)
-    reads += own.count() * node.element.inputs().size
+    counted = count_reads(node.element.inputs(), own, max_reads - reads)
     required.push(own)
-    if reads > max_reads { return Trace { required, outcome: :too_large } }
+    reads += counted else return Trace { required, outcome: :too_large }
   }
 
   Trace { required, outcome: :complete }
+}
+
+// How many reads the `own` frames make, or none if that's over `limit`. It stops at the limit,
+// since counting is work too.
+fn count_reads(inputs: [Link], own: Frames, limit: Size) -> Int? {
+  claim if result is some(count) { count == inputs.sum(link => link.read_count(own)) }
+  claim (result is none) == (inputs.sum(link => link.read_count(own)) > limit)
+
+  var count = 0
+  for link in inputs {
+    count += link.readers(own).count()
+    if count > limit { return none }
+  }
+
+  count
 }
 
 // Lengthening a cut never lets anyone off a frame. `required` may be from a trace that stopped

@@ -53,3 +53,15 @@ test "the quota counts each required frame once for each input" {
   expect follow(shot, Cut { first: 1, last: 250_000 }).outcome is :complete
   expect follow(shot, Cut { first: 0, last: 250_000 }).outcome is :too_large
 }
+
+test "the quota doesn't count the frames outside an input's `during`" {
+  shot = flow_of(`
+    [
+      {"name":"sky","kind":"render","department":"matte"},
+      {"name":"comp","kind":"render","department":"comp","inputs":[
+        {"from":"sky"},{"from":"sky","during":{"first":-9,"last":10}}]}
+    ]
+    `)
+  expect follow(shot, Cut { first: 1, last: 499_990 }).outcome is :complete
+  expect follow(shot, Cut { first: 1, last: 499_991 }).outcome is :too_large
+}

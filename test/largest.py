@@ -83,6 +83,28 @@ def longest_search():
     assert (extension["head"], extension["tail"]) == (25_000, 99_999)
 
 
+def longest_ramp():
+    """Thousands of inputs that each read one frame, of a user that requires very many."""
+    pieces = [{"from": "a", "during": {"first": 2 * i, "last": 2 * i}} for i in range(1, 15_001)]
+    plate = {"name": "a", "kind": "plate", "filmed": "1-30000"}
+    add("ramp", 1, [render("out", *pieces), plate])
+    assert deliver("ramp", "out", "1-9000000")["free_extension"]["tail"] == 8_999_999
+
+    # The chain is only found at the last input.
+    late = {"from": "a", "during": {"first": 9_000_000}}
+    refusal = add("late", 9_000_000, [render("out", *pieces, late), plate], 422)
+    assert [step["frame"] for step in refusal["chain"]] == [9_000_000, 9_000_000]
+
+    # Here the user's frames are all apart.
+    skipping = render("out", {"from": "ramp", "retime": DOUBLE_SPEED})
+    plan = add("apart", 485_000, [skipping, render("ramp", *pieces), plate])
+    assert plan["elements"]["a"]["required"] == every_other(2, 15_000)
+    wide = render("ramp", *[{"from": "a"}] * 80_000)
+    assert add("over", 485_000, [skipping, wide, plate], 422)["code"] == "too_large"
+    call("DELETE", "/shots/ramp", status=204)
+    call("DELETE", "/shots/apart", status=204)
+
+
 def most_fragmented():
     """The longest replies, and the most separate runs of delivered frames."""
     elements = [render("out", {"from": "a", "retime": DOUBLE_SPEED}), render("a")]
@@ -118,6 +140,7 @@ try:
     deepest()
     widest()
     longest_search()
+    longest_ramp()
     most_fragmented()
 finally:
     server.terminate()
