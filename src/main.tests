@@ -461,3 +461,29 @@ test "no route lets an artist change more than their department's work" {
   set_time_limit(5m)
   access_test.run(with_server, set_up_artist, [:shared("/*")], read_rows: test_db.rows)
 }
+
+// How long it takes to read a shot's plan.
+fn time_to_read(client: TestClient, shot: Str) -> Duration {
+  began = Clock.monotonic()
+  expect client.get("/shots/{shot}/plan").status() == 200
+  Clock.monotonic() - began
+}
+
+test "a farm's deliveries to one shot don't hold up another" {
+  with_server(() => {
+    add_shot("boom")
+    add_shot("calm")
+    ann = add_artist("ann", "fx")
+    scenarios.set_peer("sql", :slow(20ms))
+    _ = tasks.map_index(101, i => {
+      if i < 100 {
+        expect deliver(ann, "smoke", "{921 + i}").status() == 200
+      } else {
+        wait(1s)
+        expect time_to_read(ann, "calm") < 500ms
+      }
+    })
+
+    expect ann.get("/shots/boom/plan").text_at("elements.smoke.delivered") == "921-1020"
+  })
+}
