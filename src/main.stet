@@ -8,6 +8,7 @@ import system
 import server/config
 import server/db { Db, Tx }
 import server/http
+import server/slots
 import ./access { Role }
 import ./accounts
 import ./database
@@ -32,6 +33,11 @@ claim never uses Db.write except [
 claim before store.update(_, locked, _) inside db.change {
   last store.lock returned held and held == locked
 }
+
+// Whatever may wait for a shot's lock has a slot first. So those behind it wait with no connection,
+// and a busy shot can't take the pool from the others.
+claim before store.lock(_, _) inside slots.run_when_free { true }
+claim before store.remove(_, _) inside slots.run_when_free { true }
 
 // A change's rows have all the work that the shot's had, except what that change withdraws.
 claim before store.save_elements(_, _, before, after) inside store.change {
