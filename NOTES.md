@@ -29,5 +29,6 @@
 - A saved state is ignored if a revision puts it before the simulation's start, or makes the element another kind.
 - A saved state can't be withdrawn if the cut would then be refused. Change the cut or the elements first.
 - Withdrawing what was never delivered does nothing, and isn't an error.
+- Changes to one shot take turns, and wait without holding up other shots. One that has waited 25 seconds gets a 503, saves nothing, and may be sent again.
 - Of two cuts, or two revisions, the later one wins. An `idempotency-key` header is ignored.
 - A department's list includes its shots on which it owes nothing, with a count of 0.

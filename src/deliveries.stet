@@ -1,7 +1,6 @@
 // The routes by which artists deliver frames and saved states, and take them back.
 import error
 import json { Json }
-import server/db { Tx }
 import server/http { MaybeStaff }
 import server/verbs { Verbs }
 import ./access { Remit }
@@ -13,8 +12,8 @@ import ./shots { Shot }
 import ./store
 
 pub fn add_routes(edit router: http.Router<Text>) {
-  router.change("POST /shots/:shot/elements/:element/deliveries", deliver)
-  router.change("POST /shots/:shot/elements/:element/withdrawals", withdraw)
+  router.write("POST /shots/:shot/elements/:element/deliveries", deliver)
+  router.write("POST /shots/:shot/elements/:element/withdrawals", withdraw)
 }
 
 data Work is Json { frames: Frames = Frames.empty(), saved_states: Frames = Frames.empty() }
@@ -23,22 +22,22 @@ fn Work.as_progress(self) -> Progress {
   Progress { delivered: @frames, saved_states: @saved_states }
 }
 
-fn deliver(user: MaybeStaff<Text>, edit tx: Tx, shot: Name, element: Name, work: Work) -> Plan {
-  remit = access.remit(user, edit tx)
-  store.change(
-    edit tx,
-    shot,
-    saved => saved.deliver(own_element(remit, saved, element), work.as_progress()),
-  )
+fn deliver(user: MaybeStaff<Text>, shot: Name, element: Name, work: Work) -> Plan {
+  store.in_turn(shot, tx => {
+    remit = access.remit(user, edit tx)
+    store.change(edit tx, shot, saved => {
+      saved.deliver(own_element(remit, saved, element), work.as_progress())
+    })
+  })
 }
 
-fn withdraw(user: MaybeStaff<Text>, edit tx: Tx, shot: Name, element: Name, work: Work) -> Plan {
-  remit = access.remit(user, edit tx)
-  store.change(
-    edit tx,
-    shot,
-    saved => saved.withdraw(own_element(remit, saved, element), work.as_progress()),
-  )
+fn withdraw(user: MaybeStaff<Text>, shot: Name, element: Name, work: Work) -> Plan {
+  store.in_turn(shot, tx => {
+    remit = access.remit(user, edit tx)
+    store.change(edit tx, shot, saved => {
+      saved.withdraw(own_element(remit, saved, element), work.as_progress())
+    })
+  })
 }
 
 fn own_element(remit: Remit, shot: Shot, name: Name) -> Element {

@@ -30,7 +30,7 @@ claim never uses Db.write except [
 ]
 
 // A shot is only changed under its lock, and from the rows that were read under it.
-claim before store.update(_, locked, _) inside db.change {
+claim before store.update(_, locked, _) inside db.transaction {
   last store.lock returned held and held == locked
 }
 
@@ -71,11 +71,11 @@ claim never uses store.remove except [routes.remove_shot]
 
 // Work is delivered and withdrawn only on one of the shot's elements, and within the caller's
 // remit.
-claim before Shot.deliver(shot, element, _) inside db.change {
+claim before Shot.deliver(shot, element, _) inside db.transaction {
   last access.remit returned remit and remit.allows(shot, element)
 }
 
-claim before Shot.withdraw(shot, element, _) inside db.change {
+claim before Shot.withdraw(shot, element, _) inside db.transaction {
   last access.remit returned remit and remit.allows(shot, element)
 }
 
@@ -111,8 +111,7 @@ fn main() {
   // Check the settings first, since a migration can't be undone.
   http_config.validate(host)
 
-  // Changes to a shot take turns by a lock (store.change), so a farm's deliveries needn't be
-  // retried.
+  // Changes to a shot take turns by a lock (store.change), so they never conflict.
   var opened = db.open_from_settings(db.all_read_committed())
   opened.idle_transaction_timeout = planning_time * 2  // A shot is planned inside its transaction.
   opened.migrate<database.Migrations>()

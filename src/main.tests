@@ -487,3 +487,16 @@ test "a farm's deliveries to one shot don't hold up another" {
     expect ann.get("/shots/boom/plan").text_at("elements.smoke.delivered") == "921-1020"
   })
 }
+
+test "a change that can't get its turn in time is refused, and saves nothing" {
+  with_server(() => {
+    add_shot("boom")
+    scenarios.set_peer("sql", :slow(200ms))
+    statuses = tasks.map_index(40, i => deliver(admin(), "smoke", "{921 + 2 * i}").status())
+    expect Set.of(statuses) == Set.of([200, 503])
+
+    accepted = List.filled_by(40, i => i).filter(i => statuses[i] == 200)
+    expect admin().get("/shots/boom/plan").text_at("elements.smoke.delivered")
+      == accepted.map(i => "{921 + 2 * i}").join(",")
+  })
+}

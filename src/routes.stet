@@ -17,11 +17,11 @@ pub fn add_routes(edit router: http.Router<Text>) {
   router.read("GET /shots", list_shots)
   router.change("POST /shots", add_shot)
   router.query("GET /shots/:shot", show_shot)
-  router.change("DELETE /shots/:shot", remove_shot)
+  router.write("DELETE /shots/:shot", remove_shot)
   router.query("GET /shots/:shot/plan", show_plan)
   router.query("GET /shots/:shot/preview", preview_cut)
-  router.change("PUT /shots/:shot/cut", set_cut)
-  router.change("PUT /shots/:shot/elements", revise_elements)
+  router.write("PUT /shots/:shot/cut", set_cut)
+  router.write("PUT /shots/:shot/elements", revise_elements)
   router.query("GET /departments/:department/owed", list_owed)
 }
 
@@ -37,7 +37,9 @@ fn show_shot(_: SignedIn<Text>, edit tx: Tx, shot: Name) -> Definition {
   store.load(edit tx, shot).definition
 }
 
-fn remove_shot(_: Staff<Text>, edit tx: Tx, shot: Name) { store.remove(edit tx, shot) }
+fn remove_shot(_: Staff<Text>, shot: Name) {
+  store.in_turn(shot, tx => store.remove(edit tx, shot))
+}
 
 fn show_plan(_: SignedIn<Text>, edit tx: Tx, shot: Name) -> Plan {
   saved = store.load(edit tx, shot)
@@ -55,15 +57,17 @@ fn preview_cut(_: SignedIn<Text>, edit tx: Tx, shot: Name, proposal: Proposal) -
   refusals.or_refuse(() => saved.preview(Cut { first, last }))
 }
 
-fn set_cut(_: Staff<Text>, edit tx: Tx, shot: Name, cut: Cut) -> Plan {
-  store.change(edit tx, shot, saved => saved.definition.cut = cut)
+fn set_cut(_: Staff<Text>, shot: Name, cut: Cut) -> Plan {
+  store.in_turn(shot, tx => store.change(edit tx, shot, saved => saved.definition.cut = cut))
 }
 
 data Revision is Json { output: Name, elements: Elements }
 
 // They're replaced all at once, since the steps between two valid shots needn't be valid.
-fn revise_elements(_: Staff<Text>, edit tx: Tx, shot: Name, revision: Revision) -> Plan {
-  store.change(edit tx, shot, saved => saved.revise(revision.output, revision.elements))
+fn revise_elements(_: Staff<Text>, shot: Name, revision: Revision) -> Plan {
+  store.in_turn(shot, tx => {
+    store.change(edit tx, shot, saved => saved.revise(revision.output, revision.elements))
+  })
 }
 
 data OwedOnShot is Json { shot: Name, count: Int, missing: Map<Name, Frames> }

@@ -4,6 +4,8 @@ import error
 import json
 import sql { Row }
 import server/db { Page, PageRequest, Tx }
+import server/marks
+import server/slots
 import ./access
 import ./elements { Element, Progress }
 import ./flow
@@ -73,6 +75,16 @@ pub fn add(edit tx: Tx, take definition: Definition) -> Plan {
   plan = refusals.or_refuse(() => shot.plan())
   insert(edit tx, shot)
   plan
+}
+
+// It leaves a change five of its request's thirty seconds.
+const longest_wait = 25s
+
+// Runs a transaction that changes or deletes the named shot, once this server's earlier ones for it
+// have ended. The shot's lock is what keeps them apart, but waiting for that holds a connection.
+pub fn in_turn<R>(name: Name, work: marks.Change<Tx, R>) -> R {
+  slots.run_when_free(name, () => 1, longest_wait, () => db.transaction(work))
+    else fail error.new(503, "too many changes are waiting for a shot")
 }
 
 // Every change to a saved shot goes through here.

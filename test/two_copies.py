@@ -1,0 +1,90 @@
+#!/usr/bin/env python3
+"""Races two copies of the server on one database.
+
+A copy's own changes to a shot take turns before they reach the database, so it takes two copies
+to test the shot's lock.
+"""
+import json
+import os
+import subprocess
+import time
+import urllib.error
+import urllib.request
+from concurrent.futures import ThreadPoolExecutor
+
+TOKEN = "the-token-for-this-script"
+PORTS = [int(os.environ["PORT"]), int(os.environ["PORT"]) + 1]
+
+
+def call(port, method, path, body=None):
+    request = urllib.request.Request(
+        f"http://127.0.0.1:{port}{path}",
+        method=method,
+        data=None if body is None else json.dumps(body).encode(),
+        headers={"authorization": f"Bearer {TOKEN}", "content-type": "application/json"},
+    )
+    try:
+        reply = urllib.request.urlopen(request, timeout=60)
+    except urllib.error.HTTPError as refusal:
+        reply = refusal
+    return reply.status, reply.read()
+
+
+def at_once(changes):
+    """Sends the changes to each copy in turn, all together, and returns their statuses."""
+    with ThreadPoolExecutor(16) as pool:
+        sent = [pool.submit(call, PORTS[i % 2], *change) for i, change in enumerate(changes)]
+    return [reply.result()[0] for reply in sent]
+
+
+def elements(filmed):
+    plate = {"name": "plate", "kind": "plate", "filmed": filmed, "department": "scan"}
+    return {"output": "plate", "elements": [plate]}
+
+
+def add(name):
+    shot = {"name": name, "cut": {"first": 1, "last": 8}, **elements("1-200")}
+    assert call(PORTS[0], "POST", "/shots", shot)[0] == 201
+
+
+def no_delivery_is_lost():
+    add("farm")
+    path = "/shots/farm/elements/plate/deliveries"
+    statuses = at_once([("POST", path, {"frames": str(frame)}) for frame in range(1, 201)])
+    assert statuses == [200] * 200, statuses
+    plan = json.loads(call(PORTS[1], "GET", "/shots/farm/plan")[1])
+    assert plan["elements"]["plate"]["delivered"] == "1-200", plan
+
+
+def no_cut_outruns_its_plate():
+    for i in range(50):
+        add(f"race{i}")
+        longer = ("PUT", f"/shots/race{i}/cut", {"first": 1, "last": 150})
+        shorter = ("PUT", f"/shots/race{i}/elements", elements("1-100"))
+        assert sorted(at_once([longer, shorter])) == [200, 422]
+
+
+def wait_until_ready(port):
+    for _ in range(600):
+        try:
+            return call(port, "GET", "/healthz")
+        except OSError:
+            time.sleep(0.1)
+    raise SystemExit("the server didn't start")
+
+
+servers = [
+    subprocess.Popen(
+        [os.environ["PROGRAM"]], env={**os.environ, "ADMIN_TOKEN": TOKEN, "PORT": str(port)}
+    )
+    for port in PORTS
+]
+try:
+    for port in PORTS:
+        wait_until_ready(port)
+    no_delivery_is_lost()
+    no_cut_outruns_its_plate()
+finally:
+    for server in servers:
+        server.terminate()
+        server.wait()
