@@ -86,8 +86,8 @@ pub fn Link.readers(self, wanted: Frames) -> Frames {
   wanted.part_between(during.first, during.last)
 }
 
-// Adds the input's frames that the user's `wanted` frames read. It goes a frame at a time, since
-// fast motion skips frames, and those aren't owed.
+// Adds the input's frames that the user's `wanted` frames read. A retime is followed a frame at a
+// time, since fast motion skips frames, and those aren't owed.
 pub fn Link.add_needs(self, wanted: Frames, edit needs: List<Span>) {
   proved require wanted.is_in_range()
   claim every source: Int {
@@ -97,17 +97,39 @@ pub fn Link.add_needs(self, wanted: Frames, edit needs: List<Span>) {
   claim never panics
 
   readers = @readers(wanted)
-  for span in readers.spans {
+  for at, span in readers.spans {
+    invariant every source: Int {
+      covers(needs, source)
+        == (covers(old needs, source)
+          or any done: Int { covers(readers.spans[..at], done) and @reads(done, source) })
+    }
+
     prove readers.holds(span.first) and readers.holds(span.last)
     @add_needs_of_span(span, edit needs)
   }
 }
 
 fn Link.add_needs_of_span(self, wanted: Span, edit needs: List<Span>) {
+  proved require if @during is some(during) {
+    during.first <= wanted.first and wanted.last <= during.last
+  }
+
   claim every source: Int {
     covers(needs, source)
       == (covers(old needs, source)
         or any frame: Int { wanted.has(frame) and @reads(frame, source) })
+  }
+
+  if @retime is none {
+    // Each of those frames is read by the nearest wanted one.
+    prove every source in wanted.first - @before..wanted.last + @after + 1 {
+      @reads(source.clamp(wanted.first, wanted.last), source)
+    }
+
+    return frames.add_span(edit needs, Span {
+      first: wanted.first - @before,
+      last: wanted.last + @after,
+    })
   }
 
   for frame in wanted.first..wanted.last + 1 {
