@@ -46,6 +46,14 @@ test "only coordinators hand out tokens, and a new token ends the last one" {
   })
 }
 
+test "the admin gets no token besides ADMIN_TOKEN, which a request can't end" {
+  with_server(() => {
+    refused = admin().post("/accounts/1/token", "")
+    expect refused.status() == 409 and refused.text_at("code") == "token_is_a_setting"
+    expect admin().get("/shots").status() == 200
+  })
+}
+
 test "an artist has a department, and a coordinator has none" {
   with_server(() => {
     expect admin().post("/accounts", `{"name":"bo","role":"artist"}`).status() == 400
