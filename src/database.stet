@@ -50,5 +50,14 @@ pub Migrations is db.Schema {
       "index_departments",
       "create index element_by_department on element (department, shot_id)",
     ),
+    // ADMIN_TOKEN is the only way to sign in as the admin, so changing it ends all others' access.
+    db.step(
+      "admin_has_no_stored_token",
+      """
+        update account set token_hash = null where id = 1;
+        alter table account add constraint admin_has_no_stored_token
+          check (id <> 1 or token_hash is null)
+        """,
+    ),
   ]
 }

@@ -1,6 +1,7 @@
 // These tests run the real server beside an empty database, on a simulated network and clock.
 import json
 import keys { FakeKeys }
+import sql
 import tasks
 import server/access_test { Customer }
 import server/db { Schema }
@@ -51,6 +52,17 @@ test "the admin gets no token besides ADMIN_TOKEN, which a request can't end" {
     refused = admin().post("/accounts/1/token", "")
     expect refused.status() == 409 and refused.text_at("code") == "token_is_a_setting"
     expect admin().get("/shots").status() == 200
+  })
+}
+
+test "a token that an earlier release stored for the admin is ended, and others are kept" {
+  inserts: List<Sql> = [
+    "insert into account (name, role) values ('bo', 'coordinator')",
+    "update account set token_hash = sha256(name::bytea)",
+  ]
+
+  test_db.run(main, database.Migrations.steps[..5], inserts: inserts, () => {
+    expect test_db.rows("select name from account where token_hash is not null") == [["bo"]]
   })
 }
 
