@@ -8,7 +8,7 @@ An HTTP service that carries a shot's cut back through speed changes, holds, dis
     export ADMIN_TOKEN=$(openssl rand -hex 16)
     DATABASE_URL=postgres://user:password@localhost/frames tmp/main
 
-It makes its own tables, and listens on `HOST` and `PORT` (127.0.0.1:8080). `ADMIN_TOKEN` signs in the first coordinator.
+It makes its own tables, and listens on `HOST` and `PORT` (127.0.0.1:8080). `ADMIN_TOKEN` signs in the first coordinator, whose account is 1. To replace that token, change the setting and restart.
 
 ## An example
 
@@ -71,7 +71,7 @@ Send a token as `Authorization: Bearer …`. Everyone who's signed in may read e
 | Route | Who | What it does |
 |-|-|-|
 | `POST /accounts` | coordinator | Adds `{name, role}`. The role is `coordinator`, or `artist` with a `department` |
-| `POST /accounts/:id/token` | coordinator | Makes a token, and ends the account's last one |
+| `POST /accounts/:id/token` | coordinator | Makes a token, and ends the account's last one. Account 1 gets a 409, since its token is a setting |
 | `POST /shots` | coordinator | Adds a shot |
 | `PUT /shots/:shot/cut` | coordinator | Saves `{first, last}` |
 | `PUT /shots/:shot/elements` | coordinator | Replaces `{output, elements}` |
