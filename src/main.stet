@@ -57,6 +57,17 @@ claim before store.save_elements(_, _, _, after) inside store.change {
   }
 }
 
+// They have none that it withdraws, unless it delivers that too.
+claim before store.save_elements(_, _, _, after) inside store.change {
+  every Shot.withdraw(_, element, work) returned _ {
+    every piece: Piece {
+      if piece.is_in(element, work) and store.have(after, piece) {
+        any Shot.deliver(_, other, delivered) returned _ { piece.is_in(other, delivered) }
+      }
+    }
+  }
+}
+
 // They have no other work, so nothing counts as done unless it was delivered.
 claim before store.save_elements(_, _, before, after) inside store.change {
   every piece: Piece {

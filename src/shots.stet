@@ -1,7 +1,7 @@
 // All that's recorded about one shot.
 import json { Json }
 import ./elements { Element, Progress, WorkKind }
-import ./flow { Flow }
+import ./flow { Flaw, Flow }
 import ./frames { Frames }
 import ./names { Name }
 import ./plans { Owed, Plan, Preview, Refusal }
@@ -169,6 +169,8 @@ pub fn Shot.plan(self) -> Plan {
     }
   }
 
+  claim if fails Flaw(flaw) { flaw.is_in(@definition.output, @definition.elements) }
+
   linked = @as_flow()
   plan = Plan.of(linked, @definition.cut)
   proof rules.hold_by_name(self, linked, @definition.cut, plan.elements, plan.departments)
@@ -191,6 +193,8 @@ pub fn Shot.preview(self, proposed: Cut) -> Preview {
     }
   }
 
+  claim if fails Flaw(flaw) { flaw.is_in(@definition.output, @definition.elements) }
+
   linked = @as_flow()
   preview = Preview.of(linked, @definition.cut, proposed)
   proof rules.hold_by_name(self, linked, proposed, preview.elements, preview.departments)
@@ -203,6 +207,14 @@ pub fn Shot.owed_by(self, department: Name) -> Owed {
       @is_linked_as(linked) and result.is_right(department, linked, @definition.cut)
     }
   }
+
+  claim if fails Refusal(refusal) {
+    any linked: Flow {
+      @is_linked_as(linked) and refusal.is_right(linked, @definition.cut)
+    }
+  }
+
+  claim if fails Flaw(flaw) { flaw.is_in(@definition.output, @definition.elements) }
 
   plans.owed_by(department, @as_flow(), @definition.cut)
 }

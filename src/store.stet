@@ -139,6 +139,11 @@ fn insert(edit tx: Tx, shot: Shot) {
 fn update(edit tx: Tx, locked: Locked, shot: Shot) {
   proved require rules.can_be_made(shot)
 
+  // The claims in main.stet are about this call, and would all hold if it were skipped.
+  claim if succeeds {
+    save_elements(_, locked.row.id, locked.elements, _) returned _
+  }
+
   tx.save(access.shots(), locked.row, ShotRow {
     ..copy locked.row,
     output: shot.definition.output,
