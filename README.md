@@ -101,13 +101,15 @@ Proved of planning, from a shot as it's recorded to the plan, the preview or the
 Proved of changes:
 - A delivery adds exactly its frames and saved states, and a withdrawal takes away exactly its own. A delivery is refused only if it's impossible or over the quota, and a withdrawal only for the quota. A revision keeps all work, and `has_work` refuses it just if some would be left with no element. Any of them can still be refused when the shot is planned.
 - Every route, including any that's added later, writes a shot only if its cut can be made, and changes one only after asking for its lock. A refused change writes nothing, and an accepted one replies with the required and missing frames of what it wrote.
-- The rows that a change is to leave have all that it delivers, all the work that was loaded except what it withdraws, and no other work. That assumes that the loaded rows have different names, which match their definitions. Only `DELETE /shots/:shot` reaches the function that deletes a shot.
+- An accepted change sends its rows to be saved. They have the work that was loaded, plus what it delivers, less what it withdraws, and no other work. That assumes that the loaded rows have different names, which match their definitions. Only `DELETE /shots/:shot` reaches the function that deletes a shot.
+- No route asks for a shot's lock, or deletes a shot, before it has had its turn in a queue.
 - Work is delivered or withdrawn only by a coordinator, or for the department that was looked up for the caller.
 
 Checked on every call: that the elements' order puts users first, and that the rest of planning doesn't overflow or index out of range. A failure there is a 500, and saves nothing.
 
 The proofs stop at SQL, at text and JSON, and at how a handler turns its request into a call and the answer into a reply. So these are only tested:
-- That a shot's cut and elements go into its rows and come back, that the statements lock, load and save the rows that they should, and that a change survives races and crashes whole or not at all.
+- That a shot's cut and elements go into its rows and come back, that the statements lock, load and save the rows that they should, and that a change survives crashes and races, even between two servers, whole or not at all.
+- That each shot has a queue of its own, so that a busy one doesn't hold up the others.
 - That each route makes the change that was asked for, and that a department's list has the right shots. After each step of random runs of deliveries, withdrawals, cuts, revisions, deletions and restarts, the server's shots, plans and lists are compared with a frame-by-frame model.
 - Reading and writing frames, speeds and JSON, and reading an element's name, department and inputs, which the claims do as the code does. Plans, previews and refusals of 1,500 random shots are compared with the model.
 - That only a real loop is refused as a `cycle`, and whether a refusal says `before_simulation_start` or `frame_out_of_range`.
