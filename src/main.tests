@@ -520,3 +520,26 @@ test "a change that can't get its turn in time is refused, and saves nothing" {
       == accepted.map(i => "{921 + 2 * i}").join(",")
   })
 }
+
+test "a mistyped preview is refused, and doesn't say that the frames are free" {
+  with_server(() => {
+    add_shot("boom")
+    for (query, field) in [
+      ("lsat=1016", "lsat"),
+      ("first=1000&lsat=1016", "lsat"),
+      ("tail=8", "tail"),
+      ("last=", "last"),
+    ] {
+      refused = admin().get("/shots/boom/preview?{query}")
+      expect refused.status() == 400 and refused.text_at("field") == field
+    }
+
+    saved = admin().get("/shots/boom/preview")
+    expect saved.status() == 200 and saved.json_at("cut") == `{"first":1001,"last":1008}`
+    expect saved.json_at("new_work") == "\{}"
+    expect admin().get("/shots/boom/preview?last=1016").json_at("new_work")
+      == `{"comp":{"count":8,"missing":{"comp":"1009-1016"}},`
+        + `"fx":{"count":4,"missing":{"smoke":"1006-1009"}},`
+        + `"matchmove":{"count":4,"missing":{"track":"1006-1009"}}}`
+  })
+}
