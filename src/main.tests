@@ -1,6 +1,7 @@
 // These tests run the real server beside an empty database, on a simulated network and clock.
 import json
 import keys { FakeKeys }
+import random
 import sql
 import tasks
 import server/access_test { Customer }
@@ -541,5 +542,69 @@ test "a mistyped preview is refused, and doesn't say that the frames are free" {
       == `{"comp":{"count":8,"missing":{"comp":"1009-1016"}},`
         + `"fx":{"count":4,"missing":{"smoke":"1006-1009"}},`
         + `"matchmove":{"count":4,"missing":{"track":"1006-1009"}}}`
+  })
+}
+
+// A query's parameter as it's sent, and what a reader would take it to say.
+data Parameter { sent: Text, name: Text, frame: Int? }
+
+// The two names, other ways to encode them, and near misses, each with a frame and with none.
+fn random_parameter(edit rng: random.Rng) -> Parameter {
+  right: List<(Text, Text)> = [
+    ("first", "first"),
+    ("last", "last"),
+    ("%66irst", "first"),
+    ("la%73t", "last"),
+  ]
+  wrong: List<(Text, Text)> = [
+    ("Last", "Last"),
+    ("las", "las"),
+    ("firsts", "firsts"),
+    ("last%5B%5D", "last[]"),
+    ("last.0", "last.0"),
+    ("+first", " first"),
+    ("last%3D1016", "last=1016"),
+    ("limit", "limit"),
+  ]
+
+  (spelled, name) = if rng.below(4) > 0 { right[rng.below(4)] } else { wrong[rng.below(8)] }
+  frame = if name == "first" { 990 + rng.below(11) } else { 1009 + rng.below(11) }
+  match rng.below(12) {
+    0 => Parameter { sent: spelled, name, frame: none }
+    1 => Parameter { sent: "{spelled}=", name, frame: none }
+    2 => Parameter { sent: "{spelled}=+", name, frame: none }
+    else => Parameter { sent: "{spelled}={frame}", name, frame }
+  }
+}
+
+test "a preview answers for just the cut that was asked about, or names a parameter at fault" {
+  set_time_limit(120s)
+  with_server(() => {
+    add_shot("boom")
+    var rng = random.new(1), answered = 0, refused = 0
+    for _ in 0..300 {
+      var asked = List<Parameter>()
+      for _ in 0..=rng.below(3) { asked.push(random_parameter(edit rng)) }
+      reply = admin().get("/shots/boom/preview?" + asked.map(one => one.sent).join("&"))
+      faulty = asked.filter(one => {
+        one.name is not ("first" | "last")
+          or one.frame is none
+          or asked.count(other => other.name == one.name) > 1
+      })
+
+      if faulty.is_empty() {
+        for (end, saved) in [("first", 1001), ("last", 1008)] {
+          expect reply.int_at("cut.{end}")
+            == (asked.first_where(one => one.name == end)?.frame else saved)
+        }
+
+        answered += 1
+      } else {
+        expect reply.status() == 400 and faulty.any(one => one.name == reply.text_at("field"))
+        refused += 1
+      }
+    }
+
+    expect answered > 50 and refused > 50
   })
 }
