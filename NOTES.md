@@ -2,7 +2,6 @@
 
 ## Open questions about the spec
 - **Is a quota of 500,000 reads acceptable?** The spec has none. It refuses a shot of 300 inputs at 1,667 frames. A cut that reaches it before the trace gets to its unfilmed frames is refused as `too_large`, without the chain that the spec promises. A free extension also stops there, and the reply doesn't say so. Counting runs of frames would lift it for most shots.
-- **Should a preview refuse a parameter that it doesn't know?** It's ignored, so `?tail=8`, `?lsat=1016` and `?last=` preview the saved cut, and show no new work.
 
 ## Rules that must always hold
 1. An element's required frames are exactly what the cut and its users need: none is left out, and nobody is asked for a frame that nothing uses.
@@ -12,6 +11,7 @@
 5. The free extension adds no work for anyone, and one more frame at either end would add work or be refused.
 6. A delivery that was accepted is never lost, unless someone withdraws it or deletes the shot.
 7. Only a coordinator changes a shot or its cut, and an artist delivers only for their own department.
+8. A preview never answers for a cut other than the one that was asked about.
 
 ## Other rules
 - A server is for one studio. There are no separate productions, and no shot is hidden from anyone who's signed in.

@@ -80,7 +80,7 @@ Send a token as `Authorization: Bearer …`. Everyone who's signed in may read e
 | `POST /shots/:shot/elements/:element/withdrawals` | the same | Takes those back |
 | `GET /shots`, `GET /shots/:shot` | anyone | The shots' names, and one shot as it was described |
 | `GET /shots/:shot/plan` | anyone | What the `departments` owe, the `free_extension`, and what's required of the `elements` |
-| `GET /shots/:shot/preview?first=&last=` | anyone | The plan for another cut, with the `new_work` that it adds and the saved cut's `free_extension` |
+| `GET /shots/:shot/preview?first=&last=` | anyone | The plan for another cut, with the `new_work` that it adds and the saved cut's `free_extension`. An end that's left out stays where it is. Any other parameter, or an empty value, gets a 400 whose `field` names it |
 | `GET /departments/:department/owed` | anyone | What a department owes on each of its shots |
 
 Adding or changing a shot replies with its plan. A list has `items`, and a `next` to send as `?after=`. A 422's `code` is `never_filmed`, `before_simulation_start` or `frame_out_of_range`, which come with a chain, or else `cycle`, `unknown_element`, `duplicate_element`, `impossible_frames`, `not_a_simulation`, `has_work`, `too_large` or `too_fragmented`.
@@ -112,5 +112,6 @@ The proofs stop at SQL, at text and JSON, and at how a handler turns its request
 - That each shot has a queue of its own, so that a busy one doesn't hold up the others.
 - That each route makes the change that was asked for, and that a department's list has the right shots. After each step of random runs of deliveries, withdrawals, cuts, revisions, deletions and restarts, the server's shots, plans and lists are compared with a frame-by-frame model.
 - Reading and writing frames, speeds and JSON, and reading an element's name, department and inputs, which the claims do as the code does. Plans, previews and refusals of 1,500 random shots are compared with the model.
+- That a preview is of the cut that its query asks for, and that any other query is refused.
 - That only a real loop is refused as a `cycle`, and whether a refusal says `before_simulation_start` or `frame_out_of_range`.
 - Signing in, finding an artist's department, that only a coordinator changes a shot or its cut, and the largest shots that the quotas allow.

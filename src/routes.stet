@@ -1,6 +1,7 @@
 // The routes for shots.
 import error
 import json { Json }
+import url
 import server/db { Page, Tx }
 import server/http { Created, SignedIn, Staff }
 import server/owned
@@ -46,10 +47,28 @@ fn show_plan(_: SignedIn<Text>, edit tx: Tx, shot: Name) -> Plan {
   refusals.or_refuse(() => saved.plan())
 }
 
-// An end that's left out stays where it is.
-data Proposal is http.Query { first: Frame? = none, last: Frame? = none }
+// An end that's left out stays where it is. One that's empty is refused.
+data Proposal { first: Frame? = none, last: Frame? = none }
+Proposal is http.Query { null_is_none = false }
 
-fn preview_cut(_: SignedIn<Text>, edit tx: Tx, shot: Name, proposal: Proposal) -> Preview {
+// The library ignores a name that it doesn't know, so a misspelled end would stay where it is.
+fn refuse_unknown_parameters(request: http.Request) {
+  (_, query) = request.target().cut('?')
+  for parameter in url.parse_query(query else "") {
+    if parameter.name is not ("first" | "last") {
+      fail error.with_field(error.bad_request("isn't `first` or `last`"), parameter.name)
+    }
+  }
+}
+
+fn preview_cut(
+  _: SignedIn<Text>,
+  edit tx: Tx,
+  request: http.Request,
+  shot: Name,
+  proposal: Proposal,
+) -> Preview {
+  refuse_unknown_parameters(request)
   saved = store.load(edit tx, shot)
   first = proposal.first else saved.definition.cut.first
   last = proposal.last else saved.definition.cut.last
