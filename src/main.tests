@@ -608,3 +608,84 @@ test "a preview answers for just the cut that was asked about, or names a parame
     expect answered > 50 and refused > 50
   })
 }
+
+// The JSON of `count` things, in each of which "#" is replaced by its number.
+fn numbered(count: Int, template: Str) -> Text {
+  List.filled_by(count, i => template.replace("#", "{i}")).join(",")
+}
+
+test "a cut that overshoots by a slipped digit is refused with its chain" {
+  with_server(() => {
+    add_shot(
+      "boom",
+      `[{"name":"plate","kind":"plate","filmed":"900-1200"},`
+        + numbered(
+          60,
+          `{"name":"layer#","kind":"render","department":"fx","inputs":[{"from":"plate"}]}`,
+        )
+        + `,{"name":"comp","kind":"render","department":"comp","inputs":[`
+        + numbered(60, `{"from":"layer#"}`)
+        + "]}]",
+    )
+    saved = admin().put("/shots/boom/cut", `{"first":1001,"last":1048}`)
+
+    refused = admin().put("/shots/boom/cut", `{"first":1001,"last":10560}`)
+    expect refused.status() == 422 and refused.text_at("code") == "never_filmed"
+    expect refused.text_at("element") == "plate" and refused.text_at("frames") == "1201-10560"
+    expect refused.json_at("chain")
+      == `[{"element":"comp","frame":1201},{"element":"layer0","frame":1201},`
+        + `{"element":"plate","frame":1201}]`
+    expect admin().get("/shots/boom/plan").body == saved.body
+  })
+}
+
+test "so is a preview that overshoots through slow motion and a simulation" {
+  with_server(() => {
+    add_shot("boom")
+    refused = admin().get("/shots/boom/preview?last=1000000")
+    expect refused.status() == 422 and refused.text_at("code") == "never_filmed"
+    expect refused.text_at("element") == "plate" and refused.text_at("frames") == "1101-1000001"
+    expect refused.json_at("chain")
+      == `[{"element":"comp","frame":1200},{"element":"smoke","frame":1101},`
+        + `{"element":"track","frame":1101},{"element":"plate","frame":1101}]`
+  })
+}
+
+test "a comp of many inputs is offered all of a long take, and can save it" {
+  with_server(() => {
+    add_shot(
+      "boom",
+      `[{"name":"comp","kind":"render","department":"comp","inputs":[`
+        + numbered(300, `{"from":"plate#"}`)
+        + "]},"
+        + numbered(300, `{"name":"plate#","kind":"plate","filmed":"1001-3000"}`)
+        + "]",
+    )
+    expect admin().put("/shots/boom/cut", `{"first":1001,"last":1048}`).status() == 200
+    expect deliver(admin(), "comp", "1001-3000").json_at("free_extension")
+      == `{"head":0,"tail":1952,"cut":{"first":1001,"last":3000}}`
+
+    saved = admin().put("/shots/boom/cut", `{"first":1001,"last":3000}`)
+    expect saved.status() == 200 and saved.json_at("departments") == "\{}"
+  })
+}
+
+test "two million frames of a simulation in slow motion have a plan" {
+  with_server(() => {
+    added = admin().post(
+      "/shots",
+      `
+        {"name":"boom","cut":{"first":1,"last":2000000},"output":"comp","elements":[
+          {"name":"plate","kind":"plate","filmed":"1-1000000"},
+          {"name":"smoke","kind":"simulation","department":"fx","start":1,"inputs":[{"from":"plate"}]},
+          {"name":"comp","kind":"render","department":"comp","inputs":[
+            {"from":"smoke","retime":{"at":1,"shows":1,"speed":"1/2"}}]}]}
+        `,
+    )
+    expect added.status() == 201 and added.int_at("departments.comp.count") == 2_000_000
+    expect added.json_at("departments.fx") == `{"count":1000000,"missing":{"smoke":"1-1000000"}}`
+
+    refused = admin().put("/shots/boom/cut", `{"first":1,"last":2000001}`)
+    expect refused.text_at("code") == "never_filmed" and refused.text_at("frames") == "1000001"
+  })
+}
