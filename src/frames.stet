@@ -97,6 +97,11 @@ pub spec fn Frames.count_between(self, first: Int, last: Int) -> Int {
   @spans.sum(span => max(min(span.last, last) - max(span.first, first) + 1, 0))
 }
 
+// How many of the set's separate runs have a frame from `first` to `last`.
+pub spec fn Frames.runs_between(self, first: Int, last: Int) -> Int {
+  @spans.count(span => first <= span.last and span.first <= last)
+}
+
 pub fn Frames.count(self) -> Int {
   claim result == @frame_count()
 

@@ -64,8 +64,24 @@ pub spec fn Link.needs(self, wanted: Frames, source: Int) -> Bool {
   any frame: Int { wanted.holds(frame) and @reads(frame, source) }
 }
 
-// How many of the user's `wanted` frames read anything through this link.
+// What the quota counts for this link. A run of the user's frames is one read however long it is,
+// unless the input plays faster than normal, forward or backward. Then each frame is one.
 pub spec fn Link.read_count(self, wanted: Frames) -> Int {
+  if @retime is some(retime) and not -retime.speed.per <= retime.speed.frames <= retime.speed.per {
+    @reading_frames(wanted)
+  } else {
+    @reading_runs(wanted)
+  }
+}
+
+// How many runs of the user's `wanted` frames read anything through this link.
+pub spec fn Link.reading_runs(self, wanted: Frames) -> Int {
+  during = @during else return wanted.spans.size
+  wanted.runs_between(during.first, during.last)
+}
+
+// How many of those frames do.
+pub spec fn Link.reading_frames(self, wanted: Frames) -> Int {
   during = @during else return wanted.frame_count()
   wanted.count_between(during.first, during.last)
 }
@@ -79,7 +95,7 @@ pub fn Link.readers(self, wanted: Frames) -> Frames {
         and (@during is none or (@during is some(during) and during.first <= frame <= during.last)))
   }
 
-  claim result.frame_count() == @read_count(wanted)
+  claim result.frame_count() == @reading_frames(wanted)
   claim never panics
 
   during = @during else return wanted

@@ -292,3 +292,66 @@ test "plans, previews and refusals agree with the model" {
   // The random shots reach each kind of answer.
   expect refused > 200 and extended > 200 and owing > 200 and quoted > 100 and unquoted > 50
 }
+
+// ## Long cuts
+// These are too long for the model, and no input plays faster than normal.
+
+fn slowed(take link: Link) -> Link {
+  if edit link.retime is some(retime) {
+    retime.speed.per = max(retime.speed.per, retime.speed.frames.abs())
+  }
+
+  link
+}
+
+fn millions_of_frames(edit rng: random.Rng) -> Frames {
+  Frames.between(-between(edit rng, 1_000_000, 9_000_000), between(edit rng, 1_000_000, 9_000_000))
+}
+
+fn long_part(edit rng: random.Rng, number: Int) -> Part {
+  var part = random_part(edit rng, number)
+  part.progress.delivered = millions_of_frames(edit rng)
+  match edit part.element {
+    :plate(plate) => plate.filmed = millions_of_frames(edit rng)
+    :render(render) => render.inputs = render.inputs.map(link => slowed(link))
+    :simulation(simulation) => {
+      simulation.inputs = simulation.inputs.map(link => slowed(link))
+      simulation.start = -between(edit rng, 1_000_000, 3_000_000)
+    }
+  }
+
+  part
+}
+
+fn expect_costly_or_impossible(shot: Flow, saved: Cut, longer: Cut) {
+  preview = Preview.of(shot, saved, longer) catch Refusal(refusal) {
+    expect refusal is :shortage(_)
+    return
+  }
+
+  expect not preview.new_work.is_empty()
+}
+
+test "length alone never gets a cut refused, nor shortens its free extension" {
+  var refused = 0, extended = 0
+  for seed in 0..300 {
+    var rng = random.new(u64(seed)), parts = List<Part>()
+    for number in 0..between(edit rng, 2, 6) { parts.push(long_part(edit rng, number)) }
+    progress = Map.of(parts, part => (part.element.name(), part.progress))
+    shot = Flow.of("e{parts.size - 1}", parts.map(part => part.element), progress)
+    cut = Cut { first: -rng.below(3_000_000), last: rng.below(5_000_000) }
+    plan = Plan.of(shot, cut) catch Refusal(refusal) {
+      expect refusal is :shortage(_)
+      refused += 1
+      continue
+    }
+
+    free = plan.free_extension.cut
+    expect Preview.of(shot, cut, free).new_work.is_empty()
+    expect_costly_or_impossible(shot, cut, Cut { first: free.first - 1, last: free.last })
+    expect_costly_or_impossible(shot, cut, Cut { first: free.first, last: free.last + 1 })
+    if plan.free_extension.head + plan.free_extension.tail > 1_000_000 { extended += 1 }
+  }
+
+  expect refused > 50 and extended > 50
+}
