@@ -1,7 +1,6 @@
 // Explains why a frame is needed, by a chain of frames that leads to it from the cut.
 import ./flow { Flow, Node }
 import ./frames { Frames }
-import ./links { Link }
 import ./run_up
 import ./tracing { Cut }
 
@@ -92,31 +91,8 @@ fn reader_of(shot: Flow, required: [Frames], step: Step) -> Step? {
   }
 
   for use in shot.nodes[step.at].used_by {
-    if first_to_read(use.link, required[use.user], step.frame) is some(frame) {
+    if use.link.first_to_read(required[use.user], step.frame) is some(frame) {
       return Step { at: use.user, frame }
-    }
-  }
-
-  none
-}
-
-fn first_to_read(link: Link, wanted: Frames, source: Int) -> Int? {
-  proved require wanted.is_in_range()
-  claim never panics
-  claim if result is some(frame) { wanted.holds(frame) and link.reads(frame, source) }
-  claim if result is none { not link.needs(wanted, source) }
-
-  readers = link.readers(wanted)
-  for at, span in readers.spans {
-    invariant every frame: Int {
-      not (frames.covers(readers.spans[..at], frame) and link.reads(frame, source))
-    }
-
-    prove readers.holds(span.first) and readers.holds(span.last)
-    for frame in span.first..span.last + 1 {
-      invariant every done in span.first..frame { not link.reads(done, source) }
-
-      if link.window(frame) is some(window) and window.has(source) { return frame }
     }
   }
 

@@ -45,19 +45,37 @@ pub spec fn Link.reads(self, frame: Int, source: Int) -> Bool {
     }
 }
 
-// The input's frames that one frame of the user reads.
-pub fn Link.window(self, frame: Frame) -> Span? {
-  claim every source: Int {
-    @reads(frame, source) == (result is some(span) and span.has(source))
-  }
+// Whether the user's frames from `first` to `last` all read this input.
+pub spec fn Link.is_read_by(self, first: Int, last: Int) -> Bool {
+  during = @during else return true
+  during.first <= first and last <= during.last
+}
 
-  if @during is some(during) and not during.first <= frame <= during.last { return none }
+// The input's frames that one frame of the user reads.
+fn Link.window(self, frame: Frame) -> Span {
+  proved require @is_read_by(frame, frame)
+  claim every source: Int { @reads(frame, source) == result.has(source) }
+
   retime = @retime else return Span { first: frame - @before, last: frame + @after }
 
   moved = (frame - retime.at) * retime.speed.frames
   earlier = retime.shows + moved.floor_div(retime.speed.per)
   later = if retime.blend { retime.shows + moved.ceil_div(retime.speed.per) } else { earlier }
   Span { first: earlier - @before, last: later + @after }
+}
+
+fn Link.is_reversed(self) -> Bool { @retime is some(retime) and retime.speed.frames < 0 }
+
+// As the user plays on, neither end of the window turns back.
+proof fn plays_one_way(link: Link, earlier: Frame, later: Frame) {
+  require earlier <= later and link.is_read_by(earlier, later)
+  claim if link.is_reversed() {
+    link.window(later).first <= link.window(earlier).first
+      and link.window(later).last <= link.window(earlier).last
+  } else {
+    link.window(earlier).first <= link.window(later).first
+      and link.window(earlier).last <= link.window(later).last
+  }
 }
 
 pub spec fn Link.needs(self, wanted: Frames, source: Int) -> Bool {
@@ -126,10 +144,7 @@ pub fn Link.add_needs(self, wanted: Frames, edit needs: List<Span>) {
 }
 
 fn Link.add_needs_of_span(self, wanted: Span, edit needs: List<Span>) {
-  proved require if @during is some(during) {
-    during.first <= wanted.first and wanted.last <= during.last
-  }
-
+  proved require @is_read_by(wanted.first, wanted.last)
   claim every source: Int {
     covers(needs, source)
       == (covers(old needs, source)
@@ -155,6 +170,63 @@ fn Link.add_needs_of_span(self, wanted: Span, edit needs: List<Span>) {
           or any done: Int { wanted.first <= done < frame and @reads(done, source) })
     }
 
-    if @window(frame) is some(window) { frames.add_span(edit needs, window) }
+    frames.add_span(edit needs, @window(frame))
   }
+}
+
+// The first of the user's `wanted` frames that reads the input's frame `source`.
+pub fn Link.first_to_read(self, wanted: Frames, source: Int) -> Int? {
+  proved require wanted.is_in_range()
+  claim never panics
+  claim if result is some(frame) { wanted.holds(frame) and @reads(frame, source) }
+  claim if result is none { not @needs(wanted, source) }
+
+  readers = @readers(wanted)
+  for at, span in readers.spans {
+    invariant every frame: Int {
+      not (covers(readers.spans[..at], frame) and @reads(frame, source))
+    }
+
+    prove readers.holds(span.first) and readers.holds(span.last)
+    frame = @first_to_reach(span, source)
+    if @window(frame).has(source) { return frame }
+  }
+
+  none
+}
+
+// An input plays one way, so this bisects for the frame at which it gets as far as `source`. If
+// that frame doesn't read it, none of the span's does.
+fn Link.first_to_reach(self, wanted: Span, source: Int) -> Frame {
+  proved require -frames.max_frame <= wanted.first and wanted.last <= frames.max_frame
+  proved require @is_read_by(wanted.first, wanted.last)
+  claim wanted.has(result)
+  claim every frame: Int {
+    if wanted.has(frame) and @reads(frame, source) { @reads(result, source) }
+  }
+
+  var low = wanted.first, high = wanted.last
+  while low < high {
+    invariant wanted.first <= low <= high <= wanted.last
+    invariant every frame: Int {
+      if wanted.has(frame) and @reads(frame, source) {
+        low <= frame and @reads(min(frame, high), source)
+      }
+    }
+
+    middle = low + (high - low) / 2
+    window = @window(middle)
+    is_short = if @is_reversed() { source < window.first } else { window.last < source }
+    prove every frame: Frame {
+      if wanted.has(frame) and @reads(frame, source) {
+        if is_short { middle < frame } else { frame < middle or @reads(middle, source) }
+      }
+    } by {
+      plays_one_way(self, min(frame, middle), max(frame, middle))
+    }
+
+    if is_short { low = middle + 1 } else { high = middle }
+  }
+
+  low
 }

@@ -1,8 +1,9 @@
+fn link_with(fields: Str) -> Link { json.decode_strict<Link>("\{\"from\":\"plate\",{fields}}") }
+
 // The frames of the input that `wanted` reads, through a link with these JSON fields.
 fn needed(wanted: Str, fields: Str) -> Text {
-  link = json.decode_strict<Link>("\{\"from\":\"plate\",{fields}}")
   var needs = List<Span>()
-  link.add_needs(Frames.read(wanted) else panic("not frames"), edit needs)
+  link_with(fields).add_needs(Frames.read(wanted) else panic("not frames"), edit needs)
   "{Frames.of(needs)}"
 }
 
@@ -47,4 +48,19 @@ test "one side of a dissolve is only read while it's seen" {
 test "the largest numbers don't overflow" {
   retime = `"retime":{"at":-10000000,"shows":10000000,"speed":"1000000000"}`
   expect needed("10000000", retime) == "20000000010000000"
+}
+
+// The first of `wanted` that reads `source`, through a link with these JSON fields.
+fn reader(wanted: Str, fields: Str, source: Int) -> Int? {
+  link_with(fields).first_to_read(Frames.read(wanted) else panic("not frames"), source)
+}
+
+test "a frame's first reader is found among millions, whichever way the input plays" {
+  all = "-10000000-10000000"
+  expect reader(all, `"after":2`, 9_000_000) == 8_999_998
+  expect reader(all, `"retime":{"at":0,"shows":0,"speed":"1/3"}`, 3_000_000) == 9_000_000
+  expect reader(all, `"retime":{"at":0,"shows":0,"speed":"-1/3"}`, -3_000_000) == 8_999_998
+  expect reader(all, `"retime":{"at":0,"shows":7,"speed":"0"},"during":{"first":5}`, 7) == 5
+  expect reader(all, `"retime":{"at":0,"shows":0,"speed":"2"}`, 9_000_001) is none
+  expect reader("1-5,8-20", `"before":1`, 7) == 8
 }
