@@ -1,12 +1,12 @@
 # Notes
 
 ## Open questions about the spec
-- **Is a quota of 500,000 reads acceptable?** The spec has none. It refuses a shot of 300 inputs at 1,667 frames. A cut that reaches it before the trace gets to its unfilmed frames is refused as `too_large`, without the chain that the spec promises. A free extension also stops there, and the reply doesn't say so. Counting runs of frames would lift it for most shots.
+- **May the search for a free extension give up?** Taken as no, since rule 5 would then fail. At the quota, frames at one end can join up runs and make room at the other, so the ends take turns until neither moves. A shot that's built to need many turns, with 8,000 one-frame inputs that interleave over an element of 20,000 inputs, takes 9.5 s of the 10 s limit. A worse one would get a 500. A limit on turns would answer in time, with a shorter extension.
 
 ## Rules that must always hold
 1. An element's required frames are exactly what the cut and its users need: none is left out, and nobody is asked for a frame that nothing uses.
 2. A simulation requires every frame from its start, or from its last saved state, up to each frame that's needed of it.
-3. No saved cut needs a frame that was never filmed. A change that would make it so is refused, with a true chain from the cut to that frame, and saves nothing.
+3. No saved cut needs a frame that was never filmed. A change that would make it so is refused, and saves nothing. However far it overshoots, short of README.md's quota on reads, the refusal has a true chain from the cut to that frame.
 4. A department owes exactly the required frames that it hasn't delivered.
 5. The free extension adds no work for anyone, and one more frame at either end would add work or be refused.
 6. A delivery that was accepted is never lost, unless someone withdraws it or deletes the shot.
@@ -25,6 +25,7 @@
 - If several elements lack frames, a refusal names one of them, with a chain to its earliest lacking frame. A run-up is one step of a chain.
 - A cut can't use a simulation's frames from before its start. To bring one in partway through a shot, give its input a `during`.
 - The free extension stops short of a cut that would be refused. If the quota is what limits it, the tail gets its frames first.
+- A saved state can split a run-up into separate runs, so delivering one is refused as `too_large` if that takes the cut over the quota.
 - Frames may be delivered before they're required, but not if the element could never have them. A saved state needn't be a delivered frame, and doesn't count as one.
 - An element keeps its deliveries and saved states while it keeps its name. It can't be removed or renamed until they're withdrawn.
 - A saved state is ignored if a revision puts it before the simulation's start, or makes the element another kind.

@@ -85,7 +85,13 @@ Send a token as `Authorization: Bearer …`. Everyone who's signed in may read e
 
 Adding or changing a shot replies with its plan. A list has `items`, and a `next` to send as `?after=`. A 422's `code` is `never_filmed`, `before_simulation_start` or `frame_out_of_range`, which come with a chain, or else `cycle`, `unknown_element`, `duplicate_element`, `impossible_frames`, `not_a_simulation`, `has_work`, `too_large` or `too_fragmented`.
 
-Frame numbers run from -10,000,000 to 10,000,000. A shot may have 1,000 elements, in a request of 1 MiB, and 200,000 separate runs of delivered frames and saved states. A cut may read 500,000 frames, counting each required frame once for each input that it reads. So a frame outside an input's `during` doesn't count for that input.
+Frame numbers run from -10,000,000 to 10,000,000. A shot may have 1,000 elements, in a request of 1 MiB, and 200,000 separate runs of delivered frames and saved states.
+
+A cut may make 500,000 reads, and one that makes more gets `too_large`. Each of an element's inputs counts the element's required frames that are inside its `during`:
+- An unbroken run of frames is one read, however long it is. So length alone never reaches the quota through normal speed, reverse, slow motion, held frames, blur or a run-up.
+- If the input plays faster than normal, forward or backward, each frame is a read. So it is for every input of an element that's behind a fast one, directly or through others.
+
+The quota can hide a chain, since a cut that reaches it before the trace gets to its unfilmed frames gets `too_large`. It can also shorten a free extension, and the reply doesn't say so.
 
 ## What's proved, and what's tested
 
@@ -94,8 +100,8 @@ Proved of planning, from a shot as it's recorded to the plan, the preview or the
 - Each element's required frames are exactly those that the cut and its users read, and for a simulation, every frame back to its start or last saved state as well. A longer cut never requires less.
 - Each department is asked for exactly the required frames of its elements that aren't delivered, and its `count` is their total. Nobody is asked for a plate that's on hand.
 - A preview's `new_work` is exactly what the proposed cut owes and the saved cut doesn't.
-- The free extension adds no work, and `head` and `tail` are the frames that it adds. No cut that includes it and is longer is free, unless the search ran into the quota.
-- A cut gets a plan only if every frame that it needs can exist. It's refused only if it needs one that can't, or is over the quota.
+- The free extension adds no work, and `head` and `tail` are the frames that it adds. One more frame at either end would add work, need a frame that can't exist, or be over the quota.
+- A cut gets a plan only if every frame that it needs can exist. It's refused only if it needs one that can't, or is over the quota, with reads counted as above.
 - A refusal for such frames names an element and exactly the frames that it lacks. Its chain is always found, with no panic and no endless loop. The chain starts in the cut, ends at the first of those frames, and has only true steps.
 
 Proved of changes:
@@ -113,5 +119,6 @@ The proofs stop at SQL, at text and JSON, and at how a handler turns its request
 - That each route makes the change that was asked for, and that a department's list has the right shots. After each step of random runs of deliveries, withdrawals, cuts, revisions, deletions and restarts, the server's shots, plans and lists are compared with a frame-by-frame model.
 - Reading and writing frames, speeds and JSON, and reading an element's name, department and inputs, which the claims do as the code does. Plans, previews and refusals of 1,500 random shots are compared with the model.
 - That a preview is of the cut that its query asks for, and that any other query is refused.
+- That a free extension is itself within the quota, and how long planning takes.
 - That only a real loop is refused as a `cycle`, and whether a refusal says `before_simulation_start` or `frame_out_of_range`.
 - Signing in, finding an artist's department, that only a coordinator changes a shot or its cut, and the largest shots that the quotas allow.

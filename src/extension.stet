@@ -33,7 +33,7 @@ pub spec fn is_longest_free(shot: Flow, cut: Cut, before: [Frames], found: Cut) 
   found.includes(cut) and is_free(shot, before, found) and every longer: Cut {
     if longer.includes(found) and is_free(shot, before, longer) {
       (longer.last == found.last
-          or tracing.is_over_quota(shot, Cut { first: cut.first, last: found.last + 1 }))
+          or tracing.is_over_quota(shot, Cut { first: found.first, last: found.last + 1 }))
         and (longer.first == found.first
           or tracing.is_over_quota(shot, Cut { first: found.first - 1, last: found.last }))
     }
@@ -41,6 +41,10 @@ pub spec fn is_longest_free(shot: Flow, cut: Cut, before: [Frames], found: Cut) 
 }
 
 pub type End = head | tail
+
+fn End.other(self) -> End {
+  if self is :head { :tail } else { :head }
+}
 
 // How many frames can be added at this end before frame numbers run out.
 fn room(cut: Cut, end: End) -> Int {
@@ -64,12 +68,28 @@ pub fn longest_free(shot: Flow, cut: Cut, required: [Frames]) -> Cut {
   proved require tracing.is_solution(shot, cut, required)
   claim is_longest_free(shot, cut, required, result)
 
-  // The ends only affect each other through the quota, which the two have to fit in together.
-  stretch(shot, required, stretch(shot, required, cut, :tail), :head)
+  // The ends only affect each other through the quota. Frames at one end can join up runs, and so
+  // make room for more at the other, which is why they take turns until neither moves.
+  var found = stretch(shot, required, cut, :tail), end = End.head
+  loop {
+    invariant found.includes(cut) and is_free(shot, required, found)
+    invariant is_stuck(shot, required, found, end.other())
+    decreases room(found, :head) + room(found, :tail)
+
+    longer = stretch(shot, required, found, end)
+    if longer == found { return found }
+    found = longer
+    end = end.other()
+  }
 }
 
 spec fn is_ruled_out(shot: Flow, before: [Frames], cut: Cut) -> Bool {
   is_too_long(shot, before, cut) or tracing.is_over_quota(shot, cut)
+}
+
+// Whether this end can't have one more frame.
+spec fn is_stuck(shot: Flow, before: [Frames], cut: Cut, end: End) -> Bool {
+  room(cut, end) == 0 or is_ruled_out(shot, before, extended(cut, end, 1))
 }
 
 // A longer cut never requires less, so this grows the extension until it costs, and then bisects.
@@ -78,14 +98,14 @@ fn stretch(shot: Flow, before: [Frames], cut: Cut, end: End) -> Cut {
   proved require is_free(shot, before, cut)
   claim is_free(shot, before, result) and result.includes(cut)
   claim if end is :head { result.last == cut.last } else { result.first == cut.first }
-  claim if room(result, end) > 0 { is_ruled_out(shot, before, extended(result, end, 1)) }
+  claim is_stuck(shot, before, result, end)
 
   var free = 0, costly = room(cut, end) + 1
   while costly - free > 1 {
     // The answer is at least `free`.
     invariant is_free(shot, before, extended(cut, end, free))
 
-    // It's less than `costly`.
+    // Adding `costly` frames is ruled out.
     invariant costly > room(cut, end) or is_ruled_out(shot, before, extended(cut, end, costly))
 
     tried = min(8 * free + 1, (free + costly) / 2)

@@ -127,6 +127,7 @@ pub fn Frames.part_between(self, first: Int, last: Int) -> Frames {
   }
 
   claim result.frame_count() == @count_between(first, last)
+  claim result.spans.size == @runs_between(first, last)
   claim never panics
 
   from = @spans.partition_point(span => span.last < first)

@@ -66,6 +66,15 @@ fn Link.window(self, frame: Frame) -> Span {
 
 fn Link.is_reversed(self) -> Bool { @retime is some(retime) and retime.speed.frames < 0 }
 
+// Whether it plays faster than normal, in either direction, and so may skip frames.
+pub fn Link.is_fast(self) -> Bool {
+  claim result
+    == (@retime is some(retime)
+      and not -retime.speed.per <= retime.speed.frames <= retime.speed.per)
+
+  @retime is some(retime) and retime.speed.frames.abs() > retime.speed.per
+}
+
 // As the user plays on, neither end of the window turns back.
 proof fn plays_one_way(link: Link, earlier: Frame, later: Frame) {
   require earlier <= later and link.is_read_by(earlier, later)
@@ -83,13 +92,9 @@ pub spec fn Link.needs(self, wanted: Frames, source: Int) -> Bool {
 }
 
 // What the quota counts for this link. A run of the user's frames is one read however long it is,
-// unless the input plays faster than normal, forward or backward. Then each frame is one.
-pub spec fn Link.read_count(self, wanted: Frames) -> Int {
-  if @retime is some(retime) and not -retime.speed.per <= retime.speed.frames <= retime.speed.per {
-    @reading_frames(wanted)
-  } else {
-    @reading_runs(wanted)
-  }
+// unless the link is fast, or its user is behind one that is. Then each frame is one.
+pub spec fn Link.read_count(self, wanted: Frames, is_behind_fast: Bool) -> Int {
+  if is_behind_fast or @is_fast() { @reading_frames(wanted) } else { @reading_runs(wanted) }
 }
 
 // How many runs of the user's `wanted` frames read anything through this link.
@@ -104,9 +109,19 @@ pub spec fn Link.reading_frames(self, wanted: Frames) -> Int {
   wanted.count_between(during.first, during.last)
 }
 
+pub fn Link.count_reads(self, wanted: Frames, is_behind_fast: Bool) -> Int {
+  claim result == @read_count(wanted, is_behind_fast)
+
+  // However they're played, frames never count for more than one each.
+  claim result <= @reading_frames(wanted)
+
+  readers = @readers(wanted)
+  if is_behind_fast or @is_fast() { readers.count() } else { readers.spans.size }
+}
+
 // Those of the user's `wanted` frames that read anything through this link. The quota only counts
-// these, so a loop over a link's frames has to keep to them.
-pub fn Link.readers(self, wanted: Frames) -> Frames {
+// these, so a loop has to keep to them, and to whole runs of them unless the link is fast.
+fn Link.readers(self, wanted: Frames) -> Frames {
   claim every frame: Int {
     result.holds(frame)
       == (wanted.holds(frame)
@@ -114,14 +129,15 @@ pub fn Link.readers(self, wanted: Frames) -> Frames {
   }
 
   claim result.frame_count() == @reading_frames(wanted)
+  claim result.spans.size == @reading_runs(wanted)
   claim never panics
 
   during = @during else return wanted
   wanted.part_between(during.first, during.last)
 }
 
-// Adds the input's frames that the user's `wanted` frames read. A retime is followed a frame at a
-// time, since fast motion skips frames, and those aren't owed.
+// Adds the input's frames that the user's `wanted` frames read. Fast motion is followed a frame at
+// a time, since it skips frames, and those aren't owed.
 pub fn Link.add_needs(self, wanted: Frames, edit needs: List<Span>) {
   proved require wanted.is_in_range()
   claim every source: Int {
@@ -151,16 +167,8 @@ fn Link.add_needs_of_span(self, wanted: Span, edit needs: List<Span>) {
         or any frame: Int { wanted.has(frame) and @reads(frame, source) })
   }
 
-  if @retime is none {
-    // Each of those frames is read by the nearest wanted one.
-    prove every source in wanted.first - @before..wanted.last + @after + 1 {
-      @reads(source.clamp(wanted.first, wanted.last), source)
-    }
-
-    return frames.add_span(edit needs, Span {
-      first: wanted.first - @before,
-      last: wanted.last + @after,
-    })
+  if not @is_fast() {
+    return frames.add_span(edit needs, @sweep(wanted.first, wanted.last))
   }
 
   for frame in wanted.first..wanted.last + 1 {
@@ -171,6 +179,42 @@ fn Link.add_needs_of_span(self, wanted: Span, edit needs: List<Span>) {
     }
 
     frames.add_span(edit needs, @window(frame))
+  }
+}
+
+// The input's frames that the user's from `first` to `last` read. At normal speed or less, that's
+// everything between the two ends' windows.
+fn Link.sweep(self, first: Frame, last: Frame) -> Span {
+  proved require first <= last and @is_read_by(first, last) and not @is_fast()
+  claim every source: Int {
+    result.has(source) == any frame: Int { first <= frame <= last and @reads(frame, source) }
+  }
+
+  proof skips_nothing(self, first, last)
+  from = @window(first)
+  to = @window(last)
+  Span { first: min(from.first, to.first), last: max(from.last, to.last) }
+}
+
+proof fn skips_nothing(link: Link, first: Frame, last: Frame) {
+  require first <= last and link.is_read_by(first, last) and not link.is_fast()
+  claim every source: Int {
+    (min(link.window(first).first, link.window(last).first)
+        <= source
+        <= max(link.window(first).last, link.window(last).last))
+      == any frame: Int { first <= frame <= last and link.reads(frame, source) }
+  }
+
+  decreases last - first
+
+  if first < last {
+    skips_nothing(link, first, last - 1)
+    plays_one_way(link, first, last - 1)
+    plays_one_way(link, last - 1, last)
+
+    // One frame's window touches the next one's.
+    prove link.window(last).first <= link.window(last - 1).last + 1
+    prove link.window(last - 1).first <= link.window(last).last + 1
   }
 }
 

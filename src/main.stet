@@ -90,8 +90,8 @@ claim before Shot.withdraw(shot, element, _) inside db.transaction {
   last access.remit returned remit and remit.allows(shot, element)
 }
 
-// A usual shot takes a few milliseconds, and the worst that the quotas allow takes about six
-// seconds.
+// A usual shot takes a few milliseconds, and one at the quotas takes up to about six seconds.
+// NOTES.md asks about one kind that can take longer.
 const planning_time = 10s
 
 fn add_routes(edit router: http.Router<Text>) {

@@ -139,7 +139,7 @@ test "a shot that makes no sense is refused" {
       (`"from":"track"`, `"from":"comp"`, "cycle"),
       (`"from":"track"`, `"from":"trak"`, "unknown_element"),
       (`"name":"track"`, `"name":"plate"`, "duplicate_element"),
-      ("921", "-9000000", "too_large"),
+      ("921", "-9000000", "never_filmed"),
     ] {
       refused = admin().post("/shots", shot_json("boom").replace(right, wrong))
       expect refused.status() == 422 and refused.text_at("code") == code
@@ -158,6 +158,14 @@ test "a shot that makes no sense is refused" {
     ] {
       expect admin().post("/shots", shot_json("boom").replace(right, wrong)).status() == 400
     }
+  })
+}
+
+test "a cut of too many sped-up frames is refused for the quota" {
+  with_server(() => {
+    add_shot("boom", explosion.replace("1/2", "2"))
+    refused = admin().put("/shots/boom/cut", `{"first":1001,"last":1000000}`)
+    expect refused.status() == 422 and refused.text_at("code") == "too_large"
   })
 }
 

@@ -74,7 +74,7 @@ fn describe_flaw(flaw: Flaw) -> Body {
 
 fn describe_refusal(refusal: Refusal) -> Body {
   :shortage(shortage) = refusal else return Body {
-    error: "the cut would read over {tracing.max_reads} frames",
+    error: "the cut would read over {tracing.max_reads} separate runs or sped-up frames",
     code: "too_large",
   }
 

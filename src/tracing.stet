@@ -10,7 +10,7 @@ pub data Cut is Json { first: Frame, last: Frame } where first <= last, "can't e
 
 pub spec fn Cut.includes(self, other: Cut) -> Bool { @first <= other.first and other.last <= @last }
 
-// The quota on a trace's work. A required frame counts once for each input that it reads.
+// The quota on a trace's work. `Link.read_count` says what counts as a read.
 pub const max_reads = 500_000
 
 pub type Outcome =
@@ -61,11 +61,23 @@ pub spec fn can_be_made(shot: Flow, cut: Cut) -> Bool {
   any required: List<Frames> { is_solution(shot, cut, required) }
 }
 
+// Whether the node is read through a fast link, however indirectly. The quota counts its frames and
+// not its runs, since skipped frames can be filled in from the cut's other end. If that made room,
+// the free extension would creep outward an end at a time, for thousands of traces.
+pub spec fn is_behind_fast(nodes: [Node], at: Size) -> Bool {
+  decreases at
+
+  node = nodes.get(at) else return false
+  any use in node.used_by {
+    use.link.is_fast() or (use.user < at and is_behind_fast(nodes, use.user))
+  }
+}
+
 pub spec fn reads_of(nodes: [Node], required: [Frames]) -> Int {
   last = required.last() else return 0
   node = nodes.get(required.size - 1) else return 0
-  reads_of(nodes, required[..required.size - 1])
-    + node.element.inputs().sum(link => link.read_count(last))
+  reads_of(nodes, required[..required.size - 1]) + node.element.inputs()
+    .sum(link => link.read_count(last, is_behind_fast(nodes, required.size - 1)))
 }
 
 // Whether the cut's exact frames, for some or all of the nodes, come to more than the quota.
@@ -93,9 +105,10 @@ pub fn follow(shot: Flow, cut: Cut) -> Trace {
   claim if result.outcome is :too_large { is_over_quota(shot, cut) }
   claim if result.outcome is :lacking(lacked) { is_lacked(shot, cut, result.required, lacked) }
 
-  var required = List<Frames>(), reads = 0
+  var required = List<Frames>(), behind_fast = List<Bool>(), reads = 0
   for at, node in shot.nodes {
-    invariant required.size == at
+    invariant required.size == behind_fast.size == at
+    invariant every done, is_behind in behind_fast { is_behind == is_behind_fast(shot.nodes, done) }
     invariant reads == reads_of(shot.nodes, required) and reads <= max_reads
 
     // A node's users all come before it, so its set is final once it's pushed.
@@ -108,7 +121,8 @@ pub fn follow(shot: Flow, cut: Cut) -> Trace {
 
     own = with_run_up(node, asked)
     prove is_exact(node, cut, required, own)
-    counted = count_reads(node.element.inputs(), own, max_reads - reads)
+    behind_fast.push(node.used_by.any(use => use.link.is_fast() or behind_fast[use.user]))
+    counted = count_reads(node.element.inputs(), own, behind_fast[at], max_reads - reads)
     required.push(own)
     reads += counted else return Trace { required, outcome: :too_large }
   }
@@ -118,13 +132,13 @@ pub fn follow(shot: Flow, cut: Cut) -> Trace {
 
 // How many reads the `own` frames make, or none if that's over `limit`. It stops at the limit,
 // since counting is work too.
-fn count_reads(inputs: [Link], own: Frames, limit: Size) -> Int? {
-  claim if result is some(count) { count == inputs.sum(link => link.read_count(own)) }
-  claim (result is none) == (inputs.sum(link => link.read_count(own)) > limit)
+fn count_reads(inputs: [Link], own: Frames, is_behind: Bool, limit: Size) -> Int? {
+  claim if result is some(count) { count == inputs.sum(link => link.read_count(own, is_behind)) }
+  claim (result is none) == (inputs.sum(link => link.read_count(own, is_behind)) > limit)
 
   var count = 0
   for link in inputs {
-    count += link.readers(own).count()
+    count += link.count_reads(own, is_behind)
     if count > limit { return none }
   }
 

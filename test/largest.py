@@ -64,12 +64,41 @@ def deepest():
 
 
 def widest():
-    """As many inputs as fit in a request."""
+    """As many inputs as fit in a request, for as many frames as there are."""
     elements = [render("out", *[{"from": "a"}] * 80_000), render("a")]
     add("wide", 1, elements)
     deliver("wide", "out", EVERYTHING)
-    assert deliver("wide", "a", EVERYTHING)["free_extension"]["tail"] == 5
+    assert deliver("wide", "a", EVERYTHING)["free_extension"]["tail"] == 9_979_999
+    plan = call("PUT", "/shots/wide/cut", {"first": -10_000_000, "last": 10_000_000})
+    assert plan["departments"]["fx"]["count"] == 2 * 20_000
     assert len(call("GET", "/shots/wide")["elements"][0]["inputs"]) == 80_000
+
+
+def longest_overshoot():
+    """A chain through 1,000 elements, to a frame that's millions into the cut."""
+    slow = {"at": 0, "shows": 0, "speed": "-999999999/1000000000", "blend": True}
+    names = ["out"] + [f"e{i}" for i in range(1, 1000)]
+    elements = [
+        render(name, *[{"from": source, "retime": slow}] * 8)
+        for name, source in zip(names, names[1:])
+    ]
+    elements += [{"name": "e999", "kind": "plate", "filmed": "-10000000--5000000"}]
+    refusal = add("far", 9_000_000, elements, 422)
+    assert refusal["code"] == "never_filmed" and len(refusal["chain"]) == 1000
+    assert refusal["frames"] == "-4999999-0"
+
+
+def most_runs():
+    """Nearly the quota of separate runs, in each trace of the search for a free extension."""
+    pieces = [{"from": "a", "during": {"first": 20 * i, "last": 20 * i}} for i in range(1, 500)]
+    shuffled = [
+        {"from": "b", "retime": {"at": 0, "shows": i * 7_654_321 % 9_000_000, "speed": "-1/2"}}
+        for i in range(1000)
+    ]
+    add("runs", 10_000, [render("out", *pieces), render("a", *shuffled), render("b")])
+    extension = deliver("runs", "out", "-8-10073")["free_extension"]
+    assert (extension["head"], extension["tail"]) == (9, 73)
+    call("DELETE", "/shots/runs", status=204)
 
 
 def longest_search():
@@ -139,6 +168,8 @@ try:
     wait_until_ready()
     deepest()
     widest()
+    longest_overshoot()
+    most_runs()
     longest_search()
     longest_ramp()
     most_fragmented()
