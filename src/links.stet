@@ -209,7 +209,6 @@ proof fn skips_nothing(link: Link, first: Frame, last: Frame) {
 
   if first < last {
     skips_nothing(link, first, last - 1)
-    plays_one_way(link, first, last - 1)
     plays_one_way(link, last - 1, last)
 
     // One frame's window touches the next one's.

@@ -107,7 +107,6 @@ pub fn follow(shot: Flow, cut: Cut) -> Trace {
 
   var required = List<Frames>(), behind_fast = List<Bool>(), reads = 0
   for at, node in shot.nodes {
-    invariant required.size == behind_fast.size == at
     invariant every done, is_behind in behind_fast { is_behind == is_behind_fast(shot.nodes, done) }
     invariant reads == reads_of(shot.nodes, required) and reads <= max_reads
 
