@@ -1,17 +1,18 @@
 # Notes
 
 ## Open questions about the spec
-- **May the search for a free extension give up?** Taken as no, since rule 5 would then fail. At the quota, frames at one end can join up runs and make room at the other, so the ends take turns until neither moves. A shot that's built to need many turns, with 8,000 one-frame inputs that interleave over an element of 20,000 inputs, takes 9.5 s of the 10 s limit. A worse one would get a 500. A limit on turns would answer in time, with a shorter extension.
+- **Does a run that's partly stale count as one run, or as several?** Taken as several, since good and stale runs are stored and shown apart. So a redo, a revision or the delivery of a stale frame gets `too_fragmented` if what it spoils would split the shot's work into more runs than the quota allows.
 
 ## Rules that must always hold
 1. An element's required frames are exactly what the cut and its users need: none is left out, and nobody is asked for a frame that nothing uses.
-2. A simulation requires every frame from its start, or from its last saved state, up to each frame that's needed of it.
+2. A simulation requires every frame from its start, or from its last good saved state, up to each frame that's needed of it.
 3. No saved cut needs a frame that was never filmed. A change that would make it so is refused, and saves nothing. However far it overshoots, short of README.md's quota on reads, the refusal has a true chain from the cut to that frame.
-4. A department owes exactly the required frames that it hasn't delivered.
+4. A department owes exactly its required frames that have no good delivery.
 5. The free extension adds no work for anyone, and one more frame at either end would add work or be refused.
-6. A delivery that was accepted is never lost, unless someone withdraws it or deletes the shot.
+6. Accepted work is always either good or stale, never both, until it's withdrawn or its shot is deleted.
 7. Only a coordinator changes a shot or its cut, and an artist delivers only for their own department.
 8. A preview never answers for a cut other than the one that was asked about.
+9. A change makes exactly the work that it spoils stale: none is missed, and nobody redoes a frame that it didn't touch.
 
 ## Other rules
 - A server is for one studio. There are no separate productions, and no shot is hidden from anyone who's signed in.
@@ -25,16 +26,22 @@
 - If several elements lack frames, a refusal names one of them, with a chain to its earliest lacking frame. A run-up is one step of a chain.
 - A cut can't use a simulation's frames from before its start. To bring one in partway through a shot, give its input a `during`.
 - The free extension stops short of a cut that would be refused. If the quota is what limits it, the tail gets its frames first.
+- The search for a free extension doesn't give up. A shot that's built to make its ends take thousands of turns at the quota can run out of time, and gets a 500.
 - A saved state can split a run-up into separate runs, so delivering one is refused as `too_large` if that takes the cut over the quota.
 - Frames may be delivered before they're required, but not if the element could never have them. A saved state needn't be a delivered frame, and doesn't count as one.
 - An element keeps its deliveries and saved states while it keeps its name. It can't be removed or renamed until they're withdrawn.
-- A saved state is ignored if a revision puts it before the simulation's start, or makes the element another kind.
-- Deliveries and saved states stand until they're withdrawn, even if an element's inputs change or a simulation's start moves.
+- A good saved state is ignored if a correction puts it before the simulation's start, or makes the element another kind.
+- A redo changes its frames and those of its saved states. A revision that isn't a correction changes every frame of an element whose kind or start differs, and otherwise the frames whose set of inputs differs.
+- A changed frame is spoiled, as is any frame that reads a spoiled one, and every later frame of a simulation. Work at a spoiled frame goes stale, unless the request itself delivers it, and stays so until it's delivered or withdrawn.
+- Delivering a stale frame plainly spoils the frames of other elements that read it. No other plain delivery spoils anything: not that of a stale saved state, and not that of a frame that was withdrawn first.
+- Spoiling passes through any frame number, even one that a plate doesn't have. It doesn't pass through a position beyond the range of frame numbers.
+- A change is refused if the saved states that it makes stale would leave the cut impossible.
+- A revision whose cut can't be made is refused for that, even if it would also spoil more than the quotas allow.
 - A withdrawal that would leave the cut impossible is refused. A coordinator has to change the cut or the elements first.
 - The quota on delivered runs is for the whole shot, so one department can fill it for the others.
 - The cut and the elements change in separate requests. To renumber a shot, save elements that suit both cuts in between.
 - Withdrawing what was never delivered does nothing, and isn't an error.
 - Changes to one shot take turns, and wait without holding up other shots. One that has waited 25 seconds gets a 503, saves nothing, and may be sent again.
-- Of two cuts, or two revisions, the later one wins. An `idempotency-key` header is ignored.
+- Of two cuts, or two revisions, the later one wins. An `idempotency-key` header is ignored, so a redo that's sent again spoils whatever was delivered from its frames in between.
 - A department's list includes its shots on which it owes nothing, with a count of 0. A page of shots that each owe hundreds of thousands of separate runs can get a 507, and needs a smaller `?limit=`.
 - `/healthz` says that the server is up, even while the database is down and other routes answer 503.
