@@ -59,5 +59,13 @@ pub Migrations is db.Schema {
           check (id <> 1 or token_hash is null)
         """,
     ),
+    db.step(
+      "add_stale_work",
+      """
+        alter table element
+          add column stale text not null default '',
+          add column stale_states text not null default ''
+        """,
+    ),
   ]
 }

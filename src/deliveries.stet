@@ -1,11 +1,9 @@
 // The routes by which artists deliver frames and saved states, and take them back.
 import error
-import json { Json }
 import server/http { MaybeStaff }
 import server/verbs { Verbs }
 import ./access { Remit }
-import ./elements { Element, Progress }
-import ./frames { Frames }
+import ./elements { Element, Work }
 import ./names { Name }
 import ./plans { Plan }
 import ./shots { Shot }
@@ -16,17 +14,11 @@ pub fn add_routes(edit router: http.Router<Text>) {
   router.write("POST /shots/:shot/elements/:element/withdrawals", withdraw)
 }
 
-data Work is Json { frames: Frames = Frames.empty(), saved_states: Frames = Frames.empty() }
-
-fn Work.as_progress(self) -> Progress {
-  Progress { delivered: @frames, saved_states: @saved_states }
-}
-
 fn deliver(user: MaybeStaff<Text>, shot: Name, element: Name, work: Work) -> Plan {
   store.in_turn(shot, tx => {
     remit = access.remit(user, edit tx)
     store.change(edit tx, shot, saved => {
-      saved.deliver(own_element(remit, saved, element), work.as_progress())
+      saved.deliver(own_element(remit, saved, element), work)
     })
   })
 }
@@ -35,7 +27,7 @@ fn withdraw(user: MaybeStaff<Text>, shot: Name, element: Name, work: Work) -> Pl
   store.in_turn(shot, tx => {
     remit = access.remit(user, edit tx)
     store.change(edit tx, shot, saved => {
-      saved.withdraw(own_element(remit, saved, element), work.as_progress())
+      saved.withdraw(own_element(remit, saved, element), work)
     })
   })
 }

@@ -697,3 +697,36 @@ test "two million frames of a simulation in slow motion have a plan" {
     expect refused.text_at("code") == "never_filmed" and refused.text_at("frames") == "1000001"
   })
 }
+
+// ## Stale work
+
+// A simulation with frames and a state, as the release before stale work stored it.
+const old_rows: List<Sql> = [
+  "insert into shot (name, output, cut_first, cut_last) values ('boom', 'smoke', 5, 8)",
+  """
+    insert into element (shot_id, name, position, department, definition, delivered, saved_states)
+    select id, 'smoke', 0, 'fx',
+      jsonb_build_object('kind', 'simulation', 'name', 'smoke', 'department', 'fx', 'start', 1),
+      '1-8', '4'
+    from shot
+    """,
+]
+
+test "an existing database opens with nothing stale" {
+  test_db.run(main, database.Migrations.steps[..6], inserts: old_rows, () => {
+    expect admin().get("/shots/boom/plan").json_at("elements.smoke")
+      == `{"required":"4-8","delivered":"1-8","saved_states":"4","stale":"","stale_states":""}`
+  })
+}
+
+test "stale work is owed, and stays stale until it's delivered or withdrawn" {
+  spoil: Sql =
+    "update element set delivered = '1-2', stale = '3-8', saved_states = '', stale_states = '4,6'"
+  test_db.run(main, database.Migrations.steps, inserts: old_rows + [spoil], () => {
+    expect admin().get("/shots/boom/plan").json_at("departments.fx.missing") == `{"smoke":"3-8"}`
+    _ = deliver(admin(), "smoke", "5", "4")
+    _ = admin().post("/shots/boom/elements/smoke/withdrawals", `{"frames":"8"}`)
+    expect admin().get("/shots/boom/preview").json_at("elements.smoke")
+      == `{"required":"4-8","delivered":"1-2,5","saved_states":"4","stale":"3-4,6-7","stale_states":"6"}`
+  })
+}

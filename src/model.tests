@@ -194,6 +194,8 @@ fn check_elements(model: Model, cut: Cut, elements: Map<Name, ElementPlan>) {
     required.extend(items_of(name, element.required))
     expect element.delivered == model.parts[name].progress.delivered
     expect element.saved_states == model.parts[name].progress.saved_states
+    expect element.stale == model.parts[name].progress.stale
+    expect element.stale_states == model.parts[name].progress.stale_states
   }
 
   expect elements.size == model.parts.size

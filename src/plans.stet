@@ -1,14 +1,20 @@
 // What a cut requires of each element, and what each department still owes for it.
 import json { Json }
 import ./chain
-import ./elements { Element }
+import ./elements { Element, Progress }
 import ./extension
 import ./flow { Flow, Node }
 import ./frames { Frames }
 import ./names { Name }
 import ./tracing { Cut }
 
-pub data ElementPlan is Json { required: Frames, delivered: Frames, saved_states: Frames }
+pub data ElementPlan is Json {
+  required: Frames,
+  delivered: Frames,
+  saved_states: Frames,
+  stale: Frames,
+  stale_states: Frames,
+}
 
 // `missing` has the department's elements that lack any frames, and `count` is their total.
 pub data Owed is Json { count: Int = 0, missing: Map<Name, Frames> = Map() }
@@ -93,6 +99,13 @@ pub spec fn shows_owed(departments: Map<Name, Owed>, shot: Flow, required: [Fram
   }
 }
 
+pub spec fn ElementPlan.shows(self, done: Progress) -> Bool {
+  @delivered == done.delivered
+    and @saved_states == done.saved_states
+    and @stale == done.stale
+    and @stale_states == done.stale_states
+}
+
 pub spec fn shows_elements(
   elements: Map<Name, ElementPlan>,
   shot: Flow,
@@ -101,8 +114,7 @@ pub spec fn shows_elements(
   elements.size == shot.nodes.size == required.size and every at, node in shot.nodes {
     elements.get(node.element.name()) is some(shown)
       and shown.required == required[at]
-      and shown.delivered == node.progress.delivered
-      and shown.saved_states == node.progress.saved_states
+      and shown.shows(node.progress)
   }
 }
 
@@ -333,14 +345,15 @@ fn element_plans(shot: Flow, required: [Frames]) -> Map<Name, ElementPlan> {
     invariant every i in 0..at {
       by_name.get(shot.nodes[i].element.name()) is some(shown)
         and shown.required == required[i]
-        and shown.delivered == shot.nodes[i].progress.delivered
-        and shown.saved_states == shot.nodes[i].progress.saved_states
+        and shown.shows(shot.nodes[i].progress)
     }
 
     by_name[node.element.name()] = ElementPlan {
       required: required[at],
       delivered: node.progress.delivered,
       saved_states: node.progress.saved_states,
+      stale: node.progress.stale,
+      stale_states: node.progress.stale_states,
     }
   }
 

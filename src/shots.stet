@@ -1,6 +1,6 @@
 // All that's recorded about one shot.
 import json { Json }
-import ./elements { Element, Progress, WorkKind }
+import ./elements { Element, Progress, Work, WorkKind }
 import ./flow { Flaw, Flow }
 import ./frames { Frames }
 import ./names { Name }
@@ -10,7 +10,7 @@ import ./tracing { Cut }
 
 pub type Elements = List<Element> where it.size <= 1000
 
-// The quota on a shot's separate runs of delivered frames and saved states.
+// The quota on a shot's separate runs of delivered frames and saved states, good and stale.
 pub const max_spans = 200_000
 
 // What a coordinator records. The cut is of the element that's named as the `output`.
@@ -34,18 +34,24 @@ pub fn Shot.progress_of(self, name: Name) -> Progress { @progress.get(name) else
 // A frame that was delivered, or a state that was saved, for the named element.
 pub data Piece { element: Name, kind: WorkKind, frame: Int }
 
-pub spec fn Shot.has(self, piece: Piece) -> Bool {
-  @progress.get(piece.element) is some(done) and done.holds(piece.kind, piece.frame)
+pub spec fn Shot.has_good(self, piece: Piece) -> Bool {
+  @progress.get(piece.element) is some(done) and done.has_good(piece.kind, piece.frame)
 }
 
-pub spec fn Piece.is_in(self, element: Element, work: Progress) -> Bool {
+pub spec fn Shot.has_stale(self, piece: Piece) -> Bool {
+  @progress.get(piece.element) is some(done) and done.has_stale(piece.kind, piece.frame)
+}
+
+pub spec fn Shot.has(self, piece: Piece) -> Bool { @has_good(piece) or @has_stale(piece) }
+
+pub spec fn Piece.is_in(self, element: Element, work: Work) -> Bool {
   @element == element.name() and work.holds(@kind, @frame)
 }
 
 // Whether the element could ever have all of this work.
-pub spec fn is_possible(element: Element, work: Progress) -> Bool {
+pub spec fn is_possible(element: Element, work: Work) -> Bool {
   every frame: Int {
-    (not work.delivered.holds(frame) or element.can_supply(frame))
+    (not work.frames.holds(frame) or element.can_supply(frame))
       and (not work.saved_states.holds(frame)
         or (element is :simulation(_) and element.can_supply(frame)))
   }
@@ -53,18 +59,23 @@ pub spec fn is_possible(element: Element, work: Progress) -> Bool {
 
 // Whether the shot's work would be over the quota, if the named element's were `changed`.
 pub spec fn Shot.is_over_quota(self, name: Name, changed: Progress) -> Bool {
-  @progress.entry_list()
-        .filter(entry => entry.key != name)
-        .sum(entry => entry.value.delivered.spans.size + entry.value.saved_states.spans.size)
-      + changed.delivered.spans.size
-      + changed.saved_states.spans.size
+  @progress.entry_list().filter(entry => entry.key != name).sum(entry => runs_in(entry.value))
+      + runs_in(changed)
     > max_spans
 }
 
-pub fn Shot.deliver(edit self, element: Element, work: Progress) {
+spec fn runs_in(done: Progress) -> Int {
+  done.delivered.spans.size
+    + done.saved_states.spans.size
+    + done.stale.spans.size
+    + done.stale_states.spans.size
+}
+
+pub fn Shot.deliver(edit self, element: Element, work: Work) {
   claim if succeeds {
     every piece: Piece {
-      @has(piece) == ((old self).has(piece) or piece.is_in(element, work))
+      @has_good(piece) == ((old self).has_good(piece) or piece.is_in(element, work))
+        and @has_stale(piece) == ((old self).has_stale(piece) and not piece.is_in(element, work))
     }
   }
 
@@ -82,15 +93,16 @@ pub fn Shot.deliver(edit self, element: Element, work: Progress) {
     fail Rejection.not_a_simulation(element.name())
   }
 
-  impossible = element.lacks(work.delivered.union(work.saved_states))
+  impossible = element.lacks(work.frames.union(work.saved_states))
   if not impossible.is_empty() { fail Rejection.impossible_frames(element.name(), impossible) }
   @set_progress(element.name(), @progress_of(element.name()).plus(work))
 }
 
-pub fn Shot.withdraw(edit self, element: Element, work: Progress) {
+pub fn Shot.withdraw(edit self, element: Element, work: Work) {
   claim if succeeds {
     every piece: Piece {
-      @has(piece) == ((old self).has(piece) and not piece.is_in(element, work))
+      @has_good(piece) == ((old self).has_good(piece) and not piece.is_in(element, work))
+        and @has_stale(piece) == ((old self).has_stale(piece) and not piece.is_in(element, work))
     }
   }
 
@@ -128,6 +140,14 @@ pub fn Shot.revise(edit self, output: Name, take elements: Elements) {
         @has(Piece { element: name, kind: :saved_state, frame: span.first })
       }
 
+      prove if done.stale.spans.first() is some(span) {
+        @has(Piece { element: name, kind: :delivered, frame: span.first })
+      }
+
+      prove if done.stale_states.spans.first() is some(span) {
+        @has(Piece { element: name, kind: :saved_state, frame: span.first })
+      }
+
       fail Rejection.has_work(name)
     }
   }
@@ -146,7 +166,10 @@ fn Shot.set_progress(edit self, name: Name, take progress: Progress) {
 }
 
 fn span_count(progress: Progress) -> Int {
-  progress.delivered.spans.size + progress.saved_states.spans.size
+  progress.delivered.spans.size
+    + progress.saved_states.spans.size
+    + progress.stale.spans.size
+    + progress.stale_states.spans.size
 }
 
 // Whether `linked` has exactly the shot's elements, links and progress.

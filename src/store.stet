@@ -28,15 +28,33 @@ data ElementRow is Row {
   definition: json.AsText<Element>,
   delivered: Frames,
   saved_states: Frames,
+  stale: Frames,
+  stale_states: Frames,
+}
+
+fn ElementRow.progress(self) -> Progress {
+  Progress {
+    delivered: @delivered,
+    saved_states: @saved_states,
+    stale: @stale,
+    stale_states: @stale_states,
+  }
+}
+
+pub spec fn have_good(rows: [ElementRow], piece: Piece) -> Bool {
+  any row in rows {
+    row.name == piece.element and row.progress().has_good(piece.kind, piece.frame)
+  }
+}
+
+pub spec fn have_stale(rows: [ElementRow], piece: Piece) -> Bool {
+  any row in rows {
+    row.name == piece.element and row.progress().has_stale(piece.kind, piece.frame)
+  }
 }
 
 pub spec fn have(rows: [ElementRow], piece: Piece) -> Bool {
-  any row in rows {
-    row.name == piece.element
-      and Progress { delivered: row.delivered, saved_states: row.saved_states }.holds(
-        piece.kind, piece.frame,
-      )
-  }
+  have_good(rows, piece) or have_stale(rows, piece)
 }
 
 // `rows_of` names each row after its definition, and the table's key keeps a shot's names apart.
@@ -168,7 +186,8 @@ fn save_elements(edit tx: Tx, shot_id: Int, before: [ElementRow], after: [Elemen
     (shot_id, name) do update set
         position = excluded.position, department = excluded.department,
         definition = excluded.definition, delivered = excluded.delivered,
-        saved_states = excluded.saved_states
+        saved_states = excluded.saved_states, stale = excluded.stale,
+        stale_states = excluded.stale_states
     """)
 }
 
@@ -184,7 +203,10 @@ fn element_rows(edit tx: Tx, shot_id: Int) -> List<ElementRow> {
 
 fn shot_from(row: ShotRow, rows: [ElementRow]) -> Shot {
   claim if are_well_named(rows) {
-    every piece: Piece { result.has(piece) == have(rows, piece) }
+    every piece: Piece {
+      result.has_good(piece) == have_good(rows, piece)
+        and result.has_stale(piece) == have_stale(rows, piece)
+    }
   }
 
   claim if are_well_named(rows) {
@@ -198,16 +220,10 @@ fn shot_from(row: ShotRow, rows: [ElementRow]) -> Shot {
     }
 
     invariant if are_well_named(rows) {
-      every done in rows[..at] {
-        progress.get(done.name)
-          == Progress { delivered: done.delivered, saved_states: done.saved_states }
-      }
+      every done in rows[..at] { progress.get(done.name) == done.progress() }
     }
 
-    progress[element.name] = Progress {
-      delivered: element.delivered,
-      saved_states: element.saved_states,
-    }
+    progress[element.name] = element.progress()
   }
 
   definition = Definition {
@@ -222,8 +238,12 @@ fn shot_from(row: ShotRow, rows: [ElementRow]) -> Shot {
 
 fn rows_of(shot_id: Int, shot: Shot) -> List<ElementRow> {
   claim every piece: Piece {
-    have(result, piece)
-      == (shot.has(piece) and flow.is_named(shot.definition.elements, piece.element))
+    if flow.is_named(shot.definition.elements, piece.element) {
+      have_good(result, piece) == shot.has_good(piece)
+        and have_stale(result, piece) == shot.has_stale(piece)
+    } else {
+      not have(result, piece)
+    }
   }
 
   List.filled_by(shot.definition.elements.size, position => {
@@ -237,6 +257,8 @@ fn rows_of(shot_id: Int, shot: Shot) -> List<ElementRow> {
       definition: json.AsText(element),
       delivered: done.delivered,
       saved_states: done.saved_states,
+      stale: done.stale,
+      stale_states: done.stale_states,
     }
   })
 }
