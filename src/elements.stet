@@ -108,6 +108,21 @@ pub fn Element.inputs(self) -> [Link] {
   }
 }
 
+// Whether this frame reads the element's inputs. A simulation reads nothing before its start.
+pub spec fn Element.reads_inputs_at(self, frame: Int) -> Bool {
+  frames.is_frame(frame) and not (self is :simulation(simulation) and frame < simulation.start)
+}
+
+// Those of the `own` frames that read the element's inputs.
+pub fn Element.reading_inputs(self, own: Frames) -> Frames {
+  claim every frame: Int {
+    result.holds(frame) == (own.holds(frame) and @reads_inputs_at(frame))
+  }
+
+  first = if self is :simulation(simulation) { simulation.start } else { -frames.max_frame }
+  own.part_between(first, frames.max_frame)
+}
+
 // Whether the element can ever have this frame.
 pub spec fn Element.can_supply(self, frame: Int) -> Bool {
   match self {

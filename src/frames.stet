@@ -5,6 +5,8 @@ pub const max_frame = 10_000_000  // A day of timecode at 96 frames a second fit
 // A frame number that a client may send.
 pub type Frame = Int where -max_frame <= it <= max_frame
 
+pub spec fn is_frame(number: Int) -> Bool { -max_frame <= number <= max_frame }
+
 // One that's worked out from others. The fastest retime reaches less than 2^55.
 type Reached = Int where -(1 << 60) <= it <= 1 << 60
 
@@ -12,6 +14,10 @@ type Reached = Int where -(1 << 60) <= it <= 1 << 60
 pub data Span { first: Reached, last: Reached } where first <= last
 
 pub fn Span.has(self, frame: Int) -> Bool { @first <= frame <= @last }
+
+pub fn span_if_any(first: Int, last: Int) -> Span? {
+  if first <= last { Span { first, last } } else { none }
+}
 
 pub spec fn covers(spans: [Span], frame: Int) -> Bool {
   any span in spans { span.first <= frame <= span.last }

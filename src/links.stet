@@ -273,3 +273,89 @@ fn Link.first_to_reach(self, wanted: Span, source: Int) -> Frame {
 
   low
 }
+
+// ## From an input to its user
+
+// Whether the user's `frame` reads any of the input's `sources`.
+pub spec fn Link.reads_any(self, frame: Int, sources: Frames) -> Bool {
+  any source: Int { sources.holds(source) and @reads(frame, source) }
+}
+
+// The user's frames that read this input.
+pub fn Link.active(self) -> During {
+  claim every frame: Frame {
+    (result.first <= frame <= result.last) == @is_read_by(frame, frame)
+  }
+
+  @during else During {}
+}
+
+// Adds the user's frames that read any of the input's `sources`. Returns how many runs of those it
+// followed, which leaves out any that are beyond the link's reach.
+pub fn Link.add_readers(self, sources: Frames, edit readers: List<Span>) -> Size {
+  claim every frame: Int {
+    covers(readers, frame)
+      == (covers(old readers, frame) or (frames.is_frame(frame) and @reads_any(frame, sources)))
+  }
+
+  claim result <= sources.spans.size
+
+  reach = @reach()
+  near = sources.part_between(reach.first, reach.last)
+  for at, span in near.spans {
+    invariant every frame: Int {
+      covers(readers, frame)
+        == (covers(old readers, frame)
+          or (frames.is_frame(frame)
+            and any source: Int { covers(near.spans[..at], source) and @reads(frame, source) }))
+    }
+
+    prove near.holds(span.first) and near.holds(span.last)
+    if @readers_of(span.first, span.last) is some(run) { frames.add_span(edit readers, run) }
+  }
+
+  near.spans.size
+}
+
+// The input's frames from the least that's ever read to the greatest.
+fn Link.reach(self) -> Span {
+  claim every frame: Frame {
+    every source: Int {
+      if @reads(frame, source) { result.has(source) }
+    }
+  }
+
+  active = @active()
+  from = @window(active.first)
+  to = @window(active.last)
+  Span { first: min(from.first, to.first), last: max(from.last, to.last) }
+}
+
+// The user's frames that read any of the input's from `first` to `last`. An input plays one way, so
+// they're one run, even if it's fast.
+fn Link.readers_of(self, first: Frame, last: Frame) -> Span? {
+  proved require first <= last
+  claim every frame: Int {
+    (result is some(run) and run.has(frame))
+      == (frames.is_frame(frame)
+        and any source: Int { first <= source <= last and @reads(frame, source) })
+  }
+
+  retime = @retime else Retime { at: 0, shows: 0 }
+  Speed { frames: step, per } = retime.speed
+
+  // A frame is a reader if `(frame - retime.at) * step` is from `least` to `most`.
+  least = (first - @after - retime.shows) * per - if retime.blend { per - 1 } else { 0 }
+  most = (last + @before + 1 - retime.shows) * per - 1
+
+  active = @active()
+  if step == 0 {
+    return if least <= 0 <= most { frames.span_if_any(active.first, active.last) } else { none }
+  }
+
+  (low, high) = if step > 0 { (least, most) } else { (-most, -least) }
+  frames.span_if_any(
+    max(retime.at + low.ceil_div(step.abs()), active.first),
+    min(retime.at + high.floor_div(step.abs()), active.last),
+  )
+}

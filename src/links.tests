@@ -64,3 +64,34 @@ test "a frame's first reader is found among millions, whichever way the input pl
   expect reader(all, `"retime":{"at":0,"shows":0,"speed":"2"}`, 9_000_001) is none
   expect reader("1-5,8-20", `"before":1`, 7) == 8
 }
+
+// The user's frames that read any of `sources`, through a link with these JSON fields.
+fn readers_of(sources: Str, fields: Str) -> Text {
+  var readers = List<Span>()
+  _ = link_with(fields).add_readers(Frames.read(sources) else panic("not frames"), edit readers)
+  "{Frames.of(readers)}"
+}
+
+test "a frame's readers are found through blur, slow motion, reverse and a hold" {
+  expect readers_of("10,20", `"before":2,"after":1`) == "9-12,19-22"
+  expect readers_of("51", `"retime":{"at":10,"shows":50,"speed":"1/2"}`) == "12-13"
+  expect readers_of("51", `"retime":{"at":10,"shows":50,"speed":"1/2","blend":true}`) == "11-13"
+  expect readers_of("47-49", `"retime":{"at":10,"shows":50,"speed":"-3/2"}`) == "11-12"
+
+  held = `"retime":{"at":1,"shows":42,"speed":"0","blend":true},"during":{"first":5}`
+  expect readers_of("42", held) == "5-10000000"
+  expect readers_of("1-41,43", held) == ""
+}
+
+test "fast motion doesn't read the frames that it skips, and a run's readers are one run" {
+  double = `"retime":{"at":0,"shows":0,"speed":"2"}`
+  expect readers_of("3", double) == ""
+  expect readers_of("-10000000-10000000", double) == "-5000000-5000000"
+}
+
+test "readers stop at the end of the frame numbers, and the largest numbers don't overflow" {
+  all = "-10000000-10000000"
+  slowest = `"retime":{"at":-10000000,"shows":10000000,"speed":"-1/1000000000"}`
+  expect readers_of(all, slowest + `,"before":10000000,"after":10000000`) == all
+  expect readers_of(all, `"retime":{"at":7,"shows":0,"speed":"1000000000"}`) == "7"
+}

@@ -1,0 +1,53 @@
+import ./samples { explosion, flow_of, frames_of }
+
+fn only(name: Name, set: Str) -> ByElement { Map.of_pairs([(name, frames_of(set))]) }
+
+// Each element that has spoiled frames, with those frames.
+fn spoiled_by(cause: Cause, shot: Flow = flow_of(explosion)) -> List<Text> {
+  spoiled = spread(shot, cause) else panic("it's far below the quota")
+  spoiled.filter((_, set) => not set.is_empty()).map((name, set) => "{name} {set}")
+}
+
+test "a change spoils its readers, and the rest of a simulation, even past a saved state" {
+  shot = flow_of(explosion, [("smoke", "", "1010")])
+  expect spoiled_by(Cause { changed: only("plate", "1005") }, shot)
+    == ["plate 1005", "track 1005", "smoke 1005-10000000", "comp 1004-1006,1008-10000000"]
+}
+
+test "a simulation reads nothing before its start" {
+  expect spoiled_by(Cause { changed: only("track", "910-920") }) == ["track 910-920"]
+}
+
+test "a renewed frame spoils its readers, and nothing of its own element" {
+  expect spoiled_by(Cause { renewed: only("smoke", "1003") }) == ["comp 1004-1006"]
+}
+
+// A comp that reads the plate through each of `inputs`.
+fn comp_with(inputs: [Text]) -> Flow {
+  flow_of(
+    `
+      [
+        {"name":"plate","kind":"plate","filmed":"0"},
+        {"name":"comp","kind":"render","department":"comp","inputs":[@]}
+      ]
+      `.replace("@", inputs.join(","))
+  )
+}
+
+fn even_frames(count: Int) -> Cause {
+  evens = Frames.of(List.filled_by(count, i => Span { first: 2 * i, last: 2 * i }))
+  Cause { changed: Map.of_pairs([("plate", evens)]) }
+}
+
+test "the quota counts each run for each input" {
+  shot = comp_with(List.filled(1000, `{"from":"plate"}`))
+  expect spread(shot, even_frames(2000)) is not none
+  expect spread(shot, even_frames(2001)) is none
+}
+
+test "it doesn't count the runs that are beyond an input's reach" {
+  pieces =
+    List.filled_by(1000, i => `{"from":"plate","during":{"first":@,"last":@}}`.replace("@", "{i}"))
+  expect spread(comp_with(pieces), even_frames(100_000)) is some(spoiled)
+    and spoiled["comp"].count() == 500
+}
