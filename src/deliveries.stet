@@ -1,9 +1,11 @@
 // The routes by which artists deliver frames and saved states, and take them back.
 import error
+import json { Json }
 import server/http { MaybeStaff }
 import server/verbs { Verbs }
 import ./access { Remit }
 import ./elements { Element, Work }
+import ./frames { Frames }
 import ./names { Name }
 import ./plans { Plan }
 import ./shots { Shot }
@@ -14,11 +16,18 @@ pub fn add_routes(edit router: http.Router<Text>) {
   router.write("POST /shots/:shot/elements/:element/withdrawals", withdraw)
 }
 
-fn deliver(user: MaybeStaff<Text>, shot: Name, element: Name, work: Work) -> Plan {
+data Delivery is Json {
+  frames: Frames = Frames.empty(),
+  saved_states: Frames = Frames.empty(),
+  redo: Bool = false,
+}
+
+fn deliver(user: MaybeStaff<Text>, shot: Name, element: Name, delivery: Delivery) -> Plan {
+  work = Work { frames: delivery.frames, saved_states: delivery.saved_states }
   store.in_turn(shot, tx => {
     remit = access.remit(user, edit tx)
     store.change(edit tx, shot, saved => {
-      saved.deliver(own_element(remit, saved, element), work)
+      saved.deliver(own_element(remit, saved, element), work, delivery.redo)
     })
   })
 }

@@ -84,6 +84,24 @@ pub fn Progress.minus(self, work: Work) -> Progress {
   }
 }
 
+// The good work at the `spoiled` frames goes stale.
+pub fn Progress.spoiled_at(self, spoiled: Frames) -> Progress {
+  claim every kind: WorkKind {
+    every frame: Int {
+      result.has_good(kind, frame) == (@has_good(kind, frame) and not spoiled.holds(frame))
+        and result.has_stale(kind, frame)
+          == (@has_stale(kind, frame) or (@has_good(kind, frame) and spoiled.holds(frame)))
+    }
+  }
+
+  Progress {
+    delivered: @delivered.minus(spoiled),
+    saved_states: @saved_states.minus(spoiled),
+    stale: @stale.union(@delivered.intersection(spoiled)),
+    stale_states: @stale_states.union(@saved_states.intersection(spoiled)),
+  }
+}
+
 pub fn Element.name(self) -> Name {
   match self {
     :plate(plate) => plate.name

@@ -169,6 +169,14 @@ pub fn Frames.minus(self, other: Frames) -> Frames {
   Frames.of(kept)
 }
 
+pub fn Frames.intersection(self, other: Frames) -> Frames {
+  claim every frame: Int {
+    result.holds(frame) == (@holds(frame) and other.holds(frame))
+  }
+
+  @minus(@minus(other))
+}
+
 // Adds the parts of `within` that aren't in this set.
 fn Frames.add_gaps(self, within: Span, edit gaps: List<Span>) {
   claim every frame: Int {

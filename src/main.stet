@@ -50,7 +50,7 @@ claim before store.save_elements(_, _, before, after) inside store.change {
 
 // They have all the work that it delivers.
 claim before store.save_elements(_, _, _, after) inside store.change {
-  every Shot.deliver(_, element, work) returned _ {
+  every Shot.deliver(_, element, work, _) returned _ {
     every piece: Piece {
       if piece.is_in(element, work) { store.have(after, piece) }
     }
@@ -62,7 +62,7 @@ claim before store.save_elements(_, _, _, after) inside store.change {
   every Shot.withdraw(_, element, work) returned _ {
     every piece: Piece {
       if piece.is_in(element, work) and store.have(after, piece) {
-        any Shot.deliver(_, other, delivered) returned _ { piece.is_in(other, delivered) }
+        any Shot.deliver(_, other, delivered, _) returned _ { piece.is_in(other, delivered) }
       }
     }
   }
@@ -72,7 +72,7 @@ claim before store.save_elements(_, _, _, after) inside store.change {
 claim before store.save_elements(_, _, before, after) inside store.change {
   every piece: Piece {
     if store.are_well_named(before) and store.have(after, piece) and not store.have(before, piece) {
-      any Shot.deliver(_, element, work) returned _ { piece.is_in(element, work) }
+      any Shot.deliver(_, element, work, _) returned _ { piece.is_in(element, work) }
     }
   }
 }
@@ -82,7 +82,7 @@ claim never uses store.remove except [routes.remove_shot]
 
 // Work is delivered and withdrawn only on one of the shot's elements, and within the caller's
 // remit.
-claim before Shot.deliver(shot, element, _) inside db.transaction {
+claim before Shot.deliver(shot, element, _, _) inside db.transaction {
   last access.remit returned remit and remit.allows(shot, element)
 }
 

@@ -7,6 +7,7 @@ import ./frames { Frames }
 import ./names { Name }
 import ./plans { ChainStep, Refusal }
 import ./shots { Rejection }
+import ./spoiling
 import ./tracing
 
 // A refusal's reply. Its first two fields are those of every other error.
@@ -52,6 +53,10 @@ fn describe_rejection(rejection: Rejection) -> Body {
     :too_fragmented => Body {
       error: "the shot's work would be in over {shots.max_spans} separate runs",
       code: "too_fragmented",
+    }
+    :spoils_too_much => Body {
+      error: "finding what the change spoils would take over {spoiling.max_reads} reads",
+      code: "too_large",
     }
   }
 }

@@ -6,6 +6,7 @@ import ./frames { Frames }
 import ./names { Name }
 import ./plans { Owed, Plan, Preview, Refusal }
 import ./rules
+import ./spoiling { ByElement, Cause }
 import ./tracing { Cut }
 
 pub type Elements = List<Element> where it.size <= 1000
@@ -23,6 +24,7 @@ pub type Rejection =
   | impossible_frames(Name, Frames)
   | not_a_simulation(Name)
   | too_fragmented
+  | spoils_too_much
   | has_work(Name)
 
 pub fn Shot.element(self, name: Name) -> read Element? {
@@ -57,11 +59,8 @@ pub spec fn is_possible(element: Element, work: Work) -> Bool {
   }
 }
 
-// Whether the shot's work would be over the quota, if the named element's were `changed`.
-pub spec fn Shot.is_over_quota(self, name: Name, changed: Progress) -> Bool {
-  @progress.entry_list().filter(entry => entry.key != name).sum(entry => runs_in(entry.value))
-      + runs_in(changed)
-    > max_spans
+pub spec fn Shot.is_over_quota(self) -> Bool {
+  @progress.values().sum(done => runs_in(done)) > max_spans
 }
 
 spec fn runs_in(done: Progress) -> Int {
@@ -71,48 +70,125 @@ spec fn runs_in(done: Progress) -> Int {
     + done.stale_states.spans.size
 }
 
-pub fn Shot.deliver(edit self, element: Element, work: Work) {
-  claim if succeeds {
-    every piece: Piece {
-      @has_good(piece) == ((old self).has_good(piece) or piece.is_in(element, work))
-        and @has_stale(piece) == ((old self).has_stale(piece) and not piece.is_in(element, work))
+// Whether the shot has the work that it had `before`, but with that at the `spoiled` frames stale.
+pub spec fn Shot.is_spoiled_at(self, before: Shot, spoiled: ByElement, piece: Piece) -> Bool {
+  if before.has_good(piece) and spoiling.lists(spoiled, piece.element, piece.frame) {
+    @has_stale(piece) and not @has_good(piece)
+  } else {
+    @has_stale(piece) == before.has_stale(piece) and @has_good(piece) == before.has_good(piece)
+  }
+}
+
+// Whether `cause` has what a delivery does to the pictures of the named element, and nothing else.
+pub spec fn Shot.is_cause(self, cause: Cause, name: Name, work: Work, is_redo: Bool) -> Bool {
+  every other: Name {
+    every frame: Int {
+      spoiling.lists(cause.changed, other, frame)
+          == (is_redo
+            and other == name
+            and (work.frames.holds(frame) or work.saved_states.holds(frame)))
+        and spoiling.lists(cause.renewed, other, frame)
+          == (not is_redo
+            and other == name
+            and work.frames.holds(frame)
+            and @progress_of(name).stale.holds(frame))
     }
   }
+}
 
+// Whether the delivered work is good, and the rest is as it was `before`, except that what the
+// delivery spoils is stale.
+pub spec fn Shot.is_after_delivery(
+  self,
+  before: Shot,
+  element: Element,
+  work: Work,
+  is_redo: Bool,
+) -> Bool {
+  any cause: Cause {
+    before.is_cause(cause, element.name(), work, is_redo) and any spoiled: ByElement {
+      spoiling.is_exact(before.definition.elements, cause, spoiled) and every piece: Piece {
+        if piece.is_in(element, work) {
+          @has_good(piece) and not @has_stale(piece)
+        } else {
+          @is_spoiled_at(before, spoiled, piece)
+        }
+      }
+    }
+  }
+}
+
+pub fn Shot.deliver(edit self, element: Element, work: Work, is_redo: Bool = false) {
+  claim if succeeds { @is_after_delivery(old self, element, work, is_redo) }
   claim identical(@definition, old @definition)
   claim if fails { identical(self, old self) }
 
-  // Work is refused just if it's impossible, or for the quota.
+  // Work is refused just if it's impossible, or for a quota.
   claim if succeeds { is_possible(element, work) }
-  claim if fails Rejection(why) { (why is :too_fragmented) == is_possible(element, work) }
+  claim if fails Rejection(why) {
+    (why is :too_fragmented | :spoils_too_much) == is_possible(element, work)
+  }
+
   claim if fails Rejection.too_fragmented {
-    @is_over_quota(element.name(), @progress_of(element.name()).plus(work))
+    any after: Shot {
+      after.is_after_delivery(self, element, work, is_redo) and after.is_over_quota()
+    }
   }
 
   if element is not :simulation(_) and not work.saved_states.is_empty() {
     fail Rejection.not_a_simulation(element.name())
   }
 
+  name = element.name()
   impossible = element.lacks(work.frames.union(work.saved_states))
-  if not impossible.is_empty() { fail Rejection.impossible_frames(element.name(), impossible) }
-  @set_progress(element.name(), @progress_of(element.name()).plus(work))
+  if not impossible.is_empty() { fail Rejection.impossible_frames(name, impossible) }
+
+  var after = copy self
+  after.spoil(@cause_of(name, work, is_redo))
+  after.progress[name] = after.progress_of(name).plus(work)
+  @become(after)
+}
+
+fn Shot.cause_of(self, name: Name, work: Work, is_redo: Bool) -> Cause {
+  claim @is_cause(result, name, work, is_redo)
+
+  var cause = Cause {}
+  if is_redo {
+    cause.changed[name] = work.frames.union(work.saved_states)
+  } else {
+    renewed = work.frames.intersection(@progress_of(name).stale)
+    if not renewed.is_empty() { cause.renewed[name] = renewed }
+  }
+
+  cause
+}
+
+// Makes the work that the cause spoils stale.
+fn Shot.spoil(edit self, cause: Cause) {
+  if cause.changed.is_empty() and cause.renewed.is_empty() { return }
+  spoiled = spoiling.spread(@as_flow(), cause) else fail Rejection.spoils_too_much
+  for name, set in spoiled { @progress[name] = @progress_of(name).spoiled_at(set) }
+}
+
+pub spec fn Shot.is_after_withdrawal(self, before: Shot, element: Element, work: Work) -> Bool {
+  every piece: Piece {
+    @has_good(piece) == (before.has_good(piece) and not piece.is_in(element, work))
+      and @has_stale(piece) == (before.has_stale(piece) and not piece.is_in(element, work))
+  }
 }
 
 pub fn Shot.withdraw(edit self, element: Element, work: Work) {
-  claim if succeeds {
-    every piece: Piece {
-      @has_good(piece) == ((old self).has_good(piece) and not piece.is_in(element, work))
-        and @has_stale(piece) == ((old self).has_stale(piece) and not piece.is_in(element, work))
+  claim if succeeds { @is_after_withdrawal(old self, element, work) }
+  claim identical(@definition, old @definition)
+  claim if fails {
+    identical(self, old self) and any after: Shot {
+      after.is_after_withdrawal(self, element, work) and after.is_over_quota()
     }
   }
 
-  claim identical(@definition, old @definition)
-  claim if fails {
-    identical(self, old self)
-      and @is_over_quota(element.name(), @progress_of(element.name()).minus(work))
-  }
-
-  @set_progress(element.name(), @progress_of(element.name()).minus(work))
+  var after = copy self
+  after.progress[element.name()] = @progress_of(element.name()).minus(work)
+  @become(after)
 }
 
 // An element keeps its work for as long as it keeps its name.
@@ -156,13 +232,13 @@ pub fn Shot.revise(edit self, output: Name, take elements: Elements) {
   @definition.elements = elements
 }
 
-fn Shot.set_progress(edit self, name: Name, take progress: Progress) {
-  others = @progress.filter((other, _) => other != name).values()
-  if others.sum(done => span_count(done)) + span_count(progress) > max_spans {
+// Only a whole change is held to the quota, since a redo may join up the runs that it splits.
+fn Shot.become(edit self, take after: Shot) {
+  if after.progress.values().sum(done => span_count(done)) > max_spans {
     fail Rejection.too_fragmented
   }
 
-  @progress[name] = progress
+  self = after
 }
 
 fn span_count(progress: Progress) -> Int {

@@ -44,3 +44,17 @@ test "an element can't be renamed while it has stale work" {
   renamed = json.decode<Elements>(explosion.replace("smoke", "fire"))
   expect shot.revise("comp", renamed) fails :has_work("smoke")
 }
+
+test "a redo is refused if it splits other work into too many runs, but not for its own" {
+  var shot = boom()
+  shot.deliver(track, Work { frames: frames_of("0-1000000") })
+  shot.deliver(track, Work { frames: even_frames(max_spans) }, is_redo: true)
+  expect shot.progress_of("track") == Progress { delivered: frames_of("0-1000000") }
+
+  plate = Element.plate(elements.Plate { name: "plate", filmed: frames_of("0-1000000") })
+  expect shot.deliver(
+    plate,
+    Work { frames: even_frames(max_spans / 2) },
+    is_redo: true,
+  ) fails :too_fragmented
+}
