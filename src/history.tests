@@ -5,7 +5,7 @@ import random
 import server/scenarios { Reply, TestClient, kill, start }
 import ./elements { Element, Progress }
 import ./frames { Frames, Span }
-import ./model { Item, Model, Part, between, department_names }
+import ./model { Damage, Item, Model, Part, between, department_names }
 import ./names { Name }
 import ./plans { ChainStep, Owed, Plan, Preview, Reason, Shortage }
 import ./shots { Definition }
@@ -14,7 +14,14 @@ import ./tracing { Cut }
 // ## The model
 // Like model.tests, it mustn't call the code that it checks.
 
-data Saved { definition: Definition, delivered: Set<Item> = Set(), states: Set<Item> = Set() }
+// `delivered` and `states` have all the accepted work, and the other two have its stale part.
+data Saved {
+  definition: Definition,
+  delivered: Set<Item> = Set(),
+  states: Set<Item> = Set(),
+  stale: Set<Item> = Set(),
+  stale_states: Set<Item> = Set(),
+}
 
 fn frames_in(items: Set<Item>, name: Str) -> Frames {
   Frames.of(items.filter(item => item.0 == name).map(item => Span { first: item.1, last: item.1 }))
@@ -24,14 +31,27 @@ fn Saved.as_model(self) -> Model {
   parts = Map.of(@definition.elements, element => {
     name = element.name()
     progress = Progress {
-      delivered: frames_in(@delivered, name),
-      saved_states: frames_in(@states, name),
+      delivered: frames_in(@delivered.difference(@stale), name),
+      saved_states: frames_in(@states.difference(@stale_states), name),
+      stale: frames_in(@stale, name),
+      stale_states: frames_in(@stale_states, name),
     }
 
     (name, Part { element, progress })
   })
 
   Model { output: @definition.output, parts }
+}
+
+fn Saved.spoil(edit self, take damage: Damage) {
+  known = @as_model()
+  for item in @delivered {
+    if known.is_spoiled(item, edit damage) { @stale.add(item) }
+  }
+
+  for item in @states {
+    if known.is_spoiled(item, edit damage) { @stale_states.add(item) }
+  }
 }
 
 fn Saved.can_make(self, cut: Cut) -> Bool { @as_model().owed(cut.first, cut.last) is not none }
@@ -128,17 +148,29 @@ fn settle(edit shots: Map<Name, Saved>, wanted: Saved, reply: Reply) -> Text {
 
   expect reply.status() == if shots.has(wanted.definition.name) { 200 } else { 201 }
   model.check_plan(wanted.as_model(), cut, json.decode<Plan>(reply.body))
+  before = shots.get(wanted.definition.name) else wanted
+  outcome = if not before.stale_states.has_all(wanted.stale_states) {
+    "spoiled states"
+  } else if not before.stale.has_all(wanted.stale) {
+    "spoiled"
+  } else {
+    "saved"
+  }
+
   shots[wanted.definition.name] = wanted
-  "saved"
+  outcome
 }
+
+type Errand = deliver | redo | withdraw
 
 fn send_work(
   edit rng: random.Rng,
   staff: Staff,
   edit shots: Map<Name, Saved>,
   name: Name,
-  is_delivery: Bool,
+  errand: Errand,
 ) -> Text {
+  is_delivery = errand is not :withdraw
   var saved = copy shots[name]
   element = saved.definition.elements[rng.below(saved.definition.elements.size)]
   frames = random_frames(edit rng, if is_delivery { 12 } else { 30 })
@@ -149,10 +181,12 @@ fn send_work(
     Frames.empty()
   }
 
+  var body = json.object().put("frames", "{frames}").put("saved_states", "{states}")
+  if errand is :redo { body = body.put("redo", true) }
   artist = rng.below(10)
   reply = (staff.artists.get(artist) else staff.coordinator).post(
     "/shots/{name}/elements/{element.name()}/{if is_delivery { "deliveries" } else { "withdrawals" }}",
-    json.object().put("frames", "{frames}").put("saved_states", "{states}").finish(),
+    body.finish(),
   )
 
   known = saved.as_model()
@@ -173,10 +207,20 @@ fn send_work(
     expect reply.text_at("code") == "impossible_frames"
     return "impossible_frames"
   } else {
+    saved.spoil(
+      if errand is :redo {
+        Damage { changed: frame_items.union(state_items) }
+      } else {
+        Damage { renewed: frame_items.intersection(saved.stale) }
+      }
+    )
+
     saved.delivered.add_all(frame_items)
     saved.states.add_all(state_items)
   }
 
+  saved.stale = saved.stale.difference(frame_items)
+  saved.stale_states = saved.stale_states.difference(state_items)
   settle(edit shots, saved, reply)
 }
 
@@ -189,10 +233,11 @@ fn act(edit rng: random.Rng, staff: Staff, edit shots: Map<Name, Saved>, name: N
     return "add " + settle(edit shots, Saved { definition }, reply)
   }
 
-  match rng.below(50) {
-    0..=14 => "deliver " + send_work(edit rng, staff, edit shots, name, true)
-    15..=22 => "withdraw " + send_work(edit rng, staff, edit shots, name, false)
-    23..=38 => {
+  match rng.below(65) {
+    0..=21 => "deliver " + send_work(edit rng, staff, edit shots, name, :deliver)
+    22..=29 => "redo " + send_work(edit rng, staff, edit shots, name, :redo)
+    30..=37 => "withdraw " + send_work(edit rng, staff, edit shots, name, :withdraw)
+    38..=53 => {
       revise(edit rng, edit saved.definition)
       body = json.object()
         .put("output", saved.definition.output)
@@ -200,13 +245,13 @@ fn act(edit rng: random.Rng, staff: Staff, edit shots: Map<Name, Saved>, name: N
       reply = staff.coordinator.put("/shots/{name}/elements", body.finish())
       "revise " + settle(edit shots, saved, reply)
     }
-    39..=43 => {
+    54..=58 => {
       saved.definition.cut = random_cut(edit rng)
       reply = staff.coordinator.put("/shots/{name}/cut", json.encode(saved.definition.cut))
       "cut " + settle(edit shots, saved, reply)
     }
-    44..=47 => preview(staff.artists[0], saved, random_cut(edit rng))
-    48 => {
+    59..=62 => preview(staff.artists[0], saved, random_cut(edit rng))
+    63 => {
       expect staff.coordinator.delete("/shots/{name}").status() == 204
       _ = shots.swap_remove(name)
       "delete"

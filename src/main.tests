@@ -438,6 +438,11 @@ test "after each of a long run of changes, what's saved agrees with the model" {
       "deliver forbidden",
       "deliver impossible_frames",
       "deliver not_a_simulation",
+      "deliver spoiled",
+      "redo saved",
+      "redo spoiled",
+      "redo spoiled states",
+      "redo forbidden",
       "revise saved",
       "revise has_work",
       "revise shortage",

@@ -8,6 +8,7 @@ import ./links { During, Link, Retime }
 import ./names { Name }
 import ./plans { ElementPlan, Owed, Plan, Preview, Refusal }
 import ./speed { Speed }
+import ./spoiling
 import ./tracing { Cut }
 
 // ## The model
@@ -93,6 +94,42 @@ pub fn Model.owed(self, first: Int, last: Int) -> Set<(Text, Item)>? {
   }
 
   owed
+}
+
+// What a request has done to the pictures, and which frames are known to be spoiled by it or not.
+pub data Damage {
+  changed: Set<Item> = Set(),
+  renewed: Set<Item> = Set(),
+  known: Map<Item, Bool> = Map(),
+}
+
+// This looks back from the frame, where the code carries a change forward.
+pub fn Model.is_spoiled(self, item: Item, edit damage: Damage) -> Bool {
+  if damage.known.get(item) is some(answer) { return answer }
+  (name, frame) = item
+  element = @parts[name].element
+  var is_spoiled = damage.changed.has(item)
+  if element is :simulation(simulation) and frame > simulation.start {
+    is_spoiled = is_spoiled or @is_spoiled((name, frame - 1), edit damage)
+  }
+
+  for source in inputs_at(element, frame).flat_map(link => read_through(link, frame)) {
+    is_spoiled = is_spoiled or damage.renewed.has(source) or @is_spoiled(source, edit damage)
+  }
+
+  damage.known[item] = is_spoiled
+  is_spoiled
+}
+
+// The inputs that one frame reads.
+fn inputs_at(element: Element, frame: Int) -> List<Link> {
+  links: List<Link> = match element {
+    :plate(_) => []
+    :render(render) => render.inputs
+    :simulation(simulation) => if frame < simulation.start { [] } else { simulation.inputs }
+  }
+
+  links.filter(link => not read_through(link, frame).is_empty())
 }
 
 // ## Random shots
@@ -293,6 +330,47 @@ test "plans, previews and refusals agree with the model" {
 
   // The random shots reach each kind of answer.
   expect refused > 200 and extended > 200 and owing > 200 and quoted > 100 and unquoted > 50
+}
+
+test "the frames that a change spoils agree with the model" {
+  set_time_limit(120s)
+  var reached = 0
+  for seed in 0..1000 {
+    var rng = random.new(u64(seed)), parts = Map<Name, Part>()
+    for number in 0..between(edit rng, 2, 5) { parts["e{number}"] = random_part(edit rng, number) }
+    model = Model { output: "e0", parts }
+
+    var cause = spoiling.Cause {}, damage = Damage {}
+    for name, _ in model.parts {
+      first = between(edit rng, -2, 12)
+      set = Frames.between(first, first + rng.below(3)).union(Frames.between(15, 15))
+      match rng.below(4) {
+        0 => {
+          cause.changed[name] = set
+          damage.changed.extend(items_of(name, set))
+        }
+        1 => {
+          cause.renewed[name] = set
+          damage.renewed.extend(items_of(name, set))
+        }
+        else => {}
+      }
+    }
+
+    shot = Flow.of("e0", model.parts.map((_, part) => part.element), Map())
+    spoiled = spoiling.spread(shot, cause) else panic("these shots are far below the quota")
+    for name, set in spoiled {
+      for frame in -25..=25 {
+        expect has(set, frame) == model.is_spoiled((name, frame), edit damage)
+      }
+    }
+
+    if spoiled.any((name, set) => not set.is_empty() and not cause.changed.has(name)) {
+      reached += 1
+    }
+  }
+
+  expect reached > 400
 }
 
 // ## Long cuts
