@@ -290,6 +290,9 @@ pub fn Link.active(self) -> During {
   @during else During {}
 }
 
+// With no retime, each frame shows the input's frame of the same number.
+pub fn Link.timing(self) -> Retime { @retime else Retime { at: 0, shows: 0 } }
+
 // Adds the user's frames that read any of the input's `sources`. Returns how many runs of those it
 // followed, which leaves out any that are beyond the link's reach.
 pub fn Link.add_readers(self, sources: Frames, edit readers: List<Span>) -> Size {
@@ -341,7 +344,7 @@ fn Link.readers_of(self, first: Frame, last: Frame) -> Span? {
         and any source: Int { first <= source <= last and @reads(frame, source) })
   }
 
-  retime = @retime else Retime { at: 0, shows: 0 }
+  retime = @timing()
   Speed { frames: step, per } = retime.speed
 
   // A frame is a reader if `(frame - retime.at) * step` is from `least` to `most`.

@@ -7,6 +7,7 @@ import ./frames { Frames, Span }
 import ./links { During, Link, Retime }
 import ./names { Name }
 import ./plans { ElementPlan, Owed, Plan, Preview, Refusal }
+import ./revisions
 import ./speed { Speed }
 import ./spoiling
 import ./tracing { Cut }
@@ -132,6 +133,32 @@ fn inputs_at(element: Element, frame: Int) -> List<Link> {
   links.filter(link => not read_through(link, frame).is_empty())
 }
 
+// What an input is for one frame. The speeds are small, so equal positions are equal floats.
+fn input_at(link: Link, frame: Int) -> Text {
+  var position = F64(frame), blend = false
+  if link.retime is some(retime) {
+    Speed { frames: step, per } = retime.speed
+    position = F64(retime.shows * per + (frame - retime.at) * step) / F64(per)
+    blend = retime.blend
+  }
+
+  "{link.from} {position} {blend} {link.before} {link.after}"
+}
+
+fn kind_and_start(element: Element) -> Text {
+  match element {
+    :plate(_) => "plate"
+    :render(_) => "render"
+    :simulation(simulation) => "simulation {simulation.start}"
+  }
+}
+
+pub fn is_changed(before: Element, after: Element, frame: Int) -> Bool {
+  kind_and_start(before) != kind_and_start(after)
+    or Set.of(inputs_at(before, frame).map(link => input_at(link, frame)))
+      != Set.of(inputs_at(after, frame).map(link => input_at(link, frame)))
+}
+
 // ## Random shots
 
 pub const department_names: List<Name> = ["d0", "d1", "d2"]
@@ -199,6 +226,47 @@ pub fn random_part(edit rng: random.Rng, number: Int) -> Part {
   }
 
   Part { element: :simulation(Simulation { name, department, start, inputs }), progress }
+}
+
+// Makes one small edit to the element's inputs. Many change no frame, or only some.
+pub fn edit_element(edit rng: random.Rng, edit element: Element) {
+  match edit element {
+    :plate(_) => {}
+    :render(render) => edit_inputs(edit rng, edit render.inputs)
+    :simulation(simulation) => edit_inputs(edit rng, edit simulation.inputs)
+  }
+}
+
+fn edit_inputs(edit rng: random.Rng, edit inputs: List<Link>) {
+  if inputs.is_empty() { return }
+  var link = inputs.remove(rng.below(inputs.size))
+  var retime = link.retime else Retime { at: 0, shows: 0 }
+  during = link.during else During {}
+  frame = between(edit rng, -6, 6)
+  match rng.below(10) {
+    0 => inputs.push(link)
+    1 => if during.first <= frame < during.last {
+      inputs.push(Link { ..link, during: During { first: during.first, last: frame } })
+      link.during = During { first: frame + 1, last: during.last }
+    }
+    2 => {
+      Speed { frames: step, per } = retime.speed
+      speed = if per < 9 { Speed { frames: 2 * step, per: 2 * per } } else { retime.speed }
+      link.retime = Retime { ..retime, at: retime.at + per, shows: retime.shows + step, speed }
+    }
+    3 | 4 => {
+      retime.speed = Speed { frames: between(edit rng, -2, 3), per: between(edit rng, 1, 3) }
+      if rng.below(2) == 0 { inputs.push(link) }
+      link.retime = retime
+    }
+    5 => link.retime = Retime { ..retime, blend: not retime.blend }
+    6 => link.during = During { first: frame, last: frame + rng.below(6) }
+    7 => if rng.below(2) == 0 { link.before = rng.below(2) } else { link.after = rng.below(2) }
+    8 => link = random_link(edit rng, link.from)
+    else => return
+  }
+
+  inputs.push(link)
 }
 
 // ## The comparison
@@ -371,6 +439,31 @@ test "the frames that a change spoils agree with the model" {
   }
 
   expect reached > 400
+}
+
+test "the frames that a revision changes agree with the model" {
+  set_time_limit(120s)
+  var unchanged = 0, partly = 0, crossed = 0
+  for seed in 0..3000 {
+    var rng = random.new(u64(seed))
+    before = random_part(edit rng, 2).element
+    var after = if rng.below(10) == 0 { random_part(edit rng, 2).element } else { copy before }
+    for _ in 0..=rng.below(3) { edit_element(edit rng, edit after) }
+
+    found = revisions.changed_frames([before], [after]) else panic("it's far below the quota")
+    changed = found.get("e2") else Frames.empty()
+    for frame in -30..=30 {
+      expect has(changed, frame) == is_changed(before, after, frame)
+    }
+
+    if changed.is_empty() and before != after { unchanged += 1 }
+    if 0 < changed.count() < 20 { partly += 1 }
+    if changed.spans.size == 2 and changed.spans[0].last + 2 == changed.spans[1].first {
+      crossed += 1
+    }
+  }
+
+  expect unchanged > 200 and partly > 100 and crossed > 100
 }
 
 // ## Long cuts

@@ -1,0 +1,167 @@
+// Finds the frames that a revision changes. It compares what each frame reads, and not how that's
+// written, so splitting an input or respelling its speed changes nothing.
+import ./elements { Element }
+import ./frames { Frames, Span, covers }
+import ./links { Link, Retime }
+import ./names { Name }
+import ./spoiling { ByElement }
+
+// The quota on a revision's work. A comparison is of an input that's only on one side of the
+// revision, with one on the other that reads the same element during some of the same frames.
+pub const max_comparisons = 2_000_000
+
+// With no retime, the position is the frame's own number, unblended.
+spec fn timing_of(link: Link) -> Retime { link.retime else Retime { at: 0, shows: 0 } }
+
+// The exact position at `frame`, multiplied by the speed's `per`.
+spec fn scaled_position(retime: Retime, frame: Int) -> Int {
+  retime.shows * retime.speed.per + (frame - retime.at) * retime.speed.frames
+}
+
+spec fn are_at_one_position(one: Retime, other: Retime, frame: Int) -> Bool {
+  scaled_position(one, frame) * other.speed.per == scaled_position(other, frame) * one.speed.per
+}
+
+// Whether this frame reads both links, and they're the same input for it.
+spec fn are_same_at(one: Link, other: Link, frame: Int) -> Bool {
+  one.is_read_by(frame, frame)
+    and other.is_read_by(frame, frame)
+    and one.from == other.from
+    and one.before == other.before
+    and one.after == other.after
+    and timing_of(one).blend == timing_of(other).blend
+    and are_at_one_position(timing_of(one), timing_of(other), frame)
+}
+
+// Whether this frame reads the link, and none of the `others` is the same input for it.
+spec fn is_unmatched(link: Link, others: [Link], frame: Int) -> Bool {
+  frames.is_frame(frame)
+    and link.is_read_by(frame, frame)
+    and not any other in others { are_same_at(link, other, frame) }
+}
+
+spec fn has_unmatched(links: [Link], others: [Link], frame: Int) -> Bool {
+  any link in links { is_unmatched(link, others, frame) }
+}
+
+// Whether revising the element from `before` to `after` changes this frame.
+pub spec fn is_changed(before: Element, after: Element, frame: Int) -> Bool {
+  if not have_same_kind_and_start(before, after) { return frames.is_frame(frame) }
+  after.reads_inputs_at(frame)
+    and (has_unmatched(before.inputs(), after.inputs(), frame)
+      or has_unmatched(after.inputs(), before.inputs(), frame))
+}
+
+// Whether `changed` has exactly the frames that the revision changes. A new element has none, since
+// it has no work, and any frame that reads it has a new input.
+pub spec fn is_exact(before: [Element], after: [Element], changed: ByElement) -> Bool {
+  every element in after {
+    every frame: Int {
+      spoiling.lists(changed, element.name(), frame) == any earlier in before {
+        earlier.name() == element.name() and is_changed(earlier, element, frame)
+      }
+    }
+  }
+}
+
+// The frames that the revision changes, or none if finding them would be over the quota.
+pub fn changed_frames(before: [Element], after: [Element]) -> ByElement? {
+  var changed = Map<Name, Frames>(), comparisons = 0
+  for element in after {
+    earlier = before.first_where(other => other.name() == element.name()) else continue
+    own = try differences(earlier, element, edit comparisons)
+    if not own.is_empty() { changed[element.name()] = own }
+  }
+
+  changed
+}
+
+table have_same_kind_and_start(before: Element, after: Element) -> Bool {
+  :plate(_)            | :plate(_)          => true
+  :render(_)           | :render(_)         => true
+  :simulation(earlier) | :simulation(later) => earlier.start == later.start
+  _                    | _                  => false
+}
+
+fn differences(before: Element, after: Element, edit comparisons: Int) -> Frames? {
+  claim if result is some(changed) {
+    every frame: Int { changed.holds(frame) == is_changed(before, after, frame) }
+  }
+
+  if not have_same_kind_and_start(before, after) {
+    return Frames.between(-frames.max_frame, frames.max_frame)
+  }
+
+  lost = try unmatched(before.inputs(), after.inputs(), edit comparisons)
+  gained = try unmatched(after.inputs(), before.inputs(), edit comparisons)
+  after.reading_inputs(lost.union(gained))
+}
+
+// The frames that read one of the `links`, and not the same input through any of the `others`. It
+// adds its work to `comparisons`, and stops with none once that's over the quota.
+fn unmatched(links: [Link], others: [Link], edit comparisons: Int) -> Frames? {
+  claim if result is some(found) {
+    every frame: Int { found.holds(frame) == has_unmatched(links, others, frame) }
+  }
+
+  kept = Set.of(others)
+  by_source = kept.keys().group_by(other => other.from)
+  var found = List<Span>()
+  for link in Set.of(links).keys() {
+    if kept.has(link) { continue }
+    active = link.active()
+    var alone = Frames.between(active.first, active.last)
+    if by_source.get(link.from) is some(rivals) {
+      alone = alone.minus(matched(link, rivals, edit comparisons))
+    }
+
+    if comparisons > max_comparisons { return none }
+    found.extend(alone.spans)
+  }
+
+  Frames.of(found)
+}
+
+// The frames at which one of the `rivals`, which read the same element, is the same input.
+fn matched(link: Link, rivals: [Link], edit comparisons: Int) -> Frames {
+  var found = List<Span>()
+  active = link.active()
+  for rival in rivals {
+    other = rival.active()
+    shared =
+      frames.span_if_any(max(active.first, other.first), min(active.last, other.last)) else continue
+    comparisons += 1
+    if link.before != rival.before or link.after != rival.after { continue }
+    if meeting(link.timing(), rival.timing(), shared) is some(span) {
+      frames.add_span(edit found, span)
+    }
+  }
+
+  Frames.of(found)
+}
+
+// The frames `within` the span at which two retimes have the same position and blend. Positions lie
+// on straight lines, so that's all of them, none, or the one where the lines cross.
+fn meeting(one: Retime, other: Retime, within: Span) -> Span? {
+  claim every frame: Int {
+    (result is some(span) and span.has(frame))
+      == (within.has(frame) and one.blend == other.blend and are_at_one_position(one, other, frame))
+  }
+
+  if one.blend != other.blend { return none }
+
+  // Over a common denominator, `one` is ahead by `lead + gain * frame`.
+  lead = i128(at_zero(one)) * other.speed.per - i128(at_zero(other)) * one.speed.per
+  gain = i128(one.speed.frames) * other.speed.per - i128(other.speed.frames) * one.speed.per
+  if gain == 0 {
+    return if lead == 0 { within } else { none }
+  }
+
+  crossing = -lead / gain
+  if lead + gain * crossing != 0 or not within.first <= crossing <= within.last { return none }
+  Span { first: Int(crossing), last: Int(crossing) }
+}
+
+fn at_zero(retime: Retime) -> Int {
+  retime.shows * retime.speed.per - retime.at * retime.speed.frames
+}
