@@ -95,7 +95,7 @@ fn revise(edit rng: random.Rng, edit definition: Definition) {
   var elements: List<Element> = copy definition.elements
   at = rng.below(elements.size)
   department = department_names[rng.below(3)]
-  match rng.below(6) {
+  match rng.below(9) {
     0 => rng.shuffle(edit elements)
     1 => match edit elements[at] {
       :plate(plate) => plate.department = if rng.below(2) == 0 { department } else { none }
@@ -107,6 +107,7 @@ fn revise(edit rng: random.Rng, edit definition: Definition) {
     }
     3 => if elements.size > 1 { elements.remove(at) }
     4 => definition.output = elements[at].name()
+    5..=7 => model.edit_element(edit rng, edit elements[at])
     else => {
       // It's new, or takes the place of one that may be of another kind.
       fresh = random_element(edit rng, rng.below(5))
@@ -224,6 +225,26 @@ fn send_work(
   settle(edit shots, saved, reply)
 }
 
+fn send_revision(
+  edit rng: random.Rng,
+  staff: Staff,
+  edit shots: Map<Name, Saved>,
+  name: Name,
+  is_correction: Bool,
+) -> Text {
+  var saved = copy shots[name]
+  revise(edit rng, edit saved.definition)
+  var body =
+    json.object().put("output", saved.definition.output).put("elements", saved.definition.elements)
+  if is_correction {
+    body = body.put("correction", true)
+  } else if saved.flaw() is none | some("shortage") {
+    saved.spoil(Damage { earlier: shots[name].definition.elements })
+  }
+
+  settle(edit shots, saved, staff.coordinator.put("/shots/{name}/elements", body.finish()))
+}
+
 // Does one thing to a shot, on the server and in the model, and says what it was and how it ended.
 fn act(edit rng: random.Rng, staff: Staff, edit shots: Map<Name, Saved>, name: Name) -> Text {
   var saved = copy shots.get(name) else {
@@ -237,14 +258,8 @@ fn act(edit rng: random.Rng, staff: Staff, edit shots: Map<Name, Saved>, name: N
     0..=21 => "deliver " + send_work(edit rng, staff, edit shots, name, :deliver)
     22..=29 => "redo " + send_work(edit rng, staff, edit shots, name, :redo)
     30..=37 => "withdraw " + send_work(edit rng, staff, edit shots, name, :withdraw)
-    38..=53 => {
-      revise(edit rng, edit saved.definition)
-      body = json.object()
-        .put("output", saved.definition.output)
-        .put("elements", saved.definition.elements)
-      reply = staff.coordinator.put("/shots/{name}/elements", body.finish())
-      "revise " + settle(edit shots, saved, reply)
-    }
+    38..=50 => "revise " + send_revision(edit rng, staff, edit shots, name, false)
+    51..=53 => "correct " + send_revision(edit rng, staff, edit shots, name, true)
     54..=58 => {
       saved.definition.cut = random_cut(edit rng)
       reply = staff.coordinator.put("/shots/{name}/cut", json.encode(saved.definition.cut))

@@ -299,7 +299,14 @@ fn revise(client: TestClient, elements: Str, output: Str = "comp") -> Reply {
   client.put("/shots/boom/elements", "\{\"output\":\"{output}\",\"elements\":{elements}}")
 }
 
-test "revised elements are saved, and keep their deliveries" {
+fn correct(elements: Str, output: Str = "comp") -> Reply {
+  admin().put(
+    "/shots/boom/elements",
+    "\{\"correction\":true,\"output\":\"{output}\",\"elements\":{elements}}",
+  )
+}
+
+test "corrected elements are saved, and keep their deliveries" {
   with_server(() => {
     add_shot("boom")
     ann = add_artist("ann", "fx")
@@ -309,7 +316,7 @@ test "revised elements are saved, and keep their deliveries" {
       .replace("track", "camera")
       .replace(`"name":"comp"`, `"name":"final"`)
     expect revise(ann, revised, "final").status() == 403
-    plan = revise(admin(), revised, "final")
+    plan = correct(revised, "final")
     expect plan.text_at("departments.fx.missing.smoke") == "1006-1008"
     expect plan.json_at("departments.matchmove.missing") == `{"camera":"921-1008"}`
     expect ann.get("/shots/boom/plan").body == plan.body
@@ -388,10 +395,17 @@ test "whatever fails, a revision is saved whole or not at all, and keeps the del
     add_shot("boom")
     before = deliver(admin(), "smoke", "921-999", "990").body
     renamed = explosion.replace("track", "camera").replace(`"name":"comp"`, `"name":"final"`)
-    after = before
-      .replace("track", "camera")
-      .replace(`"comp":"`, `"final":"`)
-      .replace(`"comp":{"required"`, `"final":{"required"`)
+
+    // The smoke reads another element, so its work goes stale in the same change.
+    after = `{"cut":{"first":1001,"last":1008},"departments":{`
+      + `"comp":{"count":8,"missing":{"final":"1001-1008"}},`
+      + `"fx":{"count":85,"missing":{"smoke":"921-1005"}},`
+      + `"matchmove":{"count":85,"missing":{"camera":"921-1005"}}},`
+      + `"free_extension":{"head":0,"tail":0,"cut":{"first":1001,"last":1008}},"elements":{`
+      + `"final":{"required":"1001-1008","delivered":"","saved_states":"","stale":"","stale_states":""},`
+      + `"smoke":{"required":"921-1005","delivered":"","saved_states":"","stale":"921-999","stale_states":"990"},`
+      + `"camera":{"required":"921-1005","delivered":"","saved_states":"","stale":"","stale_states":""},`
+      + `"plate":{"required":"921-1009","delivered":"","saved_states":"","stale":"","stale_states":""}}}`
     reply = simulate(() => revise(admin(), renamed, "final"))
     kill()
     start([])
@@ -424,7 +438,7 @@ fn run_history(seed: u64, steps: Int) -> Set<Text> {
 test "after each of a long run of changes, what's saved agrees with the model" {
   set_time_limit(5m)
   with_server(() => {
-    happened = run_history(1, 800)
+    happened = run_history(1, 1400)
     for kind in [
       "add saved",
       "add shortage",
@@ -444,6 +458,9 @@ test "after each of a long run of changes, what's saved agrees with the model" {
       "redo spoiled states",
       "redo forbidden",
       "revise saved",
+      "revise spoiled",
+      "revise spoiled states",
+      "correct saved",
       "revise has_work",
       "revise shortage",
       "revise unknown_element",
@@ -467,11 +484,15 @@ fn set_up_artist(name: Str) -> Customer {
   add_shot(name, scanned)
   add_shot("{name}.2")
   _ = admin().put("/shots/{name}/cut", `{"first":1001,"last":1016}`)
-  _ = admin().put("/shots/{name}/elements", `{"output":"comp","elements":` + scanned + "}")
+  for flag in ["", `"correction":true,`] {
+    _ = admin().put("/shots/{name}/elements", "\{{flag}\"output\":\"comp\",\"elements\":{scanned}}")
+  }
+
   _ = artist.post(
     "/shots/{name}/elements/smoke/deliveries",
     `{"frames":"921-999","saved_states":"950,990"}`,
   )
+  _ = artist.post("/shots/{name}/elements/smoke/deliveries", `{"frames":"995","redo":true}`)
   _ = artist.post(
     "/shots/{name}/elements/smoke/withdrawals",
     `{"frames":"999","saved_states":"990"}`,
@@ -864,5 +885,63 @@ test "a withdrawal can't be a redo" {
     add_delivered_shot()
     body = `{"frames":"960","redo":true}`
     expect admin().post("/shots/boom/elements/track/withdrawals", body).status() == 400
+  })
+}
+
+test "a new speed spoils the frames that it moves, and they stay stale when it's undone" {
+  with_server(() => {
+    add_delivered_shot()
+    expect stale_in(revise(admin(), explosion.replace("1/2", "1/4"))) == ["comp 1002-1012"]
+    expect stale_in(revise(admin(), explosion)) == ["comp 1002-1012"]
+  })
+}
+
+test "a correction spoils nothing" {
+  with_server(() => {
+    add_delivered_shot()
+    plan = correct(explosion.replace("1/2", "1/4"))
+    expect stale_in(plan).is_empty() and plan.int_at("free_extension.tail") == 4
+  })
+}
+
+test "nor does respelling, reordering or splitting inputs" {
+  with_server(() => {
+    add_delivered_shot()
+    (others, _) = explosion.cut_text(`{"from":"plate","before"`)
+    retime = `"retime":{"at":1001,"shows":1001,"speed":0.5,"blend":true}`
+    inputs = `{"from":"smoke","during":{"last":1004},@},{"from":"smoke","during":{"first":1005},@},`
+      + `{"from":"plate","before":1,"after":1}`
+    expect stale_in(revise(admin(), others + inputs.replace("@", retime) + "]}]")).is_empty()
+  })
+}
+
+test "moving a simulation's start spoils all of it, and stale work still has to be withdrawn" {
+  with_server(() => {
+    add_delivered_shot()
+    later = explosion.replace("921", "950")
+    plan = revise(admin(), later)
+    expect stale_in(plan) == ["comp 1001-1012", "smoke 921-1020", "smoke states 990"]
+    expect plan.text_at("departments.fx.missing.smoke") == "950-1005"
+
+    withdrawn = admin().post("/shots/boom/elements/smoke/withdrawals", `{"frames":"921-949"}`)
+    expect withdrawn.text_at("elements.smoke.stale") == "950-1020"
+    expect revise(admin(), later.replace("smoke", "fire")).text_at("code") == "has_work"
+  })
+}
+
+test "a revision that's over a quota saves nothing, but has its chain if its cut can't be made" {
+  with_server(() => {
+    shot = `[{"name":"plate","kind":"plate","filmed":"0-9000"},`
+      + `{"name":"comp","kind":"render","department":"comp","inputs":[`
+      + numbered(1001, `{"from":"plate","after":#}`)
+      + "]}]"
+    add_shot("boom", shot)
+    before = deliver(admin(), "comp", "1001-1008").body
+
+    revised = shot.replace(`"after"`, `"before":1,"after"`)
+    expect revise(admin(), revised).text_at("code") == "too_large"
+    expect revise(admin(), revised.replace("0-9000", "0-2000")).text_at("code") == "never_filmed"
+    expect admin().get("/shots/boom/plan").body == before
+    expect correct(revised).status() == 200
   })
 }

@@ -101,6 +101,7 @@ pub fn Model.owed(self, first: Int, last: Int) -> Set<(Text, Item)>? {
 pub data Damage {
   changed: Set<Item> = Set(),
   renewed: Set<Item> = Set(),
+  earlier: List<Element> = [],  // The elements before a revision.
   known: Map<Item, Bool> = Map(),
 }
 
@@ -110,6 +111,9 @@ pub fn Model.is_spoiled(self, item: Item, edit damage: Damage) -> Bool {
   (name, frame) = item
   element = @parts[name].element
   var is_spoiled = damage.changed.has(item)
+    or damage.earlier.any(
+      before => before.name() == element.name() and is_changed(before, element, frame)
+    )
   if element is :simulation(simulation) and frame > simulation.start {
     is_spoiled = is_spoiled or @is_spoiled((name, frame - 1), edit damage)
   }
@@ -153,7 +157,7 @@ fn kind_and_start(element: Element) -> Text {
   }
 }
 
-pub fn is_changed(before: Element, after: Element, frame: Int) -> Bool {
+fn is_changed(before: Element, after: Element, frame: Int) -> Bool {
   kind_and_start(before) != kind_and_start(after)
     or Set.of(inputs_at(before, frame).map(link => input_at(link, frame)))
       != Set.of(inputs_at(after, frame).map(link => input_at(link, frame)))

@@ -6,6 +6,7 @@ import ./flow { Flaw }
 import ./frames { Frames }
 import ./names { Name }
 import ./plans { ChainStep, Refusal }
+import ./revisions
 import ./shots { Rejection }
 import ./spoiling
 import ./tracing
@@ -56,6 +57,10 @@ fn describe_rejection(rejection: Rejection) -> Body {
     }
     :spoils_too_much => Body {
       error: "finding what the change spoils would take over {spoiling.max_reads} reads",
+      code: "too_large",
+    }
+    :compares_too_much => Body {
+      error: "the revision would compare over {revisions.max_comparisons} pairs of inputs",
       code: "too_large",
     }
   }

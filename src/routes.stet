@@ -80,12 +80,14 @@ fn set_cut(_: Staff<Text>, shot: Name, cut: Cut) -> Plan {
   store.in_turn(shot, tx => store.change(edit tx, shot, saved => saved.definition.cut = cut))
 }
 
-data Revision is Json { output: Name, elements: Elements }
+data Revision is Json { output: Name, elements: Elements, correction: Bool = false }
 
 // They're replaced all at once, since the steps between two valid shots needn't be valid.
 fn revise_elements(_: Staff<Text>, shot: Name, revision: Revision) -> Plan {
   store.in_turn(shot, tx => {
-    store.change(edit tx, shot, saved => saved.revise(revision.output, revision.elements))
+    store.change(edit tx, shot, saved => {
+      saved.revise(revision.output, revision.elements, revision.correction)
+    })
   })
 }
 

@@ -5,6 +5,7 @@ import ./flow { Flaw, Flow }
 import ./frames { Frames }
 import ./names { Name }
 import ./plans { Owed, Plan, Preview, Refusal }
+import ./revisions
 import ./rules
 import ./spoiling { ByElement, Cause }
 import ./tracing { Cut }
@@ -25,6 +26,7 @@ pub type Rejection =
   | not_a_simulation(Name)
   | too_fragmented
   | spoils_too_much
+  | compares_too_much
   | has_work(Name)
 
 pub fn Shot.element(self, name: Name) -> read Element? {
@@ -146,7 +148,8 @@ pub fn Shot.deliver(edit self, element: Element, work: Work, is_redo: Bool = fal
   var after = copy self
   after.spoil(@cause_of(name, work, is_redo))
   after.progress[name] = after.progress_of(name).plus(work)
-  @become(after)
+  after.check_quota()
+  self = after
 }
 
 fn Shot.cause_of(self, name: Name, work: Work, is_redo: Bool) -> Cause {
@@ -188,22 +191,40 @@ pub fn Shot.withdraw(edit self, element: Element, work: Work) {
 
   var after = copy self
   after.progress[element.name()] = @progress_of(element.name()).minus(work)
-  @become(after)
+  after.check_quota()
+  self = after
 }
 
-// An element keeps its work for as long as it keeps its name.
-pub fn Shot.revise(edit self, output: Name, take elements: Elements) {
-  claim identical(@progress, old @progress)
+// Whether the work is as it was `before`, except that what the revision spoils is stale.
+pub spec fn Shot.is_after_revision(self, before: Shot) -> Bool {
+  any changed: ByElement {
+    revisions.is_exact(before.definition.elements, @definition.elements, changed)
+      and any spoiled: ByElement {
+        spoiling.is_exact(@definition.elements, Cause { changed }, spoiled)
+          and every piece: Piece { @is_spoiled_at(before, spoiled, piece) }
+      }
+  }
+}
+
+// Whether each piece of work would still have an element.
+spec fn Shot.has_work_only_on(self, elements: [Element]) -> Bool {
+  every piece: Piece { not @has(piece) or flow.is_named(elements, piece.element) }
+}
+
+// An element keeps its work for as long as it keeps its name. A correction spoils none of it.
+pub fn Shot.revise(edit self, output: Name, take elements: Elements, is_correction: Bool = false) {
+  claim if is_correction { identical(@progress, old @progress) }
+  claim if succeeds and not is_correction { @is_after_revision(old self) }
   claim if succeeds {
     @definition == Definition { ..old @definition, output, elements: old elements }
   }
 
   claim if fails { identical(self, old self) }
 
-  // It's refused just if some work would be left with no element.
-  claim succeeds == every piece: Piece {
-    not (old self).has(piece) or flow.is_named(old elements, piece.element)
-  }
+  // It gets `has_work` just if some work would be left with no element, and nothing else refuses a
+  // correction.
+  claim (fails Rejection.has_work(_)) == not (old self).has_work_only_on(old elements)
+  claim if is_correction and (old self).has_work_only_on(old elements) { succeeds }
 
   for name, done in @progress {
     if done != Progress {} and not elements.any(element => element.name() == name) {
@@ -228,17 +249,34 @@ pub fn Shot.revise(edit self, output: Name, take elements: Elements) {
     }
   }
 
-  @definition.output = output
-  @definition.elements = elements
-}
+  var after = Shot {
+    definition: Definition { ..@definition, output, elements },
+    progress: @progress,
+  }
 
-// Only a whole change is held to the quota, since a redo may join up the runs that it splits.
-fn Shot.become(edit self, take after: Shot) {
-  if after.progress.values().sum(done => span_count(done)) > max_spans {
-    fail Rejection.too_fragmented
+  if not is_correction {
+    after.spoil_changes(@definition.elements) catch Rejection(why) {
+      _ = after.plan()  // A cut that can't be made is refused with its chain, and not for a quota.
+      fail why
+    }
   }
 
   self = after
+}
+
+// Spoils the frames that have changed since the shot had the `earlier` elements.
+fn Shot.spoil_changes(edit self, earlier: [Element]) {
+  changed =
+    revisions.changed_frames(earlier, @definition.elements) else fail Rejection.compares_too_much
+  @spoil(Cause { changed })
+  @check_quota()
+}
+
+// Only a whole change is held to the quota, since a redo may join up the runs that it splits.
+fn Shot.check_quota(self) {
+  claim fails == @is_over_quota()
+
+  if @progress.values().sum(done => span_count(done)) > max_spans { fail Rejection.too_fragmented }
 }
 
 fn span_count(progress: Progress) -> Int {

@@ -109,7 +109,7 @@ pub fn in_turn<R>(name: Name, work: marks.Change<Tx, R>) -> R {
 pub fn change(
   edit tx: Tx,
   name: Name,
-  apply: fn(edit Shot) fails error.Error | flow.Flaw | shots.Rejection,
+  apply: fn(edit Shot) fails error.Error | flow.Flaw | plans.Refusal | shots.Rejection,
 ) -> Plan {
   // A change that's refused writes nothing, and one that's accepted replies with the plan of what
   // it wrote.
