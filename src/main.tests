@@ -933,12 +933,12 @@ test "a revision that's over a quota saves nothing, but has its chain if its cut
   with_server(() => {
     shot = `[{"name":"plate","kind":"plate","filmed":"0-9000"},`
       + `{"name":"comp","kind":"render","department":"comp","inputs":[`
-      + numbered(1001, `{"from":"plate","after":#}`)
+      + numbered(1001, `{"from":"plate","retime":{"at":0,"shows":#}}`)
       + "]}]"
     add_shot("boom", shot)
     before = deliver(admin(), "comp", "1001-1008").body
 
-    revised = shot.replace(`"after"`, `"before":1,"after"`)
+    revised = shot.replace(`"at":0`, `"at":-5000`)
     expect revise(admin(), revised).text_at("code") == "too_large"
     expect revise(admin(), revised.replace("0-9000", "0-2000")).text_at("code") == "never_filmed"
     expect admin().get("/shots/boom/plan").body == before

@@ -2,12 +2,12 @@
 // written, so splitting an input or respelling its speed changes nothing.
 import ./elements { Element }
 import ./frames { Frames, Span, covers }
-import ./links { Link, Retime }
+import ./links { During, Link, Retime }
 import ./names { Name }
 import ./spoiling { ByElement }
 
 // The quota on a revision's work. A comparison is of an input that's only on one side of the
-// revision, with one on the other that reads the same element during some of the same frames.
+// revision, with one on the other that has the same `Look` and some of the same frames.
 pub const max_comparisons = 2_000_000
 
 // With no retime, the position is the frame's own number, unblended.
@@ -97,6 +97,13 @@ fn differences(before: Element, after: Element, edit comparisons: Int) -> Frames
   after.reading_inputs(lost.union(gained))
 }
 
+// All that makes two inputs the same for a frame, except their positions.
+data Look { from: Name, blend: Bool, before: Int, after: Int }
+
+fn look_of(link: Link) -> Look {
+  Look { from: link.from, blend: link.timing().blend, before: link.before, after: link.after }
+}
+
 // The frames that read one of the `links`, and not the same input through any of the `others`. It
 // adds its work to `comparisons`, and stops with none once that's over the quota.
 fn unmatched(links: [Link], others: [Link], edit comparisons: Int) -> Frames? {
@@ -105,56 +112,57 @@ fn unmatched(links: [Link], others: [Link], edit comparisons: Int) -> Frames? {
   }
 
   kept = Set.of(others)
-  by_source = kept.keys().group_by(other => other.from)
+  rivals = kept.keys().group_by(link => look_of(link))
   var found = List<Span>()
-  for link in Set.of(links).keys() {
-    if kept.has(link) { continue }
-    active = link.active()
-    var alone = Frames.between(active.first, active.last)
-    if by_source.get(link.from) is some(rivals) {
-      alone = alone.minus(matched(link, rivals, edit comparisons))
-    }
+  for look, alike in Set.of(links).difference(kept).keys().group_by(link => look_of(link)) {
+    own = try unmatched_among(alike, rivals.get(look) else [], edit comparisons)
+    found.extend(own.spans)
+  }
 
+  Frames.of(found)
+}
+
+// The same, for links that all have one look. It goes through them in order of their first frames,
+// so that each piece of a long speed ramp only meets the few that it overlaps.
+fn unmatched_among(links: [Link], others: [Link], edit comparisons: Int) -> Frames? {
+  rivals = others.sorted_by(link => link.active().first)
+  var found = List<Span>(), begun = 0, running = List<Link>()
+  for link in links.sorted_by(link => link.active().first) {
+    During { first, last } = link.active()
+    earlier = rivals.partition_point(rival => rival.active().first < first)
+    running.extend(rivals[begun..earlier])
+    running.retain(rival => rival.active().last >= first)
+    begun = earlier
+
+    starting = rivals[begun..rivals.partition_point(rival => rival.active().first <= last)]
+    comparisons += running.size + starting.size
     if comparisons > max_comparisons { return none }
-    found.extend(alone.spans)
+
+    matched = in_step(link.timing(), running).union(in_step(link.timing(), starting))
+    found.extend(Frames.between(first, last).minus(matched).spans)
   }
 
   Frames.of(found)
 }
 
-// The frames at which one of the `rivals`, which read the same element, is the same input.
-fn matched(link: Link, rivals: [Link], edit comparisons: Int) -> Frames {
-  var found = List<Span>()
-  active = link.active()
-  for rival in rivals {
-    other = rival.active()
-    shared =
-      frames.span_if_any(max(active.first, other.first), min(active.last, other.last)) else continue
-    comparisons += 1
-    if link.before != rival.before or link.after != rival.after { continue }
-    if meeting(link.timing(), rival.timing(), shared) is some(span) {
-      frames.add_span(edit found, span)
-    }
-  }
-
-  Frames.of(found)
+// The frames at which one of the `rivals` is read, and has the retime's position.
+fn in_step(retime: Retime, rivals: [Link]) -> Frames {
+  Frames.of(rivals.filter_map(rival => meeting(retime, rival.timing(), rival.active())))
 }
 
-// The frames `within` the span at which two retimes have the same position and blend. Positions lie
-// on straight lines, so that's all of them, none, or the one where the lines cross.
-fn meeting(one: Retime, other: Retime, within: Span) -> Span? {
+// The frames `within` a range at which two retimes have the same position. Positions lie on
+// straight lines, so that's all of them, none, or the one where the lines cross.
+fn meeting(one: Retime, other: Retime, within: During) -> Span? {
   claim every frame: Int {
     (result is some(span) and span.has(frame))
-      == (within.has(frame) and one.blend == other.blend and are_at_one_position(one, other, frame))
+      == (within.first <= frame <= within.last and are_at_one_position(one, other, frame))
   }
-
-  if one.blend != other.blend { return none }
 
   // Over a common denominator, `one` is ahead by `lead + gain * frame`.
   lead = i128(at_zero(one)) * other.speed.per - i128(at_zero(other)) * one.speed.per
   gain = i128(one.speed.frames) * other.speed.per - i128(other.speed.frames) * one.speed.per
   if gain == 0 {
-    return if lead == 0 { within } else { none }
+    return if lead == 0 { Span { first: within.first, last: within.last } } else { none }
   }
 
   crossing = -lead / gain

@@ -71,7 +71,8 @@ test "the quota counts pairs of inputs that overlap, from both sides" {
 }
 
 test "it doesn't count repeats, inputs that are kept, or pieces that are apart" {
-  expect changed_by(numbered(2000, plain), numbered(2000, `{"from":"a","after":1}`)) == everywhere
+  expect changed_by(numbered(2000, plain), numbered(2000, retimed(`"at":0,"shows":1`)))
+    == everywhere
 
   kept = numbered(2000, retimed(`"at":0,"shows":#`))
   expect changed_by(kept, "{plain},{kept}") == ""

@@ -43,6 +43,15 @@ def deliver(shot, element, frames, status=200):
     return call("POST", f"/shots/{shot}/elements/{element}/deliveries", {"frames": frames}, status)
 
 
+def redo(shot, element, frames, status=200):
+    body = {"frames": frames, "redo": True}
+    return call("POST", f"/shots/{shot}/elements/{element}/deliveries", body, status)
+
+
+def revise(shot, elements, status=200):
+    return call("PUT", f"/shots/{shot}/elements", {"output": "out", "elements": elements}, status)
+
+
 def every_other(first, count):
     return ",".join(str(first + 2 * i) for i in range(count))
 
@@ -154,6 +163,72 @@ def most_fragmented():
     call("DELETE", "/shots/bits0", status=204)
 
 
+def deepest_spoiling():
+    """The quota of runs is carried through 1,000 elements, and so is every frame there is."""
+    names = ["out"] + [f"e{i}" for i in range(1, 1000)]
+    elements = [render(name, {"from": source}) for name, source in zip(names, names[1:])]
+    add("ripple", 1, elements + [render("e999")])
+    deliver("ripple", "out", "-10000000-10000000")
+    assert redo("ripple", "e999", every_other(2, 2003), 422)["code"] == "too_large"
+    stale = redo("ripple", "e999", every_other(2, 2002))["elements"]["out"]["stale"]
+    assert stale == every_other(2, 2002)
+
+    plan = revise("ripple", elements + [{"name": "e999", "kind": "plate", "filmed": "1"}])
+    assert plan["elements"]["out"]["stale"] == "-10000000-10000000"
+    call("DELETE", "/shots/ripple", status=204)
+
+
+def widest_spoiling():
+    """One frame spoils nearly the quota of separate runs, in one element."""
+    def offsets(source, count, step):
+        order = [i * 7919 % count for i in range(count)]
+        return [{"from": source, "retime": {"at": i * step, "shows": 0}} for i in order]
+
+    elements = [render("c", *offsets("a", 1400, 2)), render("a", *offsets("b", 1400, 2800))]
+    add("fan", 1, elements + [render("b"), render("out")])
+    deliver("fan", "c", "0-9000000")
+    assert redo("fan", "b", "0", 422)["code"] == "too_fragmented"
+    call("POST", "/shots/fan/elements/c/withdrawals", {"frames": "199998-9000000"})
+    assert redo("fan", "b", "0")["elements"]["c"]["stale"] == every_other(0, 99_999)
+    call("DELETE", "/shots/fan", status=204)
+
+
+def largest_revisions():
+    """As many inputs as fit in a request are all replaced."""
+    def replace(before, after, status=200):
+        add("redone", 1, [render("out", *before), render("a"), render("b")])
+        deliver("redone", "out", "-100000-100000")
+        reply = revise("redone", [render("out", *after), render("a"), render("b")], status)
+        call("DELETE", "/shots/redone", status=204)
+        return reply["elements"]["out"]["stale"] if status == 200 else reply["code"]
+
+    assert replace([{"from": "a"}] * 80_000, [{"from": "b"}] * 80_000) == "-100000-100000"
+
+    # No input on one side overlaps any on the other.
+    early = [{"from": "a", "during": {"last": -i}} for i in range(1, 27_000)]
+    late = [{"from": "a", "during": {"first": i}} for i in range(1, 27_000)]
+    assert replace(early, late) == "-100000--1,1-100000"
+    assert replace(late, early + [{"from": "a"}] * 2) == "-100000-0"
+    overlapping = [{"from": "a", "during": {"last": i}} for i in range(27_000)]
+    assert replace(late, overlapping, 422) == "too_large"
+
+    # All of a speed ramp's pieces move, but one.
+    def ramp(shows):
+        return [
+            {"from": "a", "during": {"first": i, "last": i}, "retime": {"at": i, "shows": shows(i)}}
+            for i in range(12_000)
+        ]
+
+    assert replace(ramp(lambda i: i // 2), ramp(lambda i: 2 * i - 9000)) == "0-5999,6001-11999"
+
+    # Each one crosses all those on the other side, at frames that are apart.
+    def lines(count, step, speed):
+        order = [i * 7919 % count for i in range(count)]
+        return [{"from": "a", "retime": {"at": 0, "shows": i * step, "speed": speed}} for i in order]
+
+    assert replace(lines(1000, 2, 0), lines(1000, 2000, 1)) == "-100000-100000"
+
+
 def wait_until_ready():
     for _ in range(600):
         try:
@@ -173,6 +248,9 @@ try:
     longest_search()
     longest_ramp()
     most_fragmented()
+    deepest_spoiling()
+    widest_spoiling()
+    largest_revisions()
 finally:
     server.terminate()
     server.wait()
