@@ -945,3 +945,39 @@ test "a revision that's over a quota saves nothing, but has its chain if its cut
     expect correct(revised).status() == 200
   })
 }
+
+test "a redo that races with a delivery spoils all of it or none" {
+  set_time_limit(5m)
+  with_server(() => {
+    add_delivered_shot()
+    replies = simulate(only: [], () => tasks.map_index(2, i => {
+      if i == 0 { redo(admin(), "track", "1003") } else { deliver(admin(), "smoke", "1003-1030") }
+    }))
+
+    // The delivery's reply shows whether the redo came before it.
+    plan = admin().get("/shots/boom/plan")
+    if stale_in(replies[1]).is_empty() {
+      expect stale_in(plan) == ["comp 1004-1012", "smoke 1003-1030"]
+    } else {
+      expect stale_in(plan) == ["comp 1004-1012"]
+      expect plan.text_at("elements.smoke.delivered") == "921-1030"
+    }
+  })
+}
+
+test "whatever fails, a redo and what it spoils are saved together or not at all" {
+  set_time_limit(5m)
+  with_server(() => {
+    add_delivered_shot()
+    reply = simulate(() => redo(admin(), "track", "1003-1010"))
+    kill()
+    start([])
+    plan = admin().get("/shots/boom/plan")
+    if plan.text_at("elements.track.delivered") == "921-1010" {
+      expect stale_in(plan) == ["comp 1004-1012", "smoke 1003-1020"]
+    } else {
+      expect plan.text_at("elements.track.delivered") == "921-1006"
+      expect stale_in(plan).is_empty() and reply.end is not :status(200)
+    }
+  })
+}
