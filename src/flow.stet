@@ -93,6 +93,12 @@ pub spec fn is_named(all: [Element], name: Name) -> Bool {
   any element in all { element.name() == name }
 }
 
+pub spec fn are_named_apart(all: [Element]) -> Bool {
+  every j in 0..all.size {
+    every i in 0..j { all[i].name() != all[j].name() }
+  }
+}
+
 // Whether the elements really have this flaw. A cycle is the graph library's word, and is only
 // tested.
 pub spec fn Flaw.is_in(self, output: Name, all: [Element]) -> Bool {

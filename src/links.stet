@@ -314,6 +314,12 @@ pub fn Link.add_readers(self, sources: Frames, edit readers: List<Span>) -> Size
     }
 
     prove near.holds(span.first) and near.holds(span.last)
+    prove every frame: Frame {
+      if @reaches(frame, span.first, span.last) {
+        @reads(frame, max(span.first, @window(frame).first))
+      }
+    }
+
     if @readers_of(span.first, span.last) is some(run) { frames.add_span(edit readers, run) }
   }
 
@@ -329,36 +335,94 @@ fn Link.reach(self) -> Span {
   }
 
   active = @active()
+  prove every frame: Frame {
+    if @is_read_by(frame, frame) {
+      min(@window(active.first).first, @window(active.last).first) <= @window(frame).first
+        and @window(frame).last <= max(@window(active.first).last, @window(active.last).last)
+    }
+  } by {
+    plays_one_way(self, active.first, frame)
+    plays_one_way(self, frame, active.last)
+  }
+
   from = @window(active.first)
   to = @window(active.last)
   Span { first: min(from.first, to.first), last: max(from.last, to.last) }
+}
+
+// Whether the user's `frame` reads any of the input's from `first` to `last`.
+spec fn Link.reaches(self, frame: Frame, first: Int, last: Int) -> Bool {
+  @is_read_by(frame, frame) and @window(frame).first <= last and first <= @window(frame).last
 }
 
 // The user's frames that read any of the input's from `first` to `last`. An input plays one way, so
 // they're one run, even if it's fast.
 fn Link.readers_of(self, first: Frame, last: Frame) -> Span? {
   proved require first <= last
-  claim every frame: Int {
-    (result is some(run) and run.has(frame))
-      == (frames.is_frame(frame)
-        and any source: Int { first <= source <= last and @reads(frame, source) })
+  claim if result is some(run) { frames.is_frame(run.first) and frames.is_frame(run.last) }
+  claim every frame: Frame {
+    (result is some(run) and run.has(frame)) == @reaches(frame, first, last)
   }
 
   retime = @timing()
-  Speed { frames: step, per } = retime.speed
-
-  // A frame is a reader if `(frame - retime.at) * step` is from `least` to `most`.
+  per = retime.speed.per
   least = (first - @after - retime.shows) * per - if retime.blend { per - 1 } else { 0 }
   most = (last + @before + 1 - retime.shows) * per - 1
-
-  active = @active()
-  if step == 0 {
-    return if least <= 0 <= most { frames.span_if_any(active.first, active.last) } else { none }
+  prove every frame: Frame {
+    if @is_read_by(frame, frame) {
+      @reaches(frame, first, last) == (least <= retime.moved(frame) <= most)
+    }
+  } by {
+    reaches_by_position(self, frame, first, last)
   }
 
-  (low, high) = if step > 0 { (least, most) } else { (-most, -least) }
+  retime.frames_moved_by(least, most, @active())
+}
+
+// How far the input has played from `shows` by this frame, multiplied by the speed's `per`.
+spec fn Retime.moved(self, frame: Int) -> Int { (frame - @at) * @speed.frames }
+
+// The frames `within` a range at which `moved` is from `least` to `most`.
+fn Retime.frames_moved_by(self, least: Int, most: Int, within: During) -> Span? {
+  claim if result is some(run) { within.first <= run.first and run.last <= within.last }
+  claim every frame: Frame {
+    (result is some(run) and run.has(frame))
+      == (within.first <= frame <= within.last and least <= @moved(frame) <= most)
+  }
+
+  step = @speed.frames.abs()
+  if step == 0 {
+    return if least <= 0 <= most { frames.span_if_any(within.first, within.last) } else { none }
+  }
+
+  (low, high) = if @speed.frames > 0 { (least, most) } else { (-most, -least) }
+  prove every frame: Frame {
+    (least <= @moved(frame) <= most) == (low.ceil_div(step) <= frame - @at <= high.floor_div(step))
+  } by {
+    divides_bounds(low, high, frame - @at, step)
+  }
+
   frames.span_if_any(
-    max(retime.at + low.ceil_div(step.abs()), active.first),
-    min(retime.at + high.floor_div(step.abs()), active.last),
+    max(@at + low.ceil_div(step), within.first),
+    min(@at + high.floor_div(step), within.last),
   )
+}
+
+proof fn divides_bounds(low: Int, high: Int, count: Int, step: Int) {
+  require step > 0
+  claim (low <= count * step) == (low.ceil_div(step) <= count)
+  claim (count * step <= high) == (count <= high.floor_div(step))
+}
+
+proof fn reaches_by_position(link: Link, frame: Frame, first: Frame, last: Frame) {
+  require link.is_read_by(frame, frame)
+
+  spec retime = link.timing()
+  spec per = retime.speed.per
+  spec moved = retime.moved(frame)
+  claim (link.window(frame).first <= last)
+    == (moved < (last + link.before + 1 - retime.shows) * per)
+  claim (first <= link.window(frame).last)
+    == ((first - link.after - retime.shows) * per - (if retime.blend { per - 1 } else { 0 })
+      <= moved)
 }

@@ -13,6 +13,7 @@ import ./access { Role }
 import ./accounts
 import ./database
 import ./deliveries
+import ./flow
 import ./refusals
 import ./routes
 import ./shots { Piece, Shot }
@@ -48,11 +49,13 @@ claim before store.save_elements(_, _, before, after) inside store.change {
   }
 }
 
-// They have all the work that it delivers.
+// All the work that it delivers is good in them.
 claim before store.save_elements(_, _, _, after) inside store.change {
   every Shot.deliver(_, element, work, _) returned _ {
     every piece: Piece {
-      if piece.is_in(element, work) { store.have(after, piece) }
+      if piece.is_in(element, work) {
+        store.have_good(after, piece) and not store.have_stale(after, piece)
+      }
     }
   }
 }
@@ -75,6 +78,57 @@ claim before store.save_elements(_, _, before, after) inside store.change {
       any Shot.deliver(_, element, work, _) returned _ { piece.is_in(element, work) }
     }
   }
+}
+
+// Stale work only becomes good by being delivered, and no work becomes both.
+claim before store.save_elements(_, _, before, after) inside store.change {
+  every piece: Piece {
+    if store.are_well_named(before)
+        and store.have_good(after, piece)
+        and not store.have_good(before, piece) {
+      any Shot.deliver(_, element, work, _) returned _ { piece.is_in(element, work) }
+    }
+  }
+}
+
+claim before store.save_elements(_, _, before, after) inside store.change {
+  every piece: Piece {
+    if store.are_well_named(before)
+        and store.have_good(after, piece)
+        and store.have_stale(after, piece) {
+      store.have_good(before, piece) and store.have_stale(before, piece)
+    }
+  }
+}
+
+// Work only goes stale by a delivery, or by a revision that isn't a correction.
+claim before store.save_elements(_, _, before, after) inside store.change {
+  every piece: Piece {
+    if store.are_well_named(before)
+        and store.have_stale(after, piece)
+        and not store.have_stale(before, piece) {
+      Shot.deliver returned _ or Shot.revise(_, _, _, false) returned _
+    }
+  }
+}
+
+// The shot that's saved is the one that was loaded, with exactly what the change spoils made stale.
+claim before store.update(_, _, saved) inside store.change {
+  last store.shot_from returned loaded
+    and every Shot.deliver(_, element, work, is_redo) returned _ {
+      saved.is_after_delivery(loaded, element, work, is_redo)
+    }
+}
+
+claim before store.update(_, _, saved) inside store.change {
+  last store.shot_from returned loaded
+    and every Shot.revise(_, _, elements, is_correction) returned _ {
+      if not is_correction
+          and flow.are_named_apart(loaded.definition.elements)
+          and flow.are_named_apart(elements) {
+        saved.is_after_revision(loaded)
+      }
+    }
 }
 
 // Only the route that's for it deletes a shot.

@@ -72,12 +72,26 @@ spec fn runs_in(done: Progress) -> Int {
     + done.stale_states.spans.size
 }
 
+// Whether the piece is as it was `before`, or has gone from good to stale.
+pub spec fn Shot.keeps(self, before: Shot, piece: Piece) -> Bool {
+  (@has_good(piece) == before.has_good(piece) and @has_stale(piece) == before.has_stale(piece))
+    or (before.has_good(piece) and @has_stale(piece) and not @has_good(piece))
+}
+
 // Whether the shot has the work that it had `before`, but with that at the `spoiled` frames stale.
 pub spec fn Shot.is_spoiled_at(self, before: Shot, spoiled: ByElement, piece: Piece) -> Bool {
   if before.has_good(piece) and spoiling.lists(spoiled, piece.element, piece.frame) {
     @has_stale(piece) and not @has_good(piece)
   } else {
     @has_stale(piece) == before.has_stale(piece) and @has_good(piece) == before.has_good(piece)
+  }
+}
+
+// Whether it has the work that it had `before`, but with exactly what the cause spoils stale.
+pub spec fn Shot.is_spoiled_by(self, before: Shot, cause: Cause) -> Bool {
+  any spoiled: ByElement {
+    spoiling.is_exact(@definition.elements, cause, spoiled)
+      and every piece: Piece { @is_spoiled_at(before, spoiled, piece) }
   }
 }
 
@@ -107,6 +121,7 @@ pub spec fn Shot.is_after_delivery(
   work: Work,
   is_redo: Bool,
 ) -> Bool {
+  opaque
   any cause: Cause {
     before.is_cause(cause, element.name(), work, is_redo) and any spoiled: ByElement {
       spoiling.is_exact(before.definition.elements, cause, spoiled) and every piece: Piece {
@@ -122,6 +137,16 @@ pub spec fn Shot.is_after_delivery(
 
 pub fn Shot.deliver(edit self, element: Element, work: Work, is_redo: Bool = false) {
   claim if succeeds { @is_after_delivery(old self, element, work, is_redo) }
+  claim if succeeds {
+    every piece: Piece {
+      if piece.is_in(element, work) {
+        @has_good(piece) and not @has_stale(piece)
+      } else {
+        @keeps(old self, piece)
+      }
+    }
+  }
+
   claim identical(@definition, old @definition)
   claim if fails { identical(self, old self) }
 
@@ -131,6 +156,13 @@ pub fn Shot.deliver(edit self, element: Element, work: Work, is_redo: Bool = fal
     (why is :too_fragmented | :spoils_too_much) == is_possible(element, work)
   }
 
+  claim if fails Rejection.spoils_too_much {
+    is_redo or any frame: Int {
+      work.frames.holds(frame) and @progress_of(element.name()).stale.holds(frame)
+    }
+  }
+
+  claim if fails Flaw(flaw) { flaw.is_in(@definition.output, @definition.elements) }
   claim if fails Rejection.too_fragmented {
     any after: Shot {
       after.is_after_delivery(self, element, work, is_redo) and after.is_over_quota()
@@ -148,6 +180,7 @@ pub fn Shot.deliver(edit self, element: Element, work: Work, is_redo: Bool = fal
   var after = copy self
   after.spoil(@cause_of(name, work, is_redo))
   after.progress[name] = after.progress_of(name).plus(work)
+  prove after.is_after_delivery(self, element, work, is_redo)
   after.check_quota()
   self = after
 }
@@ -168,9 +201,31 @@ fn Shot.cause_of(self, name: Name, work: Work, is_redo: Bool) -> Cause {
 
 // Makes the work that the cause spoils stale.
 fn Shot.spoil(edit self, cause: Cause) {
-  if cause.changed.is_empty() and cause.renewed.is_empty() { return }
-  spoiled = spoiling.spread(@as_flow(), cause) else fail Rejection.spoils_too_much
-  for name, set in spoiled { @progress[name] = @progress_of(name).spoiled_at(set) }
+  claim identical(@definition, old @definition)
+  claim if succeeds { @is_spoiled_by(old self, cause) }
+  claim every piece: Piece { @keeps(old self, piece) }
+
+  spoiled = @spoiled_by(cause)
+  for name, set in spoiled {
+    invariant identical(@definition, old @definition)
+    invariant every piece: Piece {
+      if _rest.has(piece.element) {
+        @has_good(piece) == (old self).has_good(piece)
+          and @has_stale(piece) == (old self).has_stale(piece)
+      } else {
+        @is_spoiled_at(old self, spoiled, piece)
+      }
+    }
+
+    @progress[name] = @progress_of(name).spoiled_at(set)
+  }
+}
+
+fn Shot.spoiled_by(self, cause: Cause) -> ByElement {
+  claim if succeeds { spoiling.is_exact(@definition.elements, cause, result) }
+
+  if cause.changed.is_empty() and cause.renewed.is_empty() { return Map() }
+  spoiling.spread(@as_flow(), cause) else fail Rejection.spoils_too_much
 }
 
 pub spec fn Shot.is_after_withdrawal(self, before: Shot, element: Element, work: Work) -> Bool {
@@ -197,12 +252,10 @@ pub fn Shot.withdraw(edit self, element: Element, work: Work) {
 
 // Whether the work is as it was `before`, except that what the revision spoils is stale.
 pub spec fn Shot.is_after_revision(self, before: Shot) -> Bool {
+  opaque
   any changed: ByElement {
     revisions.is_exact(before.definition.elements, @definition.elements, changed)
-      and any spoiled: ByElement {
-        spoiling.is_exact(@definition.elements, Cause { changed }, spoiled)
-          and every piece: Piece { @is_spoiled_at(before, spoiled, piece) }
-      }
+      and @is_spoiled_by(before, Cause { changed })
   }
 }
 
@@ -213,8 +266,15 @@ spec fn Shot.has_work_only_on(self, elements: [Element]) -> Bool {
 
 // An element keeps its work for as long as it keeps its name. A correction spoils none of it.
 pub fn Shot.revise(edit self, output: Name, take elements: Elements, is_correction: Bool = false) {
+  claim every piece: Piece { @keeps(old self, piece) }
   claim if is_correction { identical(@progress, old @progress) }
-  claim if succeeds and not is_correction { @is_after_revision(old self) }
+  claim if succeeds
+      and not is_correction
+      and flow.are_named_apart(old @definition.elements)
+      and flow.are_named_apart(old elements) {
+    @is_after_revision(old self)
+  }
+
   claim if succeeds {
     @definition == Definition { ..old @definition, output, elements: old elements }
   }

@@ -39,41 +39,82 @@ pub spec fn is_spoiled(element: Element, cause: Cause, spoiled: ByElement, frame
   }
 }
 
+pub spec fn is_exact_for(element: Element, cause: Cause, spoiled: ByElement) -> Bool {
+  every frame: Int {
+    lists(spoiled, element.name(), frame) == is_spoiled(element, cause, spoiled, frame)
+  }
+}
+
 // Whether `spoiled` has exactly the frames of each element that the cause spoils. No element feeds
 // itself, so only one answer does.
 pub spec fn is_exact(all: [Element], cause: Cause, spoiled: ByElement) -> Bool {
-  every element in all {
-    every frame: Int {
-      lists(spoiled, element.name(), frame) == is_spoiled(element, cause, spoiled, frame)
-    }
-  }
+  every element in all { is_exact_for(element, cause, spoiled) }
 }
 
 // The frames that the cause spoils, or none if finding them would be over the quota.
 pub fn spread(shot: Flow, cause: Cause) -> ByElement? {
   proved require shot.has_every_link()
   claim if result is some(spoiled) {
-    every node in shot.nodes {
-      every frame: Int {
-        lists(spoiled, node.element.name(), frame)
-          == is_spoiled(node.element, cause, spoiled, frame)
-      }
-    }
+    every node in shot.nodes { is_exact_for(node.element, cause, spoiled) }
   }
 
   var spoiled = Map<Name, Frames>(), reads = 0
-  for node in reverse shot.nodes {
+  for at, node in reverse shot.nodes {
+    // An element's inputs all come after it, so its set is final once it's found.
+    invariant every done in shot.nodes[at..] { is_exact_for(done.element, cause, spoiled) }
+
     touched = try touched_frames(node.element, cause, spoiled, edit reads)
+    spec earlier = spoiled
     spoiled[node.element.name()] = with_later_frames(node.element, touched)
+
+    proof inputs_come_later(shot, at)
+    prove every done in shot.nodes[at..] { is_exact_for(done.element, cause, spoiled) } by {
+      only_inputs_matter(done.element, cause, earlier, spoiled)
+    }
   }
 
   spoiled
 }
 
+proof fn inputs_come_later(shot: Flow, at: Size) {
+  require shot.has_every_link() and at < shot.nodes.size
+  claim every later in shot.nodes[at..] {
+    every link in later.element.inputs() { link.from != shot.nodes[at].element.name() }
+  }
+
+  claim every later in shot.nodes[at + 1..] {
+    later.element.name() != shot.nodes[at].element.name()
+  }
+}
+
+proof fn only_inputs_matter(element: Element, cause: Cause, one: ByElement, other: ByElement) {
+  require every link in element.inputs() { one.get(link.from) == other.get(link.from) }
+  claim every frame: Int {
+    is_spoiled(element, cause, one, frame) == is_spoiled(element, cause, other, frame)
+  }
+
+  prove every frame: Int {
+    is_touched(element, cause, one, frame) == is_touched(element, cause, other, frame)
+  }
+}
+
 // Adds its work to `reads`, and stops with none once that's over the quota.
 fn touched_frames(element: Element, cause: Cause, spoiled: ByElement, edit reads: Int) -> Frames? {
+  claim if result is some(touched) {
+    every frame: Int {
+      touched.holds(frame) == is_touched(element, cause, spoiled, frame)
+    }
+  }
+
   var readers = List<Span>()
-  for link in element.inputs() {
+  for at, link in element.inputs() {
+    invariant every frame: Int {
+      covers(readers, frame)
+        == (frames.is_frame(frame) and any done in element.inputs()[..at] {
+          reads_listed(done, frame, spoiled) or reads_listed(done, frame, cause.renewed)
+        })
+    }
+
     if spoiled.get(link.from) is some(sources) { reads += link.add_readers(sources, edit readers) }
     if cause.renewed.get(link.from) is some(sources) {
       reads += link.add_readers(sources, edit readers)
@@ -87,6 +128,16 @@ fn touched_frames(element: Element, cause: Cause, spoiled: ByElement, edit reads
 }
 
 fn with_later_frames(element: Element, take touched: Frames) -> Frames {
+  claim every frame: Int {
+    result.holds(frame)
+      == if element is :simulation(_) {
+        frame <= frames.max_frame
+          and any earlier: Int { earlier <= frame and (old touched).holds(earlier) }
+      } else {
+        (old touched).holds(frame)
+      }
+  }
+
   if element is not :simulation(_) or touched.is_empty() { return touched }
   Frames.between(touched.spans[0].first, frames.max_frame)
 }

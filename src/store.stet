@@ -159,7 +159,10 @@ fn update(edit tx: Tx, locked: Locked, shot: Shot) {
 
   // The claims in main.stet are about this call, and would all hold if it were skipped.
   claim if succeeds {
-    save_elements(_, locked.row.id, locked.elements, _) returned _
+    last save_elements(_, id, before, after) returned _
+      and id == locked.row.id
+      and before == locked.elements
+      and are_rows_of(after, shot)
   }
 
   tx.save(access.shots(), locked.row, ShotRow {
@@ -236,15 +239,20 @@ fn shot_from(row: ShotRow, rows: [ElementRow]) -> Shot {
   Shot { definition, progress }
 }
 
-fn rows_of(shot_id: Int, shot: Shot) -> List<ElementRow> {
-  claim every piece: Piece {
+// Whether the rows have exactly the good and the stale work of the shot's elements.
+spec fn are_rows_of(rows: [ElementRow], shot: Shot) -> Bool {
+  every piece: Piece {
     if flow.is_named(shot.definition.elements, piece.element) {
-      have_good(result, piece) == shot.has_good(piece)
-        and have_stale(result, piece) == shot.has_stale(piece)
+      have_good(rows, piece) == shot.has_good(piece)
+        and have_stale(rows, piece) == shot.has_stale(piece)
     } else {
-      not have(result, piece)
+      not have(rows, piece)
     }
   }
+}
+
+fn rows_of(shot_id: Int, shot: Shot) -> List<ElementRow> {
+  claim are_rows_of(result, shot)
 
   List.filled_by(shot.definition.elements.size, position => {
     element = shot.definition.elements[position]
