@@ -313,7 +313,6 @@ pub fn Link.add_readers(self, sources: Frames, edit readers: List<Span>) -> Size
             and any source: Int { covers(near.spans[..at], source) and @reads(frame, source) }))
     }
 
-    prove near.holds(span.first) and near.holds(span.last)
     prove every frame: Frame {
       if @reaches(frame, span.first, span.last) {
         @reads(frame, max(span.first, @window(frame).first))

@@ -92,10 +92,6 @@ proof fn only_inputs_matter(element: Element, cause: Cause, one: ByElement, othe
   claim every frame: Int {
     is_spoiled(element, cause, one, frame) == is_spoiled(element, cause, other, frame)
   }
-
-  prove every frame: Int {
-    is_touched(element, cause, one, frame) == is_touched(element, cause, other, frame)
-  }
 }
 
 // Adds its work to `reads`, and stops with none once that's over the quota.
