@@ -31,11 +31,8 @@
 - Frames may be delivered before they're required, but not if the element could never have them. A saved state needn't be a delivered frame, and doesn't count as one.
 - An element keeps its deliveries and saved states while it keeps its name. It can't be removed or renamed until they're withdrawn.
 - A good saved state is ignored if a correction puts it before the simulation's start, or makes the element another kind.
-- A redo changes its frames and those of its saved states. A revision that isn't a correction changes every frame of an element whose kind or start differs, and otherwise the frames whose set of inputs differs.
-- A changed frame is spoiled, as is any frame that reads a spoiled one, and every later frame of a simulation. Work at a spoiled frame goes stale, unless the request itself delivers it, and stays so until it's delivered or withdrawn.
-- Delivering a stale frame plainly spoils the frames of other elements that read it. No other plain delivery spoils anything: not that of a stale saved state, and not that of a frame that was withdrawn first.
+- Plainly delivering a stale saved state spoils nothing, and nor does plainly delivering a frame that was withdrawn first.
 - Spoiling passes through any frame number, even one that a plate doesn't have. It doesn't pass through a position beyond the range of frame numbers.
-- A change is refused if the saved states that it makes stale would leave the cut impossible.
 - A revision whose cut can't be made is refused for that, even if it would also spoil more than the quotas allow.
 - A withdrawal that would leave the cut impossible is refused. A coordinator has to change the cut or the elements first.
 - The quota on delivered runs is for the whole shot, so one department can fill it for the others.

@@ -1,6 +1,6 @@
 # Frames Each Department Owes
 
-An HTTP service that carries a shot's cut back through speed changes, holds, dissolves, blur and simulations. It tells each effects department exactly which frames it still owes, and how far the cut can grow before anyone has new work. It keeps its data in Postgres 14 or later, and several copies can share a database.
+An HTTP service that carries a shot's cut back through speed changes, holds, dissolves, blur and simulations. It tells each effects department exactly which frames it still owes, and how far the cut can grow before anyone has new work. When a redo or a revision spoils delivered frames, they're owed again. It keeps its data in Postgres 14 or later, and several copies can share a database.
 
 ## Running it
 
@@ -8,7 +8,7 @@ An HTTP service that carries a shot's cut back through speed changes, holds, dis
     export ADMIN_TOKEN=$(openssl rand -hex 16)
     DATABASE_URL=postgres://user:password@localhost/frames tmp/main
 
-It makes its own tables, and listens on `HOST` and `PORT` (127.0.0.1:8080). `ADMIN_TOKEN` signs in the first coordinator, whose account is 1. To replace that token, change the setting and restart.
+It makes its own tables, and listens on `HOST` and `PORT` (127.0.0.1:8080). `ADMIN_TOKEN` signs in the first coordinator, whose account is 1. To replace that token, change the setting and restart. Stop any copies that are from before stale work when you upgrade, since their changes spoil nothing.
 
 ## An example
 
@@ -64,6 +64,29 @@ Ranges include both ends, and a set of frames is text such as `"1001-1048,1060"`
 | `before`, `after` | How many neighboring frames of the input are read too |
 | `during` | The `first` and `last` of the user's frames that read this input. Use overlapping ones for a dissolve, and one input for each piece of a speed ramp |
 
+## Stale work
+
+If matchmove redoes a frame of the example's track, the work that was built on it goes stale:
+
+    api /shots/boom/elements/track/deliveries --json '{"frames": "1003", "redo": true}'
+
+    "smoke": {"required": "990-1005", "delivered": "921-1002", "saved_states": "990",
+              "stale": "1003-1020", "stale_states": ""}
+
+| This request | Changes |
+|-|-|
+| A delivery with `"redo": true` | Its frames, and the frames of its saved states |
+| A revision | Every frame of an element whose `kind` or `start` differs, and otherwise the frames whose set of inputs differs |
+| A revision with `"correction": true` | No frame, since it only mends the description |
+
+For one frame, an input is its `from`, its exact position before rounding, `blend`, `before` and `after`. Order, repeats and spelling don't matter, and a simulation reads nothing before its start. Renaming an element changes its readers' `from`, so send that as a correction.
+
+A changed frame is spoiled. So is any frame that reads a spoiled one, and every later frame of a simulation, even past a saved state. That passes through frames and elements that are undelivered or unused. Deliveries and saved states at spoiled frames go stale in the same change, except for those that the request itself delivers.
+
+- `delivered` and `saved_states` show only good work. A stale frame counts as undelivered, and a simulation can't resume from a stale state. If that would leave the cut impossible, the change is refused.
+- Work stays stale until it's delivered or withdrawn, even if the revision is undone. Till then it counts for `has_work`.
+- A stale frame that's delivered without `redo` is a new picture. It spoils the frames of other elements that read it, and onward, but nothing of its own element. No other plain delivery spoils anything.
+
 ## Routes
 
 Send a token as `Authorization: Bearer …`. Everyone who's signed in may read everything.
@@ -74,10 +97,10 @@ Send a token as `Authorization: Bearer …`. Everyone who's signed in may read e
 | `POST /accounts/:id/token` | coordinator | Makes a token, and ends the account's last one. Account 1 gets a 409, since its token is a setting |
 | `POST /shots` | coordinator | Adds a shot |
 | `PUT /shots/:shot/cut` | coordinator | Saves `{first, last}` |
-| `PUT /shots/:shot/elements` | coordinator | Replaces `{output, elements}` |
+| `PUT /shots/:shot/elements` | coordinator | Replaces `{output, elements}`, which may be a `correction` |
 | `DELETE /shots/:shot` | coordinator | Deletes a shot and its deliveries |
-| `POST /shots/:shot/elements/:element/deliveries` | its department, or a coordinator | Adds `{frames, saved_states}`, or either one |
-| `POST /shots/:shot/elements/:element/withdrawals` | the same | Takes those back |
+| `POST /shots/:shot/elements/:element/deliveries` | its department, or a coordinator | Adds `{frames, saved_states}`, or either one, which may be a `redo` |
+| `POST /shots/:shot/elements/:element/withdrawals` | the same | Takes those back, whether they're good or stale |
 | `GET /shots`, `GET /shots/:shot` | anyone | The shots' names, and one shot as it was described |
 | `GET /shots/:shot/plan` | anyone | What the `departments` owe, the `free_extension`, and what's required of the `elements` |
 | `GET /shots/:shot/preview?first=&last=` | anyone | The plan for another cut, with the `new_work` that it adds and the saved cut's `free_extension`. An end that's left out stays where it is. Any other parameter, or an empty value, gets a 400 whose `field` names it |
@@ -85,7 +108,7 @@ Send a token as `Authorization: Bearer …`. Everyone who's signed in may read e
 
 Adding or changing a shot replies with its plan. A list has `items`, and a `next` to send as `?after=`. A 422's `code` is `never_filmed`, `before_simulation_start` or `frame_out_of_range`, which come with a chain, or else `cycle`, `unknown_element`, `duplicate_element`, `impossible_frames`, `not_a_simulation`, `has_work`, `too_large` or `too_fragmented`.
 
-Frame numbers run from -10,000,000 to 10,000,000. A shot may have 1,000 elements, in a request of 1 MiB, and 200,000 separate runs of delivered frames and saved states.
+Frame numbers run from -10,000,000 to 10,000,000. A shot may have 1,000 elements, in a request of 1 MiB, and 200,000 separate runs of delivered frames and saved states. Good runs and stale runs are counted apart.
 
 A cut may make 500,000 reads, and one that makes more gets `too_large`. Each of an element's inputs counts the element's required frames that are inside its `during`:
 - An unbroken run of frames is one read, however long it is. So length alone never reaches the quota through normal speed, reverse, slow motion, held frames, blur or a run-up.
@@ -93,32 +116,40 @@ A cut may make 500,000 reads, and one that makes more gets `too_large`. Each of 
 
 The quota can hide a chain, since a cut that reaches it before the trace gets to its unfilmed frames gets `too_large`. It can also shorten a free extension, and the reply doesn't say so.
 
+Spoiling has two quotas of its own, and length alone reaches neither. A change that's over one gets `too_large`, and saves nothing.
+- It may make 2,000,000 reads. Each input counts the separate runs of spoiled frames and new pictures in the element that it reads, from the least frame that it can read to the greatest. A run is one read at any speed.
+- A revision may make 2,000,000 comparisons. Each distinct input that it adds, removes or rewrites is compared with those on the other side of the revision that have the same `from`, `blend`, `before` and `after`, and an overlapping `during`. So an element could have 1,000 retimes of one plate at once, and have them all replaced.
+
 ## What's proved, and what's tested
 
 Proved of planning, from a shot as it's recorded to the plan, the preview or the department's entry that's returned:
 - Linking keeps every element, input, delivery and saved state, adds none, and marks just the output. A name is refused as a duplicate or as unknown only if it is.
-- Each element's required frames are exactly those that the cut and its users read, and for a simulation, every frame back to its start or last saved state as well. A longer cut never requires less.
-- Each department is asked for exactly the required frames of its elements that aren't delivered, and its `count` is their total. Nobody is asked for a plate that's on hand.
+- Each element's required frames are exactly those that the cut and its users read, and for a simulation, every frame back to its start or last good saved state as well. A longer cut never requires less.
+- Each department is asked for exactly the required frames of its elements that have no good delivery, and its `count` is their total. Nobody is asked for a plate that's on hand.
 - A preview's `new_work` is exactly what the proposed cut owes and the saved cut doesn't.
 - The free extension adds no work, and `head` and `tail` are the frames that it adds. One more frame at either end would add work, need a frame that can't exist, or be over the quota.
 - A cut gets a plan only if every frame that it needs can exist. It's refused only if it needs one that can't, or is over the quota, with reads counted as above.
 - A refusal for such frames names an element and exactly the frames that it lacks. Its chain is always found, with no panic and no endless loop. The chain starts in the cut, ends at the first of those frames, and has only true steps.
 
 Proved of changes:
-- A delivery adds exactly its frames and saved states, and a withdrawal takes away exactly its own. A delivery is refused only if it's impossible or over the quota, and a withdrawal only for the quota. A revision keeps all work, and `has_work` refuses it just if some would be left with no element. Any of them can still be refused when the shot is planned.
+- A delivery's frames and saved states become good, and a withdrawal takes away exactly its own, good or stale. A delivery is refused only if it's impossible, would leave too many runs, or is a redo or has a stale frame and is stopped by the quota on spoiling. A withdrawal is refused only for too many runs. A revision keeps all work, and gets `has_work` just if some would be left with no element. Any of them can still be refused when the shot is planned.
+- A delivery or a revision makes exactly the work that it spoils stale, by the rules above, and leaves the rest as it was. A correction, a cut and a withdrawal make nothing stale. For a revision, that assumes that the elements have different names, and a shot in which they don't is refused.
+- A frame that a revision leaves unchanged reads the same frames of the same elements as before. Reordering or repeating inputs changes no frame.
 - Every route, including any that's added later, writes a shot only if its cut can be made, and changes one only after asking for its lock. A refused change writes nothing, and an accepted one replies with the required and missing frames of what it wrote.
-- An accepted change sends its rows to be saved. They have the work that was loaded, plus what it delivers, less what it withdraws, and no other work. That assumes that the loaded rows have different names, which match their definitions. Only `DELETE /shots/:shot` reaches the function that deletes a shot.
+- An accepted change sends its rows to be saved. They have the work that was loaded, plus what it delivers, less what it withdraws, and no other work. Stale work in them is only good again if it's delivered, and a change makes no work both good and stale. That assumes that the loaded rows have different names, which match their definitions. Only `DELETE /shots/:shot` reaches the function that deletes a shot.
 - No route asks for a shot's lock, or deletes a shot, before it has had its turn in a queue.
 - Work is delivered or withdrawn only by a coordinator, or for the department that was looked up for the caller.
 
-Checked on every call: that the elements' order puts users first, and that the rest of planning doesn't overflow or index out of range. A failure there is a 500, and saves nothing.
+Checked on every call: that the elements' order puts users first, and that spoiling and the rest of planning don't overflow or index out of range. A failure there is a 500, and saves nothing.
 
 The proofs stop at SQL, at text and JSON, and at how a handler turns its request into a call and the answer into a reply. So these are only tested:
 - That a shot's cut and elements go into its rows and come back, that the statements lock, load and save the rows that they should, and that a change survives crashes and races, even between two servers, whole or not at all.
 - That each shot has a queue of its own, so that a busy one doesn't hold up the others.
-- That each route makes the change that was asked for, and that a department's list has the right shots. After each step of random runs of deliveries, withdrawals, cuts, revisions, deletions and restarts, the server's shots, plans and lists are compared with a frame-by-frame model.
+- That each route makes the change that was asked for, and that a department's list has the right shots. After each step of random runs of deliveries, redos, withdrawals, cuts, revisions, corrections, deletions and restarts, the server's shots, plans and lists are compared with a frame-by-frame model.
 - Reading and writing frames, speeds and JSON, and reading an element's name, department and inputs, which the claims do as the code does. Plans, previews and refusals of 1,500 random shots are compared with the model.
 - That a preview is of the cut that its query asks for, and that any other query is refused.
-- That a free extension is itself within the quota, and how long planning takes.
+- That a free extension is itself within the quota, and how long planning and spoiling take.
+- That spoiling counts its reads and comparisons as above, and so that a redo or a revision isn't refused short of the quotas.
+- That an existing database opens with nothing stale.
 - That only a real loop is refused as a `cycle`, and whether a refusal says `before_simulation_start` or `frame_out_of_range`.
 - Signing in, finding an artist's department, that only a coordinator changes a shot or its cut, and the largest shots that the quotas allow.

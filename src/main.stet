@@ -145,7 +145,7 @@ claim before Shot.withdraw(shot, element, _) inside db.transaction {
 }
 
 // A usual shot takes a few milliseconds, and one at the quotas takes up to about six seconds.
-// NOTES.md asks about one kind that can take longer.
+// NOTES.md names one kind that can take longer.
 const planning_time = 10s
 
 fn add_routes(edit router: http.Router<Text>) {
