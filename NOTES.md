@@ -1,7 +1,7 @@
 # Notes
 
 ## Open questions about the spec
-- **Does a run that's partly stale count as one run, or as several?** Taken as several, since good and stale runs are stored and shown apart. So a redo, a revision or the delivery of a stale frame gets `too_fragmented` if what it spoils would split the shot's work into more runs than the quota allows.
+- **What should happen when a department finishes, and its own new pictures spoil more of its work?** The ticket says that it then owes nothing, but rules 4, 9 and 10 rule that out. Say that fx owes stale frames of `smoke`, and has good `embers` that read them. Finishing delivers the smoke, which makes those embers stale, and they weren't owed when the request took its turn. Taken as a 200 whose plan shows fx owing the embers, which it can finish with another request.
 
 ## Rules that must always hold
 1. An element's required frames are exactly what the cut and its users need: none is left out, and nobody is asked for a frame that nothing uses.
@@ -13,6 +13,8 @@
 7. Only a coordinator changes a shot or its cut, and an artist delivers only for their own department.
 8. A preview never answers for a cut other than the one that was asked about.
 9. A change makes exactly the work that it spoils stale: none is missed, and nobody redoes a frame that it didn't touch.
+10. A department that finishes a shot delivers exactly the frames that it owed when the request took its turn.
+11. A change is saved whole or not at all, and a refused one saves nothing.
 
 ## Other rules
 - A server is for one studio. There are no separate productions, and no shot is hidden from anyone who's signed in.
@@ -36,6 +38,8 @@
 - A revision whose cut can't be made is refused for that, even if it would also spoil more than the quotas allow.
 - A withdrawal that would leave the cut impossible is refused. A coordinator has to change the cut or the elements first.
 - The quota on delivered runs is for the whole shot, so one department can fill it for the others.
+- Finishing is refused first for another department's artist (403), then for its query or its body (400), then for an unknown shot or department (404), then for its `count` (409), and last as any delivery is (422).
+- Only the total is compared with `count`. So if a change leaves a department owing other frames, but just as many, finishing delivers those.
 - The cut and the elements change in separate requests. To renumber a shot, save elements that suit both cuts in between.
 - Withdrawing what was never delivered does nothing, and isn't an error.
 - Changes to one shot take turns, and wait without holding up other shots. One that has waited 25 seconds gets a 503, saves nothing, and may be sent again.
