@@ -27,7 +27,8 @@ fn deliver(user: MaybeStaff<Text>, shot: Name, element: Name, delivery: Delivery
   store.in_turn(shot, tx => {
     remit = access.remit(user, edit tx)
     store.change(edit tx, shot, saved => {
-      saved.deliver(own_element(remit, saved, element), work, delivery.redo)
+      own = own_element(remit, saved, element)
+      saved.deliver(Map.of_pairs([(own.name(), work)]), delivery.redo)
     })
   })
 }

@@ -51,9 +51,9 @@ claim before store.save_elements(_, _, before, after) inside store.change {
 
 // All the work that it delivers is good in them.
 claim before store.save_elements(_, _, _, after) inside store.change {
-  every Shot.deliver(_, element, work, _) returned _ {
+  every Shot.deliver(_, batch, _) returned _ {
     every piece: Piece {
-      if piece.is_in(element, work) {
+      if piece.is_among(batch) {
         store.have_good(after, piece) and not store.have_stale(after, piece)
       }
     }
@@ -65,7 +65,7 @@ claim before store.save_elements(_, _, _, after) inside store.change {
   every Shot.withdraw(_, element, work) returned _ {
     every piece: Piece {
       if piece.is_in(element, work) and store.have(after, piece) {
-        any Shot.deliver(_, other, delivered, _) returned _ { piece.is_in(other, delivered) }
+        any Shot.deliver(_, batch, _) returned _ { piece.is_among(batch) }
       }
     }
   }
@@ -75,7 +75,7 @@ claim before store.save_elements(_, _, _, after) inside store.change {
 claim before store.save_elements(_, _, before, after) inside store.change {
   every piece: Piece {
     if store.are_well_named(before) and store.have(after, piece) and not store.have(before, piece) {
-      any Shot.deliver(_, element, work, _) returned _ { piece.is_in(element, work) }
+      any Shot.deliver(_, batch, _) returned _ { piece.is_among(batch) }
     }
   }
 }
@@ -86,7 +86,7 @@ claim before store.save_elements(_, _, before, after) inside store.change {
     if store.are_well_named(before)
         and store.have_good(after, piece)
         and not store.have_good(before, piece) {
-      any Shot.deliver(_, element, work, _) returned _ { piece.is_in(element, work) }
+      any Shot.deliver(_, batch, _) returned _ { piece.is_among(batch) }
     }
   }
 }
@@ -115,8 +115,8 @@ claim before store.save_elements(_, _, before, after) inside store.change {
 // The shot that's saved is the one that was loaded, with exactly what the change spoils made stale.
 claim before store.update(_, _, saved) inside store.change {
   last store.shot_from returned loaded
-    and every Shot.deliver(_, element, work, is_redo) returned _ {
-      saved.is_after_delivery(loaded, element, work, is_redo)
+    and every Shot.deliver(_, batch, is_redo) returned _ {
+      saved.is_after_delivery(loaded, batch, is_redo)
     }
 }
 
@@ -134,10 +134,14 @@ claim before store.update(_, _, saved) inside store.change {
 // Only the route that's for it deletes a shot.
 claim never uses store.remove except [routes.remove_shot]
 
-// Work is delivered and withdrawn only on one of the shot's elements, and within the caller's
+// Work is delivered and withdrawn only on the shot's elements, and within the caller's
 // remit.
-claim before Shot.deliver(shot, element, _, _) inside db.transaction {
-  last access.remit returned remit and remit.allows(shot, element)
+claim before Shot.deliver(shot, batch, _) inside db.transaction {
+  last access.remit returned remit and every name, _ in batch {
+    any element in shot.definition.elements {
+      element.name() == name and remit.allows(shot, element)
+    }
+  }
 }
 
 claim before Shot.withdraw(shot, element, _) inside db.transaction {

@@ -20,6 +20,9 @@ pub data Definition is Json { name: Name, cut: Cut, output: Name, elements: Elem
 
 pub data Shot { definition: Definition, progress: Map<Name, Progress> = Map() }
 
+// What one request delivers, by the name of the element that it's for.
+pub type Batch = Map<Name, Work>
+
 // Why a change can't be recorded.
 pub type Rejection =
   | impossible_frames(Name, Frames)
@@ -50,6 +53,17 @@ pub spec fn Shot.has(self, piece: Piece) -> Bool { @has_good(piece) or @has_stal
 
 pub spec fn Piece.is_in(self, element: Element, work: Work) -> Bool {
   @element == element.name() and work.holds(@kind, @frame)
+}
+
+pub spec fn Piece.is_among(self, batch: Batch) -> Bool {
+  batch.get(@element) is some(work) and work.holds(@kind, @frame)
+}
+
+// Whether each of the shot's elements could ever have all that the batch has for it.
+pub spec fn Shot.could_have(self, batch: Batch) -> Bool {
+  every element in @definition.elements {
+    if batch.get(element.name()) is some(work) { is_possible(element, work) }
+  }
 }
 
 // Whether the element could ever have all of this work.
@@ -95,17 +109,17 @@ pub spec fn Shot.is_spoiled_by(self, before: Shot, cause: Cause) -> Bool {
   }
 }
 
-// Whether `cause` has what a delivery does to the pictures of the named element, and nothing else.
-pub spec fn Shot.is_cause(self, cause: Cause, name: Name, work: Work, is_redo: Bool) -> Bool {
-  every other: Name {
+// Whether `cause` has what a delivery does to the pictures of its elements, and nothing else.
+pub spec fn Shot.is_cause(self, cause: Cause, batch: Batch, is_redo: Bool) -> Bool {
+  every name: Name {
     every frame: Int {
-      spoiling.lists(cause.changed, other, frame)
+      spoiling.lists(cause.changed, name, frame)
           == (is_redo
-            and other == name
+            and batch.get(name) is some(work)
             and (work.frames.holds(frame) or work.saved_states.holds(frame)))
-        and spoiling.lists(cause.renewed, other, frame)
+        and spoiling.lists(cause.renewed, name, frame)
           == (not is_redo
-            and other == name
+            and batch.get(name) is some(work)
             and work.frames.holds(frame)
             and @progress_of(name).stale.holds(frame))
     }
@@ -114,18 +128,12 @@ pub spec fn Shot.is_cause(self, cause: Cause, name: Name, work: Work, is_redo: B
 
 // Whether the delivered work is good, and the rest is as it was `before`, except that what the
 // delivery spoils is stale.
-pub spec fn Shot.is_after_delivery(
-  self,
-  before: Shot,
-  element: Element,
-  work: Work,
-  is_redo: Bool,
-) -> Bool {
+pub spec fn Shot.is_after_delivery(self, before: Shot, batch: Batch, is_redo: Bool) -> Bool {
   opaque
   any cause: Cause {
-    before.is_cause(cause, element.name(), work, is_redo) and any spoiled: ByElement {
+    before.is_cause(cause, batch, is_redo) and any spoiled: ByElement {
       spoiling.is_exact(before.definition.elements, cause, spoiled) and every piece: Piece {
-        if piece.is_in(element, work) {
+        if piece.is_among(batch) {
           @has_good(piece) and not @has_stale(piece)
         } else {
           @is_spoiled_at(before, spoiled, piece)
@@ -135,11 +143,13 @@ pub spec fn Shot.is_after_delivery(
   }
 }
 
-pub fn Shot.deliver(edit self, element: Element, work: Work, is_redo: Bool = false) {
-  claim if succeeds { @is_after_delivery(old self, element, work, is_redo) }
+// The batch is one delivery, so none of it spoils the rest, and the quotas are for all of it.
+pub fn Shot.deliver(edit self, batch: Batch, is_redo: Bool = false) {
+  proved require every name, _ in batch { flow.is_named(@definition.elements, name) }
+  claim if succeeds { @is_after_delivery(old self, batch, is_redo) }
   claim if succeeds {
     every piece: Piece {
-      if piece.is_in(element, work) {
+      if piece.is_among(batch) {
         @has_good(piece) and not @has_stale(piece)
       } else {
         @keeps(old self, piece)
@@ -151,49 +161,58 @@ pub fn Shot.deliver(edit self, element: Element, work: Work, is_redo: Bool = fal
   claim if fails { identical(self, old self) }
 
   // Work is refused just if it's impossible, or for a quota.
-  claim if succeeds { is_possible(element, work) }
+  claim if succeeds { @could_have(batch) }
   claim if fails Rejection(why) {
-    (why is :too_fragmented | :spoils_too_much) == is_possible(element, work)
+    (why is :too_fragmented | :spoils_too_much) == @could_have(batch)
   }
 
   claim if fails Rejection.spoils_too_much {
-    is_redo or any frame: Int {
-      work.frames.holds(frame) and @progress_of(element.name()).stale.holds(frame)
+    is_redo or any name, work in batch {
+      any frame: Int {
+        work.frames.holds(frame) and @progress_of(name).stale.holds(frame)
+      }
     }
   }
 
   claim if fails Flaw(flaw) { flaw.is_in(@definition.output, @definition.elements) }
   claim if fails Rejection.too_fragmented {
     any after: Shot {
-      after.is_after_delivery(self, element, work, is_redo) and after.is_over_quota()
+      after.is_after_delivery(self, batch, is_redo) and after.is_over_quota()
     }
   }
 
-  if element is not :simulation(_) and not work.saved_states.is_empty() {
-    fail Rejection.not_a_simulation(element.name())
+  for element in @definition.elements {
+    if batch.get(element.name()) is some(work) { check_possible(element, work) }
   }
 
-  name = element.name()
-  impossible = element.lacks(work.frames.union(work.saved_states))
-  if not impossible.is_empty() { fail Rejection.impossible_frames(name, impossible) }
-
   var after = copy self
-  after.spoil(@cause_of(name, work, is_redo))
-  after.progress[name] = after.progress_of(name).plus(work)
-  prove after.is_after_delivery(self, element, work, is_redo)
+  after.spoil(@cause_of(batch, is_redo))
+  for name, work in batch { after.progress[name] = after.progress_of(name).plus(work) }
+  prove after.is_after_delivery(self, batch, is_redo)
   after.check_quota()
   self = after
 }
 
-fn Shot.cause_of(self, name: Name, work: Work, is_redo: Bool) -> Cause {
-  claim @is_cause(result, name, work, is_redo)
+fn check_possible(element: Element, work: Work) {
+  if element is not :simulation(_) and not work.saved_states.is_empty() {
+    fail Rejection.not_a_simulation(element.name())
+  }
+
+  impossible = element.lacks(work.frames.union(work.saved_states))
+  if not impossible.is_empty() { fail Rejection.impossible_frames(element.name(), impossible) }
+}
+
+fn Shot.cause_of(self, batch: Batch, is_redo: Bool) -> Cause {
+  claim @is_cause(result, batch, is_redo)
 
   var cause = Cause {}
-  if is_redo {
-    cause.changed[name] = work.frames.union(work.saved_states)
-  } else {
-    renewed = work.frames.intersection(@progress_of(name).stale)
-    if not renewed.is_empty() { cause.renewed[name] = renewed }
+  for name, work in batch {
+    if is_redo {
+      cause.changed[name] = work.frames.union(work.saved_states)
+    } else {
+      renewed = work.frames.intersection(@progress_of(name).stale)
+      if not renewed.is_empty() { cause.renewed[name] = renewed }
+    }
   }
 
   cause

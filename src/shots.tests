@@ -11,19 +11,23 @@ fn boom() -> Shot {
   Shot { definition: Definition { name: "boom", cut, output: "comp", elements: parts } }
 }
 
+fn Shot.deliver_one(edit self, element: Element, work: Work, is_redo: Bool = false) {
+  @deliver(Map.of_pairs([(element.name(), work)]), is_redo)
+}
+
 fn even_frames(count: Int) -> Frames {
   Frames.of(List.filled_by(count, i => Span { first: 2 * i, last: 2 * i }))
 }
 
 test "the quota on separate runs is for the whole shot, and filling gaps makes room" {
   var shot = boom()
-  shot.deliver(track, Work { frames: even_frames(max_spans - 1) })
-  shot.deliver(comp, Work { frames: frames_of("1-3") })
-  expect shot.deliver(comp, Work { frames: frames_of("5") }) fails :too_fragmented
+  shot.deliver_one(track, Work { frames: even_frames(max_spans - 1) })
+  shot.deliver_one(comp, Work { frames: frames_of("1-3") })
+  expect shot.deliver_one(comp, Work { frames: frames_of("5") }) fails :too_fragmented
   expect shot.withdraw(comp, Work { frames: frames_of("2") }) fails :too_fragmented
 
-  shot.deliver(track, Work { frames: frames_of("1") })
-  shot.deliver(comp, Work { frames: frames_of("5") })
+  shot.deliver_one(track, Work { frames: frames_of("1") })
+  shot.deliver_one(comp, Work { frames: frames_of("5") })
   expect shot.progress_of("comp").delivered == frames_of("1-3,5")
 }
 
@@ -31,10 +35,10 @@ test "stale runs count for the quota" {
   var shot = boom()
   shot.progress["track"] = Progress { stale: even_frames(max_spans - 1) }
   shot.progress["smoke"] = Progress { stale_states: frames_of("990") }
-  expect shot.deliver(comp, Work { frames: frames_of("5") }) fails :too_fragmented
+  expect shot.deliver_one(comp, Work { frames: frames_of("5") }) fails :too_fragmented
 
   shot.withdraw(smoke, Work { saved_states: frames_of("990") })
-  shot.deliver(comp, Work { frames: frames_of("5") })
+  shot.deliver_one(comp, Work { frames: frames_of("5") })
 }
 
 test "an element can't be renamed while it has stale work" {
@@ -47,14 +51,51 @@ test "an element can't be renamed while it has stale work" {
 
 test "a redo is refused if it splits other work into too many runs, but not for its own" {
   var shot = boom()
-  shot.deliver(track, Work { frames: frames_of("0-1000000") })
-  shot.deliver(track, Work { frames: even_frames(max_spans) }, is_redo: true)
+  shot.deliver_one(track, Work { frames: frames_of("0-1000000") })
+  shot.deliver_one(track, Work { frames: even_frames(max_spans) }, is_redo: true)
   expect shot.progress_of("track") == Progress { delivered: frames_of("0-1000000") }
 
   plate = Element.plate(elements.Plate { name: "plate", filmed: frames_of("0-1000000") })
-  expect shot.deliver(
+  shot.definition.elements[0] = plate
+  expect shot.deliver_one(
     plate,
     Work { frames: even_frames(max_spans / 2) },
     is_redo: true,
   ) fails :too_fragmented
+}
+
+fn batch_of(sent: [(Name, Str)]) -> Batch {
+  Map.of(sent, part => (part.0, Work { frames: frames_of(part.1) }))
+}
+
+test "new pictures of several elements spoil their readers, but not each other" {
+  var shot = boom()
+  shot.progress["track"] = Progress { stale: frames_of("1003") }
+  shot.progress["smoke"] = Progress { delivered: frames_of("1004"), stale: frames_of("1001,1003") }
+  shot.progress["comp"] = Progress { delivered: frames_of("1001-1008") }
+
+  var sent: List<(Name, Str)> = [("track", "1003"), ("smoke", "1001,1003")]
+  if each(false, true) { sent.reverse() }
+  shot.deliver(batch_of(sent))
+  expect shot.progress_of("track") == Progress { delivered: frames_of("1003") }
+  expect shot.progress_of("smoke")
+    == Progress { delivered: frames_of("1001,1003"), stale: frames_of("1004") }
+  expect shot.progress_of("comp")
+    == Progress { delivered: frames_of("1003"), stale: frames_of("1001-1002,1004-1008") }
+}
+
+test "a batch is refused whole, and is only held to the quota as a whole" {
+  var shot = boom()
+  shot.deliver_one(track, Work { frames: even_frames(max_spans) })
+  before = copy shot
+  expect shot.deliver(batch_of([("track", "1"), ("smoke", "920")])) fails :impossible_frames(
+    "smoke",
+    _,
+  )
+  expect shot.deliver(batch_of([("track", "1"), ("comp", "5,7")])) fails :too_fragmented
+  expect shot == before
+
+  // The track's frame joins two runs, which makes room for the comp's.
+  shot.deliver(batch_of([("comp", "5"), ("track", "1")]))
+  expect shot.progress_of("comp").delivered == frames_of("5")
 }
