@@ -1,6 +1,7 @@
 // The routes by which artists deliver frames and saved states, and take them back.
 import error
 import json { Json }
+import url
 import server/http { MaybeStaff }
 import server/verbs { Verbs }
 import ./access { Remit }
@@ -8,12 +9,13 @@ import ./elements { Element, Work }
 import ./frames { Frames }
 import ./names { Name }
 import ./plans { Plan }
-import ./shots { Shot }
+import ./shots { CountDiffers, Shot }
 import ./store
 
 pub fn add_routes(edit router: http.Router<Text>) {
   router.write("POST /shots/:shot/elements/:element/deliveries", deliver)
   router.write("POST /shots/:shot/elements/:element/withdrawals", withdraw)
+  router.write("POST /shots/:shot/departments/:department/deliveries", finish)
 }
 
 data Delivery is Json {
@@ -40,6 +42,44 @@ fn withdraw(user: MaybeStaff<Text>, shot: Name, element: Name, work: Work) -> Pl
       saved.withdraw(own_element(remit, saved, element), work)
     })
   })
+}
+
+type Count = Int where it >= 0
+
+// How many frames the sender believes that the department owes on the shot.
+data SignOff is Json { count: Count }
+
+// The body is read late, so that another department's artist gets a 403 whatever it says.
+fn finish(
+  user: MaybeStaff<Text>,
+  request: http.Request,
+  shot: Name,
+  department: Name,
+  sign_off: http.Later<SignOff>,
+) -> Plan {
+  store.in_turn(shot, tx => {
+    remit = access.remit(user, edit tx)
+    if not remit.covers(department) { fail error.forbidden("that department isn't yours") }
+    refuse_parameters(request)
+    count = sign_off.read().count
+    store.change(edit tx, shot, saved => {
+      if not saved.definition.elements.any(element => element.department() == department) {
+        fail error.not_found("the department has no element in the shot")
+      }
+
+      saved.finish(department, count) catch CountDiffers(_) {
+        fail error.conflict("that isn't how many frames the department owes", code: "count_differs")
+      }
+    })
+  })
+}
+
+// The library ignores a query that isn't read, so `?redo=true` would be taken for a plain delivery.
+fn refuse_parameters(request: http.Request) {
+  (_, query) = request.target().cut('?')
+  if url.parse_query(query else "").first() is some(parameter) {
+    fail error.with_field(error.bad_request("this route has no parameters"), parameter.name)
+  }
 }
 
 fn own_element(remit: Remit, shot: Shot, name: Name) -> Element {

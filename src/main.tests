@@ -497,6 +497,7 @@ fn set_up_artist(name: Str) -> Customer {
     "/shots/{name}/elements/smoke/withdrawals",
     `{"frames":"999","saved_states":"990"}`,
   )
+  _ = artist.post("/shots/{name}.2/departments/fx/deliveries", `{"count":85}`)
   _ = artist.get("/shots?after={artist.get("/shots?limit=1").text_at("next")}")
   _ = artist.get("/departments/fx/owed")
   Customer {
@@ -979,5 +980,169 @@ test "whatever fails, a redo and what it spoils are saved together or not at all
       expect plan.text_at("elements.track.delivered") == "921-1006"
       expect stale_in(plan).is_empty() and reply.end is not :status(200)
     }
+  })
+}
+
+// ## Finishing a shot
+
+fn finish(client: TestClient, department: Str, count: Int) -> Reply {
+  body = json.object().put("count", count).finish()
+  client.post("/shots/boom/departments/{department}/deliveries", body)
+}
+
+fn is_count_refused(reply: Reply) -> Bool {
+  reply.status() == 409 and reply.text_at("code") == "count_differs"
+}
+
+test "one request clears what a department owes, even after a restart" {
+  with_server(() => {
+    add_shot("boom")
+    ann = add_artist("ann", "fx")
+    plan = finish(ann, "fx", 85)
+    expect plan.status() == 200 and plan.text_at("elements.smoke.delivered") == "921-1005"
+    expect plan.text_at("elements.smoke.saved_states") == ""
+    expect plan.json_at("departments")
+      == `{"comp":{"count":8,"missing":{"comp":"1001-1008"}},`
+        + `"matchmove":{"count":85,"missing":{"track":"921-1005"}}}`
+
+    if each(false, true) {
+      kill()
+      start([])
+    }
+
+    expect ann.get("/shots/boom/plan").body == plan.body
+    expect ann.get("/departments/fx/owed").json_at("items")
+      == `[{"shot":"boom","count":0,"missing":{}}]`
+    expect is_count_refused(finish(ann, "fx", 85))
+    again = finish(ann, "fx", 0)
+    expect again.status() == 200 and again.body == plan.body
+  })
+}
+
+// The shot also has embers, which fx renders from the smoke, and which the comp reads.
+fn add_shot_with_embers() {
+  embers = `{"name":"embers","kind":"render","department":"fx","inputs":[{"from":"smoke"}]},`
+  add_shot(
+    "boom",
+    explosion
+      .replace(`{"name":"comp"`, embers + `{"name":"comp"`)
+      .replace(`"after":1},`, `"after":1},{"from":"embers"},`),
+  )
+}
+
+test "a department finishes all of its elements at once" {
+  with_server(() => {
+    add_shot_with_embers()
+    plan = finish(admin(), "fx", 96)
+    expect plan.text_at("elements.smoke.delivered") == "921-1008"
+    expect plan.text_at("elements.embers.delivered") == "1001-1008"
+    expect plan.json_at("departments")
+      == `{"comp":{"count":8,"missing":{"comp":"1001-1008"}},`
+        + `"matchmove":{"count":88,"missing":{"track":"921-1008"}}}`
+  })
+}
+
+test "a cut that has just grown isn't signed off unseen" {
+  with_server(() => {
+    add_shot("boom")
+    grown = admin().put("/shots/boom/cut", `{"first":1001,"last":1016}`)
+    for count in [85, 0, 88, 90] { expect is_count_refused(finish(admin(), "fx", count)) }
+    expect admin().get("/shots/boom/plan").body == grown.body
+    expect finish(admin(), "fx", 89).text_at("elements.smoke.delivered") == "921-1009"
+  })
+}
+
+test "finishing a simulation delivers from its saved state, and saves no other" {
+  with_server(() => {
+    add_shot("boom")
+    _ = deliver(admin(), "smoke", "995-1000", "990")
+    plan = finish(admin(), "fx", 10)
+    expect plan.text_at("elements.smoke.delivered") == "990-1005"
+    expect plan.text_at("elements.smoke.saved_states") == "990"
+  })
+}
+
+test "finishing delivers the stale frames that are owed, and leaves the others stale" {
+  with_server(() => {
+    add_delivered_shot()
+    _ = redo(admin(), "track", "960")
+    plan = finish(admin(), "fx", 46)
+    expect plan.text_at("elements.smoke.delivered") == "921-1005"
+    expect stale_in(plan) == ["comp 1001-1012", "smoke 1006-1020", "smoke states 990"]
+    expect plan.json_at("departments") == `{"comp":{"count":8,"missing":{"comp":"1001-1008"}}}`
+  })
+}
+
+test "a department finishes the plates that it has to scan" {
+  with_server(() => {
+    add_shot("boom", explosion.replace(`"900-1100"`, `"900-1100","department":"scanning"`))
+    expect finish(admin(), "scanning", 89).text_at("elements.plate.delivered") == "921-1009"
+  })
+}
+
+test "a request to finish that's forbidden, misdirected or malformed delivers nothing" {
+  with_server(() => {
+    add_shot("boom")
+    before = admin().get("/shots/boom/plan").body
+    path = "/shots/boom/departments/fx/deliveries"
+    bo = add_artist("bo", "comp")
+    for count in [85, 1, 0, -1] { expect finish(bo, "fx", count).status() == 403 }
+    expect finish(bo, "roto", 0).status() == 403
+    expect finish(anonymous(), "fx", 85).status() == 401
+    for count in [85, 0] { expect finish(admin(), "roto", count).status() == 404 }
+    expect finish(add_artist("cy", "roto"), "roto", 0).status() == 404
+    expect admin().post(path.replace("boom", "nope"), `{"count":85}`).status() == 404
+
+    for body in [
+      "",
+      `{}`,
+      `{"count":-1}`,
+      `{"count":85.5}`,
+      `{"count":"85"}`,
+      `{"count":null}`,
+      `{"count":85,"redo":true}`,
+    ] {
+      expect admin().post(path, body).status() == 400
+      expect bo.post(path, body).status() == 403
+    }
+
+    for query in ["redo=true", "count=85", "redo", "=1"] {
+      expect admin().post("{path}?{query}", `{"count":85}`).status() == 400
+    }
+
+    expect admin().get("/shots/boom/plan").body == before
+  })
+}
+
+test "finishing spoils the work that was built on its stale frames, even the department's own" {
+  with_server(() => {
+    add_shot_with_embers()
+    _ = finish(admin(), "fx", 96)
+    _ = redo(admin(), "track", "1005")
+
+    // These are made from smoke that's still stale.
+    _ = deliver(admin(), "embers", "1005-1006")
+    _ = deliver(admin(), "comp", "1001-1008")
+
+    plan = finish(admin(), "fx", 6)
+    expect plan.status() == 200 and plan.text_at("elements.smoke.delivered") == "921-1008"
+    expect stale_in(plan) == ["comp 1005-1008", "embers 1005-1006"]
+    expect plan.json_at("departments.fx") == `{"count":2,"missing":{"embers":"1005-1006"}}`
+    expect stale_in(finish(admin(), "fx", 2)) == ["comp 1005-1008"]
+  })
+}
+
+test "finishing is refused whole if the states that it spoils would leave the cut impossible" {
+  with_server(() => {
+    add_delivered_shot()
+    _ = redo(admin(), "plate", "990")
+    _ = deliver(admin(), "smoke", "", "990")
+    before = revise(admin(), explosion.replace("900-1100", "950-1100"))
+    expect before.json_at("departments.matchmove.missing") == `{"track":"990"}`
+
+    refused = finish(admin(), "matchmove", 1)
+    expect refused.status() == 422 and refused.text_at("code") == "never_filmed"
+    expect refused.text_at("frames") == "921-949" and refused.int_at("chain.size") == 5
+    expect admin().get("/shots/boom/plan").body == before.body
   })
 }

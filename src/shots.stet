@@ -247,6 +247,20 @@ fn Shot.spoiled_by(self, cause: Cause) -> ByElement {
   spoiling.spread(@as_flow(), cause) else fail Rejection.spoils_too_much
 }
 
+// The department owes more frames than the sender believed, or fewer.
+pub data CountDiffers {}
+
+// Delivers all that the department owes for the saved cut, if that's `count` frames. Its new
+// pictures spoil what any delivery's would, which may be other work of the same department.
+pub fn Shot.finish(edit self, department: Name, count: Int) {
+  owed = @owed_by(department)
+  if owed.count != count { fail CountDiffers {} }
+
+  var batch = Map<Name, Work>()
+  for name, missing in owed.missing { batch[name] = Work { frames: missing } }
+  @deliver(batch)
+}
+
 pub spec fn Shot.is_after_withdrawal(self, before: Shot, element: Element, work: Work) -> Bool {
   every piece: Piece {
     @has_good(piece) == (before.has_good(piece) and not piece.is_in(element, work))
