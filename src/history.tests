@@ -8,7 +8,7 @@ import ./frames { Frames, Span }
 import ./model { Damage, Item, Model, Part, between, department_names }
 import ./names { Name }
 import ./plans { ChainStep, Owed, Plan, Preview, Reason, Shortage }
-import ./shots { Definition }
+import ./shots { Definition, Shot }
 import ./tracing { Cut }
 
 // ## The model
@@ -41,6 +41,11 @@ fn Saved.as_model(self) -> Model {
   })
 
   Model { output: @definition.output, parts }
+}
+
+fn Saved.as_shot(self) -> Shot {
+  progress = Map.of_pairs(@as_model().parts.map((name, part) => (name, part.progress)))
+  Shot { definition: @definition, progress }
 }
 
 fn Saved.spoil(edit self, take damage: Damage) {
@@ -225,6 +230,63 @@ fn send_work(
   settle(edit shots, saved, reply)
 }
 
+fn Saved.owed_by(self, department: Str) -> Set<Item> {
+  owed = @as_model().owed(@definition.cut.first, @definition.cut.last) else panic("it can be made")
+  Set.of(owed.filter(debt => debt.0 == department).map(debt => debt.1))
+}
+
+fn Saved.finish(edit self, department: Str) {
+  owed = @owed_by(department)
+  renewed = owed.intersection(@stale)
+  @spoil(Damage { renewed })
+  @delivered.add_all(owed)
+  @stale = @stale.difference(owed)
+
+  // Only a new picture can leave the department with anything to do.
+  if renewed.is_empty() { expect @owed_by(department).is_empty() }
+}
+
+fn send_finish(
+  edit rng: random.Rng,
+  staff: Staff,
+  edit shots: Map<Name, Saved>,
+  name: Name,
+) -> Text {
+  var saved = copy shots[name]
+
+  // One that owes stale frames goes first, since that's when finishing can spoil work.
+  department = department_names.first_where(one => saved.owed_by(one).has_any(saved.stale))
+    else department_names[rng.below(3)]
+  owed = saved.owed_by(department)
+  count = if rng.below(5) == 0 { rng.below(owed.size + 3) } else { owed.size }
+  artist = rng.below(10)
+  reply = (staff.artists.get(artist) else staff.coordinator).post(
+    "/shots/{name}/departments/{department}/deliveries",
+    json.object().put("count", count).finish(),
+  )
+
+  known = saved.as_model()
+  if department_names.get(artist) is some(own) and own != department {
+    expect reply.status() == 403
+    return "forbidden"
+  }
+
+  if not known.parts.any((part, _) => known.department(part) == Text(department)) {
+    expect reply.status() == 404
+    return "not_found"
+  }
+
+  if count != owed.size {
+    expect reply.status() == 409 and reply.text_at("code") == "count_differs"
+    return "count_differs"
+  }
+
+  saved.finish(department)
+  outcome = settle(edit shots, saved, reply)
+  if owed.is_empty() { return "nothing" }
+  if outcome == "saved" and Set.of(owed.map(item => item.0)).size > 1 { "several" } else { outcome }
+}
+
 fn send_revision(
   edit rng: random.Rng,
   staff: Staff,
@@ -254,7 +316,7 @@ fn act(edit rng: random.Rng, staff: Staff, edit shots: Map<Name, Saved>, name: N
     return "add " + settle(edit shots, Saved { definition }, reply)
   }
 
-  match rng.below(65) {
+  match rng.below(73) {
     0..=21 => "deliver " + send_work(edit rng, staff, edit shots, name, :deliver)
     22..=29 => "redo " + send_work(edit rng, staff, edit shots, name, :redo)
     30..=37 => "withdraw " + send_work(edit rng, staff, edit shots, name, :withdraw)
@@ -266,7 +328,8 @@ fn act(edit rng: random.Rng, staff: Staff, edit shots: Map<Name, Saved>, name: N
       "cut " + settle(edit shots, saved, reply)
     }
     59..=62 => preview(staff.artists[0], saved, random_cut(edit rng))
-    63 => {
+    63..=70 => "finish " + send_finish(edit rng, staff, edit shots, name)
+    71 => {
       expect staff.coordinator.delete("/shots/{name}").status() == 204
       _ = shots.swap_remove(name)
       "delete"
@@ -332,4 +395,40 @@ pub fn run(staff: Staff, seed: u64, steps: Int) -> Set<Text> {
   }
 
   happened
+}
+
+// A run of changes seldom leaves good work on top of stale work, so these shots begin that way.
+test "finishing a shot that's partly stale agrees with the model" {
+  set_time_limit(120s)
+  var spoiled = 0, spoiled_states = 0, still_owing = 0
+  for seed in 0..1000 {
+    var rng = random.new(u64(seed))
+    elements = List.filled_by(4, number => random_element(edit rng, number))
+    var saved = Saved {
+      definition: Definition { name: "a", cut: random_cut(edit rng), output: "e3", elements },
+    }
+
+    for element in elements {
+      delivered = model.items_of(element.name(), random_frames(edit rng, 20))
+      saved.delivered.extend(delivered)
+      saved.stale.extend(delivered.filter(_ => rng.below(4) == 0))
+      if element is :simulation(_) {
+        saved.states.extend(model.items_of(element.name(), random_frames(edit rng, 2)))
+      }
+    }
+
+    if saved.flaw() is not none { continue }
+    for department in department_names {
+      var shot = saved.as_shot(), wanted = copy saved
+      shot.finish(department, saved.owed_by(department).size)
+      wanted.finish(department)
+      expect shot == wanted.as_shot()
+
+      if not saved.stale.has_all(wanted.stale) { spoiled += 1 }
+      if not wanted.stale_states.is_empty() { spoiled_states += 1 }
+      if wanted.flaw() is none and not wanted.owed_by(department).is_empty() { still_owing += 1 }
+    }
+  }
+
+  expect spoiled > 200 and spoiled_states > 50 and still_owing > 50
 }

@@ -438,7 +438,7 @@ fn run_history(seed: u64, steps: Int) -> Set<Text> {
 test "after each of a long run of changes, what's saved agrees with the model" {
   set_time_limit(5m)
   with_server(() => {
-    happened = run_history(1, 1400)
+    happened = run_history(1, 1600)
     for kind in [
       "add saved",
       "add shortage",
@@ -453,6 +453,13 @@ test "after each of a long run of changes, what's saved agrees with the model" {
       "deliver impossible_frames",
       "deliver not_a_simulation",
       "deliver spoiled",
+      "finish saved",
+      "finish several",
+      "finish nothing",
+      "finish spoiled",
+      "finish forbidden",
+      "finish not_found",
+      "finish count_differs",
       "redo saved",
       "redo spoiled",
       "redo spoiled states",
@@ -1144,5 +1151,41 @@ test "finishing is refused whole if the states that it spoils would leave the cu
     expect refused.status() == 422 and refused.text_at("code") == "never_filmed"
     expect refused.text_at("frames") == "921-949" and refused.int_at("chain.size") == 5
     expect admin().get("/shots/boom/plan").body == before.body
+  })
+}
+
+test "finishing that races with a longer cut never signs off the new frames" {
+  set_time_limit(5m)
+  with_server(() => {
+    add_shot("boom")
+    replies = simulate(only: [], () => tasks.map_index(3, i => {
+      if i == 1 {
+        return admin().put("/shots/boom/cut", `{"first":1001,"last":1016}`)
+      }
+
+      finish(admin(), "fx", 85)
+    }))
+
+    // The cut's reply shows whether either request came before it.
+    was_first = replies[1].int_at("departments.fx.count") == 4
+    expect [replies[0].status(), replies[2].status()].sorted()
+      == [if was_first { 200 } else { 409 }, 409]
+    plan = admin().get("/shots/boom/plan")
+    expect plan.text_at("elements.smoke.delivered") == if was_first { "921-1005" } else { "" }
+    expect plan.body == replies[1].body
+  })
+}
+
+test "whatever fails, a department finishes all of its elements or none" {
+  set_time_limit(5m)
+  with_server(() => {
+    add_shot_with_embers()
+    reply = simulate(() => finish(admin(), "fx", 96))
+    kill()
+    start([])
+    plan = admin().get("/shots/boom/plan")
+    saved = (plan.text_at("elements.smoke.delivered"), plan.text_at("elements.embers.delivered"))
+    expect saved == ("921-1008", "1001-1008")
+      or (saved == ("", "") and reply.end is not :status(200))
   })
 }

@@ -64,6 +64,17 @@ def no_cut_outruns_its_plate():
         assert sorted(at_once([longer, shorter])) == [200, 422]
 
 
+def no_cut_is_signed_off_unseen():
+    for i in range(50):
+        add(f"done{i}")
+        finish = ("POST", f"/shots/done{i}/departments/scan/deliveries", {"count": 8})
+        longer = ("PUT", f"/shots/done{i}/cut", {"first": 1, "last": 20})
+        statuses = at_once([finish, finish, finish, longer])
+        plan = json.loads(call(PORTS[0], "GET", f"/shots/done{i}/plan")[1])
+        outcome = (sorted(statuses), plan["elements"]["plate"]["delivered"])
+        assert outcome in [([200, 200, 409, 409], "1-8"), ([200, 409, 409, 409], "")], outcome
+
+
 def wait_until_ready(port):
     for _ in range(600):
         try:
@@ -84,6 +95,7 @@ try:
         wait_until_ready(port)
     no_delivery_is_lost()
     no_cut_outruns_its_plate()
+    no_cut_is_signed_off_unseen()
 finally:
     for server in servers:
         server.terminate()
