@@ -48,6 +48,11 @@ def redo(shot, element, frames, status=200):
     return call("POST", f"/shots/{shot}/elements/{element}/deliveries", body, status)
 
 
+def finish(shot, department, count, status=200):
+    path = f"/shots/{shot}/departments/{department}/deliveries"
+    return call("POST", path, {"count": count}, status)
+
+
 def revise(shot, elements, status=200):
     return call("PUT", f"/shots/{shot}/elements", {"output": "out", "elements": elements}, status)
 
@@ -80,6 +85,7 @@ def widest():
     assert deliver("wide", "a", EVERYTHING)["free_extension"]["tail"] == 9_979_999
     plan = call("PUT", "/shots/wide/cut", {"first": -10_000_000, "last": 10_000_000})
     assert plan["departments"]["fx"]["count"] == 2 * 20_000
+    assert finish("wide", "fx", 2 * 20_000)["departments"] == {}
     assert len(call("GET", "/shots/wide")["elements"][0]["inputs"]) == 80_000
 
 
@@ -119,6 +125,7 @@ def longest_search():
     call("POST", "/shots/search/elements/out/withdrawals", {"frames": "100001"})
     extension = call("GET", "/shots/search/preview?last=125000")["free_extension"]
     assert (extension["head"], extension["tail"]) == (25_000, 99_999)
+    assert finish("search", "fx", 0)["free_extension"] == extension
 
 
 def longest_ramp():
@@ -152,6 +159,7 @@ def most_fragmented():
     plan = deliver("bits0", "a", every_other(200_002, 100_000))
     assert plan["departments"]["fx"]["count"] == 800_000
     assert deliver("bits0", "a", "-5", 422)["code"] == "too_fragmented"
+    assert finish("bits0", "fx", 800_000, 422)["code"] == "too_fragmented"
     call("GET", "/shots/bits0/preview?first=-499999&last=0")
 
     shots, query = [], ""
@@ -229,6 +237,42 @@ def largest_revisions():
     assert replace(lines(1000, 2, 0), lines(1000, 2000, 1)) == "-100000-100000"
 
 
+def largest_finishes():
+    """A department finishes 1,000 elements: every frame there is, and then the quota of runs."""
+    names = ["out"] + [f"e{i}" for i in range(1, 1000)]
+    elements = [render(name, {"from": source}) for name, source in zip(names, names[1:])]
+    add("all", 1, elements + [render("e999")])
+    call("PUT", "/shots/all/cut", {"first": -10_000_000, "last": 10_000_000})
+    assert finish("all", "fx", 1000 * 20_000_001)["departments"] == {}
+
+    # Every element but the last has 99 new pictures, each of which splits a run.
+    redo("all", "e999", every_other(2, 99))
+    plan = finish("all", "fx", 999 * 99)
+    assert plan["departments"] == {} and not any(e["stale"] for e in plan["elements"].values())
+    call("DELETE", "/shots/all", status=204)
+
+    # Each element's runs would fit, but not all of them together.
+    skipping = render("out", {"from": "e1", "retime": DOUBLE_SPEED})
+    before = add("all", 499, [skipping] + elements[1:] + [render("e999")])
+    assert finish("all", "fx", 1000 * 499, 422)["code"] == "too_fragmented"
+    assert call("GET", "/shots/all/plan") == before
+    call("PUT", "/shots/all/cut", {"first": 1, "last": 200})
+    assert finish("all", "fx", 1000 * 200)["departments"] == {}
+    call("DELETE", "/shots/all", status=204)
+
+    # So it is with what two elements' new pictures spoil.
+    mattes = [{**render(name, {"from": name + "0"}), "department": "roto"} for name in "ab"]
+    merge = render("e995", {"from": "a"}, {"from": "b"})
+    add("all", 9000, elements[:995] + [merge, *mattes, render("a0"), render("b0")])
+    finish("all", "roto", 2 * 9000)
+    redo("all", "a0", every_other(2, 1100))
+    redo("all", "b0", every_other(5000, 1100))
+    assert finish("all", "roto", 2 * 1100, 422)["code"] == "too_large"
+    deliver("all", "a", every_other(2, 1100))
+    assert "roto" not in finish("all", "roto", 1100)["departments"]
+    call("DELETE", "/shots/all", status=204)
+
+
 def wait_until_ready():
     for _ in range(600):
         try:
@@ -251,6 +295,7 @@ try:
     deepest_spoiling()
     widest_spoiling()
     largest_revisions()
+    largest_finishes()
 finally:
     server.terminate()
     server.wait()
