@@ -131,6 +131,14 @@ claim before store.update(_, _, saved) inside store.change {
     }
 }
 
+// A department that finishes delivers exactly what it owed in the shot that was loaded.
+claim before store.update(_, _, saved) inside store.change {
+  last store.shot_from returned loaded
+    and every Shot.finish(_, department, count) returned _ {
+      saved.is_after_finishing(loaded, department, count)
+    }
+}
+
 // Only the route that's for it deletes a shot.
 claim never uses store.remove except [routes.remove_shot]
 

@@ -78,6 +78,15 @@ pub spec fn Owed.adds_up(self) -> Bool {
   @count == @missing.values().sum(missing => missing.frame_count())
 }
 
+// Whether it names only elements of the department.
+pub spec fn Owed.is_within(self, department: Name, shot: Flow) -> Bool {
+  every name, _ in @missing {
+    any node in shot.nodes {
+      node.element.name() == name and node.element.department() == department
+    }
+  }
+}
+
 pub spec fn lists(
   departments: Map<Name, Owed>,
   department: Name,
@@ -244,6 +253,7 @@ pub fn Preview.of(shot: Flow, saved: Cut, proposed: Cut) -> Preview {
 
 pub fn owed_by(department: Name, shot: Flow, cut: Cut) -> Owed {
   claim if succeeds { result.is_right(department, shot, cut) }
+  claim if succeeds { result.is_within(department, shot) }
   claim if fails Refusal(refusal) { refusal.is_right(shot, cut) }
 
   owed_by_department(shot, required_for(shot, cut)).get(department) else Owed {}
@@ -291,10 +301,12 @@ fn reason_for(element: Element, lacked: Int) -> Reason {
 
 fn owed_by_department(shot: Flow, required: [Frames]) -> Map<Name, Owed> {
   claim shows_owed(result, shot, required)
+  claim every department, owed in result { owed.is_within(department, shot) }
 
   var departments = Map<Name, Owed>()
   for at, node in shot.nodes {
     invariant every _, owed in departments { owed.adds_up() }
+    invariant every department, owed in departments { owed.is_within(department, shot) }
     invariant every _, owed in departments {
       every later in shot.nodes[at..] { not owed.missing.has(later.element.name()) }
     }

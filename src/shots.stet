@@ -111,18 +111,20 @@ pub spec fn Shot.is_spoiled_by(self, before: Shot, cause: Cause) -> Bool {
 
 // Whether `cause` has what a delivery does to the pictures of its elements, and nothing else.
 pub spec fn Shot.is_cause(self, cause: Cause, batch: Batch, is_redo: Bool) -> Bool {
-  every name: Name {
-    every frame: Int {
-      spoiling.lists(cause.changed, name, frame)
-          == (is_redo
-            and batch.get(name) is some(work)
-            and (work.frames.holds(frame) or work.saved_states.holds(frame)))
-        and spoiling.lists(cause.renewed, name, frame)
-          == (not is_redo
-            and batch.get(name) is some(work)
-            and work.frames.holds(frame)
-            and @progress_of(name).stale.holds(frame))
-    }
+  every name: Name { @is_cause_for(name, cause, batch, is_redo) }
+}
+
+spec fn Shot.is_cause_for(self, name: Name, cause: Cause, batch: Batch, is_redo: Bool) -> Bool {
+  every frame: Int {
+    spoiling.lists(cause.changed, name, frame)
+        == (is_redo
+          and batch.get(name) is some(work)
+          and (work.frames.holds(frame) or work.saved_states.holds(frame)))
+      and spoiling.lists(cause.renewed, name, frame)
+        == (not is_redo
+          and batch.get(name) is some(work)
+          and work.frames.holds(frame)
+          and @progress_of(name).stale.holds(frame))
   }
 }
 
@@ -187,13 +189,38 @@ pub fn Shot.deliver(edit self, batch: Batch, is_redo: Bool = false) {
 
   var after = copy self
   after.spoil(@cause_of(batch, is_redo))
-  for name, work in batch { after.progress[name] = after.progress_of(name).plus(work) }
+  after.add(batch)
   prove after.is_after_delivery(self, batch, is_redo)
   after.check_quota()
   self = after
 }
 
+fn Shot.add(edit self, batch: Batch) {
+  claim identical(@definition, old @definition)
+  claim every piece: Piece {
+    @has_good(piece) == ((old self).has_good(piece) or piece.is_among(batch))
+      and @has_stale(piece) == ((old self).has_stale(piece) and not piece.is_among(batch))
+  }
+
+  for name, work in batch {
+    invariant identical(@definition, old @definition)
+    invariant every piece: Piece {
+      if piece.is_among(batch) and not _rest.has(piece.element) {
+        @has_good(piece) and not @has_stale(piece)
+      } else {
+        @has_good(piece) == (old self).has_good(piece)
+          and @has_stale(piece) == (old self).has_stale(piece)
+      }
+    }
+
+    @progress[name] = @progress_of(name).plus(work)
+  }
+}
+
 fn check_possible(element: Element, work: Work) {
+  claim succeeds == is_possible(element, work)
+  claim if fails Rejection(why) { why is :not_a_simulation(_) | :impossible_frames(_, _) }
+
   if element is not :simulation(_) and not work.saved_states.is_empty() {
     fail Rejection.not_a_simulation(element.name())
   }
@@ -204,9 +231,23 @@ fn check_possible(element: Element, work: Work) {
 
 fn Shot.cause_of(self, batch: Batch, is_redo: Bool) -> Cause {
   claim @is_cause(result, batch, is_redo)
+  claim is_redo or result.changed.is_empty()
+  claim every name, _ in result.renewed {
+    any frame: Int { spoiling.lists(result.renewed, name, frame) }
+  }
 
   var cause = Cause {}
   for name, work in batch {
+    invariant is_redo or cause.changed.is_empty()
+    invariant every _, set in cause.renewed { set.spans.size > 0 }
+    invariant every other: Name {
+      if _rest.has(other) {
+        not cause.changed.has(other) and not cause.renewed.has(other)
+      } else {
+        @is_cause_for(other, cause, batch, is_redo)
+      }
+    }
+
     if is_redo {
       cause.changed[name] = work.frames.union(work.saved_states)
     } else {
@@ -250,15 +291,65 @@ fn Shot.spoiled_by(self, cause: Cause) -> ByElement {
 // The department owes more frames than the sender believed, or fewer.
 pub data CountDiffers {}
 
+// Whether the batch has exactly the frames that are owed, and no saved state.
+spec fn pays(batch: Batch, owed: Owed) -> Bool {
+  every piece: Piece {
+    piece.is_among(batch) == (piece.kind is :delivered and owed.lists(piece.element, piece.frame))
+  }
+}
+
+// Whether the department owed `count` frames `before`, and just those have been plainly delivered.
+pub spec fn Shot.is_after_finishing(self, before: Shot, department: Name, count: Int) -> Bool {
+  opaque
+  any owed: Owed {
+    before.owes(department, owed) and owed.count == count and any batch: Batch {
+      pays(batch, owed) and @is_after_delivery(before, batch, false)
+    }
+  }
+}
+
 // Delivers all that the department owes for the saved cut, if that's `count` frames. Its new
 // pictures spoil what any delivery's would, which may be other work of the same department.
 pub fn Shot.finish(edit self, department: Name, count: Int) {
+  claim if succeeds { @is_after_finishing(old self, department, count) }
+  claim if fails { identical(self, old self) }
+  claim if fails CountDiffers(_) {
+    any owed: Owed { @owes(department, owed) and owed.count != count }
+  }
+
+  // Nobody else's work is signed off, and no simulation can resume from a state that it never
+  // saved.
+  claim every piece: Piece {
+    if @has_good(piece) and not (old self).has_good(piece) {
+      piece.kind is :delivered and @assigns(piece.element, department)
+    }
+  }
+
+  // No work is lost.
+  claim identical(@definition, old @definition)
+  claim every piece: Piece { @has(piece) or not (old self).has(piece) }
+
   owed = @owed_by(department)
   if owed.count != count { fail CountDiffers {} }
+  @deliver(batch_for(owed))
+}
+
+fn batch_for(owed: Owed) -> Batch {
+  claim pays(result, owed)
+  claim every name, _ in result { owed.missing.has(name) }
 
   var batch = Map<Name, Work>()
-  for name, missing in owed.missing { batch[name] = Work { frames: missing } }
-  @deliver(batch)
+  for name, missing in owed.missing {
+    invariant every done, work in batch {
+      owed.missing.get(done) == work.frames and work.saved_states.spans.size == 0
+    }
+
+    invariant every other, _ in owed.missing { _rest.has(other) or batch.has(other) }
+
+    batch[name] = Work { frames: missing }
+  }
+
+  batch
 }
 
 pub spec fn Shot.is_after_withdrawal(self, before: Shot, element: Element, work: Work) -> Bool {
@@ -431,11 +522,24 @@ pub fn Shot.preview(self, proposed: Cut) -> Preview {
   preview
 }
 
+// Whether `owed` has exactly the frames that the department owes for the saved cut, and their
+// total.
+pub spec fn Shot.owes(self, department: Name, owed: Owed) -> Bool {
+  any linked: Flow {
+    @is_linked_as(linked) and owed.is_right(department, linked, @definition.cut)
+  }
+}
+
+spec fn Shot.assigns(self, name: Name, department: Name) -> Bool {
+  any element in @definition.elements {
+    element.name() == name and element.department() == department
+  }
+}
+
 pub fn Shot.owed_by(self, department: Name) -> Owed {
+  claim if succeeds { @owes(department, result) }
   claim if succeeds {
-    any linked: Flow {
-      @is_linked_as(linked) and result.is_right(department, linked, @definition.cut)
-    }
+    every name, _ in result.missing { @assigns(name, department) }
   }
 
   claim if fails Refusal(refusal) {
