@@ -354,6 +354,8 @@ fn element_plans(shot: Flow, required: [Frames]) -> Map<Name, ElementPlan> {
   var by_name = Map<Name, ElementPlan>()
   for at, node in shot.nodes {
     invariant every later in shot.nodes[at..] { not by_name.has(later.element.name()) }
+
+    // No later node has the same name, so an entry is final once it's made.
     invariant every i in 0..at {
       by_name.get(shot.nodes[i].element.name()) is some(shown)
         and shown.required == required[i]

@@ -203,7 +203,6 @@ fn Shot.add(edit self, batch: Batch) {
   }
 
   for name, work in batch {
-    invariant identical(@definition, old @definition)
     invariant every piece: Piece {
       if piece.is_among(batch) and not _rest.has(piece.element) {
         @has_good(piece) and not @has_stale(piece)
@@ -343,8 +342,6 @@ fn batch_for(owed: Owed) -> Batch {
     invariant every done, work in batch {
       owed.missing.get(done) == work.frames and work.saved_states.spans.size == 0
     }
-
-    invariant every other, _ in owed.missing { _rest.has(other) or batch.has(other) }
 
     batch[name] = Work { frames: missing }
   }
