@@ -39,7 +39,8 @@
 - A withdrawal that would leave the cut impossible is refused. A coordinator has to change the cut or the elements first.
 - The quota on delivered runs is for the whole shot, so one department can fill it for the others.
 - Finishing is refused first for another department's artist (403), then for its query or its body (400), then for an unknown shot or department (404), then for its `count` (409), and last as any delivery is (422).
-- Only the total is compared with `count`. So if a change leaves a department owing other frames, but just as many, finishing delivers those.
+- Only the total is compared with `count`. So if a change leaves a department owing other frames, but just as many, finishing delivers those. That includes a request that's sent again after it spoiled the department's own work.
+- A `count` may be written as `85.0`. One with an exponent, or too large for 64 bits, gets a 400.
 - The cut and the elements change in separate requests. To renumber a shot, save elements that suit both cuts in between.
 - Withdrawing what was never delivered does nothing, and isn't an error.
 - Changes to one shot take turns, and wait without holding up other shots. One that has waited 25 seconds gets a 503, saves nothing, and may be sent again.

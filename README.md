@@ -87,6 +87,17 @@ A changed frame is spoiled. So is any frame that reads a spoiled one, and every 
 - Work stays stale until it's delivered or withdrawn, even if the revision is undone. Till then it counts for `has_work`.
 - A stale frame that's delivered without `redo` is a new picture. It spoils the frames of other elements that read it, and onward, but nothing of its own element. No other plain delivery spoils anything.
 
+## Finishing a shot
+
+One request delivers every frame that a department owes for the saved cut, on all of its elements, including any plate that it has to scan. On the example's shot, before anything is delivered:
+
+    api /shots/boom/departments/fx/deliveries --json '{"count": 85}'
+
+- `count` is how many frames the sender believes that the department owes. If it owes another number when the change takes its turn, the reply is a 409 with the code `count_differs`. A department that owes nothing may send 0, which changes nothing.
+- A `count` that's absent, negative or not a whole number gets a 400, and so does any other field, or any query parameter. A department that has no element in the shot gets a 404.
+- It's one plain delivery, with no saved states. A delivery's quotas and refusals apply to all of it together.
+- The department then owes nothing, unless it owed stale frames and their new pictures spoil other work of its own. The plan in the reply shows that work as owed.
+
 ## Routes
 
 Send a token as `Authorization: Bearer …`. Everyone who's signed in may read everything.
@@ -101,6 +112,7 @@ Send a token as `Authorization: Bearer …`. Everyone who's signed in may read e
 | `DELETE /shots/:shot` | coordinator | Deletes a shot and its deliveries |
 | `POST /shots/:shot/elements/:element/deliveries` | its department, or a coordinator | Adds `{frames, saved_states}`, or either one, which may be a `redo` |
 | `POST /shots/:shot/elements/:element/withdrawals` | the same | Takes those back, whether they're good or stale |
+| `POST /shots/:shot/departments/:department/deliveries` | that department, or a coordinator | Delivers all that the department owes, if that's `{count}` frames |
 | `GET /shots`, `GET /shots/:shot` | anyone | The shots' names, and one shot as it was described |
 | `GET /shots/:shot/plan` | anyone | What the `departments` owe, the `free_extension`, and what's required of the `elements` |
 | `GET /shots/:shot/preview?first=&last=` | anyone | The plan for another cut, with the `new_work` that it adds and the saved cut's `free_extension`. An end that's left out stays where it is. Any other parameter, or an empty value, gets a 400 whose `field` names it |
@@ -134,6 +146,7 @@ Proved of planning, from a shot as it's recorded to the plan, the preview or the
 Proved of changes:
 - A delivery's frames and saved states become good, and a withdrawal takes away exactly its own, good or stale. A delivery is refused only if it's impossible, would leave too many runs, or is a redo or has a stale frame and is stopped by the quota on spoiling. A withdrawal is refused only for too many runs. A revision keeps all work, and gets `has_work` just if some would be left with no element. Any of them can still be refused when the shot is planned.
 - A delivery or a revision makes exactly the work that it spoils stale, by the rules above, and leaves the rest as it was. A correction, a cut and a withdrawal make nothing stale. For a revision, that assumes that the elements have different names, and a shot in which they don't is refused.
+- Finishing is one plain delivery of exactly the frames that the department owed in the shot that was loaded under its lock, and is accepted only if `count` is their total. It's refused for its `count` only if that's wrong. It loses no work, and makes no saved state good, nor any frame of another department.
 - A frame that a revision leaves unchanged reads the same frames of the same elements as before. Reordering or repeating inputs changes no frame.
 - Every route, including any that's added later, writes a shot only if its cut can be made, and changes one only after asking for its lock. A refused change writes nothing, and an accepted one replies with the required and missing frames of what it wrote.
 - An accepted change sends its rows to be saved. They have the work that was loaded, plus what it delivers, less what it withdraws, and no other work. Stale work in them is only good again if it's delivered, and a change makes no work both good and stale. That assumes that the loaded rows have different names, which match their definitions. Only `DELETE /shots/:shot` reaches the function that deletes a shot.
@@ -145,11 +158,12 @@ Checked on every call: that the elements' order puts users first, and that spoil
 The proofs stop at SQL, at text and JSON, and at how a handler turns its request into a call and the answer into a reply. So these are only tested:
 - That a shot's cut and elements go into its rows and come back, that the statements lock, load and save the rows that they should, and that a change survives crashes and races, even between two servers, whole or not at all.
 - That each shot has a queue of its own, so that a busy one doesn't hold up the others.
-- That each route makes the change that was asked for, and that a department's list has the right shots. After each step of random runs of deliveries, redos, withdrawals, cuts, revisions, corrections, deletions and restarts, the server's shots, plans and lists are compared with a frame-by-frame model.
+- That each route makes the change that was asked for, and that a department's list has the right shots. After each step of random runs of deliveries, redos, finishes, withdrawals, cuts, revisions, corrections, deletions and restarts, the server's shots, plans and lists are compared with a frame-by-frame model.
 - Reading and writing frames, speeds and JSON, and reading an element's name, department and inputs, which the claims do as the code does. Plans, previews and refusals of 1,500 random shots are compared with the model.
 - That a preview is of the cut that its query asks for, and that any other query is refused.
 - That a free extension is itself within the quota, and how long planning and spoiling take.
 - That spoiling counts its reads and comparisons as above, and so that a redo or a revision isn't refused short of the quotas.
+- That a department owes nothing after finishing unless it delivered a stale frame, that a right `count` is refused only as a delivery would be, and finishing's 400s and 404s. Finishing is also compared with the model on random shots that are partly stale.
 - That an existing database opens with nothing stale.
 - That only a real loop is refused as a `cycle`, and whether a refusal says `before_simulation_start` or `frame_out_of_range`.
 - Signing in, finding an artist's department, that only a coordinator changes a shot or its cut, and the largest shots that the quotas allow.

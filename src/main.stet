@@ -161,7 +161,7 @@ claim before Shot.withdraw(shot, element, _) inside db.transaction {
 const planning_time = 10s
 
 fn add_routes(edit router: http.Router<Text>) {
-  // Sending a write to a shot twice leaves it as sending it once does.
+  // A write that's sent twice is applied twice. NOTES.md says when that differs from once.
   router.ignore_idempotency_keys()
 
   accounts.add_routes(edit router)
