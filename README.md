@@ -135,7 +135,7 @@ Spoiling has two quotas of its own, and length alone reaches neither. A change t
 ## What's proved, and what's tested
 
 Proved of planning, from a shot as it's recorded to the plan, the preview or the department's entry that's returned:
-- Linking keeps every element, input, delivery and saved state, adds none, and marks just the output. A name is refused as a duplicate or as unknown only if it is.
+- A plan is made from exactly the elements, inputs, output and work that were recorded. A name is refused as a duplicate or as unknown only if it is one.
 - Each element's required frames are exactly those that the cut and its users read, and for a simulation, every frame back to its start or last good saved state as well. A longer cut never requires less.
 - Each department is asked for exactly the required frames of its elements that have no good delivery, and its `count` is their total. Nobody is asked for a plate that's on hand.
 - A preview's `new_work` is exactly what the proposed cut owes and the saved cut doesn't.
@@ -144,26 +144,33 @@ Proved of planning, from a shot as it's recorded to the plan, the preview or the
 - A refusal for such frames names an element and exactly the frames that it lacks. Its chain is always found, with no panic and no endless loop. The chain starts in the cut, ends at the first of those frames, and has only true steps.
 
 Proved of changes:
-- A delivery's frames and saved states become good, and a withdrawal takes away exactly its own, good or stale. A delivery is refused only if it's impossible, would leave too many runs, or is a redo or has a stale frame and is stopped by the quota on spoiling. A withdrawal is refused only for too many runs. A revision keeps all work, and gets `has_work` just if some would be left with no element. Any of them can still be refused when the shot is planned.
-- A delivery or a revision makes exactly the work that it spoils stale, by the rules above, and leaves the rest as it was. A correction, a cut and a withdrawal make nothing stale. For a revision, that assumes that the elements have different names, and a shot in which they don't is refused.
-- Finishing is one plain delivery of exactly the frames that the department owed in the shot that was loaded under its lock, and is accepted only if `count` is their total. It's refused for its `count` only if that's wrong. It loses no work, and makes no saved state good, nor any frame of another department.
+- A delivery's frames and saved states become good. A withdrawal takes away exactly the work that it names, good or stale. A revision keeps all work, and gets `has_work` just if some would be left with no element.
+- A delivery or a revision makes exactly the work that it spoils stale, by the rules above, and leaves the rest as it was. A correction, a cut and a withdrawal make nothing stale.
 - A frame that a revision leaves unchanged reads the same frames of the same elements as before. Reordering or repeating inputs changes no frame.
-- Every route, including any that's added later, writes a shot only if its cut can be made, and changes one only after asking for its lock. A refused change writes nothing, and an accepted one replies with the required and missing frames of what it wrote.
-- An accepted change sends its rows to be saved. They have the work that was loaded, plus what it delivers, less what it withdraws, and no other work. Stale work in them is only good again if it's delivered, and a change makes no work both good and stale. That assumes that the loaded rows have different names, which match their definitions. Only `DELETE /shots/:shot` reaches the function that deletes a shot.
-- No route asks for a shot's lock, or deletes a shot, before it has had its turn in a queue.
-- Work is delivered or withdrawn only by a coordinator, or for the department that was looked up for the caller.
+- Finishing is one plain delivery of exactly the frames that the department owed when the shot was loaded for the change. It's accepted only if `count` is their total, and is refused for its `count` only if that's wrong. It delivers no saved state, and no frame of another department. Like any delivery, it may make work stale, but loses none.
+- A withdrawal that the caller may make is refused only if it would leave too many runs, or a cut that gets no plan. A delivery has two more reasons: work that the element can't have, and the quota on spoiling. That quota only stops a redo, or a delivery of stale frames.
+- An artist delivers and withdraws only on their own department's elements. Finding out who the caller is, and their department, is only tested.
+
+Proved of saving, up to the point where a shot's rows are handed over to be written:
+- No route, even one that's added later, saves a shot whose cut can't be made. None changes a saved shot without waiting its turn in a queue and asking for the shot's lock. Only `DELETE /shots/:shot` deletes a shot, and it waits its turn too.
+- A change that's refused while it's being applied or planned hands over nothing. An accepted one's plan has the required and missing frames of the shot that was handed over.
+- The rows have exactly the work that was loaded, plus what the change delivers, less what it withdraws. Stale work is only good again once it's delivered, and no change makes work both good and stale.
+
+The proofs about revisions and rows assume that each of a shot's elements has a name of its own, and is stored under that name. A shot that repeats a name is refused.
 
 Checked on every call: that the elements' order puts users first, and that spoiling and the rest of planning don't overflow or index out of range. A failure there is a 500, and saves nothing.
 
 The proofs stop at SQL, at text and JSON, and at how a handler turns its request into a call and the answer into a reply. So these are only tested:
-- That a shot's cut and elements go into its rows and come back, that the statements lock, load and save the rows that they should, and that a change survives crashes and races, even between two servers, whole or not at all.
+- That a shot's cut and elements go into its rows and come back, that the right rows are locked and loaded, and that every row that has changed is written.
+- That a change is saved whole or not at all through crashes and races, even between two servers. A 503 that says "it may have been done" isn't a refusal, so read the plan before you send that change again.
 - That each shot has a queue of its own, so that a busy one doesn't hold up the others.
 - That each route makes the change that was asked for, and that a department's list has the right shots. After each step of random runs of deliveries, redos, finishes, withdrawals, cuts, revisions, corrections, deletions and restarts, the server's shots, plans and lists are compared with a frame-by-frame model.
 - Reading and writing frames, speeds and JSON, and reading an element's name, department and inputs, which the claims do as the code does. Plans, previews and refusals of 1,500 random shots are compared with the model.
 - That a preview is of the cut that its query asks for, and that any other query is refused.
 - That a free extension is itself within the quota, and how long planning and spoiling take.
-- That spoiling counts its reads and comparisons as above, and so that a redo or a revision isn't refused short of the quotas.
+- That spoiling counts its reads and comparisons as above, and so that no redo, revision or delivery of stale frames is refused short of the quotas.
 - That a department owes nothing after finishing unless it delivered a stale frame, that a right `count` is refused only as a delivery would be, and finishing's 400s and 404s. Finishing is also compared with the model on random shots that are partly stale.
 - That an existing database opens with nothing stale.
 - That only a real loop is refused as a `cycle`, and whether a refusal says `before_simulation_start` or `frame_out_of_range`.
-- Signing in, finding an artist's department, that only a coordinator changes a shot or its cut, and the largest shots that the quotas allow.
+- Signing in, and that only a coordinator adds, revises or deletes a shot, or changes its cut.
+- The largest shots that the quotas allow.
