@@ -1189,3 +1189,33 @@ test "whatever fails, a department finishes all of its elements or none" {
       or (saved == ("", "") and reply.end is not :status(200))
   })
 }
+
+// ## Queries
+
+test "a query parameter that a route doesn't take is refused, and changes nothing" {
+  with_server(() => {
+    add_delivered_shot()
+    before = (admin().get("/shots/boom").body, admin().get("/shots/boom/plan").body)
+    slower = "\{\"output\":\"comp\",\"elements\":{explosion.replace("1/2", "1/4")}}"
+    asked: List<(Str, Str, Str, Str)> = [
+      ("POST", "/shots/boom/elements/track/deliveries?redo=true", `{"frames":"1003"}`, "redo"),
+      ("PUT", "/shots/boom/elements?correction=true", slower, "correction"),
+      ("GET", "/shots/boom/plan?last=1016", "", "last"),
+      ("DELETE", "/shots/boom?dry_run=true", "", "dry_run"),
+      ("PUT", "/shots/boom/cut?version=1", `{"first":1001,"last":1016}`, "version"),
+      ("GET", "/shots?limt=1", "", "limt"),
+      ("GET", "/departments/fx/owed?shot=boom", "", "shot"),
+      ("POST", "/accounts?role=artist", `{"name":"bo","role":"coordinator"}`, "role"),
+    ]
+
+    for (method, target, body, field) in asked {
+      refused = admin().call(method, target, body)
+      expect refused.status() == 400 and refused.text_at("field") == field
+    }
+
+    expect (admin().get("/shots/boom").body, admin().get("/shots/boom/plan").body) == before
+    expect test_db.rows("select name from account") == [["admin"]]
+    expect admin().get("/shots?limit=1").status() == 200
+    expect anonymous().get("/healthz?x=1").status() == 200
+  })
+}
