@@ -1,7 +1,6 @@
 // The routes by which artists deliver frames and saved states, and take them back.
 import error
 import json { Json }
-import url
 import server/http { MaybeStaff }
 import server/verbs { Verbs }
 import ./access { Remit }
@@ -9,6 +8,7 @@ import ./elements { Element, Work }
 import ./frames { Frames }
 import ./names { Name }
 import ./plans { Plan }
+import ./queries
 import ./shots { CountDiffers, Shot }
 import ./store
 
@@ -60,7 +60,7 @@ fn finish(
   store.in_turn(shot, tx => {
     remit = access.remit(user, edit tx)
     if not remit.covers(department) { fail error.forbidden("that department isn't yours") }
-    refuse_parameters(request)
+    queries.refuse_others(request, [])
     count = sign_off.read().count
     store.change(edit tx, shot, saved => {
       if not saved.definition.elements.any(element => element.department() == department) {
@@ -72,14 +72,6 @@ fn finish(
       }
     })
   })
-}
-
-// The library ignores a query that isn't read, so `?redo=true` would be taken for a plain delivery.
-fn refuse_parameters(request: http.Request) {
-  (_, query) = request.target().cut('?')
-  if url.parse_query(query else "").first() is some(parameter) {
-    fail error.with_field(error.bad_request("this route has no parameters"), parameter.name)
-  }
 }
 
 fn own_element(remit: Remit, shot: Shot, name: Name) -> Element {

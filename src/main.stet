@@ -14,6 +14,7 @@ import ./accounts
 import ./database
 import ./deliveries
 import ./flow
+import ./queries
 import ./refusals
 import ./routes
 import ./shots { Piece, Shot }
@@ -154,6 +155,11 @@ claim before Shot.deliver(shot, batch, _) inside db.transaction {
 
 claim before Shot.withdraw(shot, element, _) inside db.transaction {
   last access.remit returned remit and remit.allows(shot, element)
+}
+
+// No request succeeds until its query has been checked for parameters that its route doesn't take.
+claim before http.route_answers(_, _, answer) inside http.run_route {
+  answer is :refused(_) or queries.refuse_others returned _
 }
 
 // A usual shot takes a few milliseconds, and one at the quotas takes up to about six seconds.

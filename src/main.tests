@@ -1219,3 +1219,72 @@ test "a query parameter that a route doesn't take is refused, and changes nothin
     expect anonymous().get("/healthz?x=1").status() == 200
   })
 }
+
+// A request that works on README.md's shot, and the query parameters that its route takes.
+data Sample { method: Text, path: Text, body: Text = "", takes: List<Text> = [] }
+
+// One for each route, in an order in which they all work.
+fn sample_requests() -> List<Sample> {
+  paging: List<Text> = ["limit", "after"]
+  elements = "\{\"output\":\"comp\",\"elements\":{explosion}}"
+  [
+    Sample { method: "POST", path: "/accounts", body: `{"name":"bo","role":"coordinator"}` },
+    Sample { method: "POST", path: "/accounts/2/token" },
+    Sample { method: "POST", path: "/shots", body: shot_json("boom") },
+    Sample { method: "GET", path: "/shots", takes: paging },
+    Sample { method: "GET", path: "/shots/boom" },
+    Sample { method: "GET", path: "/shots/boom/plan" },
+    Sample { method: "GET", path: "/shots/boom/preview", takes: ["first", "last"] },
+    Sample { method: "GET", path: "/departments/fx/owed", takes: paging },
+    Sample { method: "PUT", path: "/shots/boom/cut", body: `{"first":1001,"last":1016}` },
+    Sample { method: "PUT", path: "/shots/boom/elements", body: elements },
+    Sample { method: "POST", path: "/shots/boom/elements/comp/deliveries", body: `{"frames":"1"}` },
+    Sample {
+      method: "POST",
+      path: "/shots/boom/elements/comp/withdrawals",
+      body: `{"frames":"1"}`,
+    },
+    Sample { method: "POST", path: "/shots/boom/departments/fx/deliveries", body: `{"count":89}` },
+    Sample { method: "DELETE", path: "/shots/boom" },
+  ]
+}
+
+fn all_rows() -> List<List<Text?>> {
+  test_db.rows("""
+    select account::text from account union all select shot::text from shot
+    union all select element::text from element order by 1
+    """)
+}
+
+test "every route refuses each parameter that isn't its own, and works without it" {
+  with_server(() => {
+    for sample in sample_requests() {
+      before = all_rows()
+      for (sent, name) in [
+        ("first=1001", "first"),
+        ("last=1008", "last"),
+        ("limit=1", "limit"),
+        ("after=", "after"),
+        ("version=1", "version"),
+        ("shot=boom", "shot"),
+        ("redo", "redo"),
+        ("&&Limit=1", "Limit"),
+        ("limit%5B%5D=1", "limit[]"),
+        ("%72edo=", "redo"),
+      ] {
+        if sample.takes.has(name) { continue }
+
+        // It's refused by itself, and behind one that's taken.
+        for lead in ["", if sample.takes.has("limit") { "limit=1&" } else { "&" }] {
+          refused = admin().call(sample.method, "{sample.path}?{lead}{sent}", sample.body)
+          expect refused.status() == 400 and refused.text_at("field") == name
+        }
+      }
+
+      expect admin().call(sample.method, "{sample.path}?=1", sample.body).status() == 400
+      expect anonymous().call(sample.method, "{sample.path}?x=1", sample.body).status() == 401
+      expect all_rows() == before
+      expect admin().call(sample.method, "{sample.path}?", sample.body).status() < 300
+    }
+  })
+}

@@ -1,7 +1,6 @@
 // The routes for shots.
 import error
 import json { Json }
-import url
 import server/db { Page, Tx }
 import server/http { Created, SignedIn, Staff }
 import server/owned
@@ -9,6 +8,7 @@ import server/verbs { Verbs }
 import ./frames { Frame, Frames }
 import ./names { Name }
 import ./plans { Plan, Preview }
+import ./queries
 import ./refusals
 import ./shots { Definition, Elements }
 import ./store
@@ -51,16 +51,6 @@ fn show_plan(_: SignedIn<Text>, edit tx: Tx, shot: Name) -> Plan {
 data Proposal { first: Frame? = none, last: Frame? = none }
 Proposal is http.Query { null_is_none = false }
 
-// The library ignores a name that it doesn't know, so a misspelled end would stay where it is.
-fn refuse_unknown_parameters(request: http.Request) {
-  (_, query) = request.target().cut('?')
-  for parameter in url.parse_query(query else "") {
-    if parameter.name is not ("first" | "last") {
-      fail error.with_field(error.bad_request("isn't `first` or `last`"), parameter.name)
-    }
-  }
-}
-
 fn preview_cut(
   _: SignedIn<Text>,
   edit tx: Tx,
@@ -68,7 +58,7 @@ fn preview_cut(
   shot: Name,
   proposal: Proposal,
 ) -> Preview {
-  refuse_unknown_parameters(request)
+  queries.refuse_others(request, ["first", "last"])
   saved = store.load(edit tx, shot)
   first = proposal.first else saved.definition.cut.first
   last = proposal.last else saved.definition.cut.last
