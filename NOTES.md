@@ -15,6 +15,7 @@
 9. A change makes exactly the work that it spoils stale: none is missed, and nobody redoes a frame that it didn't touch.
 10. A department that finishes a shot delivers exactly the frames that it owed when the request took its turn.
 11. A change is saved whole or not at all, and a refused one saves nothing.
+12. No request succeeds with a query parameter ignored, except at `/healthz`.
 
 ## Other rules
 - A server is for one studio. There are no separate productions, and no shot is hidden from anyone who's signed in.
@@ -38,6 +39,7 @@
 - A revision whose cut can't be made is refused for that, even if it would also spoil more than the quotas allow.
 - A withdrawal that would leave the cut impossible is refused. A coordinator has to change the cut or the elements first.
 - The quota on delivered runs is for the whole shot, so one department can fill it for the others.
+- A query parameter that a route doesn't take is refused as a bad body is: after a 401 or a role's 403, and before the shot is looked up. A `?` with nothing after it has no parameters, and an empty `after` asks for the first page.
 - Finishing is refused first for another department's artist (403), then for its query or its body (400), then for an unknown shot or department (404), then for its `count` (409), and last as any delivery is (422).
 - Only the total is compared with `count`. So if a change leaves a department owing other frames, but just as many, finishing delivers those. That includes a request that's sent again after it spoiled the department's own work.
 - A `count` may be written as `85.0`. One with an exponent, or too large for 64 bits, gets a 400.

@@ -115,10 +115,12 @@ Send a token as `Authorization: Bearer …`. Everyone who's signed in may read e
 | `POST /shots/:shot/departments/:department/deliveries` | that department, or a coordinator | Delivers all that the department owes, if that's `{count}` frames |
 | `GET /shots`, `GET /shots/:shot` | anyone | The shots' names, and one shot as it was described |
 | `GET /shots/:shot/plan` | anyone | What the `departments` owe, the `free_extension`, and what's required of the `elements` |
-| `GET /shots/:shot/preview?first=&last=` | anyone | The plan for another cut, with the `new_work` that it adds and the saved cut's `free_extension`. An end that's left out stays where it is. Any other parameter, or an empty value, gets a 400 whose `field` names it |
+| `GET /shots/:shot/preview?first=&last=` | anyone | The plan for another cut, with the `new_work` that it adds and the saved cut's `free_extension`. An end that's left out stays where it is. An empty value gets a 400 whose `field` names it |
 | `GET /departments/:department/owed` | anyone | What a department owes on each of its shots |
 
-Adding or changing a shot replies with its plan. A list has `items`, and a `next` to send as `?after=`. A 422's `code` is `never_filmed`, `before_simulation_start` or `frame_out_of_range`, which come with a chain, or else `cycle`, `unknown_element`, `duplicate_element`, `impossible_frames`, `not_a_simulation`, `has_work`, `too_large` or `too_fragmented`.
+A list takes a `?limit=`, and has `items`, and a `next` to send as `?after=`. Only lists and previews take query parameters. Every route but `/healthz` refuses one that it doesn't take, with a 400 whose `field` names it.
+
+Adding or changing a shot replies with its plan. A 422's `code` is `never_filmed`, `before_simulation_start` or `frame_out_of_range`, which come with a chain, or else `cycle`, `unknown_element`, `duplicate_element`, `impossible_frames`, `not_a_simulation`, `has_work`, `too_large` or `too_fragmented`.
 
 Frame numbers run from -10,000,000 to 10,000,000. A shot may have 1,000 elements, in a request of 1 MiB, and 200,000 separate runs of delivered frames and saved states. Good runs and stale runs are counted apart.
 
@@ -158,6 +160,8 @@ Proved of saving, up to the point where a shot's rows are handed over to be writ
 
 The proofs about revisions and rows assume that each of a shot's elements has a name of its own, and is stored under that name. A shot that repeats a name is refused.
 
+Proved of queries: no route, even one that's added later, writes to the database until its query has been checked against a list of parameters, and that check refuses just the names that aren't listed. None succeeds without the check, though for the three routes that add shots, accounts and tokens, only their writes are covered.
+
 Checked on every call: that the elements' order puts users first, and that spoiling and the rest of planning don't overflow or index out of range. A failure there is a 500, and saves nothing.
 
 The proofs stop at SQL, at text and JSON, and at how a handler turns its request into a call and the answer into a reply. So these are only tested:
@@ -166,7 +170,7 @@ The proofs stop at SQL, at text and JSON, and at how a handler turns its request
 - That each shot has a queue of its own, so that a busy one doesn't hold up the others.
 - That each route makes the change that was asked for, and that a department's list has the right shots. After each step of random runs of deliveries, redos, finishes, withdrawals, cuts, revisions, corrections, deletions and restarts, the server's shots, plans and lists are compared with a frame-by-frame model.
 - Reading and writing frames, speeds and JSON, and reading an element's name, department and inputs, which the claims do as the code does. Plans, previews and refusals of 1,500 random shots are compared with the model.
-- That a preview is of the cut that its query asks for, and that any other query is refused.
+- That a preview is of the cut that its query asks for, and that each route lists just the parameters that it reads.
 - That a free extension is itself within the quota, and how long planning and spoiling take.
 - That spoiling counts its reads and comparisons as above, and so that no redo, revision or delivery of stale frames is refused short of the quotas.
 - That a department owes nothing after finishing unless it delivered a stale frame, that a right `count` is refused only as a delivery would be, and finishing's 400s and 404s. Finishing is also compared with the model on random shots that are partly stale.

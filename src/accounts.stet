@@ -9,6 +9,7 @@ import server/row
 import server/verbs { Verbs }
 import ./access { Role }
 import ./names { Name }
+import ./queries { NoQuery }
 
 pub fn add_routes(edit router: http.Router<Text>) {
   router.change("POST /accounts", add_account)
@@ -20,7 +21,7 @@ type PersonName = Text where 1 <= it.char_count() <= 100
 data NewAccount is Json { name: PersonName, role: Role, department: Name? = none }
 data Added is Json, Row { id: Int }
 
-fn add_account(staff: Staff<Text>, edit tx: Tx, new: NewAccount) -> Created<Added> {
+fn add_account(staff: Staff<Text>, edit tx: Tx, _: NoQuery, new: NewAccount) -> Created<Added> {
   error.check(
     (new.role is :artist) == (new.department is not none),
     "an artist has a department, and a coordinator has none",
@@ -34,7 +35,7 @@ fn add_account(staff: Staff<Text>, edit tx: Tx, new: NewAccount) -> Created<Adde
 }
 
 // The account's last token stops working. `must_change` fails with 404 if no row matches.
-fn replace_token(staff: Staff<Text>, edit tx: Tx, id: Int) -> http.Response {
+fn replace_token(staff: Staff<Text>, edit tx: Tx, id: Int, _: NoQuery) -> http.Response {
   if id == access.admin_id {
     fail error.conflict(
       "change ADMIN_TOKEN to replace the admin's token",

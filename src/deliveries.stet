@@ -8,7 +8,7 @@ import ./elements { Element, Work }
 import ./frames { Frames }
 import ./names { Name }
 import ./plans { Plan }
-import ./queries
+import ./queries { NoQuery }
 import ./shots { CountDiffers, Shot }
 import ./store
 
@@ -24,7 +24,13 @@ data Delivery is Json {
   redo: Bool = false,
 }
 
-fn deliver(user: MaybeStaff<Text>, shot: Name, element: Name, delivery: Delivery) -> Plan {
+fn deliver(
+  user: MaybeStaff<Text>,
+  shot: Name,
+  element: Name,
+  _: NoQuery,
+  delivery: Delivery,
+) -> Plan {
   work = Work { frames: delivery.frames, saved_states: delivery.saved_states }
   store.in_turn(shot, tx => {
     remit = access.remit(user, edit tx)
@@ -35,7 +41,7 @@ fn deliver(user: MaybeStaff<Text>, shot: Name, element: Name, delivery: Delivery
   })
 }
 
-fn withdraw(user: MaybeStaff<Text>, shot: Name, element: Name, work: Work) -> Plan {
+fn withdraw(user: MaybeStaff<Text>, shot: Name, element: Name, _: NoQuery, work: Work) -> Plan {
   store.in_turn(shot, tx => {
     remit = access.remit(user, edit tx)
     store.change(edit tx, shot, saved => {

@@ -157,9 +157,12 @@ claim before Shot.withdraw(shot, element, _) inside db.transaction {
   last access.remit returned remit and remit.allows(shot, element)
 }
 
-// No request succeeds until its query has been checked for parameters that its route doesn't take.
+// No request writes, or succeeds, until its query has been checked for parameters that its route
+// doesn't take. For a `router.change`, the prover only follows the first of those.
+claim before Db.write inside http.run_route { queries.refuse_others returned _ }
+
 claim before http.route_answers(_, _, answer) inside http.run_route {
-  answer is :refused(_) or queries.refuse_others returned _
+  answer is :refused(_) or queries.refuse_others returned _ or db.change called
 }
 
 // A usual shot takes a few milliseconds, and one at the quotas takes up to about six seconds.

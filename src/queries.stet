@@ -4,6 +4,17 @@ import error
 import url
 import server/http
 
+// The input of a handler whose route takes no parameters.
+pub type NoQuery {}
+
+pub NoQuery is http.Input {
+  source = :query
+  fn read(request: http.Request, _name: Str) -> NoQuery {
+    refuse_others(request, [])
+    NoQuery {}
+  }
+}
+
 pub fn refuse_others(request: http.Request, taken: [Str]) {
   claim succeeds == every parameter in parameters_of(request) { taken.has(parameter.name) }
 

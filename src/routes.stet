@@ -8,7 +8,7 @@ import server/verbs { Verbs }
 import ./frames { Frame, Frames }
 import ./names { Name }
 import ./plans { Plan, Preview }
-import ./queries
+import ./queries { NoQuery }
 import ./refusals
 import ./shots { Definition, Elements }
 import ./store
@@ -26,23 +26,30 @@ pub fn add_routes(edit router: http.Router<Text>) {
   router.query("GET /departments/:department/owed", list_owed)
 }
 
-fn list_shots(_: SignedIn<Text>, paging: owned.Wanted<100>) -> Page<store.Listed> {
+const paging_parameters: [Str] = ["limit", "after"]
+
+fn list_shots(
+  _: SignedIn<Text>,
+  request: http.Request,
+  paging: owned.Wanted<100>,
+) -> Page<store.Listed> {
+  queries.refuse_others(request, paging_parameters)
   store.list(paging.page())
 }
 
-fn add_shot(_: Staff<Text>, edit tx: Tx, new: Definition) -> Created<Plan> {
+fn add_shot(_: Staff<Text>, edit tx: Tx, _: NoQuery, new: Definition) -> Created<Plan> {
   Created(store.add(edit tx, new))
 }
 
-fn show_shot(_: SignedIn<Text>, edit tx: Tx, shot: Name) -> Definition {
+fn show_shot(_: SignedIn<Text>, edit tx: Tx, shot: Name, _: NoQuery) -> Definition {
   store.load(edit tx, shot).definition
 }
 
-fn remove_shot(_: Staff<Text>, shot: Name) {
+fn remove_shot(_: Staff<Text>, shot: Name, _: NoQuery) {
   store.in_turn(shot, tx => store.remove(edit tx, shot))
 }
 
-fn show_plan(_: SignedIn<Text>, edit tx: Tx, shot: Name) -> Plan {
+fn show_plan(_: SignedIn<Text>, edit tx: Tx, shot: Name, _: NoQuery) -> Plan {
   saved = store.load(edit tx, shot)
   refusals.or_refuse(() => saved.plan())
 }
@@ -66,14 +73,14 @@ fn preview_cut(
   refusals.or_refuse(() => saved.preview(Cut { first, last }))
 }
 
-fn set_cut(_: Staff<Text>, shot: Name, cut: Cut) -> Plan {
+fn set_cut(_: Staff<Text>, shot: Name, _: NoQuery, cut: Cut) -> Plan {
   store.in_turn(shot, tx => store.change(edit tx, shot, saved => saved.definition.cut = cut))
 }
 
 data Revision is Json { output: Name, elements: Elements, correction: Bool = false }
 
 // They're replaced all at once, since the steps between two valid shots needn't be valid.
-fn revise_elements(_: Staff<Text>, shot: Name, revision: Revision) -> Plan {
+fn revise_elements(_: Staff<Text>, shot: Name, _: NoQuery, revision: Revision) -> Plan {
   store.in_turn(shot, tx => {
     store.change(edit tx, shot, saved => {
       saved.revise(revision.output, revision.elements, revision.correction)
@@ -87,9 +94,11 @@ data OwedOnShot is Json { shot: Name, count: Int, missing: Map<Name, Frames> }
 fn list_owed(
   _: SignedIn<Text>,
   edit tx: Tx,
+  request: http.Request,
   department: Name,
   paging: owned.Wanted<20>,
 ) -> Page<OwedOnShot> {
+  queries.refuse_others(request, paging_parameters)
   page = store.list_for(edit tx, department, paging.page())
   var items = List<OwedOnShot>()
   for listed in page.items {
