@@ -16,6 +16,7 @@
 10. A department that finishes a shot delivers exactly the frames that it owed when the request took its turn.
 11. A change is saved whole or not at all, and a refused one saves nothing.
 12. No request succeeds with a query parameter ignored, except at `/healthz`.
+13. While a shot's version stays the same, nobody comes to owe a frame that they didn't owe before.
 
 ## Other rules
 - A server is for one studio. There are no separate productions, and no shot is hidden from anyone who's signed in.

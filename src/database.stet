@@ -67,5 +67,6 @@ pub Migrations is db.Schema {
           add column stale_states text not null default ''
         """,
     ),
+    db.step("add_versions", "alter table shot add column version bigint not null default 1"),
   ]
 }

@@ -21,6 +21,7 @@ data Saved {
   states: Set<Item> = Set(),
   stale: Set<Item> = Set(),
   stale_states: Set<Item> = Set(),
+  version: Int = 1,
 }
 
 fn frames_in(items: Set<Item>, name: Str) -> Frames {
@@ -45,7 +46,7 @@ fn Saved.as_model(self) -> Model {
 
 fn Saved.as_shot(self) -> Shot {
   progress = Map.of_pairs(@as_model().parts.map((name, part) => (name, part.progress)))
-  Shot { definition: @definition, progress }
+  Shot { definition: @definition, progress, version: @version }
 }
 
 fn Saved.spoil(edit self, take damage: Damage) {
@@ -56,6 +57,13 @@ fn Saved.spoil(edit self, take damage: Damage) {
 
   for item in @states {
     if known.is_spoiled(item, edit damage) { @stale_states.add(item) }
+  }
+}
+
+// A plain delivery or a finish raises the version only if it makes work stale.
+fn Saved.raise_if_spoiled(edit self, before: Saved) {
+  if not before.stale.has_all(@stale) or not before.stale_states.has_all(@stale_states) {
+    @version += 1
   }
 }
 
@@ -130,7 +138,7 @@ fn revise(edit rng: random.Rng, edit definition: Definition) {
 pub data Staff { coordinator: TestClient, artists: List<TestClient> }
 
 data Refused is Json { code: Reason, element: Name, frames: Frames, chain: List<ChainStep> }
-data Listed is Json { shot: Name, count: Int, missing: Map<Name, Frames> }
+data Listed is Json { shot: Name, version: Int, count: Int, missing: Map<Name, Frames> }
 data Page is Json { items: List<Listed> }
 
 fn check_shortage(saved: Saved, cut: Cut, reply: Reply) {
@@ -153,8 +161,15 @@ fn settle(edit shots: Map<Name, Saved>, wanted: Saved, reply: Reply) -> Text {
   }
 
   expect reply.status() == if shots.has(wanted.definition.name) { 200 } else { 201 }
+  expect reply.int_at("version") == wanted.version
   model.check_plan(wanted.as_model(), cut, json.decode<Plan>(reply.body))
   before = shots.get(wanted.definition.name) else wanted
+  if wanted.version == before.version {
+    for department in department_names {
+      expect before.owed_by(department).has_all(wanted.owed_by(department))
+    }
+  }
+
   outcome = if not before.stale_states.has_all(wanted.stale_states) {
     "spoiled states"
   } else if not before.stale.has_all(wanted.stale) {
@@ -227,6 +242,7 @@ fn send_work(
 
   saved.stale = saved.stale.difference(frame_items)
   saved.stale_states = saved.stale_states.difference(state_items)
+  if errand is :deliver { saved.raise_if_spoiled(shots[name]) } else { saved.version += 1 }
   settle(edit shots, saved, reply)
 }
 
@@ -236,11 +252,13 @@ fn Saved.owed_by(self, department: Str) -> Set<Item> {
 }
 
 fn Saved.finish(edit self, department: Str) {
+  before = copy self
   owed = @owed_by(department)
   renewed = owed.intersection(@stale)
   @spoil(Damage { renewed })
   @delivered.add_all(owed)
   @stale = @stale.difference(owed)
+  @raise_if_spoiled(before)
 
   // Only a new picture can leave the department with anything to do.
   if renewed.is_empty() { expect @owed_by(department).is_empty() }
@@ -296,6 +314,7 @@ fn send_revision(
 ) -> Text {
   var saved = copy shots[name]
   revise(edit rng, edit saved.definition)
+  saved.version += 1
   var body =
     json.object().put("output", saved.definition.output).put("elements", saved.definition.elements)
   if is_correction {
@@ -324,6 +343,7 @@ fn act(edit rng: random.Rng, staff: Staff, edit shots: Map<Name, Saved>, name: N
     51..=53 => "correct " + send_revision(edit rng, staff, edit shots, name, true)
     54..=58 => {
       saved.definition.cut = random_cut(edit rng)
+      saved.version += 1
       reply = staff.coordinator.put("/shots/{name}/cut", json.encode(saved.definition.cut))
       "cut " + settle(edit shots, saved, reply)
     }
@@ -351,6 +371,7 @@ fn preview(reader: TestClient, saved: Saved, cut: Cut) -> Text {
   }
 
   plan = json.decode<Plan>(reader.get("{path}/plan").body)
+  expect reply.int_at("version") == saved.version
   model.check_preview(saved.as_model(), plan, cut, json.decode<Preview>(reply.body))
   "preview"
 }
@@ -369,6 +390,7 @@ fn check_saved(reader: TestClient, shots: Map<Name, Saved>) {
 
     expect json.decode<Definition>(shown.body) == saved.definition
     plans[name] = json.decode<Plan>(reader.get("/shots/{name}/plan").body)
+    expect shown.int_at("version") == plans[name].version == saved.version
     model.check_plan(saved.as_model(), saved.definition.cut, plans[name])
   }
 
@@ -378,7 +400,12 @@ fn check_saved(reader: TestClient, shots: Map<Name, Saved>) {
       known = shots[name].as_model()
       if not known.parts.any((part, _) => known.department(part) == Text(department)) { continue }
       owed = plan.departments.get(department) else Owed {}
-      expected.push(Listed { shot: name, count: owed.count, missing: owed.missing })
+      expected.push(Listed {
+        shot: name,
+        version: plan.version,
+        count: owed.count,
+        missing: owed.missing,
+      })
     }
 
     expect json.decode<Page>(reader.get("/departments/{department}/owed").body).items == expected

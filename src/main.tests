@@ -397,7 +397,7 @@ test "whatever fails, a revision is saved whole or not at all, and keeps the del
     renamed = explosion.replace("track", "camera").replace(`"name":"comp"`, `"name":"final"`)
 
     // The smoke reads another element, so its work goes stale in the same change.
-    after = `{"cut":{"first":1001,"last":1008},"departments":{`
+    after = `{"version":2,"cut":{"first":1001,"last":1008},"departments":{`
       + `"comp":{"count":8,"missing":{"final":"1001-1008"}},`
       + `"fx":{"count":85,"missing":{"smoke":"921-1005"}},`
       + `"matchmove":{"count":85,"missing":{"camera":"921-1005"}}},`
@@ -423,9 +423,9 @@ test "a department sees what it owes on each of its shots, a page at a time" {
     _ = deliver(ann, "smoke", "921-1005")
 
     page = ann.get("/departments/fx/owed?limit=1")
-    expect page.json_at("items") == `[{"shot":"boom","count":0,"missing":{}}]`
+    expect page.json_at("items") == `[{"shot":"boom","version":1,"count":0,"missing":{}}]`
     expect ann.get("/departments/fx/owed?after={page.text_at("next")}").json_at("items")
-      == `[{"shot":"crash","count":6,"missing":{"smoke":"1000-1005"}}]`
+      == `[{"shot":"crash","version":1,"count":6,"missing":{"smoke":"1000-1005"}}]`
     expect ann.get("/departments/roto/owed").json_at("items") == "[]"
   })
 }
@@ -513,7 +513,7 @@ fn set_up_artist(name: Str) -> Customer {
     staff_only: ["/accounts/*", "POST /shots", "DELETE /shots/:shot", "PUT /shots/*"],
     never_changes: [
       ([artist], "select account::text from account"),
-      ([artist], "select * from shot"),
+      ([artist], "select (to_jsonb(shot) - 'version')::text from shot"),
       ([artist], "select shot_id, name, definition from element"),
       ([artist], "select * from element where department is distinct from 'fx'"),
     ],
@@ -1019,7 +1019,7 @@ test "one request clears what a department owes, even after a restart" {
 
     expect ann.get("/shots/boom/plan").body == plan.body
     expect ann.get("/departments/fx/owed").json_at("items")
-      == `[{"shot":"boom","count":0,"missing":{}}]`
+      == `[{"shot":"boom","version":1,"count":0,"missing":{}}]`
     expect is_count_refused(finish(ann, "fx", 85))
     again = finish(ann, "fx", 0)
     expect again.status() == 200 and again.body == plan.body
@@ -1286,5 +1286,82 @@ test "every route refuses each parameter that isn't its own, and works without i
       expect all_rows() == before
       expect admin().call(sample.method, "{sample.path}?", sample.body).status() < 300
     }
+  })
+}
+
+// ## Versions
+
+// The version that `boom` is at, which every reply that shows it has to agree on.
+fn version_shown() -> Int {
+  version = admin().get("/shots/boom").int_at("version")
+  expect admin().get("/shots/boom/plan").int_at("version") == version
+  expect admin().get("/shots/boom/preview?first=1000").int_at("version") == version
+  expect admin().get("/departments/comp/owed").int_at("items.0.version") == version
+  version
+}
+
+test "a cut, revision, correction, redo or withdrawal raises the version, though it alters nothing" {
+  with_server(() => {
+    add_delivered_shot()
+    expect version_shown() == 1
+    changes = [
+      admin().put("/shots/boom/cut", `{"first":1001,"last":1008}`),
+      revise(admin(), explosion),
+      correct(explosion),
+      redo(admin(), "track", ""),
+      admin().post("/shots/boom/elements/comp/withdrawals", `{"frames":"5"}`),
+    ]
+
+    expect changes.map(reply => reply.int_at("version")) == [2, 3, 4, 5, 6]
+    expect admin().put("/shots/boom/cut", `{"first":1001,"last":1100}`).status() == 422
+    kill()
+    start([])
+    expect version_shown() == 6
+  })
+}
+
+test "a plain delivery or a finish raises it only if it makes work stale" {
+  with_server(() => {
+    add_delivered_shot()
+    expect redo(admin(), "plate", "990").int_at("version") == 2
+
+    // What reads these is stale already, or wasn't delivered.
+    expect deliver(admin(), "comp", "1001-1008").int_at("version") == 2
+    expect deliver(admin(), "smoke", "", "1015").int_at("version") == 2
+    expect finish(admin(), "comp", 0).int_at("version") == 2
+
+    // The track's new picture spoils just the saved state, once the comp has been withdrawn.
+    _ = admin().post("/shots/boom/elements/comp/withdrawals", `{"frames":"1001-1008"}`)
+    expect finish(admin(), "matchmove", 1).int_at("version") == 4
+
+    expect deliver(admin(), "comp", "1001-1008").int_at("version") == 4
+    expect deliver(admin(), "smoke", "1001").int_at("version") == 5
+    expect version_shown() == 5
+  })
+}
+
+test "a shot starts at version 1, even if it's a copy or was deleted" {
+  with_server(() => {
+    add_shot("boom")
+    _ = correct(explosion)
+    shown = admin().get("/shots/boom").body
+    for i, version in ["2", "0", "null", `"two"`] {
+      twin = shown.replace("boom", "twin{i}").replace(`"version":2`, "\"version\":{version}")
+      expect admin().post("/shots", twin).int_at("version") == 1
+    }
+
+    expect admin().post("/shots", shown.replace("version", "verison")).status() == 400
+    _ = admin().delete("/shots/boom")
+    expect admin().post("/shots", shown).status() == 201 and version_shown() == 1
+  })
+}
+
+test "an existing database opens with each shot at version 1" {
+  spoil: Sql = "update element set delivered = '1-6', stale = '7-8'"
+  test_db.run(main, database.Migrations.steps[..7], inserts: old_rows + [spoil], () => {
+    plan = admin().get("/shots/boom/plan")
+    expect plan.int_at("version") == 1
+    expect plan.json_at("elements.smoke")
+      == `{"required":"4-8","delivered":"1-6","saved_states":"4","stale":"7-8","stale_states":""}`
   })
 }

@@ -7,6 +7,7 @@ import ./flow { Flow, Node }
 import ./frames { Frames }
 import ./names { Name }
 import ./tracing { Cut }
+import ./versions { Version }
 
 pub data ElementPlan is Json {
   required: Frames,
@@ -24,6 +25,7 @@ pub data Extension is Json { head: Int, tail: Int, cut: Cut }
 
 // `departments` leaves out those that owe nothing.
 pub data Plan is Json {
+  version: Version,
   cut: Cut,
   departments: Map<Name, Owed>,
   free_extension: Extension,
@@ -33,6 +35,7 @@ pub data Plan is Json {
 // The plan for a cut that isn't saved. `new_work` is the part of `departments` that the saved cut
 // doesn't owe, and `free_extension` is the saved cut's, to offer in its place.
 pub data Preview is Json {
+  version: Version,
   cut: Cut,
   new_work: Map<Name, Owed>,
   departments: Map<Name, Owed>,
@@ -218,13 +221,14 @@ pub spec fn Refusal.is_right(self, shot: Flow, cut: Cut) -> Bool {
 
 // ## Planning
 
-pub fn Plan.of(shot: Flow, cut: Cut) -> Plan {
+pub fn Plan.of(shot: Flow, cut: Cut, version: Version = 1) -> Plan {
   claim if succeeds { result.is_right(shot, cut) }
   claim if fails Refusal(refusal) { refusal.is_right(shot, cut) }
   claim terminates
 
   required = required_for(shot, cut)
   Plan {
+    version,
     cut,
     departments: owed_by_department(shot, required),
     free_extension: free_extension(shot, cut, required),
@@ -232,7 +236,7 @@ pub fn Plan.of(shot: Flow, cut: Cut) -> Plan {
   }
 }
 
-pub fn Preview.of(shot: Flow, saved: Cut, proposed: Cut) -> Preview {
+pub fn Preview.of(shot: Flow, saved: Cut, proposed: Cut, version: Version = 1) -> Preview {
   claim if succeeds { result.is_right(shot, saved, proposed) }
   claim if fails Refusal(refusal) {
     refusal.is_right(shot, proposed) or refusal.is_right(shot, saved)
@@ -243,6 +247,7 @@ pub fn Preview.of(shot: Flow, saved: Cut, proposed: Cut) -> Preview {
   before = required_for(shot, saved)
   after = required_for(shot, proposed)
   Preview {
+    version,
     cut: proposed,
     new_work: new_work(shot, before, after),
     departments: owed_by_department(shot, after),

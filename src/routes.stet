@@ -1,5 +1,6 @@
 // The routes for shots.
 import error
+import format { Flat }
 import json { Json }
 import server/db { Page, Tx }
 import server/http { Created, SignedIn, Staff }
@@ -13,6 +14,7 @@ import ./refusals
 import ./shots { Definition, Elements }
 import ./store
 import ./tracing { Cut }
+import ./versions { Version }
 
 pub fn add_routes(edit router: http.Router<Text>) {
   router.read("GET /shots", list_shots)
@@ -37,12 +39,18 @@ fn list_shots(
   store.list(paging.page())
 }
 
-fn add_shot(_: Staff<Text>, edit tx: Tx, _: NoQuery, new: Definition) -> Created<Plan> {
-  Created(store.add(edit tx, new))
+// The `version` is ignored, so that a shot can be copied as it's shown.
+data NewShot is Json { version: json.RawJson? = none, definition: Flat<Definition> }
+
+fn add_shot(_: Staff<Text>, edit tx: Tx, _: NoQuery, new: NewShot) -> Created<Plan> {
+  Created(store.add(edit tx, new.definition.value))
 }
 
-fn show_shot(_: SignedIn<Text>, edit tx: Tx, shot: Name, _: NoQuery) -> Definition {
-  store.load(edit tx, shot).definition
+data ShownShot is Json { version: Version, definition: Flat<Definition> }
+
+fn show_shot(_: SignedIn<Text>, edit tx: Tx, shot: Name, _: NoQuery) -> ShownShot {
+  saved = store.load(edit tx, shot)
+  ShownShot { version: saved.version, definition: Flat(saved.definition) }
 }
 
 fn remove_shot(_: Staff<Text>, shot: Name, _: NoQuery) {
@@ -74,7 +82,7 @@ fn preview_cut(
 }
 
 fn set_cut(_: Staff<Text>, shot: Name, _: NoQuery, cut: Cut) -> Plan {
-  store.in_turn(shot, tx => store.change(edit tx, shot, saved => saved.definition.cut = cut))
+  store.in_turn(shot, tx => store.change(edit tx, shot, saved => saved.set_cut(cut)))
 }
 
 data Revision is Json { output: Name, elements: Elements, correction: Bool = false }
@@ -88,7 +96,7 @@ fn revise_elements(_: Staff<Text>, shot: Name, _: NoQuery, revision: Revision) -
   })
 }
 
-data OwedOnShot is Json { shot: Name, count: Int, missing: Map<Name, Frames> }
+data OwedOnShot is Json { shot: Name, version: Version, count: Int, missing: Map<Name, Frames> }
 
 // Each shot is traced afresh, so there's no saved total that could go stale.
 fn list_owed(
@@ -104,7 +112,12 @@ fn list_owed(
   for listed in page.items {
     saved = store.load(edit tx, listed.name)
     owed = refusals.or_refuse(() => saved.owed_by(department))
-    items.push(OwedOnShot { shot: listed.name, count: owed.count, missing: owed.missing })
+    items.push(OwedOnShot {
+      shot: listed.name,
+      version: saved.version,
+      count: owed.count,
+      missing: owed.missing,
+    })
   }
 
   Page { items, next: page.next }

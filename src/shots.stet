@@ -9,6 +9,7 @@ import ./revisions
 import ./rules
 import ./spoiling { ByElement, Cause }
 import ./tracing { Cut }
+import ./versions { Version }
 
 pub type Elements = List<Element> where it.size <= 1000
 
@@ -18,7 +19,11 @@ pub const max_spans = 200_000
 // What a coordinator records. The cut is of the element that's named as the `output`.
 pub data Definition is Json { name: Name, cut: Cut, output: Name, elements: Elements }
 
-pub data Shot { definition: Definition, progress: Map<Name, Progress> = Map() }
+pub data Shot {
+  definition: Definition,
+  progress: Map<Name, Progress> = Map(),
+  version: Version = 1,
+}
 
 // What one request delivers, by the name of the element that it's for.
 pub type Batch = Map<Name, Work>
@@ -190,6 +195,7 @@ pub fn Shot.deliver(edit self, batch: Batch, is_redo: Bool = false) {
   var after = copy self
   after.spoil(@cause_of(batch, is_redo))
   after.add(batch)
+  if is_redo or after.has_lost_good_work(self) { after.version += 1 }
   prove after.is_after_delivery(self, batch, is_redo)
   after.check_quota()
   self = after
@@ -214,6 +220,17 @@ fn Shot.add(edit self, batch: Batch) {
 
     @progress[name] = @progress_of(name).plus(work)
   }
+}
+
+// Whether any work that was good `before` no longer is.
+fn Shot.has_lost_good_work(self, before: Shot) -> Bool {
+  for name, earlier in before.progress {
+    now = @progress_of(name)
+    if not earlier.delivered.minus(now.delivered).is_empty() { return true }
+    if not earlier.saved_states.minus(now.saved_states).is_empty() { return true }
+  }
+
+  false
 }
 
 fn check_possible(element: Element, work: Work) {
@@ -367,8 +384,14 @@ pub fn Shot.withdraw(edit self, element: Element, work: Work) {
 
   var after = copy self
   after.progress[element.name()] = @progress_of(element.name()).minus(work)
+  after.version += 1
   after.check_quota()
   self = after
+}
+
+pub fn Shot.set_cut(edit self, cut: Cut) {
+  @definition.cut = cut
+  @version += 1
 }
 
 // Whether the work is as it was `before`, except that what the revision spoils is stale.
@@ -433,6 +456,7 @@ pub fn Shot.revise(edit self, output: Name, take elements: Elements, is_correcti
   var after = Shot {
     definition: Definition { ..@definition, output, elements },
     progress: @progress,
+    version: @version + 1,
   }
 
   if not is_correction {
@@ -490,7 +514,7 @@ pub fn Shot.plan(self) -> Plan {
   claim if fails Flaw(flaw) { flaw.is_in(@definition.output, @definition.elements) }
 
   linked = @as_flow()
-  plan = Plan.of(linked, @definition.cut)
+  plan = Plan.of(linked, @definition.cut, @version)
   proof rules.hold_by_name(self, linked, @definition.cut, plan.elements, plan.departments)
   plan
 }
@@ -514,7 +538,7 @@ pub fn Shot.preview(self, proposed: Cut) -> Preview {
   claim if fails Flaw(flaw) { flaw.is_in(@definition.output, @definition.elements) }
 
   linked = @as_flow()
-  preview = Preview.of(linked, @definition.cut, proposed)
+  preview = Preview.of(linked, @definition.cut, proposed, @version)
   proof rules.hold_by_name(self, linked, proposed, preview.elements, preview.departments)
   preview
 }

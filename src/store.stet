@@ -16,8 +16,16 @@ import ./refusals
 import ./rules
 import ./shots { Definition, Piece, Shot }
 import ./tracing { Cut }
+import ./versions { Version }
 
-data ShotRow is Row { id: Int, name: Name, output: Name, cut_first: Frame, cut_last: Frame }
+data ShotRow is Row {
+  id: Int,
+  name: Name,
+  output: Name,
+  cut_first: Frame,
+  cut_last: Frame,
+  version: Version,
+}
 
 // `name` and `department` repeat the definition's, so that they can be indexed.
 data ElementRow is Row {
@@ -145,8 +153,8 @@ fn insert(edit tx: Tx, shot: Shot) {
 
   Definition { name, cut, output, elements: _ } = shot.definition
   id = tx.execute_one<Int>("""
-    insert into {access.shots()} (name, output, cut_first, cut_last)
-    values ({name}, {output}, {cut.first}, {cut.last})
+    insert into {access.shots()} (name, output, cut_first, cut_last, version)
+    values ({name}, {output}, {cut.first}, {cut.last}, {shot.version})
     on conflict (name) do nothing returning id
     """)
     else fail error.conflict("a shot already has that name", code: "name_taken")
@@ -170,6 +178,7 @@ fn update(edit tx: Tx, locked: Locked, shot: Shot) {
     output: shot.definition.output,
     cut_first: shot.definition.cut.first,
     cut_last: shot.definition.cut.last,
+    version: shot.version,
   })
 
   save_elements(edit tx, locked.row.id, locked.elements, rows_of(locked.row.id, shot))
@@ -236,7 +245,7 @@ fn shot_from(row: ShotRow, rows: [ElementRow]) -> Shot {
     elements: rows.map(element => element.definition.value),
   }
 
-  Shot { definition, progress }
+  Shot { definition, progress, version: row.version }
 }
 
 // Whether the rows have exactly the good and the stale work of the shot's elements.
