@@ -1365,3 +1365,98 @@ test "an existing database opens with each shot at version 1" {
       == `{"required":"4-8","delivered":"1-6","saved_states":"4","stale":"7-8","stale_states":""}`
   })
 }
+
+// Sends a change to a path under `boom`, with the version that its sender saw.
+fn send_at(version: Int, path: Str, body: Str, client: TestClient = admin()) -> Reply {
+  method = if path is "cut" | "elements" { "PUT" } else { "POST" }
+  client.call(method, "/shots/boom/{path}", "\{\"version\":{version},{body[1..]}")
+}
+
+fn is_out_of_date(reply: Reply) -> Bool {
+  reply.status() == 409 and reply.text_at("code") == "version_differs"
+}
+
+test "an old delivery that's sent again doesn't clear stale work" {
+  with_server(() => {
+    add_shot("boom")
+    smoke = `{"frames":"921-1020","saved_states":"990"}`
+    for reply in [
+      send_at(1, "elements/track/deliveries", `{"frames":"921-1006"}`),
+      send_at(1, "elements/smoke/deliveries", smoke),
+      send_at(1, "elements/comp/deliveries", `{"frames":"1001-1012"}`),
+    ] {
+      expect reply.status() == 200 and reply.int_at("version") == 1
+    }
+
+    redone = `{"frames":"960","redo":true}`
+    plan = send_at(1, "elements/track/deliveries", redone)
+    expect plan.int_at("version") == 2 and plan.int_at("departments.fx.count") == 46
+    expect is_out_of_date(send_at(1, "elements/smoke/deliveries", smoke))
+    expect is_out_of_date(send_at(1, "elements/smoke/deliveries", `{"saved_states":"990"}`))
+    expect is_out_of_date(send_at(1, "elements/track/deliveries", redone))
+
+    kill()
+    start([])
+    expect admin().get("/shots/boom/plan").body == plan.body
+    again = if each(true, false) {
+      send_at(2, "elements/smoke/deliveries", smoke)
+    } else {
+      deliver(admin(), "smoke", "921-1020", "990")
+    }
+
+    expect again.int_at("version") == 2 and not again.json_at("departments").contains("fx")
+  })
+}
+
+test "finishing doesn't sign off a cut that has slipped unseen" {
+  with_server(() => {
+    add_shot("boom")
+    _ = admin().put("/shots/boom/cut", `{"first":1011,"last":1018}`)
+    expect version_shown() == 2
+
+    path = "departments/comp/deliveries"
+    expect is_out_of_date(send_at(1, path, `{"count":8}`))
+    expect is_out_of_date(send_at(1, path, `{"count":7}`))
+    expect send_at(1, path, `{"count":8}`, add_artist("ann", "fx")).status() == 403
+    expect is_count_refused(send_at(2, path, `{"count":7}`))
+    plan = send_at(2, path, `{"count":8}`)
+    expect plan.text_at("elements.comp.delivered") == "1011-1018" and plan.int_at("version") == 2
+  })
+}
+
+test "a revision of an older copy doesn't undo another coordinator's" {
+  with_server(() => {
+    add_delivered_shot()
+    slower = explosion.replace("1/2", "1/4")
+    plan =
+      send_at(1, "elements", "\{\"correction\":true,\"output\":\"comp\",\"elements\":{slower}}")
+    expect plan.status() == 200 and plan.int_at("version") == 2
+
+    longer = explosion.replace("900-1100", "900-1200")
+    expect is_out_of_date(send_at(1, "elements", "\{\"output\":\"comp\",\"elements\":{longer}}"))
+    shown = admin().get("/shots/boom")
+    expect shown.text_at("elements.3.inputs.1.retime.speed") == "1/4"
+    expect stale_in(admin().get("/shots/boom/plan")).is_empty()
+
+    expect is_out_of_date(send_at(1, "cut", `{"first":1001,"last":1100}`))
+    refused = send_at(2, "cut", `{"first":1001,"last":1100}`)
+    expect refused.status() == 422 and refused.text_at("code") == "never_filmed"
+    expect version_shown() == 2
+    expect admin().post("/shots", shown.body.replace("boom", "twin")).int_at("version") == 1
+  })
+}
+
+test "a finish that's sent twice doesn't sign off the work that it spoiled" {
+  with_server(() => {
+    add_shot_with_embers()
+    _ = finish(admin(), "fx", 96)
+    _ = redo(admin(), "smoke", "1003")
+    expect deliver(admin(), "embers", "1001-1008").int_at("version") == 2
+
+    plan = send_at(2, "departments/fx/deliveries", `{"count":5}`)
+    expect plan.status() == 200 and plan.int_at("version") == 3
+    expect plan.json_at("departments.fx.missing") == `{"embers":"1004-1008"}`
+    expect is_out_of_date(send_at(2, "departments/fx/deliveries", `{"count":5}`))
+    expect admin().get("/shots/boom/plan").body == plan.body
+  })
+}
