@@ -99,6 +99,20 @@ fn random_frames(edit rng: random.Rng, longest: Int) -> Frames {
   Frames.between(first, first + rng.below(longest))
 }
 
+// The version that a change names, if any. A few are a little behind the shot's, or ahead of it.
+fn random_version(edit rng: random.Rng, saved: Saved) -> Int? {
+  match rng.below(10) {
+    0..=3 => none
+    4..=7 => saved.version
+    else => max(saved.version + between(edit rng, -3, 1), 1)
+  }
+}
+
+fn naming(seen: Int?, body: Str) -> Text {
+  version = seen else return body
+  "\{\"version\":{version},{body[1..]}"
+}
+
 fn random_element(edit rng: random.Rng, number: Int) -> Element {
   model.random_part(edit rng, number).element
 }
@@ -145,6 +159,13 @@ fn check_shortage(saved: Saved, cut: Cut, reply: Reply) {
   expect reply.status() == 422
   Refused { code, element, frames, chain } = json.decode<Refused>(reply.body)
   model.check_shortage(saved.as_model(), cut, Shortage { reason: code, element, frames, chain })
+}
+
+// Whether the change named another version than the shot's. If so, it has to have been refused.
+fn is_out_of_date(seen: Int?, saved: Saved, reply: Reply) -> Bool {
+  if seen is none or seen == saved.version { return false }
+  expect reply.status() == 409 and reply.text_at("code") == "version_differs"
+  true
 }
 
 // `reply` is to a change that would leave the shot as `wanted`. Returns how it ended.
@@ -205,9 +226,10 @@ fn send_work(
   var body = json.object().put("frames", "{frames}").put("saved_states", "{states}")
   if errand is :redo { body = body.put("redo", true) }
   artist = rng.below(10)
+  seen = random_version(edit rng, saved)
   reply = (staff.artists.get(artist) else staff.coordinator).post(
     "/shots/{name}/elements/{element.name()}/{if is_delivery { "deliveries" } else { "withdrawals" }}",
-    body.finish(),
+    naming(seen, body.finish()),
   )
 
   known = saved.as_model()
@@ -216,6 +238,7 @@ fn send_work(
     return "forbidden"
   }
 
+  if is_out_of_date(seen, saved, reply) { return "version_differs" }
   frame_items = Set.of(model.items_of(element.name(), frames))
   state_items = Set.of(model.items_of(element.name(), states))
   if not is_delivery {
@@ -278,9 +301,10 @@ fn send_finish(
   owed = saved.owed_by(department)
   count = if rng.below(5) == 0 { rng.below(owed.size + 3) } else { owed.size }
   artist = rng.below(10)
+  seen = random_version(edit rng, saved)
   reply = (staff.artists.get(artist) else staff.coordinator).post(
     "/shots/{name}/departments/{department}/deliveries",
-    json.object().put("count", count).finish(),
+    naming(seen, json.object().put("count", count).finish()),
   )
 
   known = saved.as_model()
@@ -294,6 +318,7 @@ fn send_finish(
     return "not_found"
   }
 
+  if is_out_of_date(seen, saved, reply) { return "version_differs" }
   if count != owed.size {
     expect reply.status() == 409 and reply.text_at("code") == "count_differs"
     return "count_differs"
@@ -323,12 +348,27 @@ fn send_revision(
     saved.spoil(Damage { earlier: shots[name].definition.elements })
   }
 
-  settle(edit shots, saved, staff.coordinator.put("/shots/{name}/elements", body.finish()))
+  seen = random_version(edit rng, shots[name])
+  reply = staff.coordinator.put("/shots/{name}/elements", naming(seen, body.finish()))
+  if is_out_of_date(seen, shots[name], reply) { return "version_differs" }
+  settle(edit shots, saved, reply)
+}
+
+fn send_cut(edit rng: random.Rng, staff: Staff, edit shots: Map<Name, Saved>, name: Name) -> Text {
+  var saved = copy shots[name]
+  cut = random_cut(edit rng)
+  seen = random_version(edit rng, saved)
+  reply = staff.coordinator.put("/shots/{name}/cut", naming(seen, json.encode(cut)))
+  if is_out_of_date(seen, saved, reply) { return "version_differs" }
+
+  saved.definition.cut = cut
+  saved.version += 1
+  settle(edit shots, saved, reply)
 }
 
 // Does one thing to a shot, on the server and in the model, and says what it was and how it ended.
 fn act(edit rng: random.Rng, staff: Staff, edit shots: Map<Name, Saved>, name: Name) -> Text {
-  var saved = copy shots.get(name) else {
+  saved = copy shots.get(name) else {
     elements = List.filled_by(4, number => random_element(edit rng, number))
     definition = Definition { name, cut: random_cut(edit rng), output: "e3", elements }
     reply = staff.coordinator.post("/shots", json.encode(definition))
@@ -341,12 +381,7 @@ fn act(edit rng: random.Rng, staff: Staff, edit shots: Map<Name, Saved>, name: N
     30..=37 => "withdraw " + send_work(edit rng, staff, edit shots, name, :withdraw)
     38..=50 => "revise " + send_revision(edit rng, staff, edit shots, name, false)
     51..=53 => "correct " + send_revision(edit rng, staff, edit shots, name, true)
-    54..=58 => {
-      saved.definition.cut = random_cut(edit rng)
-      saved.version += 1
-      reply = staff.coordinator.put("/shots/{name}/cut", json.encode(saved.definition.cut))
-      "cut " + settle(edit shots, saved, reply)
-    }
+    54..=58 => "cut " + send_cut(edit rng, staff, edit shots, name)
     59..=62 => preview(staff.artists[0], saved, random_cut(edit rng))
     63..=70 => "finish " + send_finish(edit rng, staff, edit shots, name)
     71 => {

@@ -476,6 +476,10 @@ test "after each of a long run of changes, what's saved agrees with the model" {
     ] {
       expect happened.has(kind)
     }
+
+    for change in ["cut", "revise", "correct", "deliver", "redo", "withdraw", "finish"] {
+      expect happened.has("{change} version_differs")
+    }
   })
 }
 
