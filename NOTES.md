@@ -1,7 +1,8 @@
 # Notes
 
 ## Open questions about the spec
-- **What should happen when a department finishes, and its own new pictures spoil more of its work?** The ticket says that it then owes nothing, but rules 4, 9 and 10 rule that out. Say that fx owes stale frames of `smoke`, and has good `embers` that read them. Finishing delivers the smoke, which makes those embers stale, and they weren't owed when the request took its turn. Taken as a 200 whose plan shows fx owing the embers, which it can finish with another request.
+- **Should a deletion be able to name a version?** The ticket's list of bodies that may have one leaves it out. So `DELETE /shots/:shot` reads no body, and one that says `{"version": 1}` deletes the shot at any version. `?version=1` gets a 400.
+- **Should `POST /shots` refuse a `version` of 0 or `null`?** The ticket says that it ignores the field, and also that such a value gets a 400. Taken as ignoring it whatever it is.
 
 ## Rules that must always hold
 1. An element's required frames are exactly what the cut and its users need: none is left out, and nobody is asked for a frame that nothing uses.
@@ -17,6 +18,7 @@
 11. A change is saved whole or not at all, and a refused one saves nothing.
 12. No request succeeds with a query parameter ignored, except at `/healthz`.
 13. While a shot's version stays the same, nobody comes to owe a frame that they didn't owe before.
+14. A change that names a version is saved only if the shot is at that version.
 
 ## Other rules
 - A server is for one studio. There are no separate productions, and no shot is hidden from anyone who's signed in.
@@ -41,12 +43,12 @@
 - A withdrawal that would leave the cut impossible is refused. A coordinator has to change the cut or the elements first.
 - The quota on delivered runs is for the whole shot, so one department can fill it for the others.
 - A query parameter that a route doesn't take is refused as a bad body is: after a 401 or a role's 403, and before the shot is looked up. A `?` with nothing after it has no parameters, and an empty `after` asks for the first page.
-- Finishing is refused first for another department's artist (403), then for its query or its body (400), then for an unknown shot or department (404), then for its `count` (409), and last as any delivery is (422).
-- Only the total is compared with `count`. So if a change leaves a department owing other frames, but just as many, finishing delivers those. That includes a request that's sent again after it spoiled the department's own work.
-- A `count` may be written as `85.0`. One with an exponent, or too large for 64 bits, gets a 400.
+- Finishing is refused first for another department's artist (403), then for its query or its body (400), then for an unknown shot or department (404), then for its `version` (409), then for its `count` (409), and last as any delivery is (422).
+- Only the total is compared with `count`. So without a `version`, if a change leaves a department owing other frames, but just as many, finishing delivers those. That includes a request that's sent again after it spoiled the department's own work.
+- A `count` or a `version` may be written as `85.0`. One with an exponent, or too large for 64 bits, gets a 400.
 - The cut and the elements change in separate requests. To renumber a shot, save elements that suit both cuts in between.
-- Withdrawing what was never delivered does nothing, and isn't an error.
+- Withdrawing what was never delivered only raises the version, and isn't an error.
 - Changes to one shot take turns, and wait without holding up other shots. One that has waited 25 seconds gets a 503, saves nothing, and may be sent again.
-- Of two cuts, or two revisions, the later one wins. An `idempotency-key` header is ignored, so a redo that's sent again spoils whatever was delivered from its frames in between.
+- Of two cuts or two revisions with no `version`, the later to take its turn wins, which may not be the later sent. An `idempotency-key` header is ignored, so a redo that's sent again with no `version` spoils whatever was delivered from its frames in between.
 - A department's list includes its shots on which it owes nothing, with a count of 0. A page of shots that each owe hundreds of thousands of separate runs can get a 507, and needs a smaller `?limit=`.
 - `/healthz` says that the server is up, even while the database is down and other routes answer 503.

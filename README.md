@@ -94,9 +94,25 @@ One request delivers every frame that a department owes for the saved cut, on al
     api /shots/boom/departments/fx/deliveries --json '{"count": 85}'
 
 - `count` is how many frames the sender believes that the department owes. If it owes another number when the change takes its turn, the reply is a 409 with the code `count_differs`. A department that owes nothing may send 0, which changes nothing.
-- A `count` that's absent, negative or not a whole number gets a 400, and so does any other field, or any query parameter. A department that has no element in the shot gets a 404.
+- A `count` that's absent, negative or not a whole number gets a 400, and so does any other field but `version`. A department that has no element in the shot gets a 404.
 - It's one plain delivery, with no saved states. A delivery's quotas and refusals apply to all of it together.
 - The department then owes nothing, unless it owed stale frames and their new pictures spoil other work of its own. The plan in the reply shows that work as owed.
+
+## Versions
+
+Each shot has a `version`, which is 1 when it's added. It's in every plan, preview and entry of a department's list, and in `GET /shots/:shot`. While it stays the same, nobody comes to owe a frame that they didn't owe before.
+
+- It rises by one with each accepted cut, revision, correction, redo or withdrawal, even one that alters nothing. Any other delivery, or a finish, raises it only if it makes work stale. So a farm can deliver frame by frame under one version.
+- The body of any of those may have the `version` that its sender saw. If the shot is at another when the change takes its turn, the reply is a 409 with the code `version_differs`, and nothing is saved. That comes after any 400, 403 or 404, and before `count_differs` and any 422.
+- A `version` that isn't a whole number from 1 up, including `null`, gets a 400. `POST /shots` ignores the field, so a shot can be copied as it's shown. A deletion can't name a version.
+
+After the redo above, the shot is at version 2, so a farm's retry of this gets a 409, and fx still owes its stale frames:
+
+    api /shots/boom/elements/smoke/deliveries --json '{"frames": "921-1020", "version": 1}'
+
+**A request with no `version` is applied to the shot as it then is,** whatever its sender saw. So an old delivery that's sent again can clear stale work with nothing redone, a finish can sign off frames that nobody saw, and one coordinator's revision can undo another's and make work stale.
+
+A shot that's deleted and added again starts at 1, so a request that was meant for the old shot can match the new one's version.
 
 ## Routes
 

@@ -11,6 +11,7 @@ import ./plans { Plan }
 import ./queries { NoQuery }
 import ./shots { CountDiffers, Shot }
 import ./store
+import ./versions { Versioned }
 
 pub fn add_routes(edit router: http.Router<Text>) {
   router.write("POST /shots/:shot/elements/:element/deliveries", deliver)
@@ -29,23 +30,31 @@ fn deliver(
   shot: Name,
   element: Name,
   _: NoQuery,
-  delivery: Delivery,
+  sent: Versioned<Delivery>,
 ) -> Plan {
-  work = Work { frames: delivery.frames, saved_states: delivery.saved_states }
   store.in_turn(shot, tx => {
     remit = access.remit(user, edit tx)
     store.change(edit tx, shot, saved => {
       own = own_element(remit, saved, element)
+      delivery = sent.if_at(saved.version)
+      work = Work { frames: delivery.frames, saved_states: delivery.saved_states }
       saved.deliver(Map.of_pairs([(own.name(), work)]), delivery.redo)
     })
   })
 }
 
-fn withdraw(user: MaybeStaff<Text>, shot: Name, element: Name, _: NoQuery, work: Work) -> Plan {
+fn withdraw(
+  user: MaybeStaff<Text>,
+  shot: Name,
+  element: Name,
+  _: NoQuery,
+  sent: Versioned<Work>,
+) -> Plan {
   store.in_turn(shot, tx => {
     remit = access.remit(user, edit tx)
     store.change(edit tx, shot, saved => {
-      saved.withdraw(own_element(remit, saved, element), work)
+      own = own_element(remit, saved, element)
+      saved.withdraw(own, sent.if_at(saved.version))
     })
   })
 }
@@ -61,18 +70,19 @@ fn finish(
   request: http.Request,
   shot: Name,
   department: Name,
-  sign_off: http.Later<SignOff>,
+  sign_off: http.Later<Versioned<SignOff>>,
 ) -> Plan {
   store.in_turn(shot, tx => {
     remit = access.remit(user, edit tx)
     if not remit.covers(department) { fail error.forbidden("that department isn't yours") }
     queries.refuse_others(request, [])
-    count = sign_off.read().count
+    sent = sign_off.read()
     store.change(edit tx, shot, saved => {
       if not saved.definition.elements.any(element => element.department() == department) {
         fail error.not_found("the department has no element in the shot")
       }
 
+      count = sent.if_at(saved.version).count
       saved.finish(department, count) catch CountDiffers(_) {
         fail error.conflict("that isn't how many frames the department owes", code: "count_differs")
       }

@@ -494,8 +494,9 @@ fn set_up_artist(name: Str) -> Customer {
   scanned = explosion.replace(`"900-1100"`, `"900-1100","department":"scan"`)
   add_shot(name, scanned)
   add_shot("{name}.2")
+  _ = admin().post("/shots", admin().get("/shots/{name}").body.replace(name, "{name}.3"))
   _ = admin().put("/shots/{name}/cut", `{"first":1001,"last":1016}`)
-  for flag in ["", `"correction":true,`] {
+  for flag in [`"version":2,`, `"correction":true,`] {
     _ = admin().put("/shots/{name}/elements", "\{{flag}\"output\":\"comp\",\"elements\":{scanned}}")
   }
 
@@ -1462,5 +1463,49 @@ test "a finish that's sent twice doesn't sign off the work that it spoiled" {
     expect plan.json_at("departments.fx.missing") == `{"embers":"1004-1008"}`
     expect is_out_of_date(send_at(2, "departments/fx/deliveries", `{"count":5}`))
     expect admin().get("/shots/boom/plan").body == plan.body
+  })
+}
+
+test "a version that isn't a whole number from 1 up gets a 400, whatever the change" {
+  with_server(() => {
+    add_shot("boom")
+    before = all_rows()
+    for sample in sample_requests().filter(one => one.path.contains("boom") and one.body != "") {
+      for version in ["0", "-1", "1.5", "null", `"1"`, "true", "[1]"] {
+        body = "\{\"version\":{version},{sample.body[1..]}"
+        refused = admin().call(sample.method, sample.path, body)
+        expect refused.status() == 400 and refused.text_at("field") == "version"
+      }
+
+      // A misspelled one would leave the change unchecked.
+      refused = admin().call(sample.method, sample.path, "\{\"verison\":1,{sample.body[1..]}")
+      expect refused.status() == 400 and refused.text_at("field") == "verison"
+    }
+
+    expect all_rows() == before
+  })
+}
+
+test "a version is compared after any 400, 403 or 404, and before any 422" {
+  with_server(() => {
+    add_shot("boom")
+    ann = add_artist("ann", "fx")
+    before = all_rows()
+    for errand in ["deliveries", "withdrawals"] {
+      expect is_out_of_date(send_at(2, "elements/track/{errand}", `{"frames":"921"}`))
+      expect send_at(2, "elements/nope/{errand}", `{"frames":"921"}`).status() == 404
+      expect send_at(2, "elements/track/{errand}", `{"frames":"921"}`, ann).status() == 403
+      expect send_at(2, "elements/track/{errand}", `{"frames":"x"}`).status() == 400
+      expect send_at(2, "elements/track/{errand}?x=1", `{"frames":"921"}`).status() == 400
+    }
+
+    expect is_out_of_date(send_at(2, "elements/smoke/deliveries", `{"frames":"920"}`))
+    expect is_out_of_date(send_at(2, "elements", `{"output":"comp","elements":[]}`))
+    expect send_at(2, "cut", `{"first":5,"last":1}`).status() == 400
+    expect send_at(2, "cut", `{"first":1001,"last":1008}`, ann).status() == 403
+    expect send_at(2, "departments/roto/deliveries", `{"count":0}`).status() == 404
+    expect send_at(0, "departments/comp/deliveries?x=1", `{"count":8}`, ann).status() == 403
+    expect send_at(0, "departments/roto/deliveries", `{"count":0}`).status() == 400
+    expect all_rows() == before
   })
 }

@@ -14,7 +14,7 @@ import ./refusals
 import ./shots { Definition, Elements }
 import ./store
 import ./tracing { Cut }
-import ./versions { Version }
+import ./versions { Version, Versioned }
 
 pub fn add_routes(edit router: http.Router<Text>) {
   router.read("GET /shots", list_shots)
@@ -81,16 +81,19 @@ fn preview_cut(
   refusals.or_refuse(() => saved.preview(Cut { first, last }))
 }
 
-fn set_cut(_: Staff<Text>, shot: Name, _: NoQuery, cut: Cut) -> Plan {
-  store.in_turn(shot, tx => store.change(edit tx, shot, saved => saved.set_cut(cut)))
+fn set_cut(_: Staff<Text>, shot: Name, _: NoQuery, sent: Versioned<Cut>) -> Plan {
+  store.in_turn(shot, tx => {
+    store.change(edit tx, shot, saved => saved.set_cut(sent.if_at(saved.version)))
+  })
 }
 
 data Revision is Json { output: Name, elements: Elements, correction: Bool = false }
 
 // They're replaced all at once, since the steps between two valid shots needn't be valid.
-fn revise_elements(_: Staff<Text>, shot: Name, _: NoQuery, revision: Revision) -> Plan {
+fn revise_elements(_: Staff<Text>, shot: Name, _: NoQuery, sent: Versioned<Revision>) -> Plan {
   store.in_turn(shot, tx => {
     store.change(edit tx, shot, saved => {
+      revision = sent.if_at(saved.version)
       saved.revise(revision.output, revision.elements, revision.correction)
     })
   })
