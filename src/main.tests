@@ -1509,3 +1509,32 @@ test "a version is compared after any 400, 403 or 404, and before any 422" {
     expect all_rows() == before
   })
 }
+
+// ## Going back to an earlier build
+
+// The migrations of a build that had only the first few.
+type Earlier<count> {}
+Earlier<count> is Schema { steps = database.Migrations.steps[..count] }
+
+fn opens<S: Schema>() -> Bool {
+  with db.Pool = db.new_pool() {
+    var opened = test_db.of_scene()
+    opened.migrate<S>() catch _ { return false }
+  }
+
+  true
+}
+
+test "no build from before versions starts on a database that this one has opened" {
+  // It was made by the build before stale work, by the one before versions, or by this one.
+  test_db.run(main, database.Migrations.steps[..each(6, 7, 0)], () => {
+    add_delivered_shot()
+    _ = redo(admin(), "track", "1003")
+    before = all_rows()
+    expect not opens<Earlier<7>>()
+    expect not opens<Earlier<6>>()
+    expect not opens<Earlier<5>>()
+    expect all_rows() == before
+    expect opens<database.Migrations>()
+  })
+}
