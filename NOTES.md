@@ -19,6 +19,7 @@
 12. No request succeeds with a query parameter ignored, except at `/healthz`.
 13. While a shot's version stays the same, nobody comes to owe a frame that they didn't owe before.
 14. A change that names a version is saved only if the shot is at that version.
+15. Once this build has opened a database, no earlier build starts on it.
 
 ## Other rules
 - A server is for one studio. There are no separate productions, and no shot is hidden from anyone who's signed in.
@@ -51,4 +52,5 @@
 - Changes to one shot take turns, and wait without holding up other shots. One that has waited 25 seconds gets a 503, saves nothing, and may be sent again.
 - Of two cuts or two revisions with no `version`, the later to take its turn wins, which may not be the later sent. An `idempotency-key` header is ignored, so a redo that's sent again with no `version` spoils whatever was delivered from its frames in between.
 - A department's list includes its shots on which it owes nothing, with a count of 0. A page of shots that each owe hundreds of thousands of separate runs can get a 507, and needs a smaller `?limit=`.
+- Upgrading doesn't mend work that an earlier build left both good and stale. It counts as good, and shows as both until it's spoiled, delivered or withdrawn.
 - `/healthz` says that the server is up, even while the database is down and other routes answer 503.

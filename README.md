@@ -8,7 +8,9 @@ An HTTP service that carries a shot's cut back through speed changes, holds, dis
     export ADMIN_TOKEN=$(openssl rand -hex 16)
     DATABASE_URL=postgres://user:password@localhost/frames tmp/main
 
-It makes its own tables, and listens on `HOST` and `PORT` (127.0.0.1:8080). `ADMIN_TOKEN` signs in the first coordinator, whose account is 1. To replace that token, change the setting and restart. Stop any copies that are from before stale work when you upgrade, since their changes spoil nothing.
+It makes its own tables, and listens on `HOST` and `PORT` (127.0.0.1:8080). `ADMIN_TOKEN` signs in the first coordinator, whose account is 1. To replace that token, change the setting and restart.
+
+Once this build has opened a database, no earlier build starts on it. Stop any earlier copies that are already running when you upgrade. They'd go on serving, and their changes don't raise a shot's version. Those from before stale work also spoil nothing, and can leave frames both good and stale.
 
 ## An example
 

@@ -67,6 +67,8 @@ pub Migrations is db.Schema {
           add column stale_states text not null default ''
         """,
     ),
-    db.step("add_versions", "alter table shot add column version bigint not null default 1"),
+    // An earlier build would change shots without raising their versions, so it mustn't start.
+    db.step("add_versions", "alter table shot add column version bigint not null default 1")
+      .block_rollback(),
   ]
 }
