@@ -1510,6 +1510,57 @@ test "a version is compared after any 400, 403 or 404, and before any 422" {
   })
 }
 
+test "a farm delivers at once under one version, but just one of two cuts that name it is saved" {
+  with_server(() => {
+    add_shot("boom")
+    frames = tasks.map_index(20, i => {
+      send_at(1, "elements/track/deliveries", json.object().put("frames", "{921 + i}").finish())
+    })
+
+    expect frames.all(reply => reply.status() == 200)
+    cuts = tasks.map_index(2, i => {
+      send_at(1, "cut", json.object().put("first", 1001).put("last", 1010 + 2 * i).finish())
+    })
+
+    plan = admin().get("/shots/boom/plan")
+    expect cuts.count(is_out_of_date) == 1 and cuts.any(reply => reply.body == plan.body)
+    expect plan.text_at("elements.track.delivered") == "921-940"
+    expect send_at(2, "elements/comp/withdrawals", `{"frames":"1001"}`).int_at("version") == 3
+  })
+}
+
+test "a delivery that races with a redo is spoiled by it, or is refused" {
+  set_time_limit(5m)
+  with_server(() => {
+    add_delivered_shot()
+    replies = simulate(only: [], () => tasks.map_index(3, i => match i {
+      1 => send_at(1, "elements/smoke/deliveries", `{"frames":"921-1030","saved_states":"990"}`)
+      else => send_at(1, "elements/track/deliveries", `{"frames":"960","redo":true}`)
+    }))
+
+    expect [replies[0].status(), replies[2].status()].sorted() == [200, 409]
+    last = if is_out_of_date(replies[1]) { 1020 } else { 1030 }
+    plan = admin().get("/shots/boom/plan")
+    expect stale_in(plan) == ["comp 1001-1012", "smoke 960-{last}", "smoke states 990"]
+    expect plan.int_at("version") == 2
+  })
+}
+
+test "whatever fails, a redo that names a version can be sent again, and is applied once" {
+  set_time_limit(5m)
+  with_server(() => {
+    add_delivered_shot()
+    body = `{"frames":"960","redo":true}`
+    first = simulate(() => send_at(1, "elements/track/deliveries", body))
+    kill()
+    start([])
+    second = send_at(1, "elements/track/deliveries", body)
+    expect is_out_of_date(second) or (second.status() == 200 and first.end is not :status(200))
+    plan = admin().get("/shots/boom/plan")
+    expect plan.int_at("version") == 2 and plan.int_at("departments.fx.count") == 46
+  })
+}
+
 // ## Going back to an earlier build
 
 // The migrations of a build that had only the first few.

@@ -86,7 +86,12 @@ def widest():
     plan = call("PUT", "/shots/wide/cut", {"first": -10_000_000, "last": 10_000_000})
     assert plan["departments"]["fx"]["count"] == 2 * 20_000
     assert finish("wide", "fx", 2 * 20_000)["departments"] == {}
-    assert len(call("GET", "/shots/wide")["elements"][0]["inputs"]) == 80_000
+    shown = call("GET", "/shots/wide")
+    assert len(shown["elements"][0]["inputs"]) == 80_000
+
+    revision = {"output": "out", "elements": elements, "version": shown["version"]}
+    assert call("PUT", "/shots/wide/elements", revision)["version"] == 3
+    assert call("PUT", "/shots/wide/elements", revision, 409)["code"] == "version_differs"
 
 
 def longest_overshoot():

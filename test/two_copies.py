@@ -75,6 +75,29 @@ def no_cut_is_signed_off_unseen():
         assert outcome in [([200, 200, 409, 409], "1-8"), ([200, 409, 409, 409], "")], outcome
 
 
+def one_cut_of_a_version_is_saved():
+    for i in range(50):
+        add(f"seen{i}")
+        path = f"/shots/seen{i}"
+        frames = [{"frames": str(frame), "version": 1} for frame in range(1, 21)]
+        statuses = at_once([("POST", f"{path}/elements/plate/deliveries", one) for one in frames])
+        assert statuses == [200] * 20, statuses
+
+        cuts = [{"first": 1, "last": last} for last in (10, 12)]
+        statuses = at_once([("PUT", f"{path}/cut", {**cut, "version": 1}) for cut in cuts])
+        assert sorted(statuses) == [200, 409], statuses
+        plan = json.loads(call(PORTS[1], "GET", f"{path}/plan")[1])
+        assert (plan["version"], plan["cut"]) == (2, cuts[statuses.index(200)]), plan
+        assert plan["elements"]["plate"]["delivered"] == "1-20", plan
+
+
+def every_change_is_counted():
+    add("busy")
+    withdrawal = ("POST", "/shots/busy/elements/plate/withdrawals", {"frames": "1"})
+    assert at_once([withdrawal] * 100) == [200] * 100
+    assert json.loads(call(PORTS[0], "GET", "/shots/busy")[1])["version"] == 101
+
+
 def wait_until_ready(port):
     for _ in range(600):
         try:
@@ -96,6 +119,8 @@ try:
     no_delivery_is_lost()
     no_cut_outruns_its_plate()
     no_cut_is_signed_off_unseen()
+    one_cut_of_a_version_is_saved()
+    every_change_is_counted()
 finally:
     for server in servers:
         server.terminate()
