@@ -163,7 +163,7 @@ Proved of planning, from a shot as it's recorded to the plan, the preview or the
 - A cut gets a plan only if every frame that it needs can exist. It's refused only if it needs one that can't, or is over the quota, with reads counted as above.
 - A refusal for such frames names an element and exactly the frames that it lacks. Its chain is always found, with no panic and no endless loop. The chain starts in the cut, ends at the first of those frames, and has only true steps.
 
-Proved of changes:
+Proved of changes that name the shot's version, or none:
 - A delivery's frames and saved states become good. A withdrawal takes away exactly the work that it names, good or stale. A revision keeps all work, and gets `has_work` just if some would be left with no element.
 - A delivery or a revision makes exactly the work that it spoils stale, by the rules above, and leaves the rest as it was. A correction, a cut and a withdrawal make nothing stale.
 - A frame that a revision leaves unchanged reads the same frames of the same elements as before. Reordering or repeating inputs changes no frame.
@@ -176,6 +176,11 @@ Proved of saving, up to the point where a shot's rows are handed over to be writ
 - A change that's refused while it's being applied or planned hands over nothing. An accepted one's plan has the required and missing frames of the shot that was handed over.
 - The rows have exactly the work that was loaded, plus what the change delivers, less what it withdraws. Stale work is only good again once it's delivered, and no change makes work both good and stale.
 
+Proved of versions, up to the same point:
+- A cut, revision, delivery, withdrawal or finish that names a version is saved only if the locked row is at that version. The comparison refuses no other. A route that's added later has to make it too.
+- A cut, revision, correction, redo or withdrawal raises the version by one. Any other delivery, or a finish, raises it just if some good work goes stale. A plan or a preview shows the version of the shot that it's for.
+- A change that leaves the version as it is, by any route, keeps the shot's description and all of its good work. After such a change, nobody owes a frame that they didn't owe before.
+
 The proofs about revisions and rows assume that each of a shot's elements has a name of its own, and is stored under that name. A shot that repeats a name is refused.
 
 Proved of queries: no route, even one that's added later, writes to the database until its query has been checked against a list of parameters, and that check refuses just the names that aren't listed. None succeeds without the check, though for the three routes that add shots, accounts and tokens, only their writes are covered.
@@ -183,8 +188,8 @@ Proved of queries: no route, even one that's added later, writes to the database
 Checked on every call: that the elements' order puts users first, and that spoiling and the rest of planning don't overflow or index out of range. A failure there is a 500, and saves nothing.
 
 The proofs stop at SQL, at text and JSON, and at how a handler turns its request into a call and the answer into a reply. So these are only tested:
-- That a shot's cut and elements go into its rows and come back, that the right rows are locked and loaded, and that every row that has changed is written.
-- That a change is saved whole or not at all through crashes and races, even between two servers. A 503 that says "it may have been done" isn't a refusal, so read the plan before you send that change again.
+- That a shot's cut, elements and version go into its rows and come back, that the right rows are locked and loaded, and that every row that has changed is written.
+- That a change is saved whole or not at all through crashes and races, even between two servers. A 503 that says "it may have been done" isn't a refusal, so read the plan before you send that change again, unless it names a version.
 - That each shot has a queue of its own, so that a busy one doesn't hold up the others.
 - That each route makes the change that was asked for, and that a department's list has the right shots. After each step of random runs of deliveries, redos, finishes, withdrawals, cuts, revisions, corrections, deletions and restarts, the server's shots, plans and lists are compared with a frame-by-frame model.
 - Reading and writing frames, speeds and JSON, and reading an element's name, department and inputs, which the claims do as the code does. Plans, previews and refusals of 1,500 random shots are compared with the model.
@@ -192,7 +197,9 @@ The proofs stop at SQL, at text and JSON, and at how a handler turns its request
 - That a free extension is itself within the quota, and how long planning and spoiling take.
 - That spoiling counts its reads and comparisons as above, and so that no redo, revision or delivery of stale frames is refused short of the quotas.
 - That a department owes nothing after finishing unless it delivered a stale frame, that a right `count` is refused only as a delivery would be, and finishing's 400s and 404s. Finishing is also compared with the model on random shots that are partly stale.
-- That an existing database opens with nothing stale.
+- That `version_differs` comes in its place among the refusals, that a new shot is at version 1, and that a shot's description and a department's list show its version.
+- That an existing database opens with its shots at version 1, and one from before stale work with nothing stale.
+- That an earlier build's migrations fail on a database that this one has opened. The earlier builds themselves aren't run.
 - That only a real loop is refused as a `cycle`, and whether a refusal says `before_simulation_start` or `frame_out_of_range`.
 - Signing in, and that only a coordinator adds, revises or deletes a shot, or changes its cut.
 - The largest shots that the quotas allow.

@@ -32,6 +32,8 @@ fn deliver(
   _: NoQuery,
   sent: Versioned<Delivery>,
 ) -> Plan {
+  claim before store.update(_, locked, _) { sent.allows(locked.row.version) }
+
   store.in_turn(shot, tx => {
     remit = access.remit(user, edit tx)
     store.change(edit tx, shot, saved => {
@@ -50,6 +52,8 @@ fn withdraw(
   _: NoQuery,
   sent: Versioned<Work>,
 ) -> Plan {
+  claim before store.update(_, locked, _) { sent.allows(locked.row.version) }
+
   store.in_turn(shot, tx => {
     remit = access.remit(user, edit tx)
     store.change(edit tx, shot, saved => {
@@ -72,6 +76,10 @@ fn finish(
   department: Name,
   sign_off: http.Later<Versioned<SignOff>>,
 ) -> Plan {
+  claim before store.update(_, locked, _) {
+    last http.Later<Versioned<SignOff>>.read(_) returned body and body.allows(locked.row.version)
+  }
+
   store.in_turn(shot, tx => {
     remit = access.remit(user, edit tx)
     if not remit.covers(department) { fail error.forbidden("that department isn't yours") }

@@ -17,8 +17,10 @@ import ./flow
 import ./queries
 import ./refusals
 import ./routes
+import ./rules
 import ./shots { Piece, Shot }
 import ./store
+import ./versions { Versioned }
 
 // These hold for every route, including any that's added later.
 
@@ -138,6 +140,19 @@ claim before store.update(_, _, saved) inside store.change {
     and every Shot.finish(_, department, count) returned _ {
       saved.is_after_finishing(loaded, department, count)
     }
+}
+
+// No change is saved until its body's version has been compared with that of the locked row.
+claim before store.update(_, locked, _) inside store.change {
+  any Versioned.if_at(_, current) returned _ { current == locked.row.version }
+}
+
+// A change raises the version by one, or else keeps it and just adds good work.
+// `rules.owes_no_more` shows that nobody then comes to owe a frame.
+claim before store.update(_, locked, saved) inside store.change {
+  last store.shot_from returned loaded
+    and (saved.version == locked.row.version + 1
+      or (saved.version == locked.row.version and rules.only_adds_work(loaded, saved)))
 }
 
 // Only the route that's for it deletes a shot.

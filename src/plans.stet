@@ -222,7 +222,7 @@ pub spec fn Refusal.is_right(self, shot: Flow, cut: Cut) -> Bool {
 // ## Planning
 
 pub fn Plan.of(shot: Flow, cut: Cut, version: Version = 1) -> Plan {
-  claim if succeeds { result.is_right(shot, cut) }
+  claim if succeeds { result.is_right(shot, cut) and result.version == version }
   claim if fails Refusal(refusal) { refusal.is_right(shot, cut) }
   claim terminates
 
@@ -237,7 +237,10 @@ pub fn Plan.of(shot: Flow, cut: Cut, version: Version = 1) -> Plan {
 }
 
 pub fn Preview.of(shot: Flow, saved: Cut, proposed: Cut, version: Version = 1) -> Preview {
-  claim if succeeds { result.is_right(shot, saved, proposed) }
+  claim if succeeds {
+    result.is_right(shot, saved, proposed) and result.version == version
+  }
+
   claim if fails Refusal(refusal) {
     refusal.is_right(shot, proposed) or refusal.is_right(shot, saved)
   }

@@ -82,6 +82,8 @@ fn preview_cut(
 }
 
 fn set_cut(_: Staff<Text>, shot: Name, _: NoQuery, sent: Versioned<Cut>) -> Plan {
+  claim before store.update(_, locked, _) { sent.allows(locked.row.version) }
+
   store.in_turn(shot, tx => {
     store.change(edit tx, shot, saved => saved.set_cut(sent.if_at(saved.version)))
   })
@@ -91,6 +93,8 @@ data Revision is Json { output: Name, elements: Elements, correction: Bool = fal
 
 // They're replaced all at once, since the steps between two valid shots needn't be valid.
 fn revise_elements(_: Staff<Text>, shot: Name, _: NoQuery, sent: Versioned<Revision>) -> Plan {
+  claim before store.update(_, locked, _) { sent.allows(locked.row.version) }
+
   store.in_turn(shot, tx => {
     store.change(edit tx, shot, saved => {
       revision = sent.if_at(saved.version)

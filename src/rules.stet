@@ -6,7 +6,7 @@ import ./frames { Frames }
 import ./names { Name }
 import ./plans { ElementPlan, Owed, Plan }
 import ./run_up
-import ./shots { Shot }
+import ./shots { Piece, Shot }
 import ./tracing { Cut }
 
 // Whether the cut needs this frame of the named element, or a required frame of any element reads
@@ -81,7 +81,8 @@ pub spec fn are_owed(
 }
 
 pub spec fn is_plan_of(shot: Shot, plan: Plan) -> Bool {
-  plan.cut == shot.definition.cut
+  plan.version == shot.version
+    and plan.cut == shot.definition.cut
     and are_required(shot, plan.cut, plan.elements)
     and are_owed(shot, plan.elements, plan.departments)
 }
@@ -89,6 +90,121 @@ pub spec fn is_plan_of(shot: Shot, plan: Plan) -> Bool {
 // Whether the shot's cut needs no frame that can't exist.
 pub spec fn can_be_made(shot: Shot) -> Bool {
   any shown: Map<Name, ElementPlan> { are_required(shot, shot.definition.cut, shown) }
+}
+
+// Whether the shot is described as it was `before`, and all of its good work is still good.
+pub spec fn only_adds_work(before: Shot, after: Shot) -> Bool {
+  after.definition == before.definition and after.keeps_good_work(before)
+}
+
+// Adding good work never makes anyone owe a frame. `linked` is the order that `after` was planned
+// in.
+pub proof fn owes_no_more(before: Shot, earlier: Plan, after: Shot, later: Plan, linked: Flow) {
+  require only_adds_work(before, after) and after.is_linked_as(linked)
+  require is_plan_of(before, earlier) and is_plan_of(after, later)
+  claim every department: Name {
+    every name: Name {
+      every frame: Int {
+        plans.lists(earlier.departments, department, name, frame)
+          or not plans.lists(later.departments, department, name, frame)
+      }
+    }
+  }
+
+  requires_no_more(before, earlier.elements, after, later.elements, linked, linked.nodes.size)
+  prove every element in after.definition.elements {
+    is_no_more(earlier.elements, later.elements, element.name())
+  }
+
+  prove every name: Name {
+    every frame: Int {
+      if before.progress_of(name).delivered.holds(frame) {
+        before.has_good(Piece { element: name, kind: :delivered, frame })
+          and after.progress_of(name).delivered.holds(frame)
+      }
+    }
+  }
+}
+
+// Whether each frame that's required of the named element `later` was required `earlier`.
+spec fn is_no_more(
+  earlier: Map<Name, ElementPlan>,
+  later: Map<Name, ElementPlan>,
+  name: Name,
+) -> Bool {
+  earlier.get(name) is some(was)
+    and later.get(name) is some(now)
+    and every frame: Int { was.required.holds(frame) or not now.required.holds(frame) }
+}
+
+proof fn requires_no_more(
+  before: Shot,
+  earlier: Map<Name, ElementPlan>,
+  after: Shot,
+  later: Map<Name, ElementPlan>,
+  linked: Flow,
+  count: Size,
+) {
+  require only_adds_work(before, after)
+    and after.is_linked_as(linked)
+    and count <= linked.nodes.size
+  require are_required(before, before.definition.cut, earlier)
+    and are_required(after, after.definition.cut, later)
+  claim every at in 0..count { is_no_more(earlier, later, linked.nodes[at].element.name()) }
+  decreases count
+
+  if count > 0 {
+    requires_no_more(before, earlier, after, later, linked, count - 1)
+    element = linked.nodes[count - 1].element
+
+    // Its users all come before it.
+    prove every user in after.definition.elements {
+      every link in user.inputs() {
+        if link.from == element.name() { is_no_more(earlier, later, user.name()) }
+      }
+    }
+
+    one_requires_no_more(before, earlier, after, later, element)
+  }
+}
+
+proof fn one_requires_no_more(
+  before: Shot,
+  earlier: Map<Name, ElementPlan>,
+  after: Shot,
+  later: Map<Name, ElementPlan>,
+  element: Element,
+) {
+  require only_adds_work(before, after) and after.definition.elements.has(element)
+  require are_required(before, before.definition.cut, earlier)
+    and are_required(after, after.definition.cut, later)
+  require every user in after.definition.elements {
+    every link in user.inputs() {
+      if link.from == element.name() { is_no_more(earlier, later, user.name()) }
+    }
+  }
+
+  claim is_no_more(earlier, later, element.name())
+
+  name = element.name()
+  cut = after.definition.cut
+  prove every frame: Int {
+    if is_needed(after, cut, later, name, frame) { is_needed(before, cut, earlier, name, frame) }
+  }
+
+  // A simulation resumes from the same state as before, or from a later one.
+  prove every frame: Int {
+    if before.progress_of(name).saved_states.holds(frame) {
+      before.has_good(Piece { element: name, kind: :saved_state, frame })
+        and after.progress_of(name).saved_states.holds(frame)
+    }
+  }
+
+  prove every frame: Int {
+    if is_required(after, cut, later, element, frame) {
+      is_required(before, cut, earlier, element, frame)
+    }
+  }
 }
 
 // What's proved of a Flow is true of the shot that it was linked from.

@@ -97,6 +97,15 @@ pub spec fn Shot.keeps(self, before: Shot, piece: Piece) -> Bool {
     or (before.has_good(piece) and @has_stale(piece) and not @has_good(piece))
 }
 
+spec fn Shot.has_lost(self, before: Shot, piece: Piece) -> Bool {
+  before.has_good(piece) and not @has_good(piece)
+}
+
+// Whether all the work that was good `before` still is.
+pub spec fn Shot.keeps_good_work(self, before: Shot) -> Bool {
+  every piece: Piece { not @has_lost(before, piece) }
+}
+
 // Whether the shot has the work that it had `before`, but with that at the `spoiled` frames stale.
 pub spec fn Shot.is_spoiled_at(self, before: Shot, spoiled: ByElement, piece: Piece) -> Bool {
   if before.has_good(piece) and spoiling.lists(spoiled, piece.element, piece.frame) {
@@ -166,6 +175,9 @@ pub fn Shot.deliver(edit self, batch: Batch, is_redo: Bool = false) {
 
   claim identical(@definition, old @definition)
   claim if fails { identical(self, old self) }
+  claim if succeeds {
+    @version == old @version + if is_redo or not @keeps_good_work(old self) { 1 } else { 0 }
+  }
 
   // Work is refused just if it's impossible, or for a quota.
   claim if succeeds { @could_have(batch) }
@@ -202,7 +214,7 @@ pub fn Shot.deliver(edit self, batch: Batch, is_redo: Bool = false) {
 }
 
 fn Shot.add(edit self, batch: Batch) {
-  claim identical(@definition, old @definition)
+  claim identical(@definition, old @definition) and @version == old @version
   claim every piece: Piece {
     @has_good(piece) == ((old self).has_good(piece) or piece.is_among(batch))
       and @has_stale(piece) == ((old self).has_stale(piece) and not piece.is_among(batch))
@@ -222,12 +234,25 @@ fn Shot.add(edit self, batch: Batch) {
   }
 }
 
-// Whether any work that was good `before` no longer is.
 fn Shot.has_lost_good_work(self, before: Shot) -> Bool {
+  claim result == not @keeps_good_work(before)
+
   for name, earlier in before.progress {
     now = @progress_of(name)
-    if not earlier.delivered.minus(now.delivered).is_empty() { return true }
-    if not earlier.saved_states.minus(now.saved_states).is_empty() { return true }
+    lost = Work {
+      frames: earlier.delivered.minus(now.delivered),
+      saved_states: earlier.saved_states.minus(now.saved_states),
+    }
+
+    prove if lost.frames.spans.first() is some(span) {
+      @has_lost(before, Piece { element: name, kind: :delivered, frame: span.first })
+    }
+
+    prove if lost.saved_states.spans.first() is some(span) {
+      @has_lost(before, Piece { element: name, kind: :saved_state, frame: span.first })
+    }
+
+    if not lost.frames.is_empty() or not lost.saved_states.is_empty() { return true }
   }
 
   false
@@ -277,7 +302,7 @@ fn Shot.cause_of(self, batch: Batch, is_redo: Bool) -> Cause {
 
 // Makes the work that the cause spoils stale.
 fn Shot.spoil(edit self, cause: Cause) {
-  claim identical(@definition, old @definition)
+  claim identical(@definition, old @definition) and @version == old @version
   claim if succeeds { @is_spoiled_by(old self, cause) }
   claim every piece: Piece { @keeps(old self, piece) }
 
@@ -329,6 +354,10 @@ pub spec fn Shot.is_after_finishing(self, before: Shot, department: Name, count:
 pub fn Shot.finish(edit self, department: Name, count: Int) {
   claim if succeeds { @is_after_finishing(old self, department, count) }
   claim if fails { identical(self, old self) }
+  claim if succeeds {
+    @version == old @version + if @keeps_good_work(old self) { 0 } else { 1 }
+  }
+
   claim if fails CountDiffers(_) {
     any owed: Owed { @owes(department, owed) and owed.count != count }
   }
@@ -375,6 +404,7 @@ pub spec fn Shot.is_after_withdrawal(self, before: Shot, element: Element, work:
 
 pub fn Shot.withdraw(edit self, element: Element, work: Work) {
   claim if succeeds { @is_after_withdrawal(old self, element, work) }
+  claim if succeeds { @version == old @version + 1 }
   claim identical(@definition, old @definition)
   claim if fails {
     identical(self, old self) and any after: Shot {
@@ -390,6 +420,8 @@ pub fn Shot.withdraw(edit self, element: Element, work: Work) {
 }
 
 pub fn Shot.set_cut(edit self, cut: Cut) {
+  claim @version == old @version + 1
+
   @definition.cut = cut
   @version += 1
 }
@@ -423,6 +455,7 @@ pub fn Shot.revise(edit self, output: Name, take elements: Elements, is_correcti
     @definition == Definition { ..old @definition, output, elements: old elements }
   }
 
+  claim if succeeds { @version == old @version + 1 }
   claim if fails { identical(self, old self) }
 
   // It gets `has_work` just if some work would be left with no element, and nothing else refuses a
@@ -520,6 +553,7 @@ pub fn Shot.plan(self) -> Plan {
 }
 
 pub fn Shot.preview(self, proposed: Cut) -> Preview {
+  claim if succeeds { result.version == @version }
   claim if succeeds { rules.are_required(self, proposed, result.elements) }
   claim if succeeds { rules.are_owed(self, result.elements, result.departments) }
   claim if succeeds {

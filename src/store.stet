@@ -214,6 +214,7 @@ fn element_rows(edit tx: Tx, shot_id: Int) -> List<ElementRow> {
 }
 
 fn shot_from(row: ShotRow, rows: [ElementRow]) -> Shot {
+  claim result.version == row.version
   claim if are_well_named(rows) {
     every piece: Piece {
       result.has_good(piece) == have_good(rows, piece)

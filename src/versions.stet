@@ -11,7 +11,13 @@ pub type Version = Int where it >= 1
 pub type Versioned<T> { pub readonly version: Version? = none, change: Flat<T> }
 pub Versioned<T: Json> is Json { null_is_none = false }
 
+pub spec fn Versioned.allows<T>(self, current: Int) -> Bool {
+  @version is none or @version == current
+}
+
 pub fn Versioned.if_at<T>(self, current: Version) -> read T {
+  claim succeeds == @allows(current)
+
   if @version is some(seen) and seen != current {
     fail error.conflict("the shot isn't at that version", code: "version_differs")
   }
