@@ -106,13 +106,13 @@ Each shot has a `version`, which is 1 when it's added. It's in every plan, previ
 
 - It rises by one with each accepted cut, revision, correction, redo or withdrawal, even one that alters nothing. Any other delivery, or a finish, raises it only if it makes work stale. So a farm can deliver frame by frame under one version.
 - The body of any of those may have the `version` that its sender saw. If the shot is at another when the change takes its turn, the reply is a 409 with the code `version_differs`, and nothing is saved. That comes after any 400, 403 or 404, and before `count_differs` and any 422.
-- A `version` that isn't a whole number from 1 up, including `null`, gets a 400. `POST /shots` ignores the field, so a shot can be copied as it's shown. A deletion can't name a version.
+- A `version` that isn't a whole number from 1 up, including `null`, gets a 400. `POST /shots` ignores the field whatever its value, so a shot can be copied as it's shown. A deletion reads no body, and can't name a version.
 
 After the redo above, the shot is at version 2, so a farm's retry of this gets a 409, and fx still owes its stale frames:
 
     api /shots/boom/elements/smoke/deliveries --json '{"frames": "921-1020", "version": 1}'
 
-**A request with no `version` is applied to the shot as it then is,** whatever its sender saw. So an old delivery that's sent again can clear stale work with nothing redone, a finish can sign off frames that nobody saw, and one coordinator's revision can undo another's and make work stale.
+**A request with no `version` is applied to the shot as it then is,** whatever its sender saw. So an old delivery that's sent again can clear stale work with nothing redone, a finish can sign off frames that nobody saw if their total is the same, and one coordinator's revision can undo another's and make work stale.
 
 A shot that's deleted and added again starts at 1, so a request that was meant for the old shot can match the new one's version.
 
@@ -139,6 +139,8 @@ Send a token as `Authorization: Bearer …`. Everyone who's signed in may read e
 A list takes a `?limit=`, and has `items`, and a `next` to send as `?after=`. Only lists and previews take query parameters. Every route but `/healthz` refuses one that it doesn't take, with a 400 whose `field` names it.
 
 Adding or changing a shot replies with its plan. A 422's `code` is `never_filmed`, `before_simulation_start` or `frame_out_of_range`, which come with a chain, or else `cycle`, `unknown_element`, `duplicate_element`, `impossible_frames`, `not_a_simulation`, `has_work`, `too_large` or `too_fragmented`.
+
+A 500 or a 503 that says "it may have been done" isn't a refusal, so read the plan before you send that change again, unless it names a version.
 
 Frame numbers run from -10,000,000 to 10,000,000. A shot may have 1,000 elements, in a request of 1 MiB, and 200,000 separate runs of delivered frames and saved states. Good runs and stale runs are counted apart.
 
@@ -189,7 +191,7 @@ Checked on every call: that the elements' order puts users first, and that spoil
 
 The proofs stop at SQL, at text and JSON, and at how a handler turns its request into a call and the answer into a reply. So these are only tested:
 - That a shot's cut, elements and version go into its rows and come back, that the right rows are locked and loaded, and that every row that has changed is written.
-- That a change is saved whole or not at all through crashes and races, even between two servers. A 503 that says "it may have been done" isn't a refusal, so read the plan before you send that change again, unless it names a version.
+- That a change is saved whole or not at all through crashes and races, even between two servers.
 - That each shot has a queue of its own, so that a busy one doesn't hold up the others.
 - That each route makes the change that was asked for, and that a department's list has the right shots. After each step of random runs of deliveries, redos, finishes, withdrawals, cuts, revisions, corrections, deletions and restarts, the server's shots, plans and lists are compared with a frame-by-frame model.
 - Reading and writing frames, speeds and JSON, and reading an element's name, department and inputs, which the claims do as the code does. Plans, previews and refusals of 1,500 random shots are compared with the model.
