@@ -2,12 +2,14 @@
 // a model, which keeps every delivered frame in a plain set.
 import json { Json }
 import random
-import server/scenarios { Reply, TestClient, kill, start }
+import server/scenarios { Reply, TestClient }
 import ./elements { Element, Progress }
 import ./frames { Frames, Span }
+import ./main { restart }
 import ./model { Damage, Item, Model, Part, between, department_names }
 import ./names { Name }
 import ./plans { ChainStep, Owed, Plan, Preview, Reason, Shortage }
+import ./scenes/requests { is_conflict, with_version }
 import ./shots { Definition, Shot }
 import ./tracing { Cut }
 
@@ -108,11 +110,6 @@ fn random_version(edit rng: random.Rng, saved: Saved) -> Int? {
   }
 }
 
-fn naming(seen: Int?, body: Str) -> Text {
-  version = seen else return body
-  "\{\"version\":{version},{body[1..]}"
-}
-
 fn random_element(edit rng: random.Rng, number: Int) -> Element {
   model.random_part(edit rng, number).element
 }
@@ -164,7 +161,7 @@ fn check_shortage(saved: Saved, cut: Cut, reply: Reply) {
 // Whether the change named another version than the shot's. If so, it has to have been refused.
 fn is_out_of_date(seen: Int?, saved: Saved, reply: Reply) -> Bool {
   if seen is none or seen == saved.version { return false }
-  expect reply.status() == 409 and reply.text_at("code") == "version_differs"
+  expect is_conflict(reply, "version_differs")
   true
 }
 
@@ -229,7 +226,7 @@ fn send_work(
   seen = random_version(edit rng, saved)
   reply = (staff.artists.get(artist) else staff.coordinator).post(
     "/shots/{name}/elements/{element.name()}/{if is_delivery { "deliveries" } else { "withdrawals" }}",
-    naming(seen, body.finish()),
+    with_version(body.finish(), seen),
   )
 
   known = saved.as_model()
@@ -304,7 +301,7 @@ fn send_finish(
   seen = random_version(edit rng, saved)
   reply = (staff.artists.get(artist) else staff.coordinator).post(
     "/shots/{name}/departments/{department}/deliveries",
-    naming(seen, json.object().put("count", count).finish()),
+    with_version(json.object().put("count", count).finish(), seen),
   )
 
   known = saved.as_model()
@@ -320,7 +317,7 @@ fn send_finish(
 
   if is_out_of_date(seen, saved, reply) { return "version_differs" }
   if count != owed.size {
-    expect reply.status() == 409 and reply.text_at("code") == "count_differs"
+    expect is_conflict(reply, "count_differs")
     return "count_differs"
   }
 
@@ -349,7 +346,7 @@ fn send_revision(
   }
 
   seen = random_version(edit rng, shots[name])
-  reply = staff.coordinator.put("/shots/{name}/elements", naming(seen, body.finish()))
+  reply = staff.coordinator.put("/shots/{name}/elements", with_version(body.finish(), seen))
   if is_out_of_date(seen, shots[name], reply) { return "version_differs" }
   settle(edit shots, saved, reply)
 }
@@ -358,7 +355,7 @@ fn send_cut(edit rng: random.Rng, staff: Staff, edit shots: Map<Name, Saved>, na
   var saved = copy shots[name]
   cut = random_cut(edit rng)
   seen = random_version(edit rng, saved)
-  reply = staff.coordinator.put("/shots/{name}/cut", naming(seen, json.encode(cut)))
+  reply = staff.coordinator.put("/shots/{name}/cut", with_version(json.encode(cut), seen))
   if is_out_of_date(seen, saved, reply) { return "version_differs" }
 
   saved.definition.cut = cut
@@ -390,8 +387,7 @@ fn act(edit rng: random.Rng, staff: Staff, edit shots: Map<Name, Saved>, name: N
       "delete"
     }
     else => {
-      kill()
-      start([])
+      restart()
       "restart"
     }
   }

@@ -1,6 +1,5 @@
 // These tests run the real server beside an empty database, on a simulated network and clock.
 import json
-import keys { FakeKeys }
 import random
 import sql
 import tasks
@@ -12,30 +11,13 @@ import server/scenarios {
 import server/test_db
 import ./history
 import ./model
-import ./plans
 import ./samples { explosion }
-
-with scenarios
-
-const admin_token: Str = "the admin's token for tests"
-
-// The test database accepts any client, so its password is empty.
-with Keys, KeyChecks =
-  FakeKeys.with_keys([("DATABASE_URL", "".bytes), ("ADMIN_TOKEN", admin_token.bytes)])
-
-fn with_server(scene: fn()) { test_db.run(main, database.Migrations.steps, scene) }
-
-fn with_token(name: Str, token: Str) -> TestClient {
-  as_user(name).with_header("authorization", "Bearer {token}")
+import ./scenes/requests {
+  add_artist, add_delivered_shot, add_shot, add_shot_with_embers, deliver, finish, is_conflict,
+  revise, revision_json, send, set_cut, shot_json, stale_in, with_field, withdraw,
 }
 
-fn admin() -> TestClient { with_token("admin", admin_token) }
-
-fn add_artist(name: Str, department: Str) -> TestClient {
-  body = json.object().put("name", name).put("role", "artist").put("department", department)
-  id = admin().post("/accounts", body.finish()).int_at("id")
-  with_token(name, admin().post("/accounts/{id}/token", "").text_at("token"))
-}
+with main
 
 test "only coordinators hand out tokens, and a new token ends the last one" {
   with_server(() => {
@@ -52,7 +34,7 @@ test "only coordinators hand out tokens, and a new token ends the last one" {
 test "the admin gets no token besides ADMIN_TOKEN, which a request can't end" {
   with_server(() => {
     refused = admin().post("/accounts/1/token", "")
-    expect refused.status() == 409 and refused.text_at("code") == "token_is_a_setting"
+    expect is_conflict(refused, "token_is_a_setting")
     expect admin().get("/shots").status() == 200
   })
 }
@@ -63,7 +45,7 @@ test "a token that an earlier release stored for the admin is ended, and others 
     "update account set token_hash = sha256(name::bytea)",
   ]
 
-  test_db.run(main, database.Migrations.steps[..5], inserts: inserts, () => {
+  with_server_on(database.Migrations.steps[..5], inserts, () => {
     expect test_db.rows("select name from account where token_hash is not null") == [["bo"]]
   })
 }
@@ -79,16 +61,6 @@ test "an artist has a department, and a coordinator has none" {
   })
 }
 
-fn shot_json(name: Str, elements: Str = explosion) -> Text {
-  `{"name":"@","cut":{"first":1001,"last":1008},"output":"comp","elements":`.replace("@", name)
-    + elements
-    + "}"
-}
-
-fn add_shot(name: Str, elements: Str = explosion) {
-  expect admin().post("/shots", shot_json(name, elements)).status() == 201
-}
-
 test "a shot is saved with its plan, and outlasts a restart" {
   with_server(() => {
     added = admin().post("/shots", shot_json("boom"))
@@ -96,8 +68,7 @@ test "a shot is saved with its plan, and outlasts a restart" {
     expect added.json_at("departments.fx") == `{"count":85,"missing":{"smoke":"921-1005"}}`
     expect added.text_at("elements.plate.required") == "921-1009"
 
-    kill()
-    start([])
+    restart()
     ann = add_artist("ann", "fx")
     expect ann.get("/shots/boom/plan").body == added.body
     expect ann.get("/shots").json_at("items") == `[{"name":"boom"}]`
@@ -165,7 +136,7 @@ test "a shot that makes no sense is refused" {
 test "a cut of too many sped-up frames is refused for the quota" {
   with_server(() => {
     add_shot("boom", explosion.replace("1/2", "2"))
-    refused = admin().put("/shots/boom/cut", `{"first":1001,"last":1000000}`)
+    refused = set_cut(admin(), 1001, 1000000)
     expect refused.status() == 422 and refused.text_at("code") == "too_large"
   })
 }
@@ -190,26 +161,18 @@ test "a preview shows what a cut would add, and saves nothing" {
 test "a coordinator changes the cut, but not to frames that were never filmed" {
   with_server(() => {
     add_shot("boom")
-    longer = `{"first":1001,"last":1016}`
-    expect add_artist("ann", "fx").put("/shots/boom/cut", longer).status() == 403
-    expect admin().put("/shots/bang/cut", longer).status() == 404
-    expect admin()
-      .put("/shots/boom/cut", `{"first":5,"last":1}`)
-      .contains("can't end before it begins")
-    changed = admin().put("/shots/boom/cut", longer)
+    expect set_cut(add_artist("ann", "fx"), 1001, 1016).status() == 403
+    expect admin().put("/shots/bang/cut", `{"first":1001,"last":1016}`).status() == 404
+    expect set_cut(admin(), 5, 1).contains("can't end before it begins")
+    changed = set_cut(admin(), 1001, 1016)
     expect changed.text_at("departments.comp.missing.comp") == "1001-1016"
 
-    refused = admin().put("/shots/boom/cut", `{"first":1001,"last":1100}`)
+    refused = set_cut(admin(), 1001, 1100)
     expect refused.status() == 422
     expect refused.json_at("chain")
       == `[{"element":"comp","frame":1100},{"element":"plate","frame":1101}]`
     expect admin().get("/shots/boom/plan").body == changed.body
   })
-}
-
-fn deliver(client: TestClient, element: Str, frames: Str, saved_states: Str = "") -> Reply {
-  body = json.object().put("frames", frames).put("saved_states", saved_states).finish()
-  client.post("/shots/boom/elements/{element}/deliveries", body)
 }
 
 test "deliveries add up, and a withdrawal is owed again" {
@@ -223,7 +186,7 @@ test "deliveries add up, and a withdrawal is owed again" {
     expect plan.json_at("departments") == "\{}"
     expect plan.json_at("free_extension") == `{"head":2,"tail":11,"cut":{"first":999,"last":1019}}`
 
-    _ = ann.post("/shots/boom/elements/smoke/withdrawals", `{"frames":"1003"}`)
+    _ = withdraw(ann, "smoke", "1003")
     expect ann.get("/shots/boom/plan").json_at("departments")
       == `{"fx":{"count":1,"missing":{"smoke":"1003"}}}`
   })
@@ -235,7 +198,7 @@ test "a saved state spares the departments behind a simulation, until it's withd
     ann = add_artist("ann", "fx")
     expect deliver(ann, "smoke", "", "990").text_at("departments.matchmove.missing.track")
       == "990-1005"
-    withdrawn = ann.post("/shots/boom/elements/smoke/withdrawals", `{"saved_states":"990"}`)
+    withdrawn = withdraw(ann, "smoke", saved_states: "990")
     expect withdrawn.text_at("departments.matchmove.missing.track") == "921-1005"
   })
 }
@@ -247,7 +210,7 @@ test "an artist delivers and withdraws only for their own department" {
     before = deliver(admin(), "comp", "1001").body
     expect deliver(ann, "comp", "1002").status() == 403
     expect deliver(ann, "plate", "1002").status() == 403
-    expect ann.post("/shots/boom/elements/comp/withdrawals", `{"frames":"1001"}`).status() == 403
+    expect withdraw(ann, "comp", "1001").status() == 403
     expect deliver(anonymous(), "smoke", "1002").status() == 401
     expect deliver(ann, "fire", "1002").status() == 404
     expect ann.get("/shots/boom/plan").body == before
@@ -269,9 +232,7 @@ test "deliveries and a new cut that arrive together are all kept" {
     add_shot("boom")
     ann = add_artist("ann", "fx")
     statuses = tasks.map_index(9, i => {
-      if i == 4 {
-        return admin().put("/shots/boom/cut", `{"first":1001,"last":1016}`).status()
-      }
+      if i == 4 { return set_cut(admin(), 1001, 1016).status() }
 
       deliver(ann, "smoke", "{1000 + i}").status()
     })
@@ -287,23 +248,11 @@ test "whatever fails, a delivery is saved whole or not at all, and is saved if i
   with_server(() => {
     add_shot("boom")
     reply = simulate(() => deliver(admin(), "smoke", "921-999", "990"))
-    kill()
-    start([])
+    restart()
     plan = admin().get("/shots/boom/plan")
     saved = (plan.text_at("elements.smoke.delivered"), plan.text_at("elements.smoke.saved_states"))
     expect saved == ("921-999", "990") or (saved == ("", "") and reply.end is not :status(200))
   })
-}
-
-fn revise(client: TestClient, elements: Str, output: Str = "comp") -> Reply {
-  client.put("/shots/boom/elements", "\{\"output\":\"{output}\",\"elements\":{elements}}")
-}
-
-fn correct(elements: Str, output: Str = "comp") -> Reply {
-  admin().put(
-    "/shots/boom/elements",
-    "\{\"correction\":true,\"output\":\"{output}\",\"elements\":{elements}}",
-  )
 }
 
 test "corrected elements are saved, and keep their deliveries" {
@@ -316,7 +265,7 @@ test "corrected elements are saved, and keep their deliveries" {
       .replace("track", "camera")
       .replace(`"name":"comp"`, `"name":"final"`)
     expect revise(ann, revised, "final").status() == 403
-    plan = correct(revised, "final")
+    plan = revise(admin(), revised, "final", is_correction: true)
     expect plan.text_at("departments.fx.missing.smoke") == "1006-1008"
     expect plan.json_at("departments.matchmove.missing") == `{"camera":"921-1008"}`
     expect ann.get("/shots/boom/plan").body == plan.body
@@ -329,7 +278,7 @@ test "an element with work on it can't be removed until that's withdrawn" {
     before = deliver(admin(), "track", "921-930").body
     expect revise(admin(), explosion.replace("track", "camera")).text_at("code") == "has_work"
     expect admin().get("/shots/boom/plan").body == before
-    _ = admin().post("/shots/boom/elements/track/withdrawals", `{"frames":"1-2000"}`)
+    _ = withdraw(admin(), "track", "1-2000")
     expect revise(admin(), explosion.replace("track", "camera")).status() == 200
   })
 }
@@ -343,7 +292,7 @@ test "no revision or withdrawal leaves the saved cut needing unfilmed frames" {
     saved = revise(admin(), trimmed)
     expect saved.status() == 200
 
-    withdrawn = admin().post("/shots/boom/elements/smoke/withdrawals", `{"saved_states":"990"}`)
+    withdrawn = withdraw(admin(), "smoke", saved_states: "990")
     expect withdrawn.text_at("code") == "never_filmed"
     expect admin().get("/shots/boom/plan").body == saved.body
   })
@@ -353,9 +302,7 @@ test "of a longer cut and a shorter plate that arrive together, just one is save
   with_server(() => {
     add_shot("boom")
     statuses = tasks.map_index(2, i => {
-      if i == 0 {
-        return admin().put("/shots/boom/cut", `{"first":1001,"last":1090}`).status()
-      }
+      if i == 0 { return set_cut(admin(), 1001, 1090).status() }
 
       revise(admin(), explosion.replace("900-1100", "900-1050")).status()
     })
@@ -407,8 +354,7 @@ test "whatever fails, a revision is saved whole or not at all, and keeps the del
       + `"camera":{"required":"921-1005","delivered":"","saved_states":"","stale":"","stale_states":""},`
       + `"plate":{"required":"921-1009","delivered":"","saved_states":"","stale":"","stale_states":""}}}`
     reply = simulate(() => revise(admin(), renamed, "final"))
-    kill()
-    start([])
+    restart()
     saved = admin().get("/shots/boom/plan").body
     expect saved == after or (saved == before and reply.end is not :status(200))
   })
@@ -496,8 +442,8 @@ fn set_up_artist(name: Str) -> Customer {
   add_shot("{name}.2")
   _ = admin().post("/shots", admin().get("/shots/{name}").body.replace(name, "{name}.3"))
   _ = admin().put("/shots/{name}/cut", `{"first":1001,"last":1016}`)
-  for flag in [`"version":2,`, `"correction":true,`] {
-    _ = admin().put("/shots/{name}/elements", "\{{flag}\"output\":\"comp\",\"elements\":{scanned}}")
+  for (field, value) in [("version", "2"), ("correction", "true")] {
+    _ = admin().put("/shots/{name}/elements", with_field(revision_json(scanned), field, value))
   }
 
   _ = artist.post(
@@ -675,9 +621,9 @@ test "a cut that overshoots by a slipped digit is refused with its chain" {
         + numbered(60, `{"from":"layer#"}`)
         + "]}]",
     )
-    saved = admin().put("/shots/boom/cut", `{"first":1001,"last":1048}`)
+    saved = set_cut(admin(), 1001, 1048)
 
-    refused = admin().put("/shots/boom/cut", `{"first":1001,"last":10560}`)
+    refused = set_cut(admin(), 1001, 10560)
     expect refused.status() == 422 and refused.text_at("code") == "never_filmed"
     expect refused.text_at("element") == "plate" and refused.text_at("frames") == "1201-10560"
     expect refused.json_at("chain")
@@ -709,11 +655,11 @@ test "a comp of many inputs is offered all of a long take, and can save it" {
         + numbered(300, `{"name":"plate#","kind":"plate","filmed":"1001-3000"}`)
         + "]",
     )
-    expect admin().put("/shots/boom/cut", `{"first":1001,"last":1048}`).status() == 200
+    expect set_cut(admin(), 1001, 1048).status() == 200
     expect deliver(admin(), "comp", "1001-3000").json_at("free_extension")
       == `{"head":0,"tail":1952,"cut":{"first":1001,"last":3000}}`
 
-    saved = admin().put("/shots/boom/cut", `{"first":1001,"last":3000}`)
+    saved = set_cut(admin(), 1001, 3000)
     expect saved.status() == 200 and saved.json_at("departments") == "\{}"
   })
 }
@@ -733,7 +679,7 @@ test "two million frames of a simulation in slow motion have a plan" {
     expect added.status() == 201 and added.int_at("departments.comp.count") == 2_000_000
     expect added.json_at("departments.fx") == `{"count":1000000,"missing":{"smoke":"1-1000000"}}`
 
-    refused = admin().put("/shots/boom/cut", `{"first":1,"last":2000001}`)
+    refused = set_cut(admin(), 1, 2000001)
     expect refused.text_at("code") == "never_filmed" and refused.text_at("frames") == "1000001"
   })
 }
@@ -753,7 +699,7 @@ const old_rows: List<Sql> = [
 ]
 
 test "an existing database opens with nothing stale" {
-  test_db.run(main, database.Migrations.steps[..6], inserts: old_rows, () => {
+  with_server_on(database.Migrations.steps[..6], old_rows, () => {
     expect admin().get("/shots/boom/plan").json_at("elements.smoke")
       == `{"required":"4-8","delivered":"1-8","saved_states":"4","stale":"","stale_states":""}`
   })
@@ -762,38 +708,13 @@ test "an existing database opens with nothing stale" {
 test "stale work is owed, and stays stale until it's delivered or withdrawn" {
   spoil: Sql =
     "update element set delivered = '1-2', stale = '3-8', saved_states = '', stale_states = '4,6'"
-  test_db.run(main, database.Migrations.steps, inserts: old_rows + [spoil], () => {
+  with_server_on(database.Migrations.steps, old_rows + [spoil], () => {
     expect admin().get("/shots/boom/plan").json_at("departments.fx.missing") == `{"smoke":"3-8"}`
     _ = deliver(admin(), "smoke", "5", "4")
-    _ = admin().post("/shots/boom/elements/smoke/withdrawals", `{"frames":"8"}`)
+    _ = withdraw(admin(), "smoke", "8")
     expect admin().get("/shots/boom/preview").json_at("elements.smoke")
       == `{"required":"4-8","delivered":"1-2,5","saved_states":"4","stale":"3-4,6-7","stale_states":"6"}`
   })
-}
-
-// README.md's shot, after its three deliveries.
-fn add_delivered_shot() {
-  add_shot("boom")
-  _ = deliver(admin(), "track", "921-1006")
-  _ = deliver(admin(), "smoke", "921-1020", "990")
-  plan = deliver(admin(), "comp", "1001-1012")
-  expect plan.json_at("departments") == "\{}" and plan.int_at("free_extension.tail") == 3
-}
-
-fn redo(client: TestClient, element: Str, frames: Str, saved_states: Str = "") -> Reply {
-  body = json.object().put("frames", frames).put("saved_states", saved_states).put("redo", true)
-  client.post("/shots/boom/elements/{element}/deliveries", body.finish())
-}
-
-// All that a plan shows as stale, in order of name.
-fn stale_in(reply: Reply) -> List<Text> {
-  var stale = List<Text>()
-  for name, shown in json.decode<plans.Plan>(reply.body).elements {
-    if not shown.stale.is_empty() { stale.push("{name} {shown.stale}") }
-    if not shown.stale_states.is_empty() { stale.push("{name} states {shown.stale_states}") }
-  }
-
-  stale.sorted()
 }
 
 test "a redo makes other departments owe the frames that it spoils, even after a restart" {
@@ -801,9 +722,9 @@ test "a redo makes other departments owe the frames that it spoils, even after a
     add_delivered_shot()
     ann = add_artist("ann", "matchmove")
     expect stale_in(deliver(ann, "track", "1003")).is_empty()
-    expect stale_in(redo(ann, "track", "910")).is_empty()
+    expect stale_in(deliver(ann, "track", "910", is_redo: true)).is_empty()
 
-    plan = redo(ann, "track", "1003")
+    plan = deliver(ann, "track", "1003", is_redo: true)
     expect stale_in(plan) == ["comp 1004-1012", "smoke 1003-1020"]
     expect plan.text_at("elements.smoke.delivered") == "921-1002"
     expect plan.text_at("elements.smoke.saved_states") == "990"
@@ -812,8 +733,7 @@ test "a redo makes other departments owe the frames that it spoils, even after a
         + `"fx":{"count":3,"missing":{"smoke":"1003-1005"}}}`
     expect plan.int_at("free_extension.tail") == 0
 
-    kill()
-    start([])
+    restart()
     expect ann.get("/shots/boom/plan").body == plan.body
     expect ann.get("/departments/fx/owed").json_at("items.0.missing") == `{"smoke":"1003-1005"}`
     expect ann.get("/shots/boom/preview?last=1009").json_at("new_work")
@@ -824,7 +744,7 @@ test "a redo makes other departments owe the frames that it spoils, even after a
 test "a simulation can't resume from a stale state, and its new frames spoil a comp that was early" {
   with_server(() => {
     add_delivered_shot()
-    plan = redo(admin(), "track", "960")
+    plan = deliver(admin(), "track", "960", is_redo: true)
     expect stale_in(plan) == ["comp 1001-1012", "smoke 960-1020", "smoke states 990"]
     expect plan.text_at("elements.smoke.required") == "921-1005"
     expect plan.text_at("departments.fx.missing.smoke") == "960-1005"
@@ -838,7 +758,7 @@ test "a simulation can't resume from a stale state, and its new frames spoil a c
 test "a redo of a plate spoils work through blur and through other elements" {
   with_server(() => {
     add_delivered_shot()
-    expect stale_in(redo(admin(), "plate", "1005"))
+    expect stale_in(deliver(admin(), "plate", "1005", is_redo: true))
       == ["comp 1004-1006,1008-1012", "smoke 1005-1020", "track 1005"]
   })
 }
@@ -846,7 +766,7 @@ test "a redo of a plate spoils work through blur and through other elements" {
 test "a redo of a simulation spoils the rest of it, but what it delivers is good" {
   with_server(() => {
     add_delivered_shot()
-    plan = redo(admin(), "smoke", "985-1002", "1000")
+    plan = deliver(admin(), "smoke", "985-1002", "1000", is_redo: true)
     expect plan.json_at("elements.smoke")
       == `{"required":"1000-1005","delivered":"921-1002","saved_states":"1000",`
         + `"stale":"1003-1020","stale_states":"990"}`
@@ -860,7 +780,7 @@ test "a redo whose stale states would leave the cut impossible is refused, and s
     before = revise(admin(), explosion.replace("900-1100", "950-1100"))
     expect stale_in(before).is_empty()
 
-    refused = redo(admin(), "track", "960")
+    refused = deliver(admin(), "track", "960", is_redo: true)
     expect refused.status() == 422 and refused.text_at("code") == "never_filmed"
     expect refused.text_at("element") == "plate" and refused.text_at("frames") == "921-949"
     expect refused.json_at("chain")
@@ -885,9 +805,9 @@ test "a redo of two million frames passes through undelivered work and fast moti
         `,
     )
     expect added.status() == 201 and deliver(admin(), "comp", "1-1000000").status() == 200
-    expect stale_in(redo(admin(), "plate", "4")).is_empty()
+    expect stale_in(deliver(admin(), "plate", "4", is_redo: true)).is_empty()
 
-    plan = redo(admin(), "plate", "5-2000000")
+    plan = deliver(admin(), "plate", "5-2000000", is_redo: true)
     expect stale_in(plan) == ["comp 3-1000000"]
     expect plan.text_at("departments.comp.missing.comp") == "3-10"
   })
@@ -897,7 +817,7 @@ test "a withdrawal can't be a redo" {
   with_server(() => {
     add_delivered_shot()
     body = `{"frames":"960","redo":true}`
-    expect admin().post("/shots/boom/elements/track/withdrawals", body).status() == 400
+    expect send(admin(), "elements/track/withdrawals", body).status() == 400
   })
 }
 
@@ -912,7 +832,7 @@ test "a new speed spoils the frames that it moves, and they stay stale when it's
 test "a correction spoils nothing" {
   with_server(() => {
     add_delivered_shot()
-    plan = correct(explosion.replace("1/2", "1/4"))
+    plan = revise(admin(), explosion.replace("1/2", "1/4"), is_correction: true)
     expect stale_in(plan).is_empty() and plan.int_at("free_extension.tail") == 4
   })
 }
@@ -936,7 +856,7 @@ test "moving a simulation's start spoils all of it, and stale work still has to 
     expect stale_in(plan) == ["comp 1001-1012", "smoke 921-1020", "smoke states 990"]
     expect plan.text_at("departments.fx.missing.smoke") == "950-1005"
 
-    withdrawn = admin().post("/shots/boom/elements/smoke/withdrawals", `{"frames":"921-949"}`)
+    withdrawn = withdraw(admin(), "smoke", "921-949")
     expect withdrawn.text_at("elements.smoke.stale") == "950-1020"
     expect revise(admin(), later.replace("smoke", "fire")).text_at("code") == "has_work"
   })
@@ -955,7 +875,7 @@ test "a revision that's over a quota saves nothing, but has its chain if its cut
     expect revise(admin(), revised).text_at("code") == "too_large"
     expect revise(admin(), revised.replace("0-9000", "0-2000")).text_at("code") == "never_filmed"
     expect admin().get("/shots/boom/plan").body == before
-    expect correct(revised).status() == 200
+    expect revise(admin(), revised, is_correction: true).status() == 200
   })
 }
 
@@ -964,7 +884,11 @@ test "a redo that races with a delivery spoils all of it or none" {
   with_server(() => {
     add_delivered_shot()
     replies = simulate(only: [], () => tasks.map_index(2, i => {
-      if i == 0 { redo(admin(), "track", "1003") } else { deliver(admin(), "smoke", "1003-1030") }
+      if i == 0 {
+        deliver(admin(), "track", "1003", is_redo: true)
+      } else {
+        deliver(admin(), "smoke", "1003-1030")
+      }
     }))
 
     // The delivery's reply shows whether the redo came before it.
@@ -982,9 +906,8 @@ test "whatever fails, a redo and what it spoils are saved together or not at all
   set_time_limit(5m)
   with_server(() => {
     add_delivered_shot()
-    reply = simulate(() => redo(admin(), "track", "1003-1010"))
-    kill()
-    start([])
+    reply = simulate(() => deliver(admin(), "track", "1003-1010", is_redo: true))
+    restart()
     plan = admin().get("/shots/boom/plan")
     if plan.text_at("elements.track.delivered") == "921-1010" {
       expect stale_in(plan) == ["comp 1004-1012", "smoke 1003-1020"]
@@ -997,15 +920,6 @@ test "whatever fails, a redo and what it spoils are saved together or not at all
 
 // ## Finishing a shot
 
-fn finish(client: TestClient, department: Str, count: Int) -> Reply {
-  body = json.object().put("count", count).finish()
-  client.post("/shots/boom/departments/{department}/deliveries", body)
-}
-
-fn is_count_refused(reply: Reply) -> Bool {
-  reply.status() == 409 and reply.text_at("code") == "count_differs"
-}
-
 test "one request clears what a department owes, even after a restart" {
   with_server(() => {
     add_shot("boom")
@@ -1017,29 +931,15 @@ test "one request clears what a department owes, even after a restart" {
       == `{"comp":{"count":8,"missing":{"comp":"1001-1008"}},`
         + `"matchmove":{"count":85,"missing":{"track":"921-1005"}}}`
 
-    if each(false, true) {
-      kill()
-      start([])
-    }
+    if each(false, true) { restart() }
 
     expect ann.get("/shots/boom/plan").body == plan.body
     expect ann.get("/departments/fx/owed").json_at("items")
       == `[{"shot":"boom","version":1,"count":0,"missing":{}}]`
-    expect is_count_refused(finish(ann, "fx", 85))
+    expect is_conflict(finish(ann, "fx", 85), "count_differs")
     again = finish(ann, "fx", 0)
     expect again.status() == 200 and again.body == plan.body
   })
-}
-
-// The shot also has embers, which fx renders from the smoke, and which the comp reads.
-fn add_shot_with_embers() {
-  embers = `{"name":"embers","kind":"render","department":"fx","inputs":[{"from":"smoke"}]},`
-  add_shot(
-    "boom",
-    explosion
-      .replace(`{"name":"comp"`, embers + `{"name":"comp"`)
-      .replace(`"after":1},`, `"after":1},{"from":"embers"},`),
-  )
 }
 
 test "a department finishes all of its elements at once" {
@@ -1057,8 +957,11 @@ test "a department finishes all of its elements at once" {
 test "a cut that has just grown isn't signed off unseen" {
   with_server(() => {
     add_shot("boom")
-    grown = admin().put("/shots/boom/cut", `{"first":1001,"last":1016}`)
-    for count in [85, 0, 88, 90] { expect is_count_refused(finish(admin(), "fx", count)) }
+    grown = set_cut(admin(), 1001, 1016)
+    for count in [85, 0, 88, 90] {
+      expect is_conflict(finish(admin(), "fx", count), "count_differs")
+    }
+
     expect admin().get("/shots/boom/plan").body == grown.body
     expect finish(admin(), "fx", 89).text_at("elements.smoke.delivered") == "921-1009"
   })
@@ -1077,7 +980,7 @@ test "finishing a simulation delivers from its saved state, and saves no other" 
 test "finishing delivers the stale frames that are owed, and leaves the others stale" {
   with_server(() => {
     add_delivered_shot()
-    _ = redo(admin(), "track", "960")
+    _ = deliver(admin(), "track", "960", is_redo: true)
     plan = finish(admin(), "fx", 46)
     expect plan.text_at("elements.smoke.delivered") == "921-1005"
     expect stale_in(plan) == ["comp 1001-1012", "smoke 1006-1020", "smoke states 990"]
@@ -1130,7 +1033,7 @@ test "finishing spoils the work that was built on its stale frames, even the dep
   with_server(() => {
     add_shot_with_embers()
     _ = finish(admin(), "fx", 96)
-    _ = redo(admin(), "track", "1005")
+    _ = deliver(admin(), "track", "1005", is_redo: true)
 
     // These are made from smoke that's still stale.
     _ = deliver(admin(), "embers", "1005-1006")
@@ -1147,7 +1050,7 @@ test "finishing spoils the work that was built on its stale frames, even the dep
 test "finishing is refused whole if the states that it spoils would leave the cut impossible" {
   with_server(() => {
     add_delivered_shot()
-    _ = redo(admin(), "plate", "990")
+    _ = deliver(admin(), "plate", "990", is_redo: true)
     _ = deliver(admin(), "smoke", "", "990")
     before = revise(admin(), explosion.replace("900-1100", "950-1100"))
     expect before.json_at("departments.matchmove.missing") == `{"track":"990"}`
@@ -1164,9 +1067,7 @@ test "finishing that races with a longer cut never signs off the new frames" {
   with_server(() => {
     add_shot("boom")
     replies = simulate(only: [], () => tasks.map_index(3, i => {
-      if i == 1 {
-        return admin().put("/shots/boom/cut", `{"first":1001,"last":1016}`)
-      }
+      if i == 1 { return set_cut(admin(), 1001, 1016) }
 
       finish(admin(), "fx", 85)
     }))
@@ -1186,8 +1087,7 @@ test "whatever fails, a department finishes all of its elements or none" {
   with_server(() => {
     add_shot_with_embers()
     reply = simulate(() => finish(admin(), "fx", 96))
-    kill()
-    start([])
+    restart()
     plan = admin().get("/shots/boom/plan")
     saved = (plan.text_at("elements.smoke.delivered"), plan.text_at("elements.embers.delivered"))
     expect saved == ("921-1008", "1001-1008")
@@ -1201,7 +1101,7 @@ test "a query parameter that a route doesn't take is refused, and changes nothin
   with_server(() => {
     add_delivered_shot()
     before = (admin().get("/shots/boom").body, admin().get("/shots/boom/plan").body)
-    slower = "\{\"output\":\"comp\",\"elements\":{explosion.replace("1/2", "1/4")}}"
+    slower = revision_json(explosion.replace("1/2", "1/4"))
     asked: List<(Str, Str, Str, Str)> = [
       ("POST", "/shots/boom/elements/track/deliveries?redo=true", `{"frames":"1003"}`, "redo"),
       ("PUT", "/shots/boom/elements?correction=true", slower, "correction"),
@@ -1231,7 +1131,6 @@ data Sample { method: Text, path: Text, body: Text = "", takes: List<Text> = [] 
 // One for each route, in an order in which they all work.
 fn sample_requests() -> List<Sample> {
   paging: List<Text> = ["limit", "after"]
-  elements = "\{\"output\":\"comp\",\"elements\":{explosion}}"
   [
     Sample { method: "POST", path: "/accounts", body: `{"name":"bo","role":"coordinator"}` },
     Sample { method: "POST", path: "/accounts/2/token" },
@@ -1242,7 +1141,7 @@ fn sample_requests() -> List<Sample> {
     Sample { method: "GET", path: "/shots/boom/preview", takes: ["first", "last"] },
     Sample { method: "GET", path: "/departments/fx/owed", takes: paging },
     Sample { method: "PUT", path: "/shots/boom/cut", body: `{"first":1001,"last":1016}` },
-    Sample { method: "PUT", path: "/shots/boom/elements", body: elements },
+    Sample { method: "PUT", path: "/shots/boom/elements", body: revision_json(explosion) },
     Sample { method: "POST", path: "/shots/boom/elements/comp/deliveries", body: `{"frames":"1"}` },
     Sample {
       method: "POST",
@@ -1252,13 +1151,6 @@ fn sample_requests() -> List<Sample> {
     Sample { method: "POST", path: "/shots/boom/departments/fx/deliveries", body: `{"count":89}` },
     Sample { method: "DELETE", path: "/shots/boom" },
   ]
-}
-
-fn all_rows() -> List<List<Text?>> {
-  test_db.rows("""
-    select account::text from account union all select shot::text from shot
-    union all select element::text from element order by 1
-    """)
 }
 
 test "every route refuses each parameter that isn't its own, and works without it" {
@@ -1310,17 +1202,16 @@ test "a cut, revision, correction, redo or withdrawal raises the version, though
     add_delivered_shot()
     expect version_shown() == 1
     changes = [
-      admin().put("/shots/boom/cut", `{"first":1001,"last":1008}`),
+      set_cut(admin(), 1001, 1008),
       revise(admin(), explosion),
-      correct(explosion),
-      redo(admin(), "track", ""),
-      admin().post("/shots/boom/elements/comp/withdrawals", `{"frames":"5"}`),
+      revise(admin(), explosion, is_correction: true),
+      deliver(admin(), "track", "", is_redo: true),
+      withdraw(admin(), "comp", "5"),
     ]
 
     expect changes.map(reply => reply.int_at("version")) == [2, 3, 4, 5, 6]
-    expect admin().put("/shots/boom/cut", `{"first":1001,"last":1100}`).status() == 422
-    kill()
-    start([])
+    expect set_cut(admin(), 1001, 1100).status() == 422
+    restart()
     expect version_shown() == 6
   })
 }
@@ -1328,7 +1219,7 @@ test "a cut, revision, correction, redo or withdrawal raises the version, though
 test "a plain delivery or a finish raises it only if it makes work stale" {
   with_server(() => {
     add_delivered_shot()
-    expect redo(admin(), "plate", "990").int_at("version") == 2
+    expect deliver(admin(), "plate", "990", is_redo: true).int_at("version") == 2
 
     // What reads these is stale already, or wasn't delivered.
     expect deliver(admin(), "comp", "1001-1008").int_at("version") == 2
@@ -1336,7 +1227,7 @@ test "a plain delivery or a finish raises it only if it makes work stale" {
     expect finish(admin(), "comp", 0).int_at("version") == 2
 
     // The track's new picture spoils just the saved state, once the comp has been withdrawn.
-    _ = admin().post("/shots/boom/elements/comp/withdrawals", `{"frames":"1001-1008"}`)
+    _ = withdraw(admin(), "comp", "1001-1008")
     expect finish(admin(), "matchmove", 1).int_at("version") == 4
 
     expect deliver(admin(), "comp", "1001-1008").int_at("version") == 4
@@ -1348,7 +1239,7 @@ test "a plain delivery or a finish raises it only if it makes work stale" {
 test "a shot starts at version 1, even if it's a copy or was deleted" {
   with_server(() => {
     add_shot("boom")
-    _ = correct(explosion)
+    _ = revise(admin(), explosion, is_correction: true)
     shown = admin().get("/shots/boom").body
     for i, version in ["2", "0", "null", `"two"`] {
       twin = shown.replace("boom", "twin{i}").replace(`"version":2`, "\"version\":{version}")
@@ -1363,7 +1254,7 @@ test "a shot starts at version 1, even if it's a copy or was deleted" {
 
 test "an existing database opens with each shot at version 1" {
   spoil: Sql = "update element set delivered = '1-6', stale = '7-8'"
-  test_db.run(main, database.Migrations.steps[..7], inserts: old_rows + [spoil], () => {
+  with_server_on(database.Migrations.steps[..7], old_rows + [spoil], () => {
     plan = admin().get("/shots/boom/plan")
     expect plan.int_at("version") == 1
     expect plan.json_at("elements.smoke")
@@ -1371,44 +1262,32 @@ test "an existing database opens with each shot at version 1" {
   })
 }
 
-// Sends a change to a path under `boom`, with the version that its sender saw.
-fn send_at(version: Int, path: Str, body: Str, client: TestClient = admin()) -> Reply {
-  method = if path is "cut" | "elements" { "PUT" } else { "POST" }
-  client.call(method, "/shots/boom/{path}", "\{\"version\":{version},{body[1..]}")
-}
-
-fn is_out_of_date(reply: Reply) -> Bool {
-  reply.status() == 409 and reply.text_at("code") == "version_differs"
-}
-
 test "an old delivery that's sent again doesn't clear stale work" {
   with_server(() => {
     add_shot("boom")
-    smoke = `{"frames":"921-1020","saved_states":"990"}`
     for reply in [
-      send_at(1, "elements/track/deliveries", `{"frames":"921-1006"}`),
-      send_at(1, "elements/smoke/deliveries", smoke),
-      send_at(1, "elements/comp/deliveries", `{"frames":"1001-1012"}`),
+      deliver(admin(), "track", "921-1006", version: 1),
+      deliver(admin(), "smoke", "921-1020", "990", version: 1),
+      deliver(admin(), "comp", "1001-1012", version: 1),
     ] {
       expect reply.status() == 200 and reply.int_at("version") == 1
     }
 
-    redone = `{"frames":"960","redo":true}`
-    plan = send_at(1, "elements/track/deliveries", redone)
+    plan = deliver(admin(), "track", "960", is_redo: true, version: 1)
     expect plan.int_at("version") == 2 and plan.int_at("departments.fx.count") == 46
-    expect is_out_of_date(send_at(1, "elements/smoke/deliveries", smoke))
-    expect is_out_of_date(send_at(1, "elements/smoke/deliveries", `{"saved_states":"990"}`))
-    expect is_out_of_date(send_at(1, "elements/track/deliveries", redone))
+    expect is_conflict(deliver(admin(), "smoke", "921-1020", "990", version: 1), "version_differs")
+    expect is_conflict(
+      deliver(admin(), "smoke", saved_states: "990", version: 1),
+      "version_differs",
+    )
+    expect is_conflict(
+      deliver(admin(), "track", "960", is_redo: true, version: 1),
+      "version_differs",
+    )
 
-    kill()
-    start([])
+    restart()
     expect admin().get("/shots/boom/plan").body == plan.body
-    again = if each(true, false) {
-      send_at(2, "elements/smoke/deliveries", smoke)
-    } else {
-      deliver(admin(), "smoke", "921-1020", "990")
-    }
-
+    again = deliver(admin(), "smoke", "921-1020", "990", version: each(some(2), none))
     expect again.int_at("version") == 2 and not again.json_at("departments").contains("fx")
   })
 }
@@ -1416,15 +1295,14 @@ test "an old delivery that's sent again doesn't clear stale work" {
 test "finishing doesn't sign off a cut that has slipped unseen" {
   with_server(() => {
     add_shot("boom")
-    _ = admin().put("/shots/boom/cut", `{"first":1011,"last":1018}`)
+    _ = set_cut(admin(), 1011, 1018)
     expect version_shown() == 2
 
-    path = "departments/comp/deliveries"
-    expect is_out_of_date(send_at(1, path, `{"count":8}`))
-    expect is_out_of_date(send_at(1, path, `{"count":7}`))
-    expect send_at(1, path, `{"count":8}`, add_artist("ann", "fx")).status() == 403
-    expect is_count_refused(send_at(2, path, `{"count":7}`))
-    plan = send_at(2, path, `{"count":8}`)
+    expect is_conflict(finish(admin(), "comp", 8, version: 1), "version_differs")
+    expect is_conflict(finish(admin(), "comp", 7, version: 1), "version_differs")
+    expect finish(add_artist("ann", "fx"), "comp", 8, version: 1).status() == 403
+    expect is_conflict(finish(admin(), "comp", 7, version: 2), "count_differs")
+    plan = finish(admin(), "comp", 8, version: 2)
     expect plan.text_at("elements.comp.delivered") == "1011-1018" and plan.int_at("version") == 2
   })
 }
@@ -1433,18 +1311,17 @@ test "a revision of an older copy doesn't undo another coordinator's" {
   with_server(() => {
     add_delivered_shot()
     slower = explosion.replace("1/2", "1/4")
-    plan =
-      send_at(1, "elements", "\{\"correction\":true,\"output\":\"comp\",\"elements\":{slower}}")
+    plan = revise(admin(), slower, is_correction: true, version: 1)
     expect plan.status() == 200 and plan.int_at("version") == 2
 
     longer = explosion.replace("900-1100", "900-1200")
-    expect is_out_of_date(send_at(1, "elements", "\{\"output\":\"comp\",\"elements\":{longer}}"))
+    expect is_conflict(revise(admin(), longer, version: 1), "version_differs")
     shown = admin().get("/shots/boom")
     expect shown.text_at("elements.3.inputs.1.retime.speed") == "1/4"
     expect stale_in(admin().get("/shots/boom/plan")).is_empty()
 
-    expect is_out_of_date(send_at(1, "cut", `{"first":1001,"last":1100}`))
-    refused = send_at(2, "cut", `{"first":1001,"last":1100}`)
+    expect is_conflict(set_cut(admin(), 1001, 1100, version: 1), "version_differs")
+    refused = set_cut(admin(), 1001, 1100, version: 2)
     expect refused.status() == 422 and refused.text_at("code") == "never_filmed"
     expect version_shown() == 2
     expect admin().post("/shots", shown.body.replace("boom", "twin")).int_at("version") == 1
@@ -1455,13 +1332,13 @@ test "a finish that's sent twice doesn't sign off the work that it spoiled" {
   with_server(() => {
     add_shot_with_embers()
     _ = finish(admin(), "fx", 96)
-    _ = redo(admin(), "smoke", "1003")
+    _ = deliver(admin(), "smoke", "1003", is_redo: true)
     expect deliver(admin(), "embers", "1001-1008").int_at("version") == 2
 
-    plan = send_at(2, "departments/fx/deliveries", `{"count":5}`)
+    plan = finish(admin(), "fx", 5, version: 2)
     expect plan.status() == 200 and plan.int_at("version") == 3
     expect plan.json_at("departments.fx.missing") == `{"embers":"1004-1008"}`
-    expect is_out_of_date(send_at(2, "departments/fx/deliveries", `{"count":5}`))
+    expect is_conflict(finish(admin(), "fx", 5, version: 2), "version_differs")
     expect admin().get("/shots/boom/plan").body == plan.body
   })
 }
@@ -1472,13 +1349,13 @@ test "a version that isn't a whole number from 1 up gets a 400, whatever the cha
     before = all_rows()
     for sample in sample_requests().filter(one => one.path.contains("boom") and one.body != "") {
       for version in ["0", "-1", "1.5", "null", `"1"`, "true", "[1]"] {
-        body = "\{\"version\":{version},{sample.body[1..]}"
+        body = with_field(sample.body, "version", version)
         refused = admin().call(sample.method, sample.path, body)
         expect refused.status() == 400 and refused.text_at("field") == "version"
       }
 
       // A misspelled one would leave the change unchecked.
-      refused = admin().call(sample.method, sample.path, "\{\"verison\":1,{sample.body[1..]}")
+      refused = admin().call(sample.method, sample.path, with_field(sample.body, "verison", "1"))
       expect refused.status() == 400 and refused.text_at("field") == "verison"
     }
 
@@ -1492,20 +1369,24 @@ test "a version is compared after any 400, 403 or 404, and before any 422" {
     ann = add_artist("ann", "fx")
     before = all_rows()
     for errand in ["deliveries", "withdrawals"] {
-      expect is_out_of_date(send_at(2, "elements/track/{errand}", `{"frames":"921"}`))
-      expect send_at(2, "elements/nope/{errand}", `{"frames":"921"}`).status() == 404
-      expect send_at(2, "elements/track/{errand}", `{"frames":"921"}`, ann).status() == 403
-      expect send_at(2, "elements/track/{errand}", `{"frames":"x"}`).status() == 400
-      expect send_at(2, "elements/track/{errand}?x=1", `{"frames":"921"}`).status() == 400
+      expect is_conflict(
+        send(admin(), "elements/track/{errand}", `{"frames":"921"}`, version: 2),
+        "version_differs",
+      )
+      expect send(admin(), "elements/nope/{errand}", `{"frames":"921"}`, version: 2).status() == 404
+      expect send(ann, "elements/track/{errand}", `{"frames":"921"}`, version: 2).status() == 403
+      expect send(admin(), "elements/track/{errand}", `{"frames":"x"}`, version: 2).status() == 400
+      expect send(admin(), "elements/track/{errand}?x=1", `{"frames":"921"}`, version: 2).status()
+        == 400
     }
 
-    expect is_out_of_date(send_at(2, "elements/smoke/deliveries", `{"frames":"920"}`))
-    expect is_out_of_date(send_at(2, "elements", `{"output":"comp","elements":[]}`))
-    expect send_at(2, "cut", `{"first":5,"last":1}`).status() == 400
-    expect send_at(2, "cut", `{"first":1001,"last":1008}`, ann).status() == 403
-    expect send_at(2, "departments/roto/deliveries", `{"count":0}`).status() == 404
-    expect send_at(0, "departments/comp/deliveries?x=1", `{"count":8}`, ann).status() == 403
-    expect send_at(0, "departments/roto/deliveries", `{"count":0}`).status() == 400
+    expect is_conflict(deliver(admin(), "smoke", "920", version: 2), "version_differs")
+    expect is_conflict(revise(admin(), "[]", version: 2), "version_differs")
+    expect set_cut(admin(), 5, 1, version: 2).status() == 400
+    expect set_cut(ann, 1001, 1008, version: 2).status() == 403
+    expect finish(admin(), "roto", 0, version: 2).status() == 404
+    expect send(ann, "departments/comp/deliveries?x=1", `{"count":8}`, version: 0).status() == 403
+    expect finish(admin(), "roto", 0, version: 0).status() == 400
     expect all_rows() == before
   })
 }
@@ -1513,19 +1394,16 @@ test "a version is compared after any 400, 403 or 404, and before any 422" {
 test "a farm delivers at once under one version, but just one of two cuts that name it is saved" {
   with_server(() => {
     add_shot("boom")
-    frames = tasks.map_index(20, i => {
-      send_at(1, "elements/track/deliveries", json.object().put("frames", "{921 + i}").finish())
-    })
+    frames = tasks.map_index(20, i => { deliver(admin(), "track", "{921 + i}", version: 1) })
 
     expect frames.all(reply => reply.status() == 200)
-    cuts = tasks.map_index(2, i => {
-      send_at(1, "cut", json.object().put("first", 1001).put("last", 1010 + 2 * i).finish())
-    })
+    cuts = tasks.map_index(2, i => { set_cut(admin(), 1001, 1010 + 2 * i, version: 1) })
 
     plan = admin().get("/shots/boom/plan")
-    expect cuts.count(is_out_of_date) == 1 and cuts.any(reply => reply.body == plan.body)
+    expect cuts.count(reply => is_conflict(reply, "version_differs")) == 1
+    expect cuts.any(reply => reply.body == plan.body)
     expect plan.text_at("elements.track.delivered") == "921-940"
-    expect send_at(2, "elements/comp/withdrawals", `{"frames":"1001"}`).int_at("version") == 3
+    expect withdraw(admin(), "comp", "1001", version: 2).int_at("version") == 3
   })
 }
 
@@ -1534,12 +1412,12 @@ test "a delivery that races with a redo is spoiled by it, or is refused" {
   with_server(() => {
     add_delivered_shot()
     replies = simulate(only: [], () => tasks.map_index(3, i => match i {
-      1 => send_at(1, "elements/smoke/deliveries", `{"frames":"921-1030","saved_states":"990"}`)
-      else => send_at(1, "elements/track/deliveries", `{"frames":"960","redo":true}`)
+      1 => deliver(admin(), "smoke", "921-1030", "990", version: 1)
+      else => deliver(admin(), "track", "960", is_redo: true, version: 1)
     }))
 
     expect [replies[0].status(), replies[2].status()].sorted() == [200, 409]
-    last = if is_out_of_date(replies[1]) { 1020 } else { 1030 }
+    last = if is_conflict(replies[1], "version_differs") { 1020 } else { 1030 }
     plan = admin().get("/shots/boom/plan")
     expect stale_in(plan) == ["comp 1001-1012", "smoke 960-{last}", "smoke states 990"]
     expect plan.int_at("version") == 2
@@ -1550,12 +1428,11 @@ test "whatever fails, a redo that names a version can be sent again, and is appl
   set_time_limit(5m)
   with_server(() => {
     add_delivered_shot()
-    body = `{"frames":"960","redo":true}`
-    first = simulate(() => send_at(1, "elements/track/deliveries", body))
-    kill()
-    start([])
-    second = send_at(1, "elements/track/deliveries", body)
-    expect is_out_of_date(second) or (second.status() == 200 and first.end is not :status(200))
+    first = simulate(() => deliver(admin(), "track", "960", is_redo: true, version: 1))
+    restart()
+    second = deliver(admin(), "track", "960", is_redo: true, version: 1)
+    expect is_conflict(second, "version_differs")
+      or (second.status() == 200 and first.end is not :status(200))
     plan = admin().get("/shots/boom/plan")
     expect plan.int_at("version") == 2 and plan.int_at("departments.fx.count") == 46
   })
@@ -1578,9 +1455,9 @@ fn opens<S: Schema>() -> Bool {
 
 test "no build from before versions starts on a database that this one has opened" {
   // It was made by the build before stale work, by the one before versions, or by this one.
-  test_db.run(main, database.Migrations.steps[..each(6, 7, 0)], () => {
+  with_server_on(database.Migrations.steps[..each(6, 7, 0)], [], () => {
     add_delivered_shot()
-    _ = redo(admin(), "track", "1003")
+    _ = deliver(admin(), "track", "1003", is_redo: true)
     before = all_rows()
     expect not opens<Earlier<7>>()
     expect not opens<Earlier<6>>()
