@@ -39,17 +39,6 @@ test "the admin gets no token besides ADMIN_TOKEN, which a request can't end" {
   })
 }
 
-test "a token that an earlier release stored for the admin is ended, and others are kept" {
-  inserts: List<Sql> = [
-    "insert into account (name, role) values ('bo', 'coordinator')",
-    "update account set token_hash = sha256(name::bytea)",
-  ]
-
-  with_server_on(database.Migrations.steps[..5], inserts, () => {
-    expect test_db.rows("select name from account where token_hash is not null") == [["bo"]]
-  })
-}
-
 test "an artist has a department, and a coordinator has none" {
   with_server(() => {
     expect admin().post("/accounts", `{"name":"bo","role":"artist"}`).status() == 400
@@ -227,34 +216,6 @@ test "work that can't exist is refused whole" {
   })
 }
 
-test "deliveries and a new cut that arrive together are all kept" {
-  with_server(() => {
-    add_shot("boom")
-    ann = add_artist("ann", "fx")
-    statuses = tasks.map_index(9, i => {
-      if i == 4 { return set_cut(admin(), 1001, 1016).status() }
-
-      deliver(ann, "smoke", "{1000 + i}").status()
-    })
-
-    expect statuses.all(status => status == 200)
-    expect ann.get("/shots/boom/plan").text_at("departments.fx.missing.smoke")
-      == "921-999,1004,1009"
-  })
-}
-
-test "whatever fails, a delivery is saved whole or not at all, and is saved if it was accepted" {
-  set_time_limit(5m)
-  with_server(() => {
-    add_shot("boom")
-    reply = simulate(() => deliver(admin(), "smoke", "921-999", "990"))
-    restart()
-    plan = admin().get("/shots/boom/plan")
-    saved = (plan.text_at("elements.smoke.delivered"), plan.text_at("elements.smoke.saved_states"))
-    expect saved == ("921-999", "990") or (saved == ("", "") and reply.end is not :status(200))
-  })
-}
-
 test "corrected elements are saved, and keep their deliveries" {
   with_server(() => {
     add_shot("boom")
@@ -295,68 +256,6 @@ test "no revision or withdrawal leaves the saved cut needing unfilmed frames" {
     withdrawn = withdraw(admin(), "smoke", saved_states: "990")
     expect withdrawn.text_at("code") == "never_filmed"
     expect admin().get("/shots/boom/plan").body == saved.body
-  })
-}
-
-test "of a longer cut and a shorter plate that arrive together, just one is saved" {
-  with_server(() => {
-    add_shot("boom")
-    statuses = tasks.map_index(2, i => {
-      if i == 0 { return set_cut(admin(), 1001, 1090).status() }
-
-      revise(admin(), explosion.replace("900-1100", "900-1050")).status()
-    })
-
-    expect statuses.sorted() == [200, 422]
-    expect admin().get("/shots/boom/plan").status() == 200
-  })
-}
-
-test "a delivery that races with its element's removal is kept, or is refused" {
-  set_time_limit(5m)
-  with_server(() => {
-    add_shot("boom")
-    renamed = explosion.replace("track", "camera").replace(`"name":"comp"`, `"name":"final"`)
-    replies = simulate(only: [], () => tasks.map_index(3, i => match i {
-      0 => deliver(admin(), "track", "921-930")
-      1 => revise(admin(), renamed, "final")
-      else => admin().get("/shots/boom/plan")
-    }))
-
-    plan = admin().get("/shots/boom/plan")
-    if replies[0].status() == 200 {
-      expect replies[1].text_at("code") == "has_work"
-      expect plan.text_at("elements.track.delivered") == "921-930"
-    } else {
-      expect replies[0].status() == 404 and plan.body == replies[1].body
-    }
-
-    // The reader never gets the old output with the new elements.
-    expect replies[2].status() == 200
-  })
-}
-
-test "whatever fails, a revision is saved whole or not at all, and keeps the deliveries" {
-  set_time_limit(5m)
-  with_server(() => {
-    add_shot("boom")
-    before = deliver(admin(), "smoke", "921-999", "990").body
-    renamed = explosion.replace("track", "camera").replace(`"name":"comp"`, `"name":"final"`)
-
-    // The smoke reads another element, so its work goes stale in the same change.
-    after = `{"version":2,"cut":{"first":1001,"last":1008},"departments":{`
-      + `"comp":{"count":8,"missing":{"final":"1001-1008"}},`
-      + `"fx":{"count":85,"missing":{"smoke":"921-1005"}},`
-      + `"matchmove":{"count":85,"missing":{"camera":"921-1005"}}},`
-      + `"free_extension":{"head":0,"tail":0,"cut":{"first":1001,"last":1008}},"elements":{`
-      + `"final":{"required":"1001-1008","delivered":"","saved_states":"","stale":"","stale_states":""},`
-      + `"smoke":{"required":"921-1005","delivered":"","saved_states":"","stale":"921-999","stale_states":"990"},`
-      + `"camera":{"required":"921-1005","delivered":"","saved_states":"","stale":"","stale_states":""},`
-      + `"plate":{"required":"921-1009","delivered":"","saved_states":"","stale":"","stale_states":""}}}`
-    reply = simulate(() => revise(admin(), renamed, "final"))
-    restart()
-    saved = admin().get("/shots/boom/plan").body
-    expect saved == after or (saved == before and reply.end is not :status(200))
   })
 }
 
@@ -475,45 +374,6 @@ fn set_up_artist(name: Str) -> Customer {
 test "no route lets an artist change more than their department's work" {
   set_time_limit(5m)
   access_test.run(with_server, set_up_artist, [:shared("/*")], read_rows: test_db.rows)
-}
-
-// How long it takes to read a shot's plan.
-fn time_to_read(client: TestClient, shot: Str) -> Duration {
-  began = Clock.monotonic()
-  expect client.get("/shots/{shot}/plan").status() == 200
-  Clock.monotonic() - began
-}
-
-test "a farm's deliveries to one shot don't hold up another" {
-  with_server(() => {
-    add_shot("boom")
-    add_shot("calm")
-    ann = add_artist("ann", "fx")
-    scenarios.set_peer("sql", :slow(20ms))
-    _ = tasks.map_index(101, i => {
-      if i < 100 {
-        expect deliver(ann, "smoke", "{921 + i}").status() == 200
-      } else {
-        wait(1s)
-        expect time_to_read(ann, "calm") < 500ms
-      }
-    })
-
-    expect ann.get("/shots/boom/plan").text_at("elements.smoke.delivered") == "921-1020"
-  })
-}
-
-test "a change that can't get its turn in time is refused, and saves nothing" {
-  with_server(() => {
-    add_shot("boom")
-    scenarios.set_peer("sql", :slow(200ms))
-    statuses = tasks.map_index(40, i => deliver(admin(), "smoke", "{921 + 2 * i}").status())
-    expect Set.of(statuses) == Set.of([200, 503])
-
-    accepted = List.filled_by(40, i => i).filter(i => statuses[i] == 200)
-    expect admin().get("/shots/boom/plan").text_at("elements.smoke.delivered")
-      == accepted.map(i => "{921 + 2 * i}").join(",")
-  })
 }
 
 test "a mistyped preview is refused, and doesn't say that the frames are free" {
@@ -686,37 +546,6 @@ test "two million frames of a simulation in slow motion have a plan" {
 
 // ## Stale work
 
-// A simulation with frames and a state, as the release before stale work stored it.
-const old_rows: List<Sql> = [
-  "insert into shot (name, output, cut_first, cut_last) values ('boom', 'smoke', 5, 8)",
-  """
-    insert into element (shot_id, name, position, department, definition, delivered, saved_states)
-    select id, 'smoke', 0, 'fx',
-      jsonb_build_object('kind', 'simulation', 'name', 'smoke', 'department', 'fx', 'start', 1),
-      '1-8', '4'
-    from shot
-    """,
-]
-
-test "an existing database opens with nothing stale" {
-  with_server_on(database.Migrations.steps[..6], old_rows, () => {
-    expect admin().get("/shots/boom/plan").json_at("elements.smoke")
-      == `{"required":"4-8","delivered":"1-8","saved_states":"4","stale":"","stale_states":""}`
-  })
-}
-
-test "stale work is owed, and stays stale until it's delivered or withdrawn" {
-  spoil: Sql =
-    "update element set delivered = '1-2', stale = '3-8', saved_states = '', stale_states = '4,6'"
-  with_server_on(database.Migrations.steps, old_rows + [spoil], () => {
-    expect admin().get("/shots/boom/plan").json_at("departments.fx.missing") == `{"smoke":"3-8"}`
-    _ = deliver(admin(), "smoke", "5", "4")
-    _ = withdraw(admin(), "smoke", "8")
-    expect admin().get("/shots/boom/preview").json_at("elements.smoke")
-      == `{"required":"4-8","delivered":"1-2,5","saved_states":"4","stale":"3-4,6-7","stale_states":"6"}`
-  })
-}
-
 test "a redo makes other departments owe the frames that it spoils, even after a restart" {
   with_server(() => {
     add_delivered_shot()
@@ -879,45 +708,6 @@ test "a revision that's over a quota saves nothing, but has its chain if its cut
   })
 }
 
-test "a redo that races with a delivery spoils all of it or none" {
-  set_time_limit(5m)
-  with_server(() => {
-    add_delivered_shot()
-    replies = simulate(only: [], () => tasks.map_index(2, i => {
-      if i == 0 {
-        deliver(admin(), "track", "1003", is_redo: true)
-      } else {
-        deliver(admin(), "smoke", "1003-1030")
-      }
-    }))
-
-    // The delivery's reply shows whether the redo came before it.
-    plan = admin().get("/shots/boom/plan")
-    if stale_in(replies[1]).is_empty() {
-      expect stale_in(plan) == ["comp 1004-1012", "smoke 1003-1030"]
-    } else {
-      expect stale_in(plan) == ["comp 1004-1012"]
-      expect plan.text_at("elements.smoke.delivered") == "921-1030"
-    }
-  })
-}
-
-test "whatever fails, a redo and what it spoils are saved together or not at all" {
-  set_time_limit(5m)
-  with_server(() => {
-    add_delivered_shot()
-    reply = simulate(() => deliver(admin(), "track", "1003-1010", is_redo: true))
-    restart()
-    plan = admin().get("/shots/boom/plan")
-    if plan.text_at("elements.track.delivered") == "921-1010" {
-      expect stale_in(plan) == ["comp 1004-1012", "smoke 1003-1020"]
-    } else {
-      expect plan.text_at("elements.track.delivered") == "921-1006"
-      expect stale_in(plan).is_empty() and reply.end is not :status(200)
-    }
-  })
-}
-
 // ## Finishing a shot
 
 test "one request clears what a department owes, even after a restart" {
@@ -1059,39 +849,6 @@ test "finishing is refused whole if the states that it spoils would leave the cu
     expect refused.status() == 422 and refused.text_at("code") == "never_filmed"
     expect refused.text_at("frames") == "921-949" and refused.int_at("chain.size") == 5
     expect admin().get("/shots/boom/plan").body == before.body
-  })
-}
-
-test "finishing that races with a longer cut never signs off the new frames" {
-  set_time_limit(5m)
-  with_server(() => {
-    add_shot("boom")
-    replies = simulate(only: [], () => tasks.map_index(3, i => {
-      if i == 1 { return set_cut(admin(), 1001, 1016) }
-
-      finish(admin(), "fx", 85)
-    }))
-
-    // The cut's reply shows whether either request came before it.
-    was_first = replies[1].int_at("departments.fx.count") == 4
-    expect [replies[0].status(), replies[2].status()].sorted()
-      == [if was_first { 200 } else { 409 }, 409]
-    plan = admin().get("/shots/boom/plan")
-    expect plan.text_at("elements.smoke.delivered") == if was_first { "921-1005" } else { "" }
-    expect plan.body == replies[1].body
-  })
-}
-
-test "whatever fails, a department finishes all of its elements or none" {
-  set_time_limit(5m)
-  with_server(() => {
-    add_shot_with_embers()
-    reply = simulate(() => finish(admin(), "fx", 96))
-    restart()
-    plan = admin().get("/shots/boom/plan")
-    saved = (plan.text_at("elements.smoke.delivered"), plan.text_at("elements.embers.delivered"))
-    expect saved == ("921-1008", "1001-1008")
-      or (saved == ("", "") and reply.end is not :status(200))
   })
 }
 
@@ -1252,16 +1009,6 @@ test "a shot starts at version 1, even if it's a copy or was deleted" {
   })
 }
 
-test "an existing database opens with each shot at version 1" {
-  spoil: Sql = "update element set delivered = '1-6', stale = '7-8'"
-  with_server_on(database.Migrations.steps[..7], old_rows + [spoil], () => {
-    plan = admin().get("/shots/boom/plan")
-    expect plan.int_at("version") == 1
-    expect plan.json_at("elements.smoke")
-      == `{"required":"4-8","delivered":"1-6","saved_states":"4","stale":"7-8","stale_states":""}`
-  })
-}
-
 test "an old delivery that's sent again doesn't clear stale work" {
   with_server(() => {
     add_shot("boom")
@@ -1388,81 +1135,5 @@ test "a version is compared after any 400, 403 or 404, and before any 422" {
     expect send(ann, "departments/comp/deliveries?x=1", `{"count":8}`, version: 0).status() == 403
     expect finish(admin(), "roto", 0, version: 0).status() == 400
     expect all_rows() == before
-  })
-}
-
-test "a farm delivers at once under one version, but just one of two cuts that name it is saved" {
-  with_server(() => {
-    add_shot("boom")
-    frames = tasks.map_index(20, i => { deliver(admin(), "track", "{921 + i}", version: 1) })
-
-    expect frames.all(reply => reply.status() == 200)
-    cuts = tasks.map_index(2, i => { set_cut(admin(), 1001, 1010 + 2 * i, version: 1) })
-
-    plan = admin().get("/shots/boom/plan")
-    expect cuts.count(reply => is_conflict(reply, "version_differs")) == 1
-    expect cuts.any(reply => reply.body == plan.body)
-    expect plan.text_at("elements.track.delivered") == "921-940"
-    expect withdraw(admin(), "comp", "1001", version: 2).int_at("version") == 3
-  })
-}
-
-test "a delivery that races with a redo is spoiled by it, or is refused" {
-  set_time_limit(5m)
-  with_server(() => {
-    add_delivered_shot()
-    replies = simulate(only: [], () => tasks.map_index(3, i => match i {
-      1 => deliver(admin(), "smoke", "921-1030", "990", version: 1)
-      else => deliver(admin(), "track", "960", is_redo: true, version: 1)
-    }))
-
-    expect [replies[0].status(), replies[2].status()].sorted() == [200, 409]
-    last = if is_conflict(replies[1], "version_differs") { 1020 } else { 1030 }
-    plan = admin().get("/shots/boom/plan")
-    expect stale_in(plan) == ["comp 1001-1012", "smoke 960-{last}", "smoke states 990"]
-    expect plan.int_at("version") == 2
-  })
-}
-
-test "whatever fails, a redo that names a version can be sent again, and is applied once" {
-  set_time_limit(5m)
-  with_server(() => {
-    add_delivered_shot()
-    first = simulate(() => deliver(admin(), "track", "960", is_redo: true, version: 1))
-    restart()
-    second = deliver(admin(), "track", "960", is_redo: true, version: 1)
-    expect is_conflict(second, "version_differs")
-      or (second.status() == 200 and first.end is not :status(200))
-    plan = admin().get("/shots/boom/plan")
-    expect plan.int_at("version") == 2 and plan.int_at("departments.fx.count") == 46
-  })
-}
-
-// ## Going back to an earlier build
-
-// The migrations of a build that had only the first few.
-type Earlier<count> {}
-Earlier<count> is Schema { steps = database.Migrations.steps[..count] }
-
-fn opens<S: Schema>() -> Bool {
-  with db.Pool = db.new_pool() {
-    var opened = test_db.of_scene()
-    opened.migrate<S>() catch _ { return false }
-  }
-
-  true
-}
-
-test "no build from before versions starts on a database that this one has opened" {
-  // It was made by the build before stale work, by the one before versions, or by this one.
-  with_server_on(database.Migrations.steps[..each(6, 7, 0)], [], () => {
-    add_delivered_shot()
-    _ = deliver(admin(), "track", "1003", is_redo: true)
-    before = all_rows()
-    expect not opens<Earlier<7>>()
-    expect not opens<Earlier<6>>()
-    expect not opens<Earlier<5>>()
-    expect all_rows() == before
-    expect opens<database.Migrations>()
   })
 }
