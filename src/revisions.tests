@@ -1,5 +1,5 @@
 import json
-import ./samples { explosion }
+import ./samples { explosion, numbered }
 
 fn elements_of(text: Str) -> List<Element> { json.decode_strict<List<Element>>(text) }
 
@@ -57,11 +57,6 @@ test "what's filmed and who does the work change no frame, and a start changes t
 test "a simulation's inputs change no frame before its start" {
   blurred = explosion.replace(`"from":"track"`, `"from":"track","after":1`)
   expect shown(changed_frames(elements_of(explosion), elements_of(blurred))) == "smoke 921-10000000"
-}
-
-// `count` inputs, in each of which "#" is replaced by its number.
-fn numbered(count: Int, template: Str) -> Text {
-  List.filled_by(count, i => template.replace("#", "{i}")).join(",")
 }
 
 test "the quota counts pairs of inputs that overlap, from both sides" {

@@ -29,3 +29,8 @@ pub fn flow_of(elements: Str, done: [(Name, Str, Str)] = []) -> Flow {
 
   Flow.of("comp", json.decode_strict<List<Element>>(elements), progress)
 }
+
+// The JSON of `count` things, in each of which "#" is replaced by its number.
+pub fn numbered(count: Int, template: Str) -> Text {
+  List.filled_by(count, i => template.replace("#", "{i}")).join(",")
+}
