@@ -5,11 +5,11 @@ import random
 import server/scenarios { Reply, TestClient }
 import ./elements { Element, Progress }
 import ./frames { Frames, Span }
-import ./main { restart }
+import ./main { admin, restart, with_server }
 import ./model { Damage, Item, Model, Part, between, department_names }
 import ./names { Name }
 import ./plans { ChainStep, Owed, Plan, Preview, Reason, Shortage }
-import ./scenes/requests { is_conflict, with_version }
+import ./scenes/requests { add_artist, is_conflict, with_version }
 import ./shots { Definition, Shot }
 import ./tracing { Cut }
 
@@ -146,7 +146,7 @@ fn revise(edit rng: random.Rng, edit definition: Definition) {
 // ## The comparison
 
 // `artists` has one for each of `department_names`.
-pub data Staff { coordinator: TestClient, artists: List<TestClient> }
+data Staff { coordinator: TestClient, artists: List<TestClient> }
 
 data Refused is Json { code: Reason, element: Name, frames: Frames, chain: List<ChainStep> }
 data Listed is Json { shot: Name, version: Int, count: Int, missing: Map<Name, Frames> }
@@ -444,7 +444,9 @@ fn check_saved(reader: TestClient, shots: Map<Name, Saved>) {
 }
 
 // Returns each kind of thing that happened, such as "revise has_work".
-pub fn run(staff: Staff, seed: u64, steps: Int) -> Set<Text> {
+fn run(seed: u64, steps: Int) -> Set<Text> {
+  artists = department_names.map(department => add_artist(department, department))
+  staff = Staff { coordinator: admin(), artists }
   var rng = random.new(seed), shots = Map<Name, Saved>(), happened = Set<Text>()
   for _ in 0..steps {
     name = shot_names[rng.below(2)]
@@ -453,6 +455,59 @@ pub fn run(staff: Staff, seed: u64, steps: Int) -> Set<Text> {
   }
 
   happened
+}
+
+test "after each of a long run of changes, what's saved agrees with the model" with main {
+  set_time_limit(5m)
+  with_server(() => {
+    happened = run(1, 1600)
+    for kind in [
+      "add saved",
+      "add shortage",
+      "cut saved",
+      "cut shortage",
+      "delete",
+      "restart",
+      "preview",
+      "preview shortage",
+      "deliver saved",
+      "deliver forbidden",
+      "deliver impossible_frames",
+      "deliver not_a_simulation",
+      "deliver spoiled",
+      "finish saved",
+      "finish several",
+      "finish nothing",
+      "finish spoiled",
+      "finish forbidden",
+      "finish not_found",
+      "finish count_differs",
+      "redo saved",
+      "redo spoiled",
+      "redo spoiled states",
+      "redo forbidden",
+      "revise saved",
+      "revise spoiled",
+      "revise spoiled states",
+      "correct saved",
+      "revise has_work",
+      "revise shortage",
+      "revise unknown_element",
+      "withdraw saved",
+      "withdraw forbidden",
+    ] {
+      expect happened.has(kind)
+    }
+
+    for change in ["cut", "revise", "correct", "deliver", "redo", "withdraw", "finish"] {
+      expect happened.has("{change} version_differs")
+    }
+  })
+}
+
+test "a short run of changes from any seed agrees with the model" (seed: u64) with main {
+  set_time_limit(5m)
+  with_server(() => { _ = run(seed, 20) })
 }
 
 // A run of changes seldom leaves good work on top of stale work, so these shots begin that way.
