@@ -5,7 +5,9 @@ import server/scenarios { anonymous }
 import server/test_db
 import ../main { admin, with_server }
 import ../samples { explosion }
-import ./requests { add_artist, add_shot, is_conflict, revision_json, with_field }
+import ./requests {
+  add_artist, add_coordinator, add_shot, is_conflict, revision_json, set_cut, with_field,
+}
 
 with main
 
@@ -55,6 +57,17 @@ test "only coordinators hand out tokens, and a new token ends the last one" {
     expect ann.post("/accounts/2/token", "").status() == 403
     expect admin().post("/accounts/2/token", "").status() == 201
     expect ann.get("/shots").status() == 401
+  })
+}
+
+test "replacing a coordinator's token doesn't shut out the accounts that they added" {
+  with_server(() => {
+    add_shot("boom")
+    ann = add_coordinator("ann", admin())
+    bo = add_coordinator("bo", ann)
+    expect admin().post("/accounts/2/token", "").status() == 201
+    expect set_cut(ann, 1001, 1010).status() == 401
+    expect set_cut(bo, 1001, 1010).status() == 200
   })
 }
 

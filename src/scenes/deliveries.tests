@@ -1,7 +1,7 @@
 // Delivering frames and saved states, and withdrawing them.
 import server/scenarios { anonymous }
 import ../main { admin, with_server }
-import ./requests { add_artist, add_shot, deliver, withdraw }
+import ./requests { add_artist, add_delivered_shot, add_shot, deliver, stale_in, withdraw }
 
 with main
 
@@ -19,6 +19,18 @@ test "deliveries add up, and a withdrawal is owed again" {
     _ = withdraw(ann, "smoke", "1003")
     expect ann.get("/shots/boom/plan").json_at("departments")
       == `{"fx":{"count":1,"missing":{"smoke":"1003"}}}`
+  })
+}
+
+test "a frame that's withdrawn and then delivered again spoils nothing" {
+  with_server(() => {
+    add_delivered_shot()
+    expect withdraw(admin(), "track", "1003").json_at("departments")
+      == `{"matchmove":{"count":1,"missing":{"track":"1003"}}}`
+
+    plan = deliver(admin(), "track", "1003")
+    expect plan.json_at("departments") == "\{}" and stale_in(plan).is_empty()
+    expect plan.int_at("version") == 2
   })
 }
 

@@ -4,7 +4,7 @@ import ../main { admin, restart, with_server }
 import ../samples { explosion }
 import ./requests {
   add_artist, add_delivered_shot, add_shot, add_shot_with_embers, deliver, finish, is_conflict,
-  revise, set_cut, stale_in,
+  revise, send, set_cut, stale_in,
 }
 
 with main
@@ -84,6 +84,19 @@ test "a department finishes the plates that it has to scan" {
   })
 }
 
+test "a first delivery doesn't spoil the work that was signed off before it" {
+  with_server(() => {
+    add_shot("boom")
+    early = finish(admin(), "comp", 8)
+    expect early.int_at("departments.fx.count") == early.int_at("departments.matchmove.count") == 85
+    expect finish(admin(), "matchmove", 85).status() == 200
+
+    plan = finish(admin(), "fx", 85)
+    expect plan.json_at("departments") == "\{}" and stale_in(plan).is_empty()
+    expect plan.int_at("version") == 1
+  })
+}
+
 test "a request to finish that's forbidden, misdirected or malformed delivers nothing" {
   with_server(() => {
     add_shot("boom")
@@ -115,6 +128,20 @@ test "a request to finish that's forbidden, misdirected or malformed delivers no
     }
 
     expect admin().get("/shots/boom/plan").body == before
+  })
+}
+
+test "a count or a version may have a decimal point, but not an exponent" {
+  with_server(() => {
+    add_shot("boom")
+    path = "departments/fx/deliveries"
+    for (body, field) in [(`{"count":85e0}`, "count"), (`{"count":85,"version":1e0}`, "version")] {
+      refused = send(admin(), path, body)
+      expect refused.status() == 400 and refused.text_at("field") == field
+    }
+
+    plan = send(admin(), path, `{"count":85.0,"version":1.0}`)
+    expect plan.status() == 200 and plan.text_at("elements.smoke.delivered") == "921-1005"
   })
 }
 

@@ -66,6 +66,29 @@ test "a preview that overshoots through slow motion and a simulation is refused 
   })
 }
 
+test "each side of a dissolve is owed while it's seen, and a preview can't outrun either" {
+  dissolve = `
+    [
+      {"name":"a","kind":"plate","filmed":"1001-1005","department":"scan"},
+      {"name":"b","kind":"plate","filmed":"1-7","department":"scan"},
+      {"name":"comp","kind":"render","department":"comp","inputs":[
+        {"from":"a","during":{"last":1005}},
+        {"from":"b","during":{"first":1004},"retime":{"at":1004,"shows":1}}]}
+    ]
+    `
+  with_server(() => {
+    add_shot("dissolve", dissolve)
+    plan = admin().get("/shots/dissolve/plan")
+    expect plan.int_at("departments.scan.count") == 10
+    expect plan.text_at("departments.scan.missing.a") == "1001-1005"
+    expect plan.text_at("departments.scan.missing.b") == "1-5"
+
+    refused = admin().get("/shots/dissolve/preview?last=1011")
+    expect refused.status() == 422 and refused.text_at("code") == "never_filmed"
+    expect refused.json_at("chain") == `[{"element":"comp","frame":1011},{"element":"b","frame":8}]`
+  })
+}
+
 test "a mistyped preview is refused, and doesn't say that the frames are free" {
   with_server(() => {
     add_shot("boom")

@@ -1,7 +1,7 @@
 // Redoing frames, and the work that goes stale because of it.
 import ../main { admin, restart, with_server }
 import ../samples { explosion }
-import ./requests { add_artist, add_delivered_shot, deliver, revise, send, stale_in }
+import ./requests { add_artist, add_delivered_shot, deliver, finish, revise, send, stale_in }
 
 with main
 
@@ -98,6 +98,19 @@ test "a redo of two million frames passes through undelivered work and fast moti
     plan = deliver(admin(), "plate", "5-2000000", is_redo: true)
     expect stale_in(plan) == ["comp 3-1000000"]
     expect plan.text_at("departments.comp.missing.comp") == "3-10"
+  })
+}
+
+test "a redo that's sent again is applied again, even with the same idempotency key" {
+  with_server(() => {
+    add_delivered_shot()
+    farm = admin().with_header("idempotency-key", "a")
+    expect deliver(farm, "track", "960", is_redo: true).status() == 200
+    expect finish(admin(), "fx", 46).status() == 200
+
+    again = deliver(farm, "track", "960", is_redo: true)
+    expect again.status() == 200 and again.int_at("version") == 3
+    expect again.int_at("departments.fx.count") == 46
   })
 }
 

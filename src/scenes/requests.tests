@@ -87,10 +87,19 @@ pub fn finish(client: TestClient, department: Str, count: Int, version: Int? = n
 
 // ## Setting a scene
 
+// Returns a client who's signed in to the new account.
+fn add_account(name: Str, fields: Str, coordinator: TestClient) -> TestClient {
+  id = coordinator.post("/accounts", with_field(fields, "name", json.quote(name))).int_at("id")
+  with_token(name, coordinator.post("/accounts/{id}/token", "").text_at("token"))
+}
+
 pub fn add_artist(name: Str, department: Str) -> TestClient {
-  body = json.object().put("name", name).put("role", "artist").put("department", department)
-  id = admin().post("/accounts", body.finish()).int_at("id")
-  with_token(name, admin().post("/accounts/{id}/token", "").text_at("token"))
+  fields = json.object().put("role", "artist").put("department", department).finish()
+  add_account(name, fields, admin())
+}
+
+pub fn add_coordinator(name: Str, added_by: TestClient) -> TestClient {
+  add_account(name, `{"role":"coordinator"}`, added_by)
 }
 
 pub fn add_shot(name: Str, elements: Str = explosion) {

@@ -22,6 +22,19 @@ test "corrected elements are saved, and keep their deliveries" {
   })
 }
 
+test "a department that's spelled in another case is another department" {
+  with_server(() => {
+    add_shot("boom")
+    expect revise(admin(), explosion.replace("fx", "FX")).status() == 200
+
+    listed = admin().get("/departments/fx/owed")
+    expect listed.status() == 200 and listed.json_at("items") == "[]"
+    expect admin().get("/departments/FX/owed").json_at("items")
+      == `[{"shot":"boom","version":2,"count":85,"missing":{"smoke":"921-1005"}}]`
+    expect deliver(add_artist("ann", "fx"), "smoke", "921").status() == 403
+  })
+}
+
 test "an element with work on it can't be removed until that's withdrawn" {
   with_server(() => {
     add_shot("boom")
@@ -61,6 +74,19 @@ test "a correction spoils nothing" {
     add_delivered_shot()
     plan = revise(admin(), explosion.replace("1/2", "1/4"), is_correction: true)
     expect stale_in(plan).is_empty() and plan.int_at("free_extension.tail") == 4
+  })
+}
+
+test "a saved state is kept but ignored while a correction puts it before the start" {
+  with_server(() => {
+    add_delivered_shot()
+    plan = revise(admin(), explosion.replace("921", "995"), is_correction: true)
+    expect plan.json_at("elements.smoke")
+      == `{"required":"995-1005","delivered":"921-1020","saved_states":"990",`
+        + `"stale":"","stale_states":""}`
+    expect stale_in(plan).is_empty()
+    expect revise(admin(), explosion, is_correction: true).text_at("elements.smoke.required")
+      == "990-1005"
   })
 }
 
