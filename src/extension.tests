@@ -1,6 +1,7 @@
+import ./links { During, Link }
 import ./names { Name }
 import ./plans { Plan }
-import ./samples { explosion, flow_of }
+import ./samples { comp_over, during, explosion, flow_of, plate, render, retimed }
 
 fn longest(
   elements: Str,
@@ -41,52 +42,43 @@ test "going back past a saved state needs the whole run-up" {
   expect longest(explosion, done) == "989 to 1008"
 }
 
-test "it ends where the film does" {
+test "an extension ends where the film does" {
   all = "0-2000"
   expect longest(explosion, [("comp", all, ""), ("smoke", all, ""), ("track", all, "")])
     == "901 to 1099"
 }
 
-test "it ends where frame numbers do" {
+test "an extension ends where frame numbers do" {
   shot = `[{"name":"comp","kind":"render","department":"comp"}]`
   expect longest(shot, [("comp", "-10000000-10000000", "")]) == "-10000000 to 10000000"
 }
 
 // A comp of 200 inputs that each play a plate at this speed.
 fn layered(speed: Str) -> Text {
-  input = `{"from":"plate","retime":{"at":0,"shows":1,"speed":"@"}}`.replace("@", speed)
-  shot = `[{"name":"plate","kind":"plate","filmed":"1-50000"},{"name":"comp","kind":"render","department":"comp","inputs":[@]}]`
-  shot.replace("@", List.filled(200, input).join(","))
+  comp_over(
+    [plate("plate", "1-50000")],
+    List.filled(200, retimed("plate", at: 0, shows: 1, speed: speed)),
+  )
 }
 
-test "it ends at the quota, so the longer cut can be saved" {
+test "an extension ends at the quota, so the longer cut can be saved" {
   expect longest(layered("2"), [("comp", "1-20000", "")]) == "1001 to 3500"
 }
 
-test "held frames never take it to the quota" {
+test "held frames never take an extension to the quota" {
   expect longest(layered("0"), [("comp", "1-20000", "")]) == "1 to 20000"
 }
 
 // A comp with these inputs, of a layer that has 999.
-fn over_layer(inputs: [Text]) -> Text {
-  `
-    [
-      {"name":"plate","kind":"plate","filmed":"-99999-99999"},
-      {"name":"layer","kind":"render","department":"fx","inputs":[@]},
-      {"name":"comp","kind":"render","department":"comp","inputs":[#]}
-    ]
-    `
-    .replace("@", List.filled(999, Text(`{"from":"plate"}`)).join(","))
-    .replace("#", inputs.join(","))
+fn over_layer(inputs: [Link]) -> Text {
+  layer = render("layer", List.filled(999, Link { from: "plate" }))
+  comp_over([plate("plate", "-99999-99999"), layer], inputs)
 }
 
 test "a tail that the quota stopped goes on, if the head joins up its runs" {
   // Every other frame from 1001 reads the layer, and frame 1000's blur covers them all.
-  var inputs = List.filled_by(600, i => {
-    `{"from":"layer","during":{"first":@,"last":@}}`.replace("@", "{1001 + 2 * i}")
-  })
-
-  inputs.push(`{"from":"layer","during":{"last":1000},"after":5000}`)
+  var inputs = List.filled_by(600, i => during(1001 + 2 * i, 1001 + 2 * i, Link { from: "layer" }))
+  inputs.push(Link { from: "layer", during: During { last: 1000 }, after: 5000 })
   shot = over_layer(inputs)
   expect longest(shot, [("comp", "1001-3000", ""), ("layer", "0-9999", "")]) == "1001 to 2000"
   expect longest(shot, [("comp", "1000-3000", ""), ("layer", "0-9999", "")]) == "1000 to 3000"
@@ -95,8 +87,8 @@ test "a tail that the quota stopped goes on, if the head joins up its runs" {
 test "filling in the frames that fast motion skips makes no room in the quota" {
   // The head reads the frames that the tail skips. Each frame makes 2 reads, and the layer's 1,998.
   shot = over_layer([
-    `{"from":"layer","retime":{"at":1001,"shows":0,"speed":"2"}}`,
-    `{"from":"layer","retime":{"at":1001,"shows":-1,"speed":"-2"}}`,
+    retimed("layer", at: 1001, shows: 0, speed: "2"),
+    retimed("layer", at: 1001, shows: -1, speed: "-2"),
   ])
   expect longest(shot, [("comp", "-40000-40000", ""), ("layer", "-99999-99999", "")])
     == "1001 to 1250"

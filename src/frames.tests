@@ -1,10 +1,10 @@
-fn parsed(text: Str) -> Frames { Frames.read(text) else panic("not frames") }
+import ./samples { frames_of }
 
-expect "{parsed("1060, 1001-1020,1010-1047,1048")}" == "1001-1048,1060"
-expect "{parsed("-20--5,-1-3")}" == "-20--5,-1-3"
-expect parsed("").is_empty()
-expect parsed("-10000000-10000000").count() == 20_000_001
-expect "{parsed("1-10,20-30").minus(parsed("0-1,5,9-21,30-40"))}" == "2-4,6-8,22-29"
+expect "{frames_of("1060, 1001-1020,1010-1047,1048")}" == "1001-1048,1060"
+expect "{frames_of("-20--5,-1-3")}" == "-20--5,-1-3"
+expect frames_of("").is_empty()
+expect frames_of("-10000000-10000000").count() == 20_000_001
+expect "{frames_of("1-10,20-30").minus(frames_of("0-1,5,9-21,30-40"))}" == "2-4,6-8,22-29"
 
 test "text that isn't a set of frames is refused" {
   text = each(
@@ -34,7 +34,7 @@ fn from_ends(ends: [(Small, Small)]) -> Frames {
 
 test "a set reads back from its text" (ends: List<(Small, Small)>) {
   set = from_ends(ends)
-  expect parsed("{set}") == set
+  expect frames_of("{set}") == set
 }
 
 test "sets agree with a frame-by-frame count" (a: List<(Small, Small)>, b: List<(Small, Small)>) {

@@ -1,9 +1,11 @@
+import ./samples { frames_of }
+
 fn link_with(fields: Str) -> Link { json.decode_strict<Link>("\{\"from\":\"plate\",{fields}}") }
 
 // The frames of the input that `wanted` reads, through a link with these JSON fields.
 fn needed(wanted: Str, fields: Str) -> Text {
   var needs = List<Span>()
-  link_with(fields).add_needs(Frames.read(wanted) else panic("not frames"), edit needs)
+  link_with(fields).add_needs(frames_of(wanted), edit needs)
   "{Frames.of(needs)}"
 }
 
@@ -52,7 +54,7 @@ test "the largest numbers don't overflow" {
 
 // The first of `wanted` that reads `source`, through a link with these JSON fields.
 fn reader(wanted: Str, fields: Str, source: Int) -> Int? {
-  link_with(fields).first_to_read(Frames.read(wanted) else panic("not frames"), source)
+  link_with(fields).first_to_read(frames_of(wanted), source)
 }
 
 test "a frame's first reader is found among millions, whichever way the input plays" {
@@ -68,7 +70,7 @@ test "a frame's first reader is found among millions, whichever way the input pl
 // The user's frames that read any of `sources`, through a link with these JSON fields.
 fn readers_of(sources: Str, fields: Str) -> Text {
   var readers = List<Span>()
-  _ = link_with(fields).add_readers(Frames.read(sources) else panic("not frames"), edit readers)
+  _ = link_with(fields).add_readers(frames_of(sources), edit readers)
   "{Frames.of(readers)}"
 }
 

@@ -1,4 +1,4 @@
-import ./samples { explosion, flow_of, frames_of }
+import ./samples { comp_over, during, explosion, flow_of, frames_of, plate, retimed }
 
 const cut = Cut { first: 1001, last: 1008 }
 
@@ -50,17 +50,11 @@ test "other frames that can't exist have reasons of their own" {
 // A comp that eases the plate in, with one input for each of `count` frames from 1001.
 fn ramp(count: Int) -> Text {
   pieces = List.filled_by(count, i => {
-    `{"from":"plate","during":{"first":@,"last":@},"retime":{"at":@,"shows":#}}`
-      .replace("@", "{1001 + i}")
-      .replace("#", "{i * i / count}")
+    frame = 1001 + i
+    during(frame, frame, retimed("plate", at: frame, shows: i * i / count))
   })
 
-  `
-    [
-      {"name":"plate","kind":"plate","filmed":"0-999"},
-      {"name":"comp","kind":"render","department":"comp","inputs":[@]}
-    ]
-    `.replace("@", pieces.join(","))
+  comp_over([plate("plate", "0-999")], pieces)
 }
 
 test "a speed ramp of thirty seconds has a plan" {

@@ -1,5 +1,7 @@
+import ./samples { frames_of }
+
 fn run(start: Int, saved: Str, needed: Str) -> Text {
-  "{frames_to_run(start, Frames.read(saved) else panic("saved"), Frames.read(needed) else panic("needed"))}"
+  "{frames_to_run(start, frames_of(saved), frames_of(needed))}"
 }
 
 test "with no saved state, a simulation runs from its start" {
@@ -8,7 +10,7 @@ test "with no saved state, a simulation runs from its start" {
   expect run(920, "", "") == ""
 }
 
-test "it resumes from the last state at or before each frame" {
+test "a simulation resumes from the last state at or before each frame" {
   expect run(920, "950,990", "1001-1008") == "990-1008"
   expect run(920, "1001", "1001-1008") == "1001-1008"
   expect run(920, "950,990", "960,1001") == "950-960,990-1001"

@@ -1,9 +1,11 @@
-// Shots that several modules' tests use.
+// Shots, and parts of shots, that several modules' tests use.
 import json
-import ./elements { Element, Progress }
+import ./elements { Element, Plate, Progress, Render }
 import ./flow { Flow }
-import ./frames { Frames }
+import ./frames { Frame, Frames, Span }
+import ./links { During, Link, Retime }
 import ./names { Name }
+import ./speed { Speed }
 
 // The comp reads the plate with a frame of blur, and smoke in slow motion. The smoke starts at 921,
 // and collides with a matchmove of the plate.
@@ -20,6 +22,36 @@ pub const explosion: Str = `
 
 pub fn frames_of(text: Str) -> Frames { Frames.read(text) else panic("not frames") }
 
+// That many separate runs: 0, 2, 4 and so on.
+pub fn even_frames(count: Int) -> Frames {
+  Frames.of(List.filled_by(count, i => Span { first: 2 * i, last: 2 * i }))
+}
+
+pub fn retimed(from: Name, at: Frame, shows: Frame, speed: Str = "1", blend: Bool = false) -> Link {
+  parsed = Speed.read(speed) else panic("not a speed")
+  Link { from, retime: Retime { at, shows, speed: parsed, blend } }
+}
+
+// The input is only read by its user's frames from `first` to `last`.
+pub fn during(first: Frame, last: Frame, input: Link) -> Link {
+  Link { ..input, during: During { first, last } }
+}
+
+pub fn plate(name: Name, filmed: Str) -> Element {
+  :plate(Plate { name, filmed: frames_of(filmed) })
+}
+
+pub fn render(name: Name, inputs: [Link] = []) -> Element {
+  :render(Render { name, department: "fx", inputs })
+}
+
+// The JSON of the `sources`, and of an element named "comp" that has these inputs.
+pub fn comp_over(sources: [Element], inputs: [Link]) -> Text {
+  json.encode(sources + [Element.render(Render { name: "comp", department: "comp", inputs })])
+}
+
+pub fn elements_of(text: Str) -> List<Element> { json.decode_strict<List<Element>>(text) }
+
 // The output is "comp". Each of `done` has an element, its delivered frames and its saved states.
 pub fn flow_of(elements: Str, done: [(Name, Str, Str)] = []) -> Flow {
   var progress = Map<Name, Progress>()
@@ -27,10 +59,5 @@ pub fn flow_of(elements: Str, done: [(Name, Str, Str)] = []) -> Flow {
     progress[name] = Progress { delivered: frames_of(delivered), saved_states: frames_of(saved) }
   }
 
-  Flow.of("comp", json.decode_strict<List<Element>>(elements), progress)
-}
-
-// The JSON of `count` things, in each of which "#" is replaced by its number.
-pub fn numbered(count: Int, template: Str) -> Text {
-  List.filled_by(count, i => template.replace("#", "{i}")).join(",")
+  Flow.of("comp", elements_of(elements), progress)
 }

@@ -1,5 +1,4 @@
-import ./frames { Span }
-import ./samples { explosion, frames_of }
+import ./samples { even_frames, explosion, frames_of }
 
 const parts = json.decode<List<Element>>(explosion)
 const track = parts[1]
@@ -13,10 +12,6 @@ fn boom() -> Shot {
 
 fn Shot.deliver_one(edit self, element: Element, work: Work, is_redo: Bool = false) {
   @deliver(Map.of_pairs([(element.name(), work)]), is_redo)
-}
-
-fn even_frames(count: Int) -> Frames {
-  Frames.of(List.filled_by(count, i => Span { first: 2 * i, last: 2 * i }))
 }
 
 test "the quota on separate runs is for the whole shot, and filling gaps makes room" {
@@ -55,7 +50,7 @@ test "a redo is refused if it splits other work into too many runs, but not for 
   shot.deliver_one(track, Work { frames: even_frames(max_spans) }, is_redo: true)
   expect shot.progress_of("track") == Progress { delivered: frames_of("0-1000000") }
 
-  plate = Element.plate(elements.Plate { name: "plate", filmed: frames_of("0-1000000") })
+  plate = samples.plate("plate", "0-1000000")
   shot.definition.elements[0] = plate
   expect shot.deliver_one(
     plate,

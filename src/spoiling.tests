@@ -1,4 +1,4 @@
-import ./samples { explosion, flow_of, frames_of }
+import ./samples { comp_over, during, even_frames, explosion, flow_of, frames_of, plate }
 
 fn only(name: Name, set: Str) -> ByElement { Map.of_pairs([(name, frames_of(set))]) }
 
@@ -22,32 +22,19 @@ test "a renewed frame spoils its readers, and nothing of its own element" {
   expect spoiled_by(Cause { renewed: only("smoke", "1003") }) == ["comp 1004-1006"]
 }
 
-// A comp that reads the plate through each of `inputs`.
-fn comp_with(inputs: [Text]) -> Flow {
-  flow_of(
-    `
-      [
-        {"name":"plate","kind":"plate","filmed":"0"},
-        {"name":"comp","kind":"render","department":"comp","inputs":[@]}
-      ]
-      `.replace("@", inputs.join(","))
-  )
-}
-
-fn even_frames(count: Int) -> Cause {
-  evens = Frames.of(List.filled_by(count, i => Span { first: 2 * i, last: 2 * i }))
-  Cause { changed: Map.of_pairs([("plate", evens)]) }
+// A change to that many separate runs of the plate.
+fn changed_runs(count: Int) -> Cause {
+  Cause { changed: Map.of_pairs([("plate", even_frames(count))]) }
 }
 
 test "the quota counts each run for each input" {
-  shot = comp_with(List.filled(1000, `{"from":"plate"}`))
-  expect spread(shot, even_frames(2000)) is not none
-  expect spread(shot, even_frames(2001)) is none
+  shot = flow_of(comp_over([plate("plate", "0")], List.filled(1000, Link { from: "plate" })))
+  expect spread(shot, changed_runs(2000)) is not none
+  expect spread(shot, changed_runs(2001)) is none
 }
 
-test "it doesn't count the runs that are beyond an input's reach" {
-  pieces =
-    List.filled_by(1000, i => `{"from":"plate","during":{"first":@,"last":@}}`.replace("@", "{i}"))
-  expect spread(comp_with(pieces), even_frames(100_000)) is some(spoiled)
-    and spoiled["comp"].count() == 500
+test "the quota doesn't count the runs that are beyond an input's reach" {
+  pieces = List.filled_by(1000, i => during(i, i, Link { from: "plate" }))
+  shot = flow_of(comp_over([plate("plate", "0")], pieces))
+  expect spread(shot, changed_runs(100_000)) is some(spoiled) and spoiled["comp"].count() == 500
 }

@@ -1,4 +1,5 @@
-import ./samples { explosion, flow_of, frames_of }
+import ./names { Name }
+import ./samples { comp_over, during, explosion, flow_of, frames_of, render, retimed }
 
 fn required(shot: Flow, first: Frame, last: Frame) -> List<Text> {
   traced = follow(shot, Cut { first, last })
@@ -43,74 +44,52 @@ test "a simulation has no frames before its start" {
   expect follow(shot, Cut { first: 1000, last: 1008 }).outcome == :lacking(frames_of("1000"))
 }
 
-// A comp that reads a render through these inputs. "@" stands for a retime at this speed.
-fn comp_of(inputs: Str, speed: Str) -> Flow {
-  flow_of(
-    `
-      [
-        {"name":"sky","kind":"render","department":"matte"},
-        {"name":"comp","kind":"render","department":"comp","inputs":[#]}
-      ]
-      `
-      .replace("#", inputs)
-      .replace("@", `"retime":{"at":0,"shows":0,"speed":"#"}`.replace("#", speed))
-  )
-}
+fn sky_at(speed: Str) -> Link { retimed("sky", at: 0, shows: 0, speed: speed) }
+
+fn over_sky(inputs: [Link]) -> Flow { flow_of(comp_over([render("sky")], inputs)) }
 
 test "the quota counts each required frame once for each fast input" {
-  shot = comp_of(`{"from":"sky",@},{"from":"sky",@}`, each("2", "-2", "1000000000/999999999"))
+  shot = over_sky(List.filled(2, sky_at(each("2", "-2", "1000000000/999999999"))))
   expect follow(shot, Cut { first: 1, last: 250_000 }).outcome is :complete
   expect follow(shot, Cut { first: 0, last: 250_000 }).outcome is :too_large
 }
 
-test "it counts frames all the way behind a fast input, but not beside one" {
-  elements = `
-    [
-      {"name":"sky","kind":"render","department":"matte"},
-      {"name":"grade","kind":"render","department":"comp","inputs":[{"from":"sky"}]},
-      {"name":"layer","kind":"render","department":"comp","inputs":[{"from":"grade"}]},
-      {"name":"comp","kind":"render","department":"comp","inputs":[
-        {"from":"layer"},
-        {"from":"@","during":{"first":1,"last":1},"retime":{"at":1,"shows":1,"speed":"2"}}]}
-    ]
-    `
-  behind = flow_of(elements.replace("@", "layer"))
+// A comp of a layer over a sky, whose frame 1 also reads the named one of those at double speed.
+fn with_fast_input(from: Name) -> Flow {
+  sources = [
+    render("sky"),
+    render("grade", [Link { from: "sky" }]),
+    render("layer", [Link { from: "grade" }]),
+  ]
+  fast = during(1, 1, retimed(from, at: 1, shows: 1, speed: "2"))
+  flow_of(comp_over(sources, [Link { from: "layer" }, fast]))
+}
+
+test "the quota counts frames all the way behind a fast input, but not beside one" {
+  behind = with_fast_input("layer")
   expect follow(behind, Cut { first: 1, last: 249_999 }).outcome is :complete
   expect follow(behind, Cut { first: 1, last: 250_000 }).outcome is :too_large
 
-  beside = flow_of(elements.replace("@", "sky"))
+  beside = with_fast_input("sky")
   expect follow(beside, Cut { first: 1, last: 10_000_000 }).outcome is :complete
 }
 
 test "an input that isn't fast can be read for every frame there is" {
-  shot = comp_of(`{"from":"sky",@}`, each("1", "-1", "2/2", "0", "-999999999/1000000000"))
+  shot = over_sky([sky_at(each("1", "-1", "2/2", "0", "-999999999/1000000000"))])
   expect follow(shot, Cut { first: -10_000_000, last: 10_000_000 }).outcome is :complete
 }
 
 test "the quota doesn't count the frames outside an input's `during`" {
-  shot = comp_of(`{"from":"sky",@},{"from":"sky",@,"during":{"first":-9,"last":10}}`, "2")
+  shot = over_sky([sky_at("2"), during(-9, 10, sky_at("2"))])
   expect follow(shot, Cut { first: 1, last: 499_990 }).outcome is :complete
   expect follow(shot, Cut { first: 1, last: 499_991 }).outcome is :too_large
 }
 
 test "the quota counts each separate run once for each input that it reads" {
   // Each piece is a read, and needs a run of ten frames of the layer, which has 999 inputs.
-  pieces = List.filled_by(501, i => {
-    "\{\"from\":\"layer\",\"during\":\{\"first\":{20 * i},\"last\":{20 * i + 9}}}"
-  })
-
-  inputs = List.filled(999, Text(`{"from":"sky"}`)).join(",")
-  shot = flow_of(
-    `
-      [
-        {"name":"sky","kind":"render","department":"matte"},
-        {"name":"layer","kind":"render","department":"fx","inputs":[@]},
-        {"name":"comp","kind":"render","department":"comp","inputs":[#]}
-      ]
-      `
-      .replace("@", inputs)
-      .replace("#", pieces.join(","))
-  )
+  pieces = List.filled_by(501, i => during(20 * i, 20 * i + 9, Link { from: "layer" }))
+  layer = render("layer", List.filled(999, Link { from: "sky" }))
+  shot = flow_of(comp_over([render("sky"), layer], pieces))
   expect follow(shot, Cut { first: 0, last: 9999 }).outcome is :complete
   expect follow(shot, Cut { first: 0, last: 10_000 }).outcome is :too_large
 }

@@ -1,6 +1,6 @@
 // Revising and correcting a shot's elements, and the work that this spoils.
 import ../main { admin, with_server }
-import ../samples { explosion, numbered }
+import ../samples { comp_over, explosion, plate, retimed }
 import ./requests { add_artist, add_delivered_shot, add_shot, deliver, revise, stale_in, withdraw }
 
 with main
@@ -95,9 +95,12 @@ test "respelling, reordering or splitting inputs spoils nothing" {
     add_delivered_shot()
     (others, _) = explosion.cut_text(`{"from":"plate","before"`)
     retime = `"retime":{"at":1001,"shows":1001,"speed":0.5,"blend":true}`
-    inputs = `{"from":"smoke","during":{"last":1004},@},{"from":"smoke","during":{"first":1005},@},`
-      + `{"from":"plate","before":1,"after":1}`
-    expect stale_in(revise(admin(), others + inputs.replace("@", retime) + "]}]")).is_empty()
+    inputs = [
+      `{"from":"smoke","during":{"last":1004},` + retime + "}",
+      `{"from":"smoke","during":{"first":1005},` + retime + "}",
+      `{"from":"plate","before":1,"after":1}`,
+    ]
+    expect stale_in(revise(admin(), others + inputs.join(",") + "]}]")).is_empty()
   })
 }
 
@@ -117,10 +120,8 @@ test "moving a simulation's start spoils all of it, and stale work still has to 
 
 test "a revision that's over a quota saves nothing, but has its chain if its cut can't be made" {
   with_server(() => {
-    shot = `[{"name":"plate","kind":"plate","filmed":"0-9000"},`
-      + `{"name":"comp","kind":"render","department":"comp","inputs":[`
-      + numbered(1001, `{"from":"plate","retime":{"at":0,"shows":#}}`)
-      + "]}]"
+    inputs = List.filled_by(1001, i => retimed("plate", at: 0, shows: i))
+    shot = comp_over([plate("plate", "0-9000")], inputs)
     add_shot("boom", shot)
     before = deliver(admin(), "comp", "1001-1008").body
 

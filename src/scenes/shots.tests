@@ -1,7 +1,8 @@
 // Adding and deleting shots, changing their cuts, and listing what a department owes on them.
 import server/test_db
+import ../links { Link }
 import ../main { admin, restart, with_server }
-import ../samples { explosion, numbered }
+import ../samples { comp_over, explosion, plate, render }
 import ./requests { add_artist, add_shot, deliver, set_cut, shot_json }
 
 with main
@@ -105,17 +106,9 @@ test "a cut of too many sped-up frames is refused for the quota" {
 
 test "a cut that overshoots by a slipped digit is refused with its chain" {
   with_server(() => {
-    add_shot(
-      "boom",
-      `[{"name":"plate","kind":"plate","filmed":"900-1200"},`
-        + numbered(
-          60,
-          `{"name":"layer#","kind":"render","department":"fx","inputs":[{"from":"plate"}]}`,
-        )
-        + `,{"name":"comp","kind":"render","department":"comp","inputs":[`
-        + numbered(60, `{"from":"layer#"}`)
-        + "]}]",
-    )
+    layers = List.filled_by(60, i => render("layer{i}", [Link { from: "plate" }]))
+    inputs = layers.map(layer => Link { from: layer.name() })
+    add_shot("boom", comp_over([plate("plate", "900-1200")] + layers, inputs))
     saved = set_cut(admin(), 1001, 1048)
 
     refused = set_cut(admin(), 1001, 10560)
@@ -130,14 +123,8 @@ test "a cut that overshoots by a slipped digit is refused with its chain" {
 
 test "a comp of many inputs is offered all of a long take, and can save it" {
   with_server(() => {
-    add_shot(
-      "boom",
-      `[{"name":"comp","kind":"render","department":"comp","inputs":[`
-        + numbered(300, `{"from":"plate#"}`)
-        + "]},"
-        + numbered(300, `{"name":"plate#","kind":"plate","filmed":"1001-3000"}`)
-        + "]",
-    )
+    plates = List.filled_by(300, i => plate("plate{i}", "1001-3000"))
+    add_shot("boom", comp_over(plates, plates.map(one => Link { from: one.name() })))
     expect set_cut(admin(), 1001, 1048).status() == 200
     expect deliver(admin(), "comp", "1001-3000").json_at("free_extension")
       == `{"head":0,"tail":1952,"cut":{"first":1001,"last":3000}}`
