@@ -1,32 +1,20 @@
 #!/usr/bin/env python3
 """Sends the built server the largest and most fragmented shots that its quotas allow."""
 import json
-import os
-import subprocess
 import time
-import urllib.error
-import urllib.request
 
-TOKEN = "the-token-for-this-script"
+from server import PORT, request, running
+
 EVERYTHING = "-10000000-9980000"
 DOUBLE_SPEED = {"at": 0, "shows": 0, "speed": "2"}
 
 
 def call(method, path, body=None, status=200):
-    request = urllib.request.Request(
-        os.environ["URL"] + path,
-        method=method,
-        data=None if body is None else json.dumps(body, separators=(",", ":")).encode(),
-        headers={"authorization": f"Bearer {TOKEN}", "content-type": "application/json"},
-    )
+    """Prints how long the request took, checks its status, and returns its JSON."""
     began = time.monotonic()
-    try:
-        reply = urllib.request.urlopen(request, timeout=60)
-    except urllib.error.HTTPError as refusal:
-        reply = refusal
-    text = reply.read()
+    answered, text = request(PORT, method, path, body)
     print(f"{time.monotonic() - began:5.2f} s {len(text):9} B {method} {path}", flush=True)
-    assert reply.status == status, (reply.status, text[:300])
+    assert answered == status, (answered, text[:300])
     return json.loads(text) if text else None
 
 
@@ -155,11 +143,15 @@ def longest_ramp():
     call("DELETE", "/shots/apart", status=204)
 
 
-def most_fragmented():
-    """The longest replies, and the most separate runs of delivered frames."""
+def most_fragmented(left_over):
+    """The longest replies, and the most separate runs of delivered frames.
+
+    fx's list has a full page of these shots, and also those that are `left_over` on the server.
+    """
     elements = [render("out", {"from": "a", "retime": DOUBLE_SPEED}), render("a")]
-    for i in range(20):
-        add(f"bits{i}", 500_000, elements)
+    added = [f"bits{i}" for i in range(20)]
+    for name in added:
+        add(name, 500_000, elements)
     deliver("bits0", "a", every_other(2, 100_000))
     plan = deliver("bits0", "a", every_other(200_002, 100_000))
     assert plan["departments"]["fx"]["count"] == 800_000
@@ -172,7 +164,7 @@ def most_fragmented():
         page = call("GET", "/departments/fx/owed" + query)
         shots += [item["shot"] for item in page["items"]]
         query = "?after=" + page["next"] if page.get("next") else None
-    assert len(shots) == len(set(shots)) == 23
+    assert sorted(shots) == sorted(added + left_over), shots
     call("DELETE", "/shots/bits0", status=204)
 
 
@@ -278,29 +270,16 @@ def largest_finishes():
     call("DELETE", "/shots/all", status=204)
 
 
-def wait_until_ready():
-    for _ in range(600):
-        try:
-            return urllib.request.urlopen(os.environ["URL"] + "/healthz", timeout=5)
-        except OSError:
-            time.sleep(0.1)
-    raise SystemExit("the server didn't start")
-
-
-server = subprocess.Popen([os.environ["PROGRAM"]], env={**os.environ, "ADMIN_TOKEN": TOKEN})
-try:
-    wait_until_ready()
+with running(PORT):
     deepest()
     widest()
     longest_overshoot()
     most_runs()
     longest_search()
     longest_ramp()
-    most_fragmented()
+    # `deepest`, `widest` and `longest_search` each leave their shot, so that it's listed too.
+    most_fragmented(left_over=["deep", "wide", "search"])
     deepest_spoiling()
     widest_spoiling()
     largest_revisions()
     largest_finishes()
-finally:
-    server.terminate()
-    server.wait()

@@ -5,35 +5,17 @@ A copy's own changes to a shot take turns before they reach the database, so it 
 to test the shot's lock.
 """
 import json
-import os
-import subprocess
-import time
-import urllib.error
-import urllib.request
 from concurrent.futures import ThreadPoolExecutor
 
-TOKEN = "the-token-for-this-script"
-PORTS = [int(os.environ["PORT"]), int(os.environ["PORT"]) + 1]
+from server import PORT, request, running
 
-
-def call(port, method, path, body=None):
-    request = urllib.request.Request(
-        f"http://127.0.0.1:{port}{path}",
-        method=method,
-        data=None if body is None else json.dumps(body).encode(),
-        headers={"authorization": f"Bearer {TOKEN}", "content-type": "application/json"},
-    )
-    try:
-        reply = urllib.request.urlopen(request, timeout=60)
-    except urllib.error.HTTPError as refusal:
-        reply = refusal
-    return reply.status, reply.read()
+PORTS = [PORT, PORT + 1]
 
 
 def at_once(changes):
     """Sends the changes to each copy in turn, all together, and returns their statuses."""
     with ThreadPoolExecutor(16) as pool:
-        sent = [pool.submit(call, PORTS[i % 2], *change) for i, change in enumerate(changes)]
+        sent = [pool.submit(request, PORTS[i % 2], *change) for i, change in enumerate(changes)]
     return [reply.result()[0] for reply in sent]
 
 
@@ -44,7 +26,7 @@ def elements(filmed):
 
 def add(name):
     shot = {"name": name, "cut": {"first": 1, "last": 8}, **elements("1-200")}
-    assert call(PORTS[0], "POST", "/shots", shot)[0] == 201
+    assert request(PORTS[0], "POST", "/shots", shot)[0] == 201
 
 
 def no_delivery_is_lost():
@@ -52,7 +34,7 @@ def no_delivery_is_lost():
     path = "/shots/farm/elements/plate/deliveries"
     statuses = at_once([("POST", path, {"frames": str(frame)}) for frame in range(1, 201)])
     assert statuses == [200] * 200, statuses
-    plan = json.loads(call(PORTS[1], "GET", "/shots/farm/plan")[1])
+    plan = json.loads(request(PORTS[1], "GET", "/shots/farm/plan")[1])
     assert plan["elements"]["plate"]["delivered"] == "1-200", plan
 
 
@@ -70,7 +52,7 @@ def no_cut_is_signed_off_unseen():
         finish = ("POST", f"/shots/done{i}/departments/scan/deliveries", {"count": 8})
         longer = ("PUT", f"/shots/done{i}/cut", {"first": 1, "last": 20})
         statuses = at_once([finish, finish, finish, longer])
-        plan = json.loads(call(PORTS[0], "GET", f"/shots/done{i}/plan")[1])
+        plan = json.loads(request(PORTS[0], "GET", f"/shots/done{i}/plan")[1])
         outcome = (sorted(statuses), plan["elements"]["plate"]["delivered"])
         assert outcome in [([200, 200, 409, 409], "1-8"), ([200, 409, 409, 409], "")], outcome
 
@@ -86,7 +68,7 @@ def one_cut_of_a_version_is_saved():
         cuts = [{"first": 1, "last": last} for last in (10, 12)]
         statuses = at_once([("PUT", f"{path}/cut", {**cut, "version": 1}) for cut in cuts])
         assert sorted(statuses) == [200, 409], statuses
-        plan = json.loads(call(PORTS[1], "GET", f"{path}/plan")[1])
+        plan = json.loads(request(PORTS[1], "GET", f"{path}/plan")[1])
         assert (plan["version"], plan["cut"]) == (2, cuts[statuses.index(200)]), plan
         assert plan["elements"]["plate"]["delivered"] == "1-20", plan
 
@@ -95,33 +77,12 @@ def every_change_is_counted():
     add("busy")
     withdrawal = ("POST", "/shots/busy/elements/plate/withdrawals", {"frames": "1"})
     assert at_once([withdrawal] * 100) == [200] * 100
-    assert json.loads(call(PORTS[0], "GET", "/shots/busy")[1])["version"] == 101
+    assert json.loads(request(PORTS[0], "GET", "/shots/busy")[1])["version"] == 101
 
 
-def wait_until_ready(port):
-    for _ in range(600):
-        try:
-            return call(port, "GET", "/healthz")
-        except OSError:
-            time.sleep(0.1)
-    raise SystemExit("the server didn't start")
-
-
-servers = [
-    subprocess.Popen(
-        [os.environ["PROGRAM"]], env={**os.environ, "ADMIN_TOKEN": TOKEN, "PORT": str(port)}
-    )
-    for port in PORTS
-]
-try:
-    for port in PORTS:
-        wait_until_ready(port)
+with running(*PORTS):
     no_delivery_is_lost()
     no_cut_outruns_its_plate()
     no_cut_is_signed_off_unseen()
     one_cut_of_a_version_is_saved()
     every_change_is_counted()
-finally:
-    for server in servers:
-        server.terminate()
-        server.wait()
