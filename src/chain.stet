@@ -32,10 +32,10 @@ pub spec fn explains(nodes: [Node], cut: Cut, steps: [Step], goal: Step) -> Bool
 }
 
 // Whether the step's frame is needed directly, and not just as part of a run-up.
-spec fn is_asked(shot: Flow, cut: Cut, required: [Frames], step: Step) -> Bool {
+spec fn is_asked(linked: Flow, cut: Cut, required: [Frames], step: Step) -> Bool {
   step.at <= required.size
-    and step.at < shot.nodes.size
-    and tracing.is_asked(shot.nodes[step.at], cut, required, step.frame)
+    and step.at < linked.nodes.size
+    and tracing.is_asked(linked.nodes[step.at], cut, required, step.frame)
 }
 
 spec fn is_traced(required: [Frames], step: Step) -> Bool {
@@ -43,32 +43,32 @@ spec fn is_traced(required: [Frames], step: Step) -> Bool {
 }
 
 // `required` is from a trace of `cut` that stopped at `goal`.
-pub fn to(shot: Flow, cut: Cut, required: [Frames], goal: Step) -> List<Step> {
-  proved require tracing.is_exact_so_far(shot, cut, required)
-  proved require goal.at == required.size < shot.nodes.size
-  proved require tracing.is_asked(shot.nodes[goal.at], cut, required, goal.frame)
-  claim explains(shot.nodes, cut, result, goal)
+pub fn to(linked: Flow, cut: Cut, required: [Frames], goal: Step) -> List<Step> {
+  proved require tracing.is_exact_so_far(linked, cut, required)
+  proved require goal.at == required.size < linked.nodes.size
+  proved require tracing.is_asked(linked.nodes[goal.at], cut, required, goal.frame)
+  claim explains(linked.nodes, cut, result, goal)
   claim never panics
   claim terminates
 
   var steps: List<Step> = [goal]
   loop {
     invariant steps.size > 0
-      and (is_asked(shot, cut, required, steps[0]) or is_traced(required, steps[0]))
-    decreases stages_left(shot, cut, required, steps[0])
+      and (is_asked(linked, cut, required, steps[0]) or is_traced(required, steps[0]))
+    decreases stages_left(linked, cut, required, steps[0])
 
     step = steps[0]
-    if shot.nodes[step.at].is_output and cut.first <= step.frame <= cut.last { return steps }
+    if linked.nodes[step.at].is_output and cut.first <= step.frame <= cut.last { return steps }
 
-    proof tracing.users_are_in_range(shot, cut, required, step.at)
+    proof tracing.users_are_in_range(linked, cut, required, step.at)
 
     // Only the nodes before this one ask anything of it.
     prove every frame: Int {
-      tracing.is_asked(shot.nodes[step.at], cut, required, frame)
-        == tracing.is_asked(shot.nodes[step.at], cut, required[..step.at], frame)
+      tracing.is_asked(linked.nodes[step.at], cut, required, frame)
+        == tracing.is_asked(linked.nodes[step.at], cut, required[..step.at], frame)
     }
 
-    cause = reader_of(shot, required, step) else end_of_run(shot, cut, required, step)
+    cause = reader_of(linked, required, step) else end_of_run(linked, cut, required, step)
 
     // A required frame that no user reads is part of a run-up.
     prove cause is not none
@@ -77,20 +77,22 @@ pub fn to(shot: Flow, cut: Cut, required: [Frames], goal: Step) -> List<Step> {
 }
 
 // Each step goes to an earlier node, or from a run-up to the frame that it leads up to.
-spec fn stages_left(shot: Flow, cut: Cut, required: [Frames], step: Step) -> Int {
-  2 * step.at + if is_asked(shot, cut, required, step) { 0 } else { 1 }
+spec fn stages_left(linked: Flow, cut: Cut, required: [Frames], step: Step) -> Int {
+  2 * step.at + if is_asked(linked, cut, required, step) { 0 } else { 1 }
 }
 
 // A required frame of a user that reads this one.
-fn reader_of(shot: Flow, required: [Frames], step: Step) -> Step? {
-  proved require step.at < shot.nodes.size and tracing.can_ask(shot.nodes[step.at], required)
-  claim if result is some(reader) { leads_to(shot.nodes, reader, step) }
+fn reader_of(linked: Flow, required: [Frames], step: Step) -> Step? {
+  proved require step.at < linked.nodes.size and tracing.can_ask(linked.nodes[step.at], required)
+  claim if result is some(reader) { leads_to(linked.nodes, reader, step) }
   claim if result is some(reader) { reader.at < step.at and is_traced(required, reader) }
   claim if result is none {
-    every use in shot.nodes[step.at].used_by { not use.link.needs(required[use.user], step.frame) }
+    every use in linked.nodes[step.at].used_by {
+      not use.link.needs(required[use.user], step.frame)
+    }
   }
 
-  for use in shot.nodes[step.at].used_by {
+  for use in linked.nodes[step.at].used_by {
     if use.link.first_to_read(required[use.user], step.frame) is some(frame) {
       return Step { at: use.user, frame }
     }
@@ -100,18 +102,19 @@ fn reader_of(shot: Flow, required: [Frames], step: Step) -> Step? {
 }
 
 // A later frame that's asked of a simulation, which it runs through this one to reach.
-fn end_of_run(shot: Flow, cut: Cut, required: [Frames], step: Step) -> Step? {
-  proved require step.at < shot.nodes.size and tracing.can_ask(shot.nodes[step.at], required)
-  claim if result is some(later) { leads_to(shot.nodes, later, step) }
+fn end_of_run(linked: Flow, cut: Cut, required: [Frames], step: Step) -> Step? {
+  proved require step.at < linked.nodes.size and tracing.can_ask(linked.nodes[step.at], required)
+  claim if result is some(later) { leads_to(linked.nodes, later, step) }
   claim if result is some(later) {
-    later.at == step.at and tracing.is_asked(shot.nodes[step.at], cut, required, later.frame)
+    later.at == step.at and tracing.is_asked(linked.nodes[step.at], cut, required, later.frame)
   }
 
-  claim if result is none and tracing.is_required(shot.nodes[step.at], cut, required, step.frame) {
-    tracing.is_asked(shot.nodes[step.at], cut, required, step.frame)
+  claim if result is none
+      and tracing.is_required(linked.nodes[step.at], cut, required, step.frame) {
+    tracing.is_asked(linked.nodes[step.at], cut, required, step.frame)
   }
 
-  node = shot.nodes[step.at]
+  node = linked.nodes[step.at]
   :simulation(simulation) = node.element else return none
   asked = tracing.asked_of(node, cut, required)
   next = try asked.spans.first_where(span => span.first > step.frame)

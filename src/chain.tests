@@ -1,12 +1,12 @@
 import ./samples { explosion, flow_of }
 
 // The chain to the first frame that the cut lacks.
-fn chain(shot: Flow, cut: Cut) -> List<Text> {
-  traced = tracing.follow(shot, cut)
+fn chain(linked: Flow, cut: Cut) -> List<Text> {
+  traced = tracing.follow(linked, cut)
   :lacking(lacked) = traced.outcome else panic("nothing is lacking")
   goal = Step { at: traced.required.size, frame: lacked.spans[0].first }
-  to(shot, cut, traced.required, goal)
-    .map(step => "{shot.nodes[step.at].element.name()} {step.frame}")
+  to(linked, cut, traced.required, goal)
+    .map(step => "{linked.nodes[step.at].element.name()} {step.frame}")
 }
 
 test "blur reaches past the end of the film" {
@@ -19,6 +19,6 @@ test "a simulation's run-up reaches back before the film" {
 }
 
 test "a cut of the plate itself is a chain of one" {
-  shot = flow_of(`[{"name":"comp","kind":"plate","filmed":"1-10"}]`)
-  expect chain(shot, Cut { first: 5, last: 12 }) == ["comp 11"]
+  linked = flow_of(`[{"name":"comp","kind":"plate","filmed":"1-10"}]`)
+  expect chain(linked, Cut { first: 5, last: 12 }) == ["comp 11"]
 }

@@ -49,8 +49,8 @@ test "an extension ends where the film does" {
 }
 
 test "an extension ends where frame numbers do" {
-  shot = `[{"name":"comp","kind":"render","department":"comp"}]`
-  expect longest(shot, [("comp", "-10000000-10000000", "")]) == "-10000000 to 10000000"
+  comp = `[{"name":"comp","kind":"render","department":"comp"}]`
+  expect longest(comp, [("comp", "-10000000-10000000", "")]) == "-10000000 to 10000000"
 }
 
 // A comp of 200 inputs that each play a plate at this speed.
@@ -79,17 +79,17 @@ test "a tail that the quota stopped goes on, if the head joins up its runs" {
   // Every other frame from 1001 reads the layer, and frame 1000's blur covers them all.
   var inputs = List.filled_by(600, i => during(1001 + 2 * i, 1001 + 2 * i, Link { from: "layer" }))
   inputs.push(Link { from: "layer", during: During { last: 1000 }, after: 5000 })
-  shot = over_layer(inputs)
-  expect longest(shot, [("comp", "1001-3000", ""), ("layer", "0-9999", "")]) == "1001 to 2000"
-  expect longest(shot, [("comp", "1000-3000", ""), ("layer", "0-9999", "")]) == "1000 to 3000"
+  comp = over_layer(inputs)
+  expect longest(comp, [("comp", "1001-3000", ""), ("layer", "0-9999", "")]) == "1001 to 2000"
+  expect longest(comp, [("comp", "1000-3000", ""), ("layer", "0-9999", "")]) == "1000 to 3000"
 }
 
 test "filling in the frames that fast motion skips makes no room in the quota" {
   // The head reads the frames that the tail skips. Each frame makes 2 reads, and the layer's 1,998.
-  shot = over_layer([
+  comp = over_layer([
     retimed("layer", at: 1001, shows: 0, speed: "2"),
     retimed("layer", at: 1001, shows: -1, speed: "-2"),
   ])
-  expect longest(shot, [("comp", "-40000-40000", ""), ("layer", "-99999-99999", "")])
+  expect longest(comp, [("comp", "-40000-40000", ""), ("layer", "-99999-99999", "")])
     == "1001 to 1250"
 }

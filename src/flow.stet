@@ -23,7 +23,8 @@ pub fn Node.missing(self, required: Frames) -> Frames {
   if @element.department() is none { Frames.empty() } else { required.minus(@progress.delivered) }
 }
 
-// Each node comes after all of its users.
+// A shot's elements with their links followed, which other modules call `linked`. Each node comes
+// after all of its users.
 pub type Flow { pub readonly nodes: List<Node> }
   where every at, node in nodes {
     every use in node.used_by { use.user < at }

@@ -371,8 +371,8 @@ test "plans, previews and refusals agree with the model" {
     var listed = model.parts.map((_, part) => part.element)
     rng.shuffle(edit listed)
     progress = Map.of_pairs(model.parts.map((name, part) => (name, part.progress)))
-    shot = Flow.of(model.output, listed, progress)
-    plan = Plan.of(shot, cut) catch Refusal(refusal) {
+    linked = Flow.of(model.output, listed, progress)
+    plan = Plan.of(linked, cut) catch Refusal(refusal) {
       :shortage(shortage) = refusal else panic("these shots are far below the quota")
       check_shortage(model, cut, shortage)
       refused += 1
@@ -383,13 +383,14 @@ test "plans, previews and refusals agree with the model" {
     if plan.free_extension.cut != cut { extended += 1 }
     if not plan.departments.is_empty() { owing += 1 }
     for department in department_names {
-      expect plans.owed_by(department, shot, cut) == (plan.departments.get(department) else Owed {})
+      expect plans.owed_by(department, linked, cut)
+        == (plan.departments.get(department) else Owed {})
     }
 
     // It may be longer than the saved cut, shorter, or elsewhere.
     first = between(edit rng, -10, 6)
     proposed = Cut { first, last: between(edit rng, first, 10) }
-    preview = Preview.of(shot, cut, proposed) catch Refusal(refusal) {
+    preview = Preview.of(linked, cut, proposed) catch Refusal(refusal) {
       :shortage(shortage) = refusal else panic("these shots are far below the quota")
       check_shortage(model, proposed, shortage)
       unquoted += 1
@@ -429,8 +430,8 @@ test "the frames that a change spoils agree with the model" {
       }
     }
 
-    shot = Flow.of("e0", model.parts.map((_, part) => part.element), Map())
-    spoiled = spoiling.spread(shot, cause) else panic("these shots are far below the quota")
+    linked = Flow.of("e0", model.parts.map((_, part) => part.element), Map())
+    spoiled = spoiling.spread(linked, cause) else panic("these shots are far below the quota")
     for name, set in spoiled {
       for frame in -25..=25 {
         expect has(set, frame) == model.is_spoiled((name, frame), edit damage)
@@ -500,8 +501,8 @@ fn long_part(edit rng: random.Rng, number: Int) -> Part {
   part
 }
 
-fn expect_costly_or_impossible(shot: Flow, saved: Cut, longer: Cut) {
-  preview = Preview.of(shot, saved, longer) catch Refusal(refusal) {
+fn expect_costly_or_impossible(linked: Flow, saved: Cut, longer: Cut) {
+  preview = Preview.of(linked, saved, longer) catch Refusal(refusal) {
     expect refusal is :shortage(_)
     return
   }
@@ -515,18 +516,18 @@ test "length alone never gets a cut refused, nor shortens its free extension" {
     var rng = random.new(u64(seed)), parts = List<Part>()
     for number in 0..between(edit rng, 2, 6) { parts.push(long_part(edit rng, number)) }
     progress = Map.of(parts, part => (part.element.name(), part.progress))
-    shot = Flow.of("e{parts.size - 1}", parts.map(part => part.element), progress)
+    linked = Flow.of("e{parts.size - 1}", parts.map(part => part.element), progress)
     cut = Cut { first: -rng.below(3_000_000), last: rng.below(5_000_000) }
-    plan = Plan.of(shot, cut) catch Refusal(refusal) {
+    plan = Plan.of(linked, cut) catch Refusal(refusal) {
       expect refusal is :shortage(_)
       refused += 1
       continue
     }
 
     free = plan.free_extension.cut
-    expect Preview.of(shot, cut, free).new_work.is_empty()
-    expect_costly_or_impossible(shot, cut, Cut { first: free.first - 1, last: free.last })
-    expect_costly_or_impossible(shot, cut, Cut { first: free.first, last: free.last + 1 })
+    expect Preview.of(linked, cut, free).new_work.is_empty()
+    expect_costly_or_impossible(linked, cut, Cut { first: free.first - 1, last: free.last })
+    expect_costly_or_impossible(linked, cut, Cut { first: free.first, last: free.last + 1 })
     if plan.free_extension.head + plan.free_extension.tail > 1_000_000 { extended += 1 }
   }
 

@@ -58,13 +58,13 @@ pub type Refusal = shortage(Shortage) | too_large
 
 // Whether the element is the department's, and requires this frame, which is undone.
 pub spec fn is_owed(
-  shot: Flow,
+  linked: Flow,
   required: [Frames],
   department: Name,
   element: Name,
   frame: Int,
 ) -> Bool {
-  any at, node in shot.nodes {
+  any at, node in linked.nodes {
     node.element.name() == element
       and node.element.department() == department
       and at < required.size
@@ -82,9 +82,9 @@ pub spec fn Owed.adds_up(self) -> Bool {
 }
 
 // Whether it names only elements of the department.
-pub spec fn Owed.is_within(self, department: Name, shot: Flow) -> Bool {
+pub spec fn Owed.is_within(self, department: Name, linked: Flow) -> Bool {
   every name, _ in @missing {
-    any node in shot.nodes {
+    any node in linked.nodes {
       node.element.name() == name and node.element.department() == department
     }
   }
@@ -100,12 +100,12 @@ pub spec fn lists(
 }
 
 // Whether `departments` lists exactly what's owed, under the right names and with the right counts.
-pub spec fn shows_owed(departments: Map<Name, Owed>, shot: Flow, required: [Frames]) -> Bool {
+pub spec fn shows_owed(departments: Map<Name, Owed>, linked: Flow, required: [Frames]) -> Bool {
   (every _, owed in departments { owed.adds_up() }) and every department: Name {
     every element: Name {
       every frame: Int {
         lists(departments, department, element, frame)
-          == is_owed(shot, required, department, element, frame)
+          == is_owed(linked, required, department, element, frame)
       }
     }
   }
@@ -120,35 +120,35 @@ pub spec fn ElementPlan.shows(self, done: Progress) -> Bool {
 
 pub spec fn shows_elements(
   elements: Map<Name, ElementPlan>,
-  shot: Flow,
+  linked: Flow,
   required: [Frames],
 ) -> Bool {
-  elements.size == shot.nodes.size == required.size and every at, node in shot.nodes {
+  elements.size == linked.nodes.size == required.size and every at, node in linked.nodes {
     elements.get(node.element.name()) is some(shown)
       and shown.required == required[at]
       and shown.shows(node.progress)
   }
 }
 
-pub spec fn Extension.is_right(self, shot: Flow, cut: Cut, required: [Frames]) -> Bool {
-  extension.is_longest_free(shot, cut, required, @cut)
+pub spec fn Extension.is_right(self, linked: Flow, cut: Cut, required: [Frames]) -> Bool {
+  extension.is_longest_free(linked, cut, required, @cut)
     and @cut.first == cut.first - @head
     and @cut.last == cut.last + @tail
 }
 
-pub spec fn Plan.is_right(self, shot: Flow, cut: Cut) -> Bool {
+pub spec fn Plan.is_right(self, linked: Flow, cut: Cut) -> Bool {
   @cut == cut and any required: List<Frames> {
-    tracing.is_solution(shot, cut, required)
-      and shows_owed(@departments, shot, required)
-      and shows_elements(@elements, shot, required)
-      and @free_extension.is_right(shot, cut, required)
+    tracing.is_solution(linked, cut, required)
+      and shows_owed(@departments, linked, required)
+      and shows_elements(@elements, linked, required)
+      and @free_extension.is_right(linked, cut, required)
   }
 }
 
 // Whether `new_work` has exactly the frames that are owed `after` and weren't `before`.
 pub spec fn shows_new_work(
   new_work: Map<Name, Owed>,
-  shot: Flow,
+  linked: Flow,
   before: [Frames],
   after: [Frames],
 ) -> Bool {
@@ -156,43 +156,43 @@ pub spec fn shows_new_work(
     every element: Name {
       every frame: Int {
         lists(new_work, department, element, frame)
-          == (is_owed(shot, after, department, element, frame)
-            and not is_owed(shot, before, department, element, frame))
+          == (is_owed(linked, after, department, element, frame)
+            and not is_owed(linked, before, department, element, frame))
       }
     }
   }
 }
 
-pub spec fn Preview.is_right(self, shot: Flow, saved: Cut, proposed: Cut) -> Bool {
+pub spec fn Preview.is_right(self, linked: Flow, saved: Cut, proposed: Cut) -> Bool {
   @cut == proposed and any before: List<Frames> {
     any after: List<Frames> {
-      tracing.is_solution(shot, saved, before)
-        and tracing.is_solution(shot, proposed, after)
-        and shows_new_work(@new_work, shot, before, after)
-        and shows_owed(@departments, shot, after)
-        and shows_elements(@elements, shot, after)
-        and @free_extension.is_right(shot, saved, before)
+      tracing.is_solution(linked, saved, before)
+        and tracing.is_solution(linked, proposed, after)
+        and shows_new_work(@new_work, linked, before, after)
+        and shows_owed(@departments, linked, after)
+        and shows_elements(@elements, linked, after)
+        and @free_extension.is_right(linked, saved, before)
     }
   }
 }
 
-pub spec fn Owed.is_right(self, department: Name, shot: Flow, cut: Cut) -> Bool {
+pub spec fn Owed.is_right(self, department: Name, linked: Flow, cut: Cut) -> Bool {
   @adds_up() and any required: List<Frames> {
-    tracing.is_solution(shot, cut, required) and every element: Name {
+    tracing.is_solution(linked, cut, required) and every element: Name {
       every frame: Int {
-        @lists(element, frame) == is_owed(shot, required, department, element, frame)
+        @lists(element, frame) == is_owed(linked, required, department, element, frame)
       }
     }
   }
 }
 
-pub spec fn Shortage.is_right(self, shot: Flow, cut: Cut) -> Bool {
-  not tracing.can_be_made(shot, cut) and any required: List<Frames> {
-    tracing.is_exact_so_far(shot, cut, required)
-      and tracing.is_lacked(shot, cut, required, @frames)
-      and shot.nodes[required.size].element.name() == @element
-      and (@reason is :never_filmed) == (shot.nodes[required.size].element is :plate(_))
-      and shows_chain(@chain, shot, cut, chain.Step {
+pub spec fn Shortage.is_right(self, linked: Flow, cut: Cut) -> Bool {
+  not tracing.can_be_made(linked, cut) and any required: List<Frames> {
+    tracing.is_exact_so_far(linked, cut, required)
+      and tracing.is_lacked(linked, cut, required, @frames)
+      and linked.nodes[required.size].element.name() == @element
+      and (@reason is :never_filmed) == (linked.nodes[required.size].element is :plate(_))
+      and shows_chain(@chain, linked, cut, chain.Step {
         at: required.size,
         frame: @frames.spans[0].first,
       })
@@ -200,101 +200,101 @@ pub spec fn Shortage.is_right(self, shot: Flow, cut: Cut) -> Bool {
 }
 
 // Whether `shown` names the steps of a true chain from the cut to `goal`.
-pub spec fn shows_chain(shown: [ChainStep], shot: Flow, cut: Cut, goal: chain.Step) -> Bool {
+pub spec fn shows_chain(shown: [ChainStep], linked: Flow, cut: Cut, goal: chain.Step) -> Bool {
   any steps: List<chain.Step> {
-    chain.explains(shot.nodes, cut, steps, goal)
+    chain.explains(linked.nodes, cut, steps, goal)
       and shown.size == steps.size
       and every i, step in steps {
-        shot.nodes.get(step.at) is some(node)
+        linked.nodes.get(step.at) is some(node)
           and shown[i].element == node.element.name()
           and shown[i].frame == step.frame
       }
   }
 }
 
-pub spec fn Refusal.is_right(self, shot: Flow, cut: Cut) -> Bool {
+pub spec fn Refusal.is_right(self, linked: Flow, cut: Cut) -> Bool {
   match self {
-    :shortage(shortage) => shortage.is_right(shot, cut)
-    :too_large => tracing.is_over_quota(shot, cut)
+    :shortage(shortage) => shortage.is_right(linked, cut)
+    :too_large => tracing.is_over_quota(linked, cut)
   }
 }
 
 // ## Planning
 
-pub fn Plan.of(shot: Flow, cut: Cut, version: Version = 1) -> Plan {
-  claim if succeeds { result.is_right(shot, cut) and result.version == version }
-  claim if fails Refusal(refusal) { refusal.is_right(shot, cut) }
+pub fn Plan.of(linked: Flow, cut: Cut, version: Version = 1) -> Plan {
+  claim if succeeds { result.is_right(linked, cut) and result.version == version }
+  claim if fails Refusal(refusal) { refusal.is_right(linked, cut) }
   claim terminates
 
-  required = required_for(shot, cut)
+  required = required_for(linked, cut)
   Plan {
     version,
     cut,
-    departments: owed_by_department(shot, required),
-    free_extension: free_extension(shot, cut, required),
-    elements: element_plans(shot, required),
+    departments: owed_by_department(linked, required),
+    free_extension: free_extension(linked, cut, required),
+    elements: element_plans(linked, required),
   }
 }
 
-pub fn Preview.of(shot: Flow, saved: Cut, proposed: Cut, version: Version = 1) -> Preview {
+pub fn Preview.of(linked: Flow, saved: Cut, proposed: Cut, version: Version = 1) -> Preview {
   claim if succeeds {
-    result.is_right(shot, saved, proposed) and result.version == version
+    result.is_right(linked, saved, proposed) and result.version == version
   }
 
   claim if fails Refusal(refusal) {
-    refusal.is_right(shot, proposed) or refusal.is_right(shot, saved)
+    refusal.is_right(linked, proposed) or refusal.is_right(linked, saved)
   }
 
   claim terminates
 
-  before = required_for(shot, saved)
-  after = required_for(shot, proposed)
+  before = required_for(linked, saved)
+  after = required_for(linked, proposed)
   Preview {
     version,
     cut: proposed,
-    new_work: new_work(shot, before, after),
-    departments: owed_by_department(shot, after),
-    free_extension: free_extension(shot, saved, before),
-    elements: element_plans(shot, after),
+    new_work: new_work(linked, before, after),
+    departments: owed_by_department(linked, after),
+    free_extension: free_extension(linked, saved, before),
+    elements: element_plans(linked, after),
   }
 }
 
-pub fn owed_by(department: Name, shot: Flow, cut: Cut) -> Owed {
-  claim if succeeds { result.is_right(department, shot, cut) }
-  claim if succeeds { result.is_within(department, shot) }
-  claim if fails Refusal(refusal) { refusal.is_right(shot, cut) }
+pub fn owed_by(department: Name, linked: Flow, cut: Cut) -> Owed {
+  claim if succeeds { result.is_right(department, linked, cut) }
+  claim if succeeds { result.is_within(department, linked) }
+  claim if fails Refusal(refusal) { refusal.is_right(linked, cut) }
 
-  owed_by_department(shot, required_for(shot, cut)).get(department) else Owed {}
+  owed_by_department(linked, required_for(linked, cut)).get(department) else Owed {}
 }
 
 // The required frames of each node. It refuses a cut that asks for a frame that can't be had.
-fn required_for(shot: Flow, cut: Cut) -> List<Frames> {
-  claim if succeeds { tracing.is_solution(shot, cut, result) }
-  claim if fails Refusal(refusal) { refusal.is_right(shot, cut) }
+fn required_for(linked: Flow, cut: Cut) -> List<Frames> {
+  claim if succeeds { tracing.is_solution(linked, cut, result) }
+  claim if fails Refusal(refusal) { refusal.is_right(linked, cut) }
 
-  traced = tracing.follow(shot, cut)
+  traced = tracing.follow(linked, cut)
   match traced.outcome {
     :complete => traced.required
     :too_large => fail Refusal.too_large
-    :lacking(lacked) => fail Refusal.shortage(shortage(shot, cut, traced.required, lacked))
+    :lacking(lacked) => fail Refusal.shortage(shortage(linked, cut, traced.required, lacked))
   }
 }
 
-fn shortage(shot: Flow, cut: Cut, required: [Frames], lacked: Frames) -> Shortage {
-  proved require tracing.is_exact_so_far(shot, cut, required)
-  proved require tracing.is_lacked(shot, cut, required, lacked)
-  claim result.is_right(shot, cut)
+fn shortage(linked: Flow, cut: Cut, required: [Frames], lacked: Frames) -> Shortage {
+  proved require tracing.is_exact_so_far(linked, cut, required)
+  proved require tracing.is_lacked(linked, cut, required, lacked)
+  claim result.is_right(linked, cut)
   claim never panics
 
-  proof tracing.still_lacking(shot, cut, required, lacked.spans[0].first)
+  proof tracing.still_lacking(linked, cut, required, lacked.spans[0].first)
   goal = chain.Step { at: required.size, frame: lacked.spans[0].first }
-  element = shot.nodes[goal.at].element
+  element = linked.nodes[goal.at].element
   Shortage {
     reason: reason_for(element, goal.frame),
     element: element.name(),
     frames: lacked,
-    chain: chain.to(shot, cut, required, goal).map(step => {
-      ChainStep { element: shot.nodes[step.at].element.name(), frame: step.frame }
+    chain: chain.to(linked, cut, required, goal).map(step => {
+      ChainStep { element: linked.nodes[step.at].element.name(), frame: step.frame }
     }),
   }
 }
@@ -307,23 +307,23 @@ fn reason_for(element: Element, lacked: Int) -> Reason {
   }
 }
 
-fn owed_by_department(shot: Flow, required: [Frames]) -> Map<Name, Owed> {
-  claim shows_owed(result, shot, required)
-  claim every department, owed in result { owed.is_within(department, shot) }
+fn owed_by_department(linked: Flow, required: [Frames]) -> Map<Name, Owed> {
+  claim shows_owed(result, linked, required)
+  claim every department, owed in result { owed.is_within(department, linked) }
 
   var departments = Map<Name, Owed>()
-  for at, node in shot.nodes {
+  for at, node in linked.nodes {
     invariant every _, owed in departments { owed.adds_up() }
-    invariant every department, owed in departments { owed.is_within(department, shot) }
+    invariant every department, owed in departments { owed.is_within(department, linked) }
     invariant every _, owed in departments {
-      every later in shot.nodes[at..] { not owed.missing.has(later.element.name()) }
+      every later in linked.nodes[at..] { not owed.missing.has(later.element.name()) }
     }
 
     invariant every department: Name {
       every element: Name {
         every frame: Int {
           lists(departments, department, element, frame)
-            == is_owed(shot, required[..min(at, required.size)], department, element, frame)
+            == is_owed(linked, required[..min(at, required.size)], department, element, frame)
         }
       }
     }
@@ -340,34 +340,34 @@ fn owed_by_department(shot: Flow, required: [Frames]) -> Map<Name, Owed> {
   departments
 }
 
-fn new_work(shot: Flow, before: [Frames], after: [Frames]) -> Map<Name, Owed> {
-  proved require before.size == after.size == shot.nodes.size
-  claim shows_new_work(result, shot, before, after)
+fn new_work(linked: Flow, before: [Frames], after: [Frames]) -> Map<Name, Owed> {
+  proved require before.size == after.size == linked.nodes.size
+  claim shows_new_work(result, linked, before, after)
 
-  owed_by_department(shot, List.filled_by(after.size, at => after[at].minus(before[at])))
+  owed_by_department(linked, List.filled_by(after.size, at => after[at].minus(before[at])))
 }
 
-fn free_extension(shot: Flow, cut: Cut, required: [Frames]) -> Extension {
-  proved require tracing.is_solution(shot, cut, required)
-  claim result.is_right(shot, cut, required)
+fn free_extension(linked: Flow, cut: Cut, required: [Frames]) -> Extension {
+  proved require tracing.is_solution(linked, cut, required)
+  claim result.is_right(linked, cut, required)
 
-  longest = extension.longest_free(shot, cut, required)
+  longest = extension.longest_free(linked, cut, required)
   Extension { head: cut.first - longest.first, tail: longest.last - cut.last, cut: longest }
 }
 
-fn element_plans(shot: Flow, required: [Frames]) -> Map<Name, ElementPlan> {
-  proved require required.size == shot.nodes.size
-  claim shows_elements(result, shot, required)
+fn element_plans(linked: Flow, required: [Frames]) -> Map<Name, ElementPlan> {
+  proved require required.size == linked.nodes.size
+  claim shows_elements(result, linked, required)
 
   var by_name = Map<Name, ElementPlan>()
-  for at, node in shot.nodes {
-    invariant every later in shot.nodes[at..] { not by_name.has(later.element.name()) }
+  for at, node in linked.nodes {
+    invariant every later in linked.nodes[at..] { not by_name.has(later.element.name()) }
 
     // No later node has the same name, so an entry is final once it's made.
     invariant every i in 0..at {
-      by_name.get(shot.nodes[i].element.name()) is some(shown)
+      by_name.get(linked.nodes[i].element.name()) is some(shown)
         and shown.required == required[i]
-        and shown.shows(shot.nodes[i].progress)
+        and shown.shows(linked.nodes[i].progress)
     }
 
     by_name[node.element.name()] = ElementPlan {

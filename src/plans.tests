@@ -2,8 +2,8 @@ import ./samples { comp_over, during, explosion, flow_of, frames_of, plate, reti
 
 const cut = Cut { first: 1001, last: 1008 }
 
-fn owed(shot: Flow) -> List<Text> {
-  Plan.of(shot, cut).departments.map((name, owed) => "{name} {json.encode(owed)}")
+fn owed(linked: Flow) -> List<Text> {
+  Plan.of(linked, cut).departments.map((name, owed) => "{name} {json.encode(owed)}")
 }
 
 test "each department owes what's required and isn't delivered" {
@@ -15,17 +15,17 @@ test "each department owes what's required and isn't delivered" {
 }
 
 test "a department's elements are counted together, and a plate can be owed" {
-  shot =
+  revised =
     explosion.replace(`"900-1100"`, `"900-1100","department":"scan"`).replace("matchmove", "fx")
-  expect owed(flow_of(shot))[1..] == [
+  expect owed(flow_of(revised))[1..] == [
     `fx {"count":170,"missing":{"smoke":"921-1005","track":"921-1005"}}`,
     `scan {"count":89,"missing":{"plate":"921-1009"}}`,
   ]
 }
 
 test "frames that were never filmed are refused, whatever has been delivered" {
-  shot = flow_of(explosion.replace("900-1100", "900-1007"), [("comp", "1-2000", "")])
-  expect Plan.of(shot, cut) fails Refusal.shortage(Shortage {
+  linked = flow_of(explosion.replace("900-1100", "900-1007"), [("comp", "1-2000", "")])
+  expect Plan.of(linked, cut) fails Refusal.shortage(Shortage {
     reason: :never_filmed,
     element: "plate",
     frames: frames_of("1008-1009"),
@@ -63,6 +63,6 @@ test "a speed ramp of thirty seconds has a plan" {
 }
 
 test "a speed ramp's cut can grow to all that's delivered" {
-  shot = flow_of(ramp(760), [("comp", "1001-1760", "")])
-  expect Plan.of(shot, Cut { first: 1001, last: 1600 }).free_extension.tail == 160
+  linked = flow_of(ramp(760), [("comp", "1001-1760", "")])
+  expect Plan.of(linked, Cut { first: 1001, last: 1600 }).free_extension.tail == 160
 }

@@ -1,5 +1,6 @@
-// Rules 1 to 4 of NOTES.md, worded with the names that a coordinator records and a reply shows.
-// They don't mention a Flow, so they hold however the elements were linked and put in order.
+// Rules 1 to 4 and 13 of NOTES.md, worded with the names that a coordinator records and a reply
+// shows. The wording doesn't mention a Flow, so they hold however the elements were linked and put
+// in order. Only the proofs go through one.
 import ./elements { Element }
 import ./flow { Flow }
 import ./frames { Frames }
@@ -8,6 +9,8 @@ import ./plans { ElementPlan, Owed, Plan }
 import ./run_up
 import ./shots { Piece, Shot }
 import ./tracing { Cut }
+
+// ## Rules 1 to 4: what's required, and what's owed
 
 // Whether the cut needs this frame of the named element, or a required frame of any element reads
 // it.
@@ -91,6 +94,8 @@ pub spec fn is_plan_of(shot: Shot, plan: Plan) -> Bool {
 pub spec fn can_be_made(shot: Shot) -> Bool {
   any shown: Map<Name, ElementPlan> { are_required(shot, shot.definition.cut, shown) }
 }
+
+// ## Rule 13: nobody comes to owe a frame while the version stays the same
 
 // Whether the shot is described as it was `before`, and all of its good work is still good.
 pub spec fn only_adds_work(before: Shot, after: Shot) -> Bool {
@@ -206,6 +211,8 @@ proof fn one_requires_no_more(
     }
   }
 }
+
+// ## From a Flow to rules 1 to 4
 
 // What's proved of a Flow is true of the shot that it was linked from.
 pub proof fn hold_by_name(

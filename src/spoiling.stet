@@ -52,23 +52,23 @@ pub spec fn is_exact(all: [Element], cause: Cause, spoiled: ByElement) -> Bool {
 }
 
 // The frames that the cause spoils, or none if finding them would be over the quota.
-pub fn spread(shot: Flow, cause: Cause) -> ByElement? {
-  proved require shot.has_every_link()
+pub fn spread(linked: Flow, cause: Cause) -> ByElement? {
+  proved require linked.has_every_link()
   claim if result is some(spoiled) {
-    every node in shot.nodes { is_exact_for(node.element, cause, spoiled) }
+    every node in linked.nodes { is_exact_for(node.element, cause, spoiled) }
   }
 
   var spoiled = Map<Name, Frames>(), reads = 0
-  for at, node in reverse shot.nodes {
+  for at, node in reverse linked.nodes {
     // An element's inputs all come after it, so its set is final once it's found.
-    invariant every done in shot.nodes[at..] { is_exact_for(done.element, cause, spoiled) }
+    invariant every done in linked.nodes[at..] { is_exact_for(done.element, cause, spoiled) }
 
     touched = try touched_frames(node.element, cause, spoiled, edit reads)
     spec earlier = spoiled
     spoiled[node.element.name()] = with_later_frames(node.element, touched)
 
-    proof inputs_come_later(shot, at)
-    prove every done in shot.nodes[at..] { is_exact_for(done.element, cause, spoiled) } by {
+    proof inputs_come_later(linked, at)
+    prove every done in linked.nodes[at..] { is_exact_for(done.element, cause, spoiled) } by {
       only_inputs_matter(done.element, cause, earlier, spoiled)
     }
   }
@@ -76,14 +76,14 @@ pub fn spread(shot: Flow, cause: Cause) -> ByElement? {
   spoiled
 }
 
-proof fn inputs_come_later(shot: Flow, at: Size) {
-  require shot.has_every_link() and at < shot.nodes.size
-  claim every later in shot.nodes[at..] {
-    every link in later.element.inputs() { link.from != shot.nodes[at].element.name() }
+proof fn inputs_come_later(linked: Flow, at: Size) {
+  require linked.has_every_link() and at < linked.nodes.size
+  claim every later in linked.nodes[at..] {
+    every link in later.element.inputs() { link.from != linked.nodes[at].element.name() }
   }
 
-  claim every later in shot.nodes[at + 1..] {
-    later.element.name() != shot.nodes[at].element.name()
+  claim every later in linked.nodes[at + 1..] {
+    later.element.name() != linked.nodes[at].element.name()
   }
 }
 

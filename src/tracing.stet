@@ -47,18 +47,18 @@ pub spec fn is_exact(node: Node, cut: Cut, users: [Frames], own: Frames) -> Bool
 }
 
 // Whether `required` has exactly the required frames of the first few nodes.
-pub spec fn is_exact_so_far(shot: Flow, cut: Cut, required: [Frames]) -> Bool {
-  required.size <= shot.nodes.size
-    and every at, own in required { is_exact(shot.nodes[at], cut, required[..at], own) }
+pub spec fn is_exact_so_far(linked: Flow, cut: Cut, required: [Frames]) -> Bool {
+  required.size <= linked.nodes.size
+    and every at, own in required { is_exact(linked.nodes[at], cut, required[..at], own) }
 }
 
 // Whether `required` has exactly the required frames of every node, and the cut can be made.
-pub spec fn is_solution(shot: Flow, cut: Cut, required: [Frames]) -> Bool {
-  required.size == shot.nodes.size and is_exact_so_far(shot, cut, required)
+pub spec fn is_solution(linked: Flow, cut: Cut, required: [Frames]) -> Bool {
+  required.size == linked.nodes.size and is_exact_so_far(linked, cut, required)
 }
 
-pub spec fn can_be_made(shot: Flow, cut: Cut) -> Bool {
-  any required: List<Frames> { is_solution(shot, cut, required) }
+pub spec fn can_be_made(linked: Flow, cut: Cut) -> Bool {
+  any required: List<Frames> { is_solution(linked, cut, required) }
 }
 
 // Whether the node is read through a fast link, however indirectly. The quota counts its frames and
@@ -81,39 +81,44 @@ pub spec fn reads_of(nodes: [Node], required: [Frames]) -> Int {
 }
 
 // Whether the cut's exact frames, for some or all of the nodes, come to more than the quota.
-pub spec fn is_over_quota(shot: Flow, cut: Cut) -> Bool {
+pub spec fn is_over_quota(linked: Flow, cut: Cut) -> Bool {
   any required: List<Frames> {
-    is_exact_so_far(shot, cut, required) and reads_of(shot.nodes, required) > max_reads
+    is_exact_so_far(linked, cut, required) and reads_of(linked.nodes, required) > max_reads
   }
 }
 
 // Whether `lacked` is exactly what the next node is asked for and can never have, and isn't empty.
-pub spec fn is_lacked(shot: Flow, cut: Cut, required: [Frames], lacked: Frames) -> Bool {
-  node = shot.nodes.get(required.size) else return false
+pub spec fn is_lacked(linked: Flow, cut: Cut, required: [Frames], lacked: Frames) -> Bool {
+  node = linked.nodes.get(required.size) else return false
   lacked.spans.size > 0 and every frame: Int {
     lacked.holds(frame)
       == (is_asked(node, cut, required, frame) and not node.element.can_supply(frame))
   }
 }
 
-pub fn follow(shot: Flow, cut: Cut) -> Trace {
-  claim is_exact_so_far(shot, cut, result.required)
+pub fn follow(linked: Flow, cut: Cut) -> Trace {
+  claim is_exact_so_far(linked, cut, result.required)
 
   // It only stops early for a reason that's true.
-  claim if result.outcome is :complete { result.required.size == shot.nodes.size }
-  claim (result.outcome is :too_large) == (reads_of(shot.nodes, result.required) > max_reads)
-  claim if result.outcome is :too_large { is_over_quota(shot, cut) }
-  claim if result.outcome is :lacking(lacked) { is_lacked(shot, cut, result.required, lacked) }
+  claim if result.outcome is :complete { result.required.size == linked.nodes.size }
+  claim (result.outcome is :too_large) == (reads_of(linked.nodes, result.required) > max_reads)
+  claim if result.outcome is :too_large { is_over_quota(linked, cut) }
+  claim if result.outcome is :lacking(lacked) { is_lacked(linked, cut, result.required, lacked) }
 
   var required = List<Frames>(), behind_fast = List<Bool>(), reads = 0
-  for at, node in shot.nodes {
-    invariant every done, is_behind in behind_fast { is_behind == is_behind_fast(shot.nodes, done) }
-    invariant reads == reads_of(shot.nodes, required) and reads <= max_reads
+  for at, node in linked.nodes {
+    invariant every done, is_behind in behind_fast {
+      is_behind == is_behind_fast(linked.nodes, done)
+    }
+
+    invariant reads == reads_of(linked.nodes, required) and reads <= max_reads
 
     // A node's users all come before it, so its set is final once it's pushed.
-    invariant every done, own in required { is_exact(shot.nodes[done], cut, required[..done], own) }
+    invariant every done, own in required {
+      is_exact(linked.nodes[done], cut, required[..done], own)
+    }
 
-    proof users_are_in_range(shot, cut, required, at)
+    proof users_are_in_range(linked, cut, required, at)
     asked = asked_of(node, cut, required)
     lacked = node.element.lacks(asked)
     if not lacked.is_empty() { return Trace { required, outcome: :lacking(lacked) } }
@@ -147,14 +152,14 @@ fn count_reads(inputs: [Link], own: Frames, is_behind: Bool, limit: Size) -> Int
 // Lengthening a cut never lets anyone off a frame. `required` may be from a trace that stopped
 // early.
 pub proof fn longer_never_needs_less(
-  shot: Flow,
+  linked: Flow,
   cut: Cut,
   required: [Frames],
   longer: Cut,
   after: [Frames],
 ) {
-  require longer.includes(cut) and is_solution(shot, longer, after)
-  require is_exact_so_far(shot, cut, required)
+  require longer.includes(cut) and is_solution(linked, longer, after)
+  require is_exact_so_far(linked, cut, required)
   claim every at, own in required {
     every frame: Int {
       if own.holds(frame) { after[at].holds(frame) }
@@ -165,31 +170,31 @@ pub proof fn longer_never_needs_less(
 
   if required.size > 0 {
     last = required.size - 1
-    longer_never_needs_less(shot, cut, required[..last], longer, after)
-    asks_no_less(shot.nodes[last], cut, required[..last], longer, after[..last])
+    longer_never_needs_less(linked, cut, required[..last], longer, after)
+    asks_no_less(linked.nodes[last], cut, required[..last], longer, after[..last])
   }
 }
 
 // A frame that a cut lacks is lacked by every longer one, so none of them can be made.
-pub proof fn still_lacking(shot: Flow, cut: Cut, required: [Frames], frame: Int) {
-  require is_exact_so_far(shot, cut, required) and required.size < shot.nodes.size
-  require is_asked(shot.nodes[required.size], cut, required, frame)
-  require not shot.nodes[required.size].element.can_supply(frame)
+pub proof fn still_lacking(linked: Flow, cut: Cut, required: [Frames], frame: Int) {
+  require is_exact_so_far(linked, cut, required) and required.size < linked.nodes.size
+  require is_asked(linked.nodes[required.size], cut, required, frame)
+  require not linked.nodes[required.size].element.can_supply(frame)
   claim every longer: Cut {
-    if longer.includes(cut) { not can_be_made(shot, longer) }
+    if longer.includes(cut) { not can_be_made(linked, longer) }
   }
 
   prove every longer: Cut {
     every after: List<Frames> {
-      if longer.includes(cut) and is_solution(shot, longer, after) {
-        is_asked(shot.nodes[required.size], longer, after[..required.size], frame)
+      if longer.includes(cut) and is_solution(linked, longer, after) {
+        is_asked(linked.nodes[required.size], longer, after[..required.size], frame)
       }
     }
   } by {
-    longer_never_needs_less(shot, cut, required, longer, after)
+    longer_never_needs_less(linked, cut, required, longer, after)
 
     // The longer cut asks for the frame too, so it has no solution.
-    asks_no_less(shot.nodes[required.size], cut, required, longer, after[..required.size])
+    asks_no_less(linked.nodes[required.size], cut, required, longer, after[..required.size])
   }
 }
 
@@ -213,9 +218,9 @@ pub spec fn can_ask(node: Node, required: [Frames]) -> Bool {
   }
 }
 
-pub proof fn users_are_in_range(shot: Flow, cut: Cut, required: [Frames], at: Size) {
-  require is_exact_so_far(shot, cut, required) and at <= required.size and at < shot.nodes.size
-  claim can_ask(shot.nodes[at], required)
+pub proof fn users_are_in_range(linked: Flow, cut: Cut, required: [Frames], at: Size) {
+  require is_exact_so_far(linked, cut, required) and at <= required.size and at < linked.nodes.size
+  claim can_ask(linked.nodes[at], required)
 }
 
 pub fn asked_of(node: Node, cut: Cut, required: [Frames]) -> Frames {

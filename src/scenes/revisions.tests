@@ -121,11 +121,11 @@ test "moving a simulation's start spoils all of it, and stale work still has to 
 test "a revision that's over a quota saves nothing, but has its chain if its cut can't be made" {
   with_server(() => {
     inputs = List.filled_by(1001, i => retimed("plate", at: 0, shows: i))
-    shot = comp_over([plate("plate", "0-9000")], inputs)
-    add_shot("boom", shot)
+    comp = comp_over([plate("plate", "0-9000")], inputs)
+    add_shot("boom", comp)
     before = deliver(admin(), "comp", "1001-1008").body
 
-    revised = shot.replace(`"at":0`, `"at":-5000`)
+    revised = comp.replace(`"at":0`, `"at":-5000`)
     expect revise(admin(), revised).text_at("code") == "too_large"
     expect revise(admin(), revised.replace("0-9000", "0-2000")).text_at("code") == "never_filmed"
     expect admin().get("/shots/boom/plan").body == before
