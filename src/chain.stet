@@ -13,7 +13,7 @@ pub spec fn leads_to(nodes: [Node], from: Step, to: Step) -> Bool {
   node = nodes.get(to.at) else return false
   if from.at == to.at {
     node.element is :simulation(simulation)
-      and run_up.passes(simulation.start, node.progress.saved_states, from.frame, to.frame)
+      and run_up.passes(simulation.start, node.progress.good.saved_states, from.frame, to.frame)
   } else {
     any use in node.used_by { use.user == from.at and use.link.reads(from.frame, to.frame) }
   }
@@ -118,6 +118,6 @@ fn end_of_run(linked: Flow, cut: Cut, required: [Frames], step: Step) -> Step? {
   :simulation(simulation) = node.element else return none
   asked = tracing.asked_of(node, cut, required)
   next = try asked.spans.first_where(span => span.first > step.frame)
-  from = run_up.resume_point(simulation.start, node.progress.saved_states, next.first)
+  from = run_up.resume_point(simulation.start, node.progress.good.saved_states, next.first)
   if from <= step.frame { Step { at: step.at, frame: next.first } } else { none }
 }

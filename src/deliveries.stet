@@ -4,7 +4,7 @@ import json { Json }
 import server/http { MaybeStaff }
 import server/verbs { Verbs }
 import ./access { Remit }
-import ./elements { Element, Work }
+import ./elements { Element }
 import ./frames { Frames }
 import ./names { Name }
 import ./plans { Plan }
@@ -12,6 +12,7 @@ import ./queries { NoQuery }
 import ./shots { CountDiffers, Shot }
 import ./store
 import ./versions { Versioned }
+import ./work { Work }
 
 pub fn add_routes(edit router: http.Router<Text>) {
   router.write("POST /shots/:shot/elements/:element/deliveries", deliver)

@@ -1,4 +1,4 @@
-// A shot's elements, as a coordinator describes them, and what artists have done on each.
+// A shot's elements, as a coordinator describes them.
 import json { Json }
 import ./frames { Frame, Frames }
 import ./links { Link }
@@ -15,92 +15,6 @@ pub data Simulation { name: Name, department: Name, start: Frame, inputs: List<L
 
 pub type Element = plate(Plate) | render(Render) | simulation(Simulation)
 pub Element is Json { tag = :member("kind") }
-
-// What one request delivers or withdraws.
-pub data Work is Json { frames: Frames = Frames.empty(), saved_states: Frames = Frames.empty() }
-
-// An element's accepted work. `delivered` and `saved_states` have just the part that's still good.
-pub data Progress {
-  delivered: Frames = Frames.empty(),
-  saved_states: Frames = Frames.empty(),
-  stale: Frames = Frames.empty(),
-  stale_states: Frames = Frames.empty(),
-}
-
-pub type WorkKind = delivered | saved_state
-
-pub spec fn Work.holds(self, kind: WorkKind, frame: Int) -> Bool {
-  match kind {
-    :delivered => @frames.holds(frame)
-    :saved_state => @saved_states.holds(frame)
-  }
-}
-
-pub spec fn Progress.has_good(self, kind: WorkKind, frame: Int) -> Bool {
-  match kind {
-    :delivered => @delivered.holds(frame)
-    :saved_state => @saved_states.holds(frame)
-  }
-}
-
-pub spec fn Progress.has_stale(self, kind: WorkKind, frame: Int) -> Bool {
-  match kind {
-    :delivered => @stale.holds(frame)
-    :saved_state => @stale_states.holds(frame)
-  }
-}
-
-pub fn Progress.plus(self, work: Work) -> Progress {
-  claim every kind: WorkKind {
-    every frame: Int {
-      result.has_good(kind, frame) == (@has_good(kind, frame) or work.holds(kind, frame))
-        and result.has_stale(kind, frame)
-          == (@has_stale(kind, frame) and not work.holds(kind, frame))
-    }
-  }
-
-  Progress {
-    delivered: @delivered.union(work.frames),
-    saved_states: @saved_states.union(work.saved_states),
-    stale: @stale.minus(work.frames),
-    stale_states: @stale_states.minus(work.saved_states),
-  }
-}
-
-pub fn Progress.minus(self, work: Work) -> Progress {
-  claim every kind: WorkKind {
-    every frame: Int {
-      result.has_good(kind, frame) == (@has_good(kind, frame) and not work.holds(kind, frame))
-        and result.has_stale(kind, frame)
-          == (@has_stale(kind, frame) and not work.holds(kind, frame))
-    }
-  }
-
-  Progress {
-    delivered: @delivered.minus(work.frames),
-    saved_states: @saved_states.minus(work.saved_states),
-    stale: @stale.minus(work.frames),
-    stale_states: @stale_states.minus(work.saved_states),
-  }
-}
-
-// The good work at the `spoiled` frames goes stale.
-pub fn Progress.spoiled_at(self, spoiled: Frames) -> Progress {
-  claim every kind: WorkKind {
-    every frame: Int {
-      result.has_good(kind, frame) == (@has_good(kind, frame) and not spoiled.holds(frame))
-        and result.has_stale(kind, frame)
-          == (@has_stale(kind, frame) or (@has_good(kind, frame) and spoiled.holds(frame)))
-    }
-  }
-
-  Progress {
-    delivered: @delivered.minus(spoiled),
-    saved_states: @saved_states.minus(spoiled),
-    stale: @stale.union(@delivered.intersection(spoiled)),
-    stale_states: @stale_states.union(@saved_states.intersection(spoiled)),
-  }
-}
 
 pub fn Element.name(self) -> Name {
   match self {

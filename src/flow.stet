@@ -1,9 +1,10 @@
 // A shot's elements, put in the order in which a cut is carried back through them.
 import graph
-import ./elements { Element, Progress }
+import ./elements { Element }
 import ./frames { Frames }
 import ./links { Link }
 import ./names { Name }
+import ./work { Progress }
 
 // The node at `user` reads another through `link`.
 pub data Use { user: Size, link: Link }
@@ -12,7 +13,7 @@ pub data Node { element: Element, progress: Progress, is_output: Bool, used_by: 
 
 // Whether someone would have to make this frame, if it were required.
 pub spec fn Node.is_undone(self, frame: Int) -> Bool {
-  @element.department() is not none and not @progress.delivered.holds(frame)
+  @element.department() is not none and not @progress.good.frames.holds(frame)
 }
 
 pub fn Node.missing(self, required: Frames) -> Frames {
@@ -20,7 +21,7 @@ pub fn Node.missing(self, required: Frames) -> Frames {
     result.holds(frame) == (required.holds(frame) and @is_undone(frame))
   }
 
-  if @element.department() is none { Frames.empty() } else { required.minus(@progress.delivered) }
+  if @element.department() is none { Frames.empty() } else { required.minus(@progress.good.frames) }
 }
 
 // A shot's elements with their links followed, which other modules call `linked`. Each node comes

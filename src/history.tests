@@ -3,7 +3,7 @@
 import json { Json }
 import random
 import server/scenarios { Reply, TestClient }
-import ./elements { Element, Progress }
+import ./elements { Element }
 import ./frames { Frames, Span }
 import ./main { admin, restart, with_server }
 import ./model { Damage, Item, Model, Part, between, department_names }
@@ -12,34 +12,46 @@ import ./plans { ChainStep, Owed, Plan, Preview, Reason, Shortage }
 import ./scenes/requests { add_artist, is_conflict, with_version }
 import ./shots { Definition, Shot }
 import ./tracing { Cut }
+import ./work { Progress, Work }
 
 // ## The model
 // Like model.tests, it mustn't call the code that it checks.
 
-// `delivered` and `states` have all the accepted work, and the other two have its stale part.
-data Saved {
-  definition: Definition,
-  delivered: Set<Item> = Set(),
-  states: Set<Item> = Set(),
-  stale: Set<Item> = Set(),
-  stale_states: Set<Item> = Set(),
-  version: Int = 1,
+// Frames and saved states, of any of a shot's elements.
+data Items { frames: Set<Item> = Set(), states: Set<Item> = Set() }
+
+fn Items.all(self) -> Set<Item> { @frames.union(@states) }
+
+fn Items.plus(self, other: Items) -> Items {
+  Items { frames: @frames.union(other.frames), states: @states.union(other.states) }
+}
+
+fn Items.minus(self, other: Items) -> Items {
+  Items { frames: @frames.difference(other.frames), states: @states.difference(other.states) }
 }
 
 fn frames_in(items: Set<Item>, name: Str) -> Frames {
   Frames.of(items.filter(item => item.0 == name).map(item => Span { first: item.1, last: item.1 }))
 }
 
+fn Items.work_on(self, name: Str) -> Work {
+  Work { frames: frames_in(@frames, name), saved_states: frames_in(@states, name) }
+}
+
+// Unlike a Progress, it doesn't keep the good work apart. That's the `accepted` work that isn't
+// `stale`.
+data Saved {
+  definition: Definition,
+  accepted: Items = Items {},
+  stale: Items = Items {},
+  version: Int = 1,
+}
+
 fn Saved.as_model(self) -> Model {
+  good = @accepted.minus(@stale)
   parts = Map.of(@definition.elements, element => {
     name = element.name()
-    progress = Progress {
-      delivered: frames_in(@delivered.difference(@stale), name),
-      saved_states: frames_in(@states.difference(@stale_states), name),
-      stale: frames_in(@stale, name),
-      stale_states: frames_in(@stale_states, name),
-    }
-
+    progress = Progress { good: good.work_on(name), stale: @stale.work_on(name) }
     (name, Part { element, progress })
   })
 
@@ -53,20 +65,18 @@ fn Saved.as_shot(self) -> Shot {
 
 fn Saved.spoil(edit self, take damage: Damage) {
   known = @as_model()
-  for item in @delivered {
-    if known.is_spoiled(item, edit damage) { @stale.add(item) }
+  for item in @accepted.frames {
+    if known.is_spoiled(item, edit damage) { @stale.frames.add(item) }
   }
 
-  for item in @states {
-    if known.is_spoiled(item, edit damage) { @stale_states.add(item) }
+  for item in @accepted.states {
+    if known.is_spoiled(item, edit damage) { @stale.states.add(item) }
   }
 }
 
 // A plain delivery or a finish raises the version only if it makes work stale.
 fn Saved.raise_if_spoiled(edit self, before: Saved) {
-  if not before.stale.has_all(@stale) or not before.stale_states.has_all(@stale_states) {
-    @version += 1
-  }
+  if not @stale.minus(before.stale).all().is_empty() { @version += 1 }
 }
 
 fn Saved.can_make(self, cut: Cut) -> Bool { @as_model().owed(cut.first, cut.last) is not none }
@@ -74,9 +84,7 @@ fn Saved.can_make(self, cut: Cut) -> Bool { @as_model().owed(cut.first, cut.last
 // The code with which this shot is refused, if it is. A shortage has several, so it's "shortage".
 fn Saved.flaw(self) -> Text? {
   names = @definition.elements.map(element => element.name())
-  if @delivered.union(@states).any(item => not names.any(name => name == item.0)) {
-    return "has_work"
-  }
+  if @accepted.all().any(item => not names.any(name => name == item.0)) { return "has_work" }
 
   if not names.has(@definition.output)
       or @definition.elements.any(
@@ -188,9 +196,10 @@ fn settle(edit shots: Map<Name, Saved>, wanted: Saved, reply: Reply) -> Text {
     }
   }
 
-  outcome = if not before.stale_states.has_all(wanted.stale_states) {
+  spoiled = wanted.stale.minus(before.stale)
+  outcome = if not spoiled.states.is_empty() {
     "spoiled states"
-  } else if not before.stale.has_all(wanted.stale) {
+  } else if not spoiled.frames.is_empty() {
     "spoiled"
   } else {
     "saved"
@@ -236,32 +245,32 @@ fn send_work(
   }
 
   if is_out_of_date(seen, saved, reply) { return "version_differs" }
-  frame_items = Set.of(model.items_of(element.name(), frames))
-  state_items = Set.of(model.items_of(element.name(), states))
+  sent = Items {
+    frames: Set.of(model.items_of(element.name(), frames)),
+    states: Set.of(model.items_of(element.name(), states)),
+  }
+
   if not is_delivery {
-    saved.delivered = saved.delivered.difference(frame_items)
-    saved.states = saved.states.difference(state_items)
+    saved.accepted = saved.accepted.minus(sent)
   } else if has_states and element is not :simulation(_) {
     expect reply.text_at("code") == "not_a_simulation"
     return "not_a_simulation"
-  } else if frame_items.union(state_items).any(item => not known.exists(item)) {
+  } else if sent.all().any(item => not known.exists(item)) {
     expect reply.text_at("code") == "impossible_frames"
     return "impossible_frames"
   } else {
     saved.spoil(
       if errand is :redo {
-        Damage { changed: frame_items.union(state_items) }
+        Damage { changed: sent.all() }
       } else {
-        Damage { renewed: frame_items.intersection(saved.stale) }
+        Damage { renewed: sent.frames.intersection(saved.stale.frames) }
       }
     )
 
-    saved.delivered.add_all(frame_items)
-    saved.states.add_all(state_items)
+    saved.accepted = saved.accepted.plus(sent)
   }
 
-  saved.stale = saved.stale.difference(frame_items)
-  saved.stale_states = saved.stale_states.difference(state_items)
+  saved.stale = saved.stale.minus(sent)
   if errand is :deliver { saved.raise_if_spoiled(shots[name]) } else { saved.version += 1 }
   settle(edit shots, saved, reply)
 }
@@ -274,10 +283,10 @@ fn Saved.owed_by(self, department: Str) -> Set<Item> {
 fn Saved.finish(edit self, department: Str) {
   before = copy self
   owed = @owed_by(department)
-  renewed = owed.intersection(@stale)
+  renewed = owed.intersection(@stale.frames)
   @spoil(Damage { renewed })
-  @delivered.add_all(owed)
-  @stale = @stale.difference(owed)
+  @accepted.frames.add_all(owed)
+  @stale.frames = @stale.frames.difference(owed)
   @raise_if_spoiled(before)
 
   // Only a new picture can leave the department with anything to do.
@@ -293,7 +302,7 @@ fn send_finish(
   var saved = copy shots[name]
 
   // One that owes stale frames goes first, since that's when finishing can spoil work.
-  department = department_names.first_where(one => saved.owed_by(one).has_any(saved.stale))
+  department = department_names.first_where(one => saved.owed_by(one).has_any(saved.stale.frames))
     else department_names[rng.below(3)]
   owed = saved.owed_by(department)
   count = if rng.below(5) == 0 { rng.below(owed.size + 3) } else { owed.size }
@@ -523,10 +532,10 @@ test "finishing a shot that's partly stale agrees with the model" {
 
     for element in elements {
       delivered = model.items_of(element.name(), random_frames(edit rng, 20))
-      saved.delivered.extend(delivered)
-      saved.stale.extend(delivered.filter(_ => rng.below(4) == 0))
+      saved.accepted.frames.extend(delivered)
+      saved.stale.frames.extend(delivered.filter(_ => rng.below(4) == 0))
       if element is :simulation(_) {
-        saved.states.extend(model.items_of(element.name(), random_frames(edit rng, 2)))
+        saved.accepted.states.extend(model.items_of(element.name(), random_frames(edit rng, 2)))
       }
     }
 
@@ -537,8 +546,8 @@ test "finishing a shot that's partly stale agrees with the model" {
       wanted.finish(department)
       expect shot == wanted.as_shot()
 
-      if not saved.stale.has_all(wanted.stale) { spoiled += 1 }
-      if not wanted.stale_states.is_empty() { spoiled_states += 1 }
+      if not saved.stale.frames.has_all(wanted.stale.frames) { spoiled += 1 }
+      if not wanted.stale.states.is_empty() { spoiled_states += 1 }
       if wanted.flaw() is none and not wanted.owed_by(department).is_empty() { still_owing += 1 }
     }
   }

@@ -1,7 +1,7 @@
 // Compares plans of random shots with a slow model, which follows one frame at a time.
 // The model is written from the spec, and mustn't call the code that it checks.
 import random
-import ./elements { Element, Plate, Progress, Render, Simulation }
+import ./elements { Element, Plate, Render, Simulation }
 import ./flow { Flow }
 import ./frames { Frames, Span }
 import ./links { During, Link, Retime }
@@ -11,6 +11,7 @@ import ./revisions
 import ./speed { Speed }
 import ./spoiling
 import ./tracing { Cut }
+import ./work { Progress }
 
 // ## The model
 
@@ -54,7 +55,7 @@ fn Model.needs(self, item: Item) -> List<Item> {
     :render(render) => render.inputs.flat_map(link => read_through(link, frame))
     :simulation(simulation) => {
       var items = simulation.inputs.flat_map(link => read_through(link, frame))
-      if frame > simulation.start and not has(@parts[name].progress.saved_states, frame) {
+      if frame > simulation.start and not has(@parts[name].progress.good.saved_states, frame) {
         items.push((name, frame - 1))
       }
 
@@ -89,7 +90,7 @@ pub fn Model.owed(self, first: Int, last: Int) -> Set<(Text, Item)>? {
   for item in @required(first, last) {
     if not @exists(item) { return none }
     if @department(item.0) is some(department)
-        and not has(@parts[item.0].progress.delivered, item.1) {
+        and not has(@parts[item.0].progress.good.frames, item.1) {
       owed.add((department, item))
     }
   }
@@ -210,7 +211,7 @@ pub fn random_part(edit rng: random.Rng, number: Int) -> Part {
   }
 
   if rng.below(6) > 0 {
-    progress.delivered = most_frames(edit rng, -rng.below(30), rng.below(30))
+    progress.good.frames = most_frames(edit rng, -rng.below(30), rng.below(30))
   }
 
   if number == 0 or rng.below(6) == 0 {
@@ -226,7 +227,7 @@ pub fn random_part(edit rng: random.Rng, number: Int) -> Part {
   start = between(edit rng, -20, -2)
   for _ in 0..rng.below(4) {
     state = between(edit rng, start, 10)
-    progress.saved_states = progress.saved_states.union(Frames.between(state, state))
+    progress.good.saved_states = progress.good.saved_states.union(Frames.between(state, state))
   }
 
   Part { element: :simulation(Simulation { name, department, start, inputs }), progress }
@@ -301,10 +302,10 @@ fn check_elements(model: Model, cut: Cut, elements: Map<Name, ElementPlan>) {
   var required = Set<Item>()
   for name, element in elements {
     required.extend(items_of(name, element.required))
-    expect element.delivered == model.parts[name].progress.delivered
-    expect element.saved_states == model.parts[name].progress.saved_states
-    expect element.stale == model.parts[name].progress.stale
-    expect element.stale_states == model.parts[name].progress.stale_states
+    expect element.delivered == model.parts[name].progress.good.frames
+    expect element.saved_states == model.parts[name].progress.good.saved_states
+    expect element.stale == model.parts[name].progress.stale.frames
+    expect element.stale_states == model.parts[name].progress.stale.saved_states
   }
 
   expect elements.size == model.parts.size
@@ -488,7 +489,7 @@ fn millions_of_frames(edit rng: random.Rng) -> Frames {
 
 fn long_part(edit rng: random.Rng, number: Int) -> Part {
   var part = random_part(edit rng, number)
-  part.progress.delivered = millions_of_frames(edit rng)
+  part.progress.good.frames = millions_of_frames(edit rng)
   match edit part.element {
     :plate(plate) => plate.filmed = millions_of_frames(edit rng)
     :render(render) => render.inputs = render.inputs.map(link => slowed(link))

@@ -1,13 +1,14 @@
 // What a cut requires of each element, and what each department still owes for it.
 import json { Json }
 import ./chain
-import ./elements { Element, Progress }
+import ./elements { Element }
 import ./extension
 import ./flow { Flow, Node }
 import ./frames { Frames }
 import ./names { Name }
 import ./tracing { Cut }
 import ./versions { Version }
+import ./work { Progress }
 
 pub data ElementPlan is Json {
   required: Frames,
@@ -112,10 +113,10 @@ pub spec fn shows_owed(departments: Map<Name, Owed>, linked: Flow, required: [Fr
 }
 
 pub spec fn ElementPlan.shows(self, done: Progress) -> Bool {
-  @delivered == done.delivered
-    and @saved_states == done.saved_states
-    and @stale == done.stale
-    and @stale_states == done.stale_states
+  @delivered == done.good.frames
+    and @saved_states == done.good.saved_states
+    and @stale == done.stale.frames
+    and @stale_states == done.stale.saved_states
 }
 
 pub spec fn shows_elements(
@@ -372,10 +373,10 @@ fn element_plans(linked: Flow, required: [Frames]) -> Map<Name, ElementPlan> {
 
     by_name[node.element.name()] = ElementPlan {
       required: required[at],
-      delivered: node.progress.delivered,
-      saved_states: node.progress.saved_states,
-      stale: node.progress.stale,
-      stale_states: node.progress.stale_states,
+      delivered: node.progress.good.frames,
+      saved_states: node.progress.good.saved_states,
+      stale: node.progress.stale.frames,
+      stale_states: node.progress.stale.saved_states,
     }
   }
 

@@ -43,7 +43,7 @@ spec fn is_required(
     is_needed(shot, cut, shown, element.name(), goal)
       and run_up.passes(
         simulation.start,
-        shot.progress_of(element.name()).saved_states,
+        shot.progress_of(element.name()).good.saved_states,
         goal,
         frame,
       )
@@ -74,7 +74,7 @@ pub spec fn are_owed(
         plans.lists(departments, department, name, frame)
           == (shown.get(name) is some(plan)
             and plan.required.holds(frame)
-            and not shot.progress_of(name).delivered.holds(frame)
+            and not shot.progress_of(name).good.frames.holds(frame)
             and any element in shot.definition.elements {
               element.name() == name and element.department() == department
             })
@@ -123,9 +123,9 @@ pub proof fn owes_no_more(before: Shot, earlier: Plan, after: Shot, later: Plan,
 
   prove every name: Name {
     every frame: Int {
-      if before.progress_of(name).delivered.holds(frame) {
+      if before.progress_of(name).good.frames.holds(frame) {
         before.has_good(Piece { element: name, kind: :delivered, frame })
-          and after.progress_of(name).delivered.holds(frame)
+          and after.progress_of(name).good.frames.holds(frame)
       }
     }
   }
@@ -199,9 +199,9 @@ proof fn one_requires_no_more(
 
   // A simulation resumes from the same state as before, or from a later one.
   prove every frame: Int {
-    if before.progress_of(name).saved_states.holds(frame) {
+    if before.progress_of(name).good.saved_states.holds(frame) {
       before.has_good(Piece { element: name, kind: :saved_state, frame })
-        and after.progress_of(name).saved_states.holds(frame)
+        and after.progress_of(name).good.saved_states.holds(frame)
     }
   }
 

@@ -1,11 +1,12 @@
 // Shots, and parts of shots, that several modules' tests use.
 import json
-import ./elements { Element, Plate, Progress, Render }
+import ./elements { Element, Plate, Render }
 import ./flow { Flow }
 import ./frames { Frame, Frames, Span }
 import ./links { During, Link, Retime }
 import ./names { Name }
 import ./speed { Speed }
+import ./work { Progress, Work }
 
 // The comp reads the plate with a frame of blur, and smoke in slow motion. The smoke starts at 921,
 // and collides with a matchmove of the plate.
@@ -21,6 +22,10 @@ pub const explosion: Str = `
   `
 
 pub fn frames_of(text: Str) -> Frames { Frames.read(text) else panic("not frames") }
+
+pub fn work_of(frames: Str, saved_states: Str = "") -> Work {
+  Work { frames: frames_of(frames), saved_states: frames_of(saved_states) }
+}
 
 // That many separate runs: 0, 2, 4 and so on.
 pub fn even_frames(count: Int) -> Frames {
@@ -56,7 +61,7 @@ pub fn elements_of(text: Str) -> List<Element> { json.decode_strict<List<Element
 pub fn flow_of(elements: Str, done: [(Name, Str, Str)] = []) -> Flow {
   var progress = Map<Name, Progress>()
   for (name, delivered, saved) in done {
-    progress[name] = Progress { delivered: frames_of(delivered), saved_states: frames_of(saved) }
+    progress[name] = Progress { good: work_of(delivered, saved) }
   }
 
   Flow.of("comp", elements_of(elements), progress)

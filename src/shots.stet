@@ -1,6 +1,6 @@
 // All that's recorded about one shot.
 import json { Json }
-import ./elements { Element, Progress, Work, WorkKind }
+import ./elements { Element }
 import ./flow { Flaw, Flow }
 import ./frames { Frames }
 import ./names { Name }
@@ -10,6 +10,7 @@ import ./rules
 import ./spoiling { ByElement, Cause }
 import ./tracing { Cut }
 import ./versions { Version }
+import ./work { Progress, Work, WorkKind }
 
 pub type Elements = List<Element> where it.size <= 1000
 
@@ -47,11 +48,11 @@ pub fn Shot.progress_of(self, name: Name) -> Progress { @progress.get(name) else
 pub data Piece { element: Name, kind: WorkKind, frame: Int }
 
 pub spec fn Shot.has_good(self, piece: Piece) -> Bool {
-  @progress.get(piece.element) is some(done) and done.has_good(piece.kind, piece.frame)
+  @progress.get(piece.element) is some(done) and done.good.holds(piece.kind, piece.frame)
 }
 
 pub spec fn Shot.has_stale(self, piece: Piece) -> Bool {
-  @progress.get(piece.element) is some(done) and done.has_stale(piece.kind, piece.frame)
+  @progress.get(piece.element) is some(done) and done.stale.holds(piece.kind, piece.frame)
 }
 
 pub spec fn Shot.has(self, piece: Piece) -> Bool { @has_good(piece) or @has_stale(piece) }
@@ -85,10 +86,10 @@ pub spec fn Shot.is_over_quota(self) -> Bool {
 }
 
 spec fn runs_in(done: Progress) -> Int {
-  done.delivered.spans.size
-    + done.saved_states.spans.size
-    + done.stale.spans.size
-    + done.stale_states.spans.size
+  done.good.frames.spans.size
+    + done.good.saved_states.spans.size
+    + done.stale.frames.spans.size
+    + done.stale.saved_states.spans.size
 }
 
 // Whether the piece is as it was `before`, or has gone from good to stale.
@@ -138,7 +139,7 @@ spec fn Shot.is_cause_for(self, name: Name, cause: Cause, batch: Batch, is_redo:
         == (not is_redo
           and batch.get(name) is some(work)
           and work.frames.holds(frame)
-          and @progress_of(name).stale.holds(frame))
+          and @progress_of(name).stale.frames.holds(frame))
   }
 }
 
@@ -188,7 +189,7 @@ pub fn Shot.deliver(edit self, batch: Batch, is_redo: Bool = false) {
   claim if fails Rejection.spoils_too_much {
     is_redo or any name, work in batch {
       any frame: Int {
-        work.frames.holds(frame) and @progress_of(name).stale.holds(frame)
+        work.frames.holds(frame) and @progress_of(name).stale.frames.holds(frame)
       }
     }
   }
@@ -238,21 +239,14 @@ fn Shot.has_lost_good_work(self, before: Shot) -> Bool {
   claim result == not @keeps_good_work(before)
 
   for name, earlier in before.progress {
-    now = @progress_of(name)
-    lost = Work {
-      frames: earlier.delivered.minus(now.delivered),
-      saved_states: earlier.saved_states.minus(now.saved_states),
+    lost = earlier.good.minus(@progress_of(name).good)
+    prove every kind: WorkKind {
+      every frame: Int {
+        lost.holds(kind, frame) == @has_lost(before, Piece { element: name, kind, frame })
+      }
     }
 
-    prove if lost.frames.spans.first() is some(span) {
-      @has_lost(before, Piece { element: name, kind: :delivered, frame: span.first })
-    }
-
-    prove if lost.saved_states.spans.first() is some(span) {
-      @has_lost(before, Piece { element: name, kind: :saved_state, frame: span.first })
-    }
-
-    if not lost.frames.is_empty() or not lost.saved_states.is_empty() { return true }
+    if not lost.is_empty() { return true }
   }
 
   false
@@ -266,7 +260,7 @@ fn check_possible(element: Element, work: Work) {
     fail Rejection.not_a_simulation(element.name())
   }
 
-  impossible = element.lacks(work.frames.union(work.saved_states))
+  impossible = element.lacks(work.all_frames())
   if not impossible.is_empty() { fail Rejection.impossible_frames(element.name(), impossible) }
 }
 
@@ -290,9 +284,9 @@ fn Shot.cause_of(self, batch: Batch, is_redo: Bool) -> Cause {
     }
 
     if is_redo {
-      cause.changed[name] = work.frames.union(work.saved_states)
+      cause.changed[name] = work.all_frames()
     } else {
-      renewed = work.frames.intersection(@progress_of(name).stale)
+      renewed = work.frames.intersection(@progress_of(name).stale.frames)
       if not renewed.is_empty() { cause.renewed[name] = renewed }
     }
   }
@@ -464,22 +458,10 @@ pub fn Shot.revise(edit self, output: Name, take elements: Elements, is_correcti
   claim if is_correction and (old self).has_work_only_on(old elements) { succeeds }
 
   for name, done in @progress {
-    if done != Progress {} and not elements.any(element => element.name() == name) {
+    if not done.is_empty() and not elements.any(element => element.name() == name) {
       // This is the work that would be lost.
-      prove if done.delivered.spans.first() is some(span) {
-        @has(Piece { element: name, kind: :delivered, frame: span.first })
-      }
-
-      prove if done.saved_states.spans.first() is some(span) {
-        @has(Piece { element: name, kind: :saved_state, frame: span.first })
-      }
-
-      prove if done.stale.spans.first() is some(span) {
-        @has(Piece { element: name, kind: :delivered, frame: span.first })
-      }
-
-      prove if done.stale_states.spans.first() is some(span) {
-        @has(Piece { element: name, kind: :saved_state, frame: span.first })
+      prove any kind: WorkKind {
+        any frame: Int { @has(Piece { element: name, kind, frame }) }
       }
 
       fail Rejection.has_work(name)
@@ -514,14 +496,8 @@ fn Shot.spoil_changes(edit self, earlier: [Element]) {
 fn Shot.check_quota(self) {
   claim fails == @is_over_quota()
 
-  if @progress.values().sum(done => span_count(done)) > max_spans { fail Rejection.too_fragmented }
-}
-
-fn span_count(progress: Progress) -> Int {
-  progress.delivered.spans.size
-    + progress.saved_states.spans.size
-    + progress.stale.spans.size
-    + progress.stale_states.spans.size
+  runs = @progress.values().sum(done => done.good.run_count() + done.stale.run_count())
+  if runs > max_spans { fail Rejection.too_fragmented }
 }
 
 // Whether `linked` has exactly the shot's elements, links and progress.

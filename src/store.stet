@@ -7,7 +7,7 @@ import server/db { Page, PageRequest, Tx }
 import server/marks
 import server/slots
 import ./access
-import ./elements { Element, Progress }
+import ./elements { Element }
 import ./flow
 import ./frames { Frame, Frames }
 import ./names { Name }
@@ -17,6 +17,7 @@ import ./rules
 import ./shots { Definition, Piece, Shot }
 import ./tracing { Cut }
 import ./versions { Version }
+import ./work { Progress, Work }
 
 data ShotRow is Row {
   id: Int,
@@ -42,22 +43,20 @@ data ElementRow is Row {
 
 fn ElementRow.progress(self) -> Progress {
   Progress {
-    delivered: @delivered,
-    saved_states: @saved_states,
-    stale: @stale,
-    stale_states: @stale_states,
+    good: Work { frames: @delivered, saved_states: @saved_states },
+    stale: Work { frames: @stale, saved_states: @stale_states },
   }
 }
 
 pub spec fn have_good(rows: [ElementRow], piece: Piece) -> Bool {
   any row in rows {
-    row.name == piece.element and row.progress().has_good(piece.kind, piece.frame)
+    row.name == piece.element and row.progress().good.holds(piece.kind, piece.frame)
   }
 }
 
 pub spec fn have_stale(rows: [ElementRow], piece: Piece) -> Bool {
   any row in rows {
-    row.name == piece.element and row.progress().has_stale(piece.kind, piece.frame)
+    row.name == piece.element and row.progress().stale.holds(piece.kind, piece.frame)
   }
 }
 
@@ -273,10 +272,10 @@ fn rows_of(shot_id: Int, shot: Shot) -> List<ElementRow> {
       position,
       department: element.department(),
       definition: json.AsText(element),
-      delivered: done.delivered,
-      saved_states: done.saved_states,
-      stale: done.stale,
-      stale_states: done.stale_states,
+      delivered: done.good.frames,
+      saved_states: done.good.saved_states,
+      stale: done.stale.frames,
+      stale_states: done.stale.saved_states,
     }
   })
 }

@@ -33,7 +33,7 @@ pub spec fn is_required(node: Node, cut: Cut, required: [Frames], frame: Int) ->
   :simulation(simulation) = node.element else return is_asked(node, cut, required, frame)
   any goal: Int {
     is_asked(node, cut, required, goal)
-      and run_up.passes(simulation.start, node.progress.saved_states, goal, frame)
+      and run_up.passes(simulation.start, node.progress.good.saved_states, goal, frame)
   }
 }
 
@@ -249,5 +249,5 @@ pub fn asked_of(node: Node, cut: Cut, required: [Frames]) -> Frames {
 
 fn with_run_up(node: Node, take asked: Frames) -> Frames {
   :simulation(simulation) = node.element else return asked
-  run_up.frames_to_run(simulation.start, node.progress.saved_states, asked)
+  run_up.frames_to_run(simulation.start, node.progress.good.saved_states, asked)
 }
