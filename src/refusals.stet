@@ -52,7 +52,7 @@ fn describe_rejection(rejection: Rejection) -> Body {
       element,
     }
     :too_fragmented => Body {
-      error: "the shot's work would be in over {shots.max_spans} separate runs",
+      error: "the shot's work would be in over {shots.max_runs} separate runs",
       code: "too_fragmented",
     }
     :spoils_too_much => Body {
