@@ -5,6 +5,7 @@ import server/http { MaybeStaff }
 import server/verbs { Verbs }
 import ./access { Remit }
 import ./elements { Element }
+import ./flow
 import ./frames { Frames }
 import ./names { Name }
 import ./plans { Plan }
@@ -35,14 +36,9 @@ fn deliver(
 ) -> Plan {
   claim before store.update(_, locked, _) { sent.allows(locked.row.version) }
 
-  store.in_turn(shot, tx => {
-    remit = access.remit(user, edit tx)
-    store.change(edit tx, shot, saved => {
-      own = own_element(remit, saved, element)
-      delivery = sent.if_at(saved.version)
-      work = Work { frames: delivery.frames, saved_states: delivery.saved_states }
-      saved.deliver(Map.of_pairs([(own.name(), work)]), delivery.redo)
-    })
+  change_work(user, shot, element, sent, (saved, own, delivery) => {
+    work = Work { frames: delivery.frames, saved_states: delivery.saved_states }
+    saved.deliver(Map.of_pairs([(own.name(), work)]), delivery.redo)
   })
 }
 
@@ -55,13 +51,30 @@ fn withdraw(
 ) -> Plan {
   claim before store.update(_, locked, _) { sent.allows(locked.row.version) }
 
+  change_work(user, shot, element, sent, (saved, own, work) => saved.withdraw(own, work))
+}
+
+// Changes the work on one element, if that's within the user's remit.
+fn change_work<Body>(
+  user: MaybeStaff<Text>,
+  shot: Name,
+  element: Name,
+  sent: Versioned<Body>,
+  apply: pure fn(edit Shot, Element, Body) fails flow.Flaw | shots.Rejection,
+) -> Plan {
   store.in_turn(shot, tx => {
     remit = access.remit(user, edit tx)
-    store.change(edit tx, shot, saved => {
-      own = own_element(remit, saved, element)
-      saved.withdraw(own, sent.if_at(saved.version))
-    })
+    store.change(edit tx, shot, sent, saved => own_element(remit, saved, element), apply)
   })
+}
+
+fn own_element(remit: Remit, shot: Shot, name: Name) -> Element {
+  element = shot.element(name) else fail error.not_found("the shot has no such element")
+  if not remit.covers(element.department()) {
+    fail error.forbidden("that element isn't your department's")
+  }
+
+  element
 }
 
 type Count = Int where it >= 0
@@ -86,24 +99,27 @@ fn finish(
     if not remit.covers(department) { fail error.forbidden("that department isn't yours") }
     queries.refuse_others(request, [])
     sent = sign_off.read()
-    store.change(edit tx, shot, saved => {
-      if not saved.definition.elements.any(element => element.department() == department) {
-        fail error.not_found("the department has no element in the shot")
-      }
-
-      count = sent.if_at(saved.version).count
-      saved.finish(department, count) catch CountDiffers(_) {
-        fail error.conflict("that isn't how many frames the department owes", code: "count_differs")
-      }
-    })
+    store.change(
+      edit tx,
+      shot,
+      sent,
+      saved => department_in(saved, department),
+      (saved, found, body) => {
+        saved.finish(found, body.count) catch CountDiffers(_) {
+          fail error.conflict(
+            "that isn't how many frames the department owes",
+            code: "count_differs",
+          )
+        }
+      },
+    )
   })
 }
 
-fn own_element(remit: Remit, shot: Shot, name: Name) -> Element {
-  element = shot.element(name) else fail error.not_found("the shot has no such element")
-  if not remit.covers(element.department()) {
-    fail error.forbidden("that element isn't your department's")
+fn department_in(shot: Shot, department: Name) -> Name {
+  if not shot.definition.elements.any(element => element.department() == department) {
+    fail error.not_found("the department has no element in the shot")
   }
 
-  element
+  department
 }

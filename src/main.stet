@@ -16,8 +16,8 @@ import ./deliveries
 import ./flow
 import ./queries
 import ./refusals
-import ./routes
 import ./rules
+import ./shot_routes
 import ./shots { Piece, Shot }
 import ./store
 import ./versions { Versioned }
@@ -156,7 +156,7 @@ claim before store.update(_, locked, saved) inside store.change {
 }
 
 // Only the route that's for it deletes a shot.
-claim never uses store.remove except [routes.remove_shot]
+claim never uses store.remove except [shot_routes.remove_shot]
 
 // Work is delivered and withdrawn only on the shot's elements, and within the caller's
 // remit.
@@ -190,7 +190,7 @@ fn add_routes(edit router: http.Router<Text>) {
 
   accounts.add_routes(edit router)
   router.with(http.Options { max_body: 1 << 20, cpu: planning_time }, group => {
-    routes.add_routes(edit group)
+    shot_routes.add_routes(edit group)
     deliveries.add_routes(edit group)
   })
 

@@ -16,7 +16,7 @@ import ./refusals
 import ./rules
 import ./shots { Definition, Piece, Shot }
 import ./tracing { Cut }
-import ./versions { Version }
+import ./versions { Version, Versioned }
 import ./work { Progress, Work }
 
 data ShotRow is Row {
@@ -112,11 +112,19 @@ pub fn in_turn<R>(name: Name, work: marks.Change<Tx, R>) -> R {
     else fail error.new(503, "too many changes are waiting for a shot")
 }
 
-// Every change to a saved shot goes through here.
-pub fn change(
+// Every change to a saved shot goes through here, so they're all refused in the same order.
+// `find_target` finds what the request's path names in the shot, or fails with a 403 or a 404. Then
+// the version is compared, and only then is the change applied and planned.
+pub fn change<Body, Target: Owned>(
   edit tx: Tx,
   name: Name,
-  apply: fn(edit Shot) fails error.Error | flow.Flaw | plans.Refusal | shots.Rejection,
+  sent: Versioned<Body>,
+  find_target: fn(Shot) -> Target fails error.Error,
+  apply: fn(
+    edit Shot,
+    Target,
+    Body,
+  ) fails error.Error | flow.Flaw | plans.Refusal | shots.Rejection,
 ) -> Plan {
   // A change that's refused writes nothing, and one that's accepted replies with the plan of what
   // it wrote.
@@ -127,8 +135,10 @@ pub fn change(
 
   locked = lock(edit tx, name)
   var shot = shot_from(locked.row, locked.elements)
+  target = find_target(shot)
+  body = sent.if_at(shot.version)
   plan = refusals.or_refuse(() => {
-    apply(edit shot)
+    apply(edit shot, target, body)
     shot.plan()
   })
 

@@ -1,4 +1,5 @@
-// The routes for shots.
+// The routes that read shots and their plans, and those by which a coordinator adds, changes and
+// deletes them. The others are in deliveries.stet and accounts.stet.
 import error
 import format { Flat }
 import json { Json }
@@ -6,12 +7,13 @@ import server/db { Page, Tx }
 import server/http { Created, SignedIn, Staff }
 import server/owned
 import server/verbs { Verbs }
+import ./flow
 import ./frames { Frame, Frames }
 import ./names { Name }
 import ./plans { Plan, Preview }
 import ./queries { NoQuery }
 import ./refusals
-import ./shots { Definition, Elements }
+import ./shots { Definition, Elements, Shot }
 import ./store
 import ./tracing { Cut }
 import ./versions { Version, Versioned }
@@ -84,9 +86,7 @@ fn preview_cut(
 fn set_cut(_: Staff<Text>, shot: Name, _: NoQuery, sent: Versioned<Cut>) -> Plan {
   claim before store.update(_, locked, _) { sent.allows(locked.row.version) }
 
-  store.in_turn(shot, tx => {
-    store.change(edit tx, shot, saved => saved.set_cut(sent.if_at(saved.version)))
-  })
+  change_definition(shot, sent, (saved, cut) => saved.set_cut(cut))
 }
 
 data Revision is Json { output: Name, elements: Elements, correction: Bool = false }
@@ -95,11 +95,19 @@ data Revision is Json { output: Name, elements: Elements, correction: Bool = fal
 fn revise_elements(_: Staff<Text>, shot: Name, _: NoQuery, sent: Versioned<Revision>) -> Plan {
   claim before store.update(_, locked, _) { sent.allows(locked.row.version) }
 
+  change_definition(shot, sent, (saved, revision) => {
+    saved.revise(revision.output, revision.elements, revision.correction)
+  })
+}
+
+// A coordinator's change is to the whole shot, so it has no target to find.
+fn change_definition<Body>(
+  shot: Name,
+  sent: Versioned<Body>,
+  apply: pure fn(edit Shot, Body) fails flow.Flaw | plans.Refusal | shots.Rejection,
+) -> Plan {
   store.in_turn(shot, tx => {
-    store.change(edit tx, shot, saved => {
-      revision = sent.if_at(saved.version)
-      saved.revise(revision.output, revision.elements, revision.correction)
-    })
+    store.change(edit tx, shot, sent, _ => (), (saved, _, body) => apply(edit saved, body))
   })
 }
 
