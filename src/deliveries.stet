@@ -82,12 +82,13 @@ type Count = Int where it >= 0
 // How many frames the sender believes that the department owes on the shot.
 data SignOff is Json { count: Count }
 
-// The body is read late, so that another department's artist gets a 403 whatever it says.
+// Another department's artist gets a 403 whatever the query and the body say. A plain `NoQuery`
+// would be checked before the handler ran, so both are read later.
 fn finish(
   user: MaybeStaff<Text>,
-  request: http.Request,
   shot: Name,
   department: Name,
+  query: http.Later<NoQuery>,
   sign_off: http.Later<Versioned<SignOff>>,
 ) -> Plan {
   claim before store.update(_, locked, _) {
@@ -97,7 +98,7 @@ fn finish(
   store.in_turn(shot, tx => {
     remit = access.remit(user, edit tx)
     if not remit.covers(department) { fail error.forbidden("that department isn't yours") }
-    queries.refuse_others(request, [])
+    _ = query.read()
     sent = sign_off.read()
     store.change(
       edit tx,

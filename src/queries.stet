@@ -4,18 +4,27 @@ import error
 import url
 import server/http
 
-// The input of a handler whose route takes no parameters.
-pub type NoQuery {}
+// The names of the parameters that a route takes.
+pub trait Parameters { const names: [Str] }
 
-pub NoQuery is http.Input {
+// A handler's input that refuses any parameter but these. Inputs are read in order, so put it after
+// the one that reads them, and before the body.
+pub type Only<Taken> {}
+
+pub Only<Taken: Parameters> is http.Input {
   source = :query
-  fn read(request: http.Request, _name: Str) -> NoQuery {
-    refuse_others(request, [])
-    NoQuery {}
+  fn read(request: http.Request, _name: Str) -> Only<Taken> {
+    refuse_others(request, Taken.names)
+    Only<Taken> {}
   }
 }
 
-pub fn refuse_others(request: http.Request, taken: [Str]) {
+pub type NoParameters {}
+pub NoParameters is Parameters { names = [] }
+
+pub type NoQuery = Only<NoParameters>
+
+fn refuse_others(request: http.Request, taken: [Str]) {
   claim succeeds == every parameter in parameters_of(request) { taken.has(parameter.name) }
 
   for parameter in parameters_of(request) {

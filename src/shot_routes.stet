@@ -11,7 +11,7 @@ import ./flow
 import ./frames { Frame, Frames }
 import ./names { Name }
 import ./plans { Plan, Preview }
-import ./queries { NoQuery }
+import ./queries { NoQuery, Only, Parameters }
 import ./refusals
 import ./shots { Definition, Elements, Shot }
 import ./store
@@ -30,14 +30,11 @@ pub fn add_routes(edit router: http.Router<Text>) {
   router.query("GET /departments/:department/owed", list_owed)
 }
 
-const paging_parameters: [Str] = ["limit", "after"]
+// What an `owned.Wanted` reads.
+type Paging {}
+Paging is Parameters { names = ["limit", "after"] }
 
-fn list_shots(
-  _: SignedIn<Text>,
-  request: http.Request,
-  paging: owned.Wanted<100>,
-) -> Page<store.Listed> {
-  queries.refuse_others(request, paging_parameters)
+fn list_shots(_: SignedIn<Text>, paging: owned.Wanted<100>, _: Only<Paging>) -> Page<store.Listed> {
   store.list(paging.page())
 }
 
@@ -67,15 +64,15 @@ fn show_plan(_: SignedIn<Text>, edit tx: Tx, shot: Name, _: NoQuery) -> Plan {
 // An end that's left out stays where it is. One that's empty is refused.
 data Proposal { first: Frame? = none, last: Frame? = none }
 Proposal is http.Query { null_is_none = false }
+Proposal is Parameters { names = ["first", "last"] }
 
 fn preview_cut(
   _: SignedIn<Text>,
   edit tx: Tx,
-  request: http.Request,
   shot: Name,
   proposal: Proposal,
+  _: Only<Proposal>,
 ) -> Preview {
-  queries.refuse_others(request, ["first", "last"])
   saved = store.load(edit tx, shot)
   first = proposal.first else saved.definition.cut.first
   last = proposal.last else saved.definition.cut.last
@@ -117,11 +114,10 @@ data OwedOnShot is Json { shot: Name, version: Version, count: Int, missing: Map
 fn list_owed(
   _: SignedIn<Text>,
   edit tx: Tx,
-  request: http.Request,
   department: Name,
   paging: owned.Wanted<20>,
+  _: Only<Paging>,
 ) -> Page<OwedOnShot> {
-  queries.refuse_others(request, paging_parameters)
   page = store.list_for(edit tx, department, paging.page())
   var items = List<OwedOnShot>()
   for listed in page.items {
