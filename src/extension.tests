@@ -1,14 +1,13 @@
 import ./links { During, Link }
 import ./names { Name }
-import ./plans { Plan }
-import ./samples { comp_over, during, explosion, flow_of, plate, render, retimed }
+import ./samples { comp_over, during, explosion, flow_of, plan_of, plate, render, retimed }
 
 fn longest(
   elements: Str,
   done: [(Name, Str, Str)],
   cut: Cut = Cut { first: 1001, last: 1008 },
 ) -> Text {
-  found = Plan.of(flow_of(elements, done), cut).free_extension.cut
+  found = plan_of(flow_of(elements, done), cut).free_extension.cut
   "{found.first} to {found.last}"
 }
 

@@ -8,6 +8,7 @@ import ./links { During, Link, Retime }
 import ./names { Name }
 import ./plans { ElementPlan, Owed, Plan, Preview, Refusal }
 import ./revisions
+import ./samples { plan_of, preview_of }
 import ./speed { Speed }
 import ./spoiling
 import ./tracing { Cut }
@@ -373,7 +374,7 @@ test "plans, previews and refusals agree with the model" {
     rng.shuffle(edit listed)
     progress = Map.of_pairs(model.parts.map((name, part) => (name, part.progress)))
     linked = Flow.of(model.output, listed, progress)
-    plan = Plan.of(linked, cut) catch Refusal(refusal) {
+    plan = plan_of(linked, cut) catch Refusal(refusal) {
       :shortage(shortage) = refusal else panic("these shots are far below the quota")
       check_shortage(model, cut, shortage)
       refused += 1
@@ -391,7 +392,7 @@ test "plans, previews and refusals agree with the model" {
     // It may be longer than the saved cut, shorter, or elsewhere.
     first = between(edit rng, -10, 6)
     proposed = Cut { first, last: between(edit rng, first, 10) }
-    preview = Preview.of(linked, cut, proposed) catch Refusal(refusal) {
+    preview = preview_of(linked, cut, proposed) catch Refusal(refusal) {
       :shortage(shortage) = refusal else panic("these shots are far below the quota")
       check_shortage(model, proposed, shortage)
       unquoted += 1
@@ -503,7 +504,7 @@ fn long_part(edit rng: random.Rng, number: Int) -> Part {
 }
 
 fn expect_costly_or_impossible(linked: Flow, saved: Cut, longer: Cut) {
-  preview = Preview.of(linked, saved, longer) catch Refusal(refusal) {
+  preview = preview_of(linked, saved, longer) catch Refusal(refusal) {
     expect refusal is :shortage(_)
     return
   }
@@ -519,14 +520,14 @@ test "length alone never gets a cut refused, nor shortens its free extension" {
     progress = Map.of(parts, part => (part.element.name(), part.progress))
     linked = Flow.of("e{parts.size - 1}", parts.map(part => part.element), progress)
     cut = Cut { first: -rng.below(3_000_000), last: rng.below(5_000_000) }
-    plan = Plan.of(linked, cut) catch Refusal(refusal) {
+    plan = plan_of(linked, cut) catch Refusal(refusal) {
       expect refusal is :shortage(_)
       refused += 1
       continue
     }
 
     free = plan.free_extension.cut
-    expect Preview.of(linked, cut, free).new_work.is_empty()
+    expect preview_of(linked, cut, free).new_work.is_empty()
     expect_costly_or_impossible(linked, cut, Cut { first: free.first - 1, last: free.last })
     expect_costly_or_impossible(linked, cut, Cut { first: free.first, last: free.last + 1 })
     if plan.free_extension.head + plan.free_extension.tail > 1_000_000 { extended += 1 }

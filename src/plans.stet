@@ -222,7 +222,7 @@ pub spec fn Refusal.is_right(self, linked: Flow, cut: Cut) -> Bool {
 
 // ## Planning
 
-pub fn Plan.of(linked: Flow, cut: Cut, version: Version = 1) -> Plan {
+pub fn Plan.of(linked: Flow, cut: Cut, version: Version) -> Plan {
   claim if succeeds { result.is_right(linked, cut) and result.version == version }
   claim if fails Refusal(refusal) { refusal.is_right(linked, cut) }
   claim terminates
@@ -237,7 +237,7 @@ pub fn Plan.of(linked: Flow, cut: Cut, version: Version = 1) -> Plan {
   }
 }
 
-pub fn Preview.of(linked: Flow, saved: Cut, proposed: Cut, version: Version = 1) -> Preview {
+pub fn Preview.of(linked: Flow, saved: Cut, proposed: Cut, version: Version) -> Preview {
   claim if succeeds {
     result.is_right(linked, saved, proposed) and result.version == version
   }

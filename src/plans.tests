@@ -1,9 +1,9 @@
-import ./samples { comp_over, during, explosion, flow_of, frames_of, plate, retimed }
+import ./samples { comp_over, during, explosion, flow_of, frames_of, plan_of, plate, retimed }
 
 const cut = Cut { first: 1001, last: 1008 }
 
 fn owed(linked: Flow) -> List<Text> {
-  Plan.of(linked, cut).departments.map((name, owed) => "{name} {json.encode(owed)}")
+  plan_of(linked, cut).departments.map((name, owed) => "{name} {json.encode(owed)}")
 }
 
 test "each department owes what's required and isn't delivered" {
@@ -25,7 +25,7 @@ test "a department's elements are counted together, and a plate can be owed" {
 
 test "frames that were never filmed are refused, whatever has been delivered" {
   linked = flow_of(explosion.replace("900-1100", "900-1007"), [("comp", "1-2000", "")])
-  expect Plan.of(linked, cut) fails Refusal.shortage(Shortage {
+  expect plan_of(linked, cut) fails Refusal.shortage(Shortage {
     reason: :never_filmed,
     element: "plate",
     frames: frames_of("1008-1009"),
@@ -38,13 +38,13 @@ test "frames that were never filmed are refused, whatever has been delivered" {
 
 test "other frames that can't exist have reasons of their own" {
   late_start = flow_of(explosion.replace("921", "1002"))
-  expect Plan.of(late_start, cut) fails Refusal.shortage(Shortage {
+  expect plan_of(late_start, cut) fails Refusal.shortage(Shortage {
     reason: :before_simulation_start,
     ..,
   })
 
   too_fast = flow_of(explosion.replace("1/2", "1000000000"))
-  expect Plan.of(too_fast, cut) fails Refusal.shortage(Shortage { reason: :frame_out_of_range, .. })
+  expect plan_of(too_fast, cut) fails Refusal.shortage(Shortage { reason: :frame_out_of_range, .. })
 }
 
 // A comp that eases the plate in, with one input for each of `count` frames from 1001.
@@ -58,11 +58,11 @@ fn ramp(count: Int) -> Text {
 }
 
 test "a speed ramp of thirty seconds has a plan" {
-  plan = Plan.of(flow_of(ramp(720)), Cut { first: 1001, last: 1720 })
+  plan = plan_of(flow_of(ramp(720)), Cut { first: 1001, last: 1720 })
   expect plan.departments["comp"].count == 720
 }
 
 test "a speed ramp's cut can grow to all that's delivered" {
   linked = flow_of(ramp(760), [("comp", "1001-1760", "")])
-  expect Plan.of(linked, Cut { first: 1001, last: 1600 }).free_extension.tail == 160
+  expect plan_of(linked, Cut { first: 1001, last: 1600 }).free_extension.tail == 160
 }

@@ -5,7 +5,9 @@ import ./flow { Flow }
 import ./frames { Frame, Frames, Span }
 import ./links { During, Link, Retime }
 import ./names { Name }
+import ./plans { Plan, Preview }
 import ./speed { Speed }
+import ./tracing { Cut }
 import ./work { Progress, Work }
 
 // The comp reads the plate with a frame of blur, and smoke in slow motion. The smoke starts at 921,
@@ -65,4 +67,11 @@ pub fn flow_of(elements: Str, done: [(Name, Str, Str)] = []) -> Flow {
   }
 
   Flow.of("comp", elements_of(elements), progress)
+}
+
+// These two are for a shot that has just been added, and so is at version 1.
+pub fn plan_of(linked: Flow, cut: Cut) -> Plan { Plan.of(linked, cut, version: 1) }
+
+pub fn preview_of(linked: Flow, saved: Cut, proposed: Cut) -> Preview {
+  Preview.of(linked, saved, proposed, version: 1)
 }
