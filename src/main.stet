@@ -1,5 +1,6 @@
 // Carries each shot's cut back through its elements, to find the frames that each department owes.
-// Any number of copies can share the database. NOTES.md lists the rules that must always hold.
+// Any number of copies can share the database. NOTES.md lists the rules that must always hold, and
+// the claims at the end of this file hold every route to them.
 
 import cores
 import keys
@@ -21,164 +22,6 @@ import ./shot_routes
 import ./shots { Piece, Shot }
 import ./store
 import ./versions { Versioned }
-
-// These hold for every route, including any that's added later.
-
-// Only these functions write. The first two have to be given a shot whose cut can be made.
-claim never uses Db.write except [
-  store.insert,
-  store.update,
-  store.remove,
-  accounts.add_account,
-  accounts.replace_token,
-]
-
-// A shot is only changed under its lock, and from the rows that were read under it.
-claim before store.update(_, locked, _) inside db.transaction {
-  last store.lock returned held and held == locked
-}
-
-// Whatever may wait for a shot's lock has a slot first. So those behind it wait with no connection,
-// and a busy shot can't take the pool from the others.
-claim before store.lock(_, _) inside slots.run_when_free { true }
-claim before store.remove(_, _) inside slots.run_when_free { true }
-
-// A change's rows have all the work that the shot's had, except what that change withdraws.
-claim before store.save_elements(_, _, before, after) inside store.change {
-  every piece: Piece {
-    if store.are_well_named(before) and store.have(before, piece) and not store.have(after, piece) {
-      any Shot.withdraw(_, element, work) returned _ { piece.is_in(element, work) }
-    }
-  }
-}
-
-// All the work that it delivers is good in them.
-claim before store.save_elements(_, _, _, after) inside store.change {
-  every Shot.deliver(_, batch, _) returned _ {
-    every piece: Piece {
-      if piece.is_among(batch) {
-        store.have_good(after, piece) and not store.have_stale(after, piece)
-      }
-    }
-  }
-}
-
-// They have none that it withdraws, unless it delivers that too.
-claim before store.save_elements(_, _, _, after) inside store.change {
-  every Shot.withdraw(_, element, work) returned _ {
-    every piece: Piece {
-      if piece.is_in(element, work) and store.have(after, piece) {
-        any Shot.deliver(_, batch, _) returned _ { piece.is_among(batch) }
-      }
-    }
-  }
-}
-
-// They have no other work, so nothing counts as done unless it was delivered.
-claim before store.save_elements(_, _, before, after) inside store.change {
-  every piece: Piece {
-    if store.are_well_named(before) and store.have(after, piece) and not store.have(before, piece) {
-      any Shot.deliver(_, batch, _) returned _ { piece.is_among(batch) }
-    }
-  }
-}
-
-// Stale work only becomes good by being delivered, and no work becomes both.
-claim before store.save_elements(_, _, before, after) inside store.change {
-  every piece: Piece {
-    if store.are_well_named(before)
-        and store.have_good(after, piece)
-        and not store.have_good(before, piece) {
-      any Shot.deliver(_, batch, _) returned _ { piece.is_among(batch) }
-    }
-  }
-}
-
-claim before store.save_elements(_, _, before, after) inside store.change {
-  every piece: Piece {
-    if store.are_well_named(before)
-        and store.have_good(after, piece)
-        and store.have_stale(after, piece) {
-      store.have_good(before, piece) and store.have_stale(before, piece)
-    }
-  }
-}
-
-// Work only goes stale by a delivery, or by a revision that isn't a correction.
-claim before store.save_elements(_, _, before, after) inside store.change {
-  every piece: Piece {
-    if store.are_well_named(before)
-        and store.have_stale(after, piece)
-        and not store.have_stale(before, piece) {
-      Shot.deliver returned _ or Shot.revise(_, _, _, false) returned _
-    }
-  }
-}
-
-// The shot that's saved is the one that was loaded, with exactly what the change spoils made stale.
-claim before store.update(_, _, saved) inside store.change {
-  last store.shot_from returned loaded
-    and every Shot.deliver(_, batch, is_redo) returned _ {
-      saved.is_after_delivery(loaded, batch, is_redo)
-    }
-}
-
-claim before store.update(_, _, saved) inside store.change {
-  last store.shot_from returned loaded
-    and every Shot.revise(_, _, elements, is_correction) returned _ {
-      if not is_correction
-          and flow.are_named_apart(loaded.definition.elements)
-          and flow.are_named_apart(elements) {
-        saved.is_after_revision(loaded)
-      }
-    }
-}
-
-// A department that finishes delivers exactly what it owed in the shot that was loaded.
-claim before store.update(_, _, saved) inside store.change {
-  last store.shot_from returned loaded
-    and every Shot.finish(_, department, count) returned _ {
-      saved.is_after_finishing(loaded, department, count)
-    }
-}
-
-// No change is saved until its body's version has been compared with that of the locked row.
-claim before store.update(_, locked, _) inside store.change {
-  any Versioned.if_at(_, current) returned _ { current == locked.row.version }
-}
-
-// A change raises the version by one, or else keeps it and just adds good work.
-// `rules.owes_no_more` shows that nobody then comes to owe a frame.
-claim before store.update(_, locked, saved) inside store.change {
-  last store.shot_from returned loaded
-    and (saved.version == locked.row.version + 1
-      or (saved.version == locked.row.version and rules.only_adds_work(loaded, saved)))
-}
-
-// Only the route that's for it deletes a shot.
-claim never uses store.remove except [shot_routes.remove_shot]
-
-// Work is delivered and withdrawn only on the shot's elements, and within the caller's
-// remit.
-claim before Shot.deliver(shot, batch, _) inside db.transaction {
-  last access.remit returned remit and every name, _ in batch {
-    any element in shot.definition.elements {
-      element.name() == name and remit.allows(shot, element)
-    }
-  }
-}
-
-claim before Shot.withdraw(shot, element, _) inside db.transaction {
-  last access.remit returned remit and remit.allows(shot, element)
-}
-
-// No request writes, or succeeds, until its query has been checked for parameters that its route
-// doesn't take. For a `router.change`, the prover only follows the first of those.
-claim before Db.write inside http.run_route { queries.refuse_others returned _ }
-
-claim before http.route_answers(_, _, answer) inside http.run_route {
-  answer is :refused(_) or queries.refuse_others returned _ or db.change called
-}
 
 // A usual shot takes a few milliseconds, and one at the quotas takes up to about six seconds.
 // NOTES.md names one kind that can take longer.
@@ -230,4 +73,186 @@ fn main() {
       )
     }
   })
+}
+
+// # What holds for every route
+// These claims also cover any route that's added later, and Stet needs such claims to be in main's
+// file. Each names the rule of NOTES.md that it guards.
+
+// ## Who writes, and when
+
+// Rule 3: only these functions write to the database, and `store.insert` and `store.update` have
+// to be given a shot whose cut can be made.
+claim never uses Db.write except [
+  store.insert,
+  store.update,
+  store.remove,
+  accounts.add_account,
+  accounts.replace_token,
+]
+
+// Rules 6 and 7: a shot and its work are only deleted by the route for deleting a shot.
+claim never uses store.remove except [shot_routes.remove_shot]
+
+// Rules 6, 10 and 14: a shot is only changed under its lock, and from the rows that were read under
+// that lock.
+claim before store.update(_, locked, _) inside db.transaction {
+  last store.lock returned held and held == locked
+}
+
+// Changes to one shot don't hold up other shots, which is one of the unnumbered rules. A request
+// takes a slot before it waits for a shot's lock, so the requests behind it hold no connection.
+claim before store.lock(_, _) inside slots.run_when_free { true }
+claim before store.remove(_, _) inside slots.run_when_free { true }
+
+// ## No work is lost or made up
+// `before` has a shot's rows as they were loaded, and `after` has the rows that a change saves.
+
+// Rule 6: the saved rows have all the work that was loaded, except what the change withdraws.
+claim before store.save_elements(_, _, before, after) inside store.change {
+  every piece: Piece {
+    if store.are_well_named(before) and store.have(before, piece) and not store.have(after, piece) {
+      any Shot.withdraw(_, element, work) returned _ { piece.is_in(element, work) }
+    }
+  }
+}
+
+// Rule 6: all the work that the change delivers is good in the saved rows.
+claim before store.save_elements(_, _, _, after) inside store.change {
+  every Shot.deliver(_, batch, _) returned _ {
+    every piece: Piece {
+      if piece.is_among(batch) {
+        store.have_good(after, piece) and not store.have_stale(after, piece)
+      }
+    }
+  }
+}
+
+// Rule 6: the saved rows have no work that the change withdraws, unless the change also delivers
+// that work.
+claim before store.save_elements(_, _, _, after) inside store.change {
+  every Shot.withdraw(_, element, work) returned _ {
+    every piece: Piece {
+      if piece.is_in(element, work) and store.have(after, piece) {
+        any Shot.deliver(_, batch, _) returned _ { piece.is_among(batch) }
+      }
+    }
+  }
+}
+
+// Rule 4: the saved rows gain no work but what the change delivers, so nothing else counts as done.
+claim before store.save_elements(_, _, before, after) inside store.change {
+  every piece: Piece {
+    if store.are_well_named(before) and store.have(after, piece) and not store.have(before, piece) {
+      any Shot.deliver(_, batch, _) returned _ { piece.is_among(batch) }
+    }
+  }
+}
+
+// Rule 4: work only becomes good by being delivered, even if it was stale.
+claim before store.save_elements(_, _, before, after) inside store.change {
+  every piece: Piece {
+    if store.are_well_named(before)
+        and store.have_good(after, piece)
+        and not store.have_good(before, piece) {
+      any Shot.deliver(_, batch, _) returned _ { piece.is_among(batch) }
+    }
+  }
+}
+
+// Rule 6: no change makes work both good and stale.
+claim before store.save_elements(_, _, before, after) inside store.change {
+  every piece: Piece {
+    if store.are_well_named(before)
+        and store.have_good(after, piece)
+        and store.have_stale(after, piece) {
+      store.have_good(before, piece) and store.have_stale(before, piece)
+    }
+  }
+}
+
+// ## Each change does just what was asked
+
+// Rule 9: work only goes stale by a delivery, or by a revision that isn't a correction.
+claim before store.save_elements(_, _, before, after) inside store.change {
+  every piece: Piece {
+    if store.are_well_named(before)
+        and store.have_stale(after, piece)
+        and not store.have_stale(before, piece) {
+      Shot.deliver returned _ or Shot.revise(_, _, _, false) returned _
+    }
+  }
+}
+
+// Rule 9: a delivery saves the shot that was loaded, with exactly the work that the delivery spoils
+// made stale.
+claim before store.update(_, _, saved) inside store.change {
+  last store.shot_from returned loaded
+    and every Shot.deliver(_, batch, is_redo) returned _ {
+      saved.is_after_delivery(loaded, batch, is_redo)
+    }
+}
+
+// Rule 9: a revision makes exactly the work that it spoils stale, in the shot that was loaded.
+claim before store.update(_, _, saved) inside store.change {
+  last store.shot_from returned loaded
+    and every Shot.revise(_, _, elements, is_correction) returned _ {
+      if not is_correction
+          and flow.are_named_apart(loaded.definition.elements)
+          and flow.are_named_apart(elements) {
+        saved.is_after_revision(loaded)
+      }
+    }
+}
+
+// Rule 10: a department that finishes delivers exactly what it owed in the shot that was loaded.
+claim before store.update(_, _, saved) inside store.change {
+  last store.shot_from returned loaded
+    and every Shot.finish(_, department, count) returned _ {
+      saved.is_after_finishing(loaded, department, count)
+    }
+}
+
+// ## Versions
+
+// Rule 14: no change is saved until the version in its body has been compared with the locked
+// row's.
+claim before store.update(_, locked, _) inside store.change {
+  any Versioned.if_at(_, current) returned _ { current == locked.row.version }
+}
+
+// Rule 13: a change raises the version by one, or else keeps the version and only adds good work.
+// `rules.owes_no_more` shows that nobody then comes to owe a frame.
+claim before store.update(_, locked, saved) inside store.change {
+  last store.shot_from returned loaded
+    and (saved.version == locked.row.version + 1
+      or (saved.version == locked.row.version and rules.only_adds_work(loaded, saved)))
+}
+
+// ## Artists
+
+// Rule 7: work is only delivered on the shot's elements, and within the caller's remit.
+claim before Shot.deliver(shot, batch, _) inside db.transaction {
+  last access.remit returned remit and every name, _ in batch {
+    any element in shot.definition.elements {
+      element.name() == name and remit.allows(shot, element)
+    }
+  }
+}
+
+// Rule 7: work is only withdrawn from the shot's elements, and within the caller's remit.
+claim before Shot.withdraw(shot, element, _) inside db.transaction {
+  last access.remit returned remit and remit.allows(shot, element)
+}
+
+// ## Queries
+
+// Rule 12: no request writes until its query has been checked for parameters that its route doesn't
+// take.
+claim before Db.write inside http.run_route { queries.refuse_others returned _ }
+
+// Rule 12: no request succeeds until its query has been checked. The prover can't follow this
+// through a `router.change`, so those routes only have the claim about writing.
+claim before http.route_answers(_, _, answer) inside http.run_route {
+  answer is :refused(_) or queries.refuse_others returned _ or db.change called
 }
