@@ -100,20 +100,7 @@ fn finish(
     if not remit.covers(department) { fail error.forbidden("that department isn't yours") }
     _ = query.read()
     sent = sign_off.read()
-    store.change(
-      edit tx,
-      shot,
-      sent,
-      saved => department_in(saved, department),
-      (saved, found, body) => {
-        saved.finish(found, body.count) catch CountDiffers(_) {
-          fail error.conflict(
-            "that isn't how many frames the department owes",
-            code: "count_differs",
-          )
-        }
-      },
-    )
+    store.change(edit tx, shot, sent, saved => department_in(saved, department), sign_off_on)
   })
 }
 
@@ -123,4 +110,10 @@ fn department_in(shot: Shot, department: Name) -> Name {
   }
 
   department
+}
+
+fn sign_off_on(edit shot: Shot, department: Name, sign_off: SignOff) {
+  shot.finish(department, sign_off.count) catch CountDiffers(_) {
+    fail error.conflict("that isn't how many frames the department owes", code: "count_differs")
+  }
 }

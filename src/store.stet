@@ -129,6 +129,7 @@ pub fn change<Body, Target: Owned>(
   // A change that's refused writes nothing, and one that's accepted replies with the plan of what
   // it wrote.
   claim if refusals.or_refuse failed _ { update never called }
+  claim if fails { update never called or update failed _ }
   claim if succeeds {
     last update(_, _, saved) returned _ and rules.is_plan_of(saved, result)
   }

@@ -47,7 +47,7 @@ pub fn Shot.revise(edit self, output: Name, take elements: Elements, is_correcti
 
   for name, done in @progress {
     if not done.is_empty() and not elements.any(element => element.name() == name) {
-      // This is the work that would be lost.
+      // Some piece of work would be lost.
       prove any kind: WorkKind {
         any frame: Int { @has(Piece { element: name, kind, frame }) }
       }
