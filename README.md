@@ -1,22 +1,31 @@
 # Frames Each Department Owes
 
-An HTTP service that carries a shot's cut back through speed changes, holds, dissolves, blur and simulations. It tells each effects department exactly which frames it still owes, and how far the cut can grow before anyone has new work. When a redo or a revision spoils delivered frames, they're owed again. It keeps its data in Postgres 14 or later, and several copies can share a database.
+This is an HTTP service for a film's visual effects. When the edit changes a shot's cut, it tells each effects department exactly which frames it still owes, and how far the cut can grow before anyone has new work.
+
+A coordinator records how the shot's elements feed one another, through speed changes, holds, dissolves, blur and simulations. Artists then deliver frames. When a redo or a revision spoils delivered frames, they're owed again.
 
 ## Running it
 
+The commands on this page run in order, in one shell, from the project's top folder. These build the server, start it in the background, and wait until it's ready:
+
     stet build
     export ADMIN_TOKEN=$(openssl rand -hex 16)
-    DATABASE_URL=postgres://user:password@localhost/frames tmp/main
+    kit/bin/with-database tmp/main > server.log 2>&1 &
+    server=$!
+    curl -s --retry 30 --retry-delay 1 --retry-connrefused 127.0.0.1:8080/healthz; echo
 
-It makes its own tables, and listens on `HOST` and `PORT` (127.0.0.1:8080). `ADMIN_TOKEN` signs in the first coordinator, whose account is 1. To replace that token, change the setting and restart.
+`with-database` starts a Postgres for trying things out, and keeps its files in data/. For real use, set `DATABASE_URL` to a database on Postgres 14 or later, such as `postgres://user:password@localhost/frames`, and run tmp/main by itself. The server makes its own tables, and several copies can share them. It listens on `HOST` and `PORT`, which are 127.0.0.1 and 8080 unless you set them.
 
-Once this build has opened a database, no earlier build starts on it. Stop any earlier copies that are already running when you upgrade. They'd go on serving, and their changes don't raise a shot's version. Those from before stale work also spoil nothing, and can leave frames both good and stale.
+`ADMIN_TOKEN` signs in the first coordinator, whose account is 1. To replace that token, change the setting and restart.
 
 ## An example
 
-A comp reads a plate with a frame of blur on each side, and smoke at half speed. The smoke starts at frame 921, and needs a camera track.
+These two functions call the server, with any token or as the admin:
 
-    api() { p=$1; shift; curl -s "127.0.0.1:8080$p" -H "Authorization: Bearer $ADMIN_TOKEN" "$@"; echo; }
+    as() { token=$1 route=$2; shift 2; curl -s "127.0.0.1:8080$route" -H "Authorization: Bearer $token" "$@"; echo; }
+    api() { as "$ADMIN_TOKEN" "$@"; }
+
+The coordinator adds a shot. Its comp reads a plate with a frame of blur on each side, and smoke at half speed. The smoke starts at frame 921, and needs a camera track.
 
     api /shots --json '{
       "name": "boom", "cut": {"first": 1001, "last": 1008}, "output": "comp",
@@ -28,26 +37,66 @@ A comp reads a plate with a frame of blur on each side, and smoke at half speed.
           {"from": "plate", "before": 1, "after": 1},
           {"from": "smoke", "retime": {"at": 1001, "shows": 1001, "speed": "1/2", "blend": true}}]}]}'
 
-For those eight frames, fx and matchmove each owe 85. They deliver, and then the client asks for eight more:
+The reply is the shot's plan. It says that for those eight frames, fx and matchmove each owe 85.
+
+Next the coordinator adds an account for an fx artist, and makes a token for it:
+
+    id=$(api /accounts --json '{"name": "Ann", "role": "artist", "department": "fx"}' | tr -dc 0-9)
+    ann=$(api "/accounts/$id/token" -X POST | cut -d '"' -f 4)
+    as "$ann" /departments/fx/owed
+
+Ann's list has what her department owes:
+
+```json
+{"items": [{"shot": "boom", "version": 1, "count": 85, "missing": {"smoke": "921-1005"}}]}
+```
+
+She delivers the smoke, and the coordinator records the other two deliveries. Then the client asks for eight more frames, so the coordinator previews that cut:
 
     api /shots/boom/elements/track/deliveries --json '{"frames": "921-1006"}'
-    api /shots/boom/elements/smoke/deliveries --json '{"frames": "921-1020", "saved_states": "990"}'
+    as "$ann" /shots/boom/elements/smoke/deliveries --json '{"frames": "921-1020", "saved_states": "990"}'
     api /shots/boom/elements/comp/deliveries --json '{"frames": "1001-1012"}'
     api '/shots/boom/preview?last=1016'
 
 The reply says that three frames are free, and what the rest would cost:
 
-    "new_work": {"comp": {"count": 4, "missing": {"comp": "1013-1016"}},
-                 "matchmove": {"count": 3, "missing": {"track": "1007-1009"}}},
-    "free_extension": {"head": 0, "tail": 3, "cut": {"first": 1001, "last": 1011}}
+```json
+"new_work": {"comp": {"count": 4, "missing": {"comp": "1013-1016"}},
+             "matchmove": {"count": 3, "missing": {"track": "1007-1009"}}},
+"free_extension": {"head": 0, "tail": 3, "cut": {"first": 1001, "last": 1011}}
+```
 
 A cut that goes too far gets a 422, and isn't saved:
 
     api /shots/boom/cut -X PUT --json '{"first": 1001, "last": 1100}'
 
-    {"error": "the cut needs frames of plate that were never filmed", "code": "never_filmed",
-     "element": "plate", "frames": "1101",
-     "chain": [{"element": "comp", "frame": 1100}, {"element": "plate", "frame": 1101}]}
+```json
+{"error": "the cut needs frames of plate that were never filmed", "code": "never_filmed",
+ "element": "plate", "frames": "1101",
+ "chain": [{"element": "comp", "frame": 1100}, {"element": "plate", "frame": 1101}]}
+```
+
+If matchmove redoes a frame of the track, the work that was built on it goes stale, and the shot's version rises to 2:
+
+    api /shots/boom/elements/track/deliveries --json '{"frames": "1003", "redo": true}'
+
+```json
+"smoke": {"required": "990-1005", "delivered": "921-1002", "saved_states": "990",
+          "stale": "1003-1020", "stale_states": ""}
+```
+
+A late retry of Ann's delivery can't clear that work if it names the version that she saw. It gets a 409 with the code `version_differs`:
+
+    as "$ann" /shots/boom/elements/smoke/deliveries --json '{"frames": "921-1020", "version": 1}'
+
+Once she has redone the three frames that the cut needs, one request finishes the shot for fx. Only the comp department owes anything after that.
+
+    as "$ann" /shots/boom/departments/fx/deliveries --json '{"count": 3, "version": 2}'
+
+To end the example, delete the shot and stop the server:
+
+    api /shots/boom -X DELETE
+    kill $server
 
 ## Describing a shot
 
@@ -68,12 +117,7 @@ Ranges include both ends, and a set of frames is text such as `"1001-1048,1060"`
 
 ## Stale work
 
-If matchmove redoes a frame of the example's track, the work that was built on it goes stale:
-
-    api /shots/boom/elements/track/deliveries --json '{"frames": "1003", "redo": true}'
-
-    "smoke": {"required": "990-1005", "delivered": "921-1002", "saved_states": "990",
-              "stale": "1003-1020", "stale_states": ""}
+Delivered work goes stale when a frame that it was built on changes.
 
 | This request | Changes |
 |-|-|
@@ -91,9 +135,7 @@ A changed frame is spoiled. So is any frame that reads a spoiled one, and every 
 
 ## Finishing a shot
 
-One request delivers every frame that a department owes for the saved cut, on all of its elements, including any plate that it has to scan. On the example's shot, before anything is delivered:
-
-    api /shots/boom/departments/fx/deliveries --json '{"count": 85}'
+One request delivers every frame that a department owes for the saved cut, on all of its elements, including any plate that it has to scan.
 
 - `count` is how many frames the sender believes that the department owes. If it owes another number when the change takes its turn, the reply is a 409 with the code `count_differs`. A department that owes nothing may send 0, which changes nothing.
 - A `count` that's absent, negative or not a whole number gets a 400, and so does any other field but `version`. A department that has no element in the shot gets a 404.
@@ -104,13 +146,9 @@ One request delivers every frame that a department owes for the saved cut, on al
 
 Each shot has a `version`, which is 1 when it's added. It's in every plan, preview and entry of a department's list, and in `GET /shots/:shot`. While it stays the same, nobody comes to owe a frame that they didn't owe before.
 
-- It rises by one with each accepted cut, revision, correction, redo or withdrawal, even one that alters nothing. Any other delivery, or a finish, raises it only if it makes work stale. So a farm can deliver frame by frame under one version.
+- It rises by one with each accepted cut, revision, correction, redo or withdrawal, even one that alters nothing. Any other delivery, or a finish, raises it only if it makes work stale. So a render farm can deliver frame by frame under one version.
 - The body of any of those may have the `version` that its sender saw. If the shot is at another when the change takes its turn, the reply is a 409 with the code `version_differs`, and nothing is saved. That comes after any 400, 403 or 404, and before `count_differs` and any 422.
 - A `version` that isn't a whole number from 1 up, including `null`, gets a 400. `POST /shots` ignores the field whatever its value, so a shot can be copied as it's shown. A deletion reads no body, and can't name a version.
-
-After the redo above, the shot is at version 2, so a farm's retry of this gets a 409, and fx still owes its stale frames:
-
-    api /shots/boom/elements/smoke/deliveries --json '{"frames": "921-1020", "version": 1}'
 
 **A request with no `version` is applied to the shot as it then is,** whatever its sender saw. So an old delivery that's sent again can clear stale work with nothing redone, a finish can sign off frames that nobody saw if their total is the same, and one coordinator's revision can undo another's and make work stale.
 
@@ -142,6 +180,8 @@ Adding or changing a shot replies with its plan. A 422's `code` is `never_filmed
 
 A 500 or a 503 that says "it may have been done" isn't a refusal, so read the plan before you send that change again, unless it names a version.
 
+## Limits
+
 Frame numbers run from -10,000,000 to 10,000,000. A shot may have 1,000 elements, in a request of 1 MiB, and 200,000 separate runs of delivered frames and saved states. Good runs and stale runs are counted apart.
 
 A cut may make 500,000 reads, and one that makes more gets `too_large`. Each of an element's inputs counts the element's required frames that are inside its `during`:
@@ -154,54 +194,34 @@ Spoiling has two quotas of its own, and length alone reaches neither. A change t
 - It may make 2,000,000 reads. Each input counts the separate runs of spoiled frames and new pictures in the element that it reads, from the least frame that it can read to the greatest. A run is one read at any speed.
 - A revision may make 2,000,000 comparisons. Each distinct input that it adds, removes or rewrites is compared with those on the other side of the revision that have the same `from`, `blend`, `before` and `after`, and an overlapping `during`. So an element could have 1,000 retimes of one plate at once, and have them all replaced.
 
+## Upgrading
+
+Once this build has opened a database, no build from before shots had versions starts on it. Stop any such copies that are already running when you upgrade. They'd go on serving, and their changes don't raise a shot's version. Those from before stale work also spoil nothing, and can leave frames both good and stale.
+
 ## What's proved, and what's tested
 
-Proved of planning, from a shot as it's recorded to the plan, the preview or the department's entry that's returned:
-- A plan is made from exactly the elements, inputs, output and work that were recorded. A name is refused as a duplicate or as unknown only if it is one.
-- Each element's required frames are exactly those that the cut and its users read, and for a simulation, every frame back to its start or last good saved state as well. A longer cut never requires less.
-- Each department is asked for exactly the required frames of its elements that have no good delivery, and its `count` is their total. Nobody is asked for a plate that's on hand.
-- A preview's `new_work` is exactly what the proposed cut owes and the saved cut doesn't.
-- The free extension adds no work, and `head` and `tail` are the frames that it adds. One more frame at either end would add work, need a frame that can't exist, or be over the quota.
-- A cut gets a plan only if every frame that it needs can exist. It's refused only if it needs one that can't, or is over the quota, with reads counted as above.
-- A refusal for such frames names an element and exactly the frames that it lacks. Its chain is always found, with no panic and no endless loop. The chain starts in the cut, ends at the first of those frames, and has only true steps.
+`stet prove --thorough` proves the claims in src/, and `stet test --thorough --scripts` runs the tests. NOTES.md lists the rules that they guard.
 
-Proved of changes that name the shot's version, or none:
-- A delivery's frames and saved states become good. A withdrawal takes away exactly the work that it names, good or stale. A revision keeps all work, and gets `has_work` just if some would be left with no element.
-- A delivery or a revision makes exactly the work that it spoils stale, by the rules above, and leaves the rest as it was. A correction, a cut and a withdrawal make nothing stale.
-- A frame that a revision leaves unchanged reads the same frames of the same elements as before. Reordering or repeating inputs changes no frame.
-- Finishing is one plain delivery of exactly the frames that the department owed when the shot was loaded for the change. It's accepted only if `count` is their total, and is refused for its `count` only if that's wrong. It delivers no saved state, and no frame of another department. Like any delivery, it may make work stale, but loses none.
-- A withdrawal that the caller may make is refused only if it would leave too many runs, or a cut that gets no plan. A delivery has two more reasons: work that the element can't have, and the quota on spoiling. That quota only stops a redo, or a delivery of stale frames.
-- An artist delivers and withdraws only on their own department's elements. Finding out who the caller is, and their department, is only tested.
-
-Proved of saving, up to the point where a shot's rows are handed over to be written:
-- No route, even one that's added later, saves a shot whose cut can't be made. None changes a saved shot without waiting its turn in a queue and asking for the shot's lock. Only `DELETE /shots/:shot` deletes a shot, and it waits its turn too.
-- A change that's refused while it's being applied or planned hands over nothing. An accepted one's plan has the required and missing frames of the shot that was handed over.
-- The rows have exactly the work that was loaded, plus what the change delivers, less what it withdraws. Stale work is only good again once it's delivered, and no change makes work both good and stale.
-
-Proved of versions, up to the same point:
-- A cut, revision, delivery, withdrawal or finish that names a version is saved only if the locked row is at that version. The comparison refuses no other. A route that's added later has to make it too.
-- A cut, revision, correction, redo or withdrawal raises the version by one. Any other delivery, or a finish, raises it just if some good work goes stale. A plan or a preview shows the version of the shot that it's for.
-- A change that leaves the version as it is, by any route, keeps the shot's description and all of its good work. After such a change, nobody owes a frame that they didn't owe before.
+These are proved, from a shot as it's been loaded to the plan that's returned and the rows that are handed over to be written:
+- **Plans.** Each element requires exactly the frames that the cut and its users read, and a simulation's run-up to them. Each department is asked for exactly those of its required frames that have no good delivery. A preview's `new_work` is exactly what the proposed cut owes and the saved cut doesn't.
+- **The free extension.** It adds no work, and one more frame at either end would add work, need a frame that can't exist, or be over the quota.
+- **Refused cuts.** No route saves a cut that needs a frame that can't exist. Planning refuses a cut only for that or for the quota on reads, and a refusal's chain has only true steps.
+- **Work.** A change saves the work that the shot had, plus what it delivers, less what it withdraws. It makes exactly the work that it spoils stale, and never makes work both good and stale. Stale work is only good again once it's delivered.
+- **Finishing.** It delivers exactly the frames that the department owed when the shot was loaded, and only if `count` is their total.
+- **Versions.** A change that names a version is saved only if the shot is at that version. The version rises as this page says, and nobody comes to owe a frame while it stays the same.
+- **Routes.** A shot is only changed after waiting its turn and asking for its lock. An artist delivers and withdraws only on their own department's elements. No route writes until its query has been checked against a list of parameters.
 
 The proofs about revisions and rows assume that each of a shot's elements has a name of its own, and is stored under that name. A shot that repeats a name is refused.
 
-Proved of queries: no route, even one that's added later, writes to the database until its query has been checked against a list of parameters, and that check refuses just the names that aren't listed. None succeeds without the check, though for the three routes that add shots, accounts and tokens, only their writes are covered.
-
-Checked on every call: that the elements' order puts users first, and that spoiling and the rest of planning don't overflow or index out of range. A failure there is a 500, and saves nothing.
+Every call checks that the elements' order puts users first, and that spoiling and planning don't overflow or index out of range. A failure there is a 500, and saves nothing.
 
 The proofs stop at SQL, at text and JSON, and at how a handler turns its request into a call and the answer into a reply. So these are only tested:
-- That a shot's cut, elements and version go into its rows and come back, that the right rows are locked and loaded, and that every row that has changed is written.
-- That a change is saved whole or not at all through crashes and races, even between two servers.
-- That each shot has a queue of its own, so that a busy one doesn't hold up the others.
-- That each route makes the change that was asked for, and that a department's list has the right shots. After each step of random runs of deliveries, redos, finishes, withdrawals, cuts, revisions, corrections, deletions and restarts, the server's shots, plans and lists are compared with a frame-by-frame model.
-- Reading and writing frames, speeds and JSON, and reading an element's name, department and inputs, which the claims do as the code does. Plans, previews and refusals of 1,500 random shots are compared with the model.
-- That a preview is of the cut that its query asks for, and that each route lists just the parameters that it reads.
-- That a free extension is itself within the quota, and how long planning and spoiling take.
-- That spoiling counts its reads and comparisons as above, and so that no redo, revision or delivery of stale frames is refused short of the quotas.
-- That a department owes nothing after finishing unless it delivered a stale frame, that a right `count` is refused only as a delivery would be, and finishing's 400s and 404s. Finishing is also compared with the model on random shots that are partly stale.
-- That `version_differs` comes in its place among the refusals, that a new shot is at version 1, and that a shot's description and a department's list show its version.
-- That an existing database opens with its shots at version 1, and one from before stale work with nothing stale.
-- That an earlier build's migrations fail on a database that this one has opened. The earlier builds themselves aren't run.
-- That only a real loop is refused as a `cycle`, and whether a refusal says `before_simulation_start` or `frame_out_of_range`.
-- Signing in, and that only a coordinator adds, revises or deletes a shot, or changes its cut.
-- The largest shots that the quotas allow.
+- Each route makes the change, or previews the cut, that was asked for, and a department's list has the right shots. The server is compared with a frame-by-frame model after each step of long random runs of changes, and so are the plans of 1,500 random shots.
+- The right rows are locked, loaded and written, and a change is saved whole or not at all through crashes and races, even between two servers. A busy shot's queue doesn't hold up the others.
+- Frames, speeds and JSON are read and written correctly. So are an element's name, department and inputs, which the claims read as the code does.
+- Signing in finds the right caller and department, and only a coordinator adds, revises or deletes a shot, or changes its cut.
+- Refusals come in their order and with the right codes, only a real loop is a `cycle`, and each route lists just the query parameters that it reads.
+- A free extension is itself within the quota, spoiling counts its quotas as this page says, and the largest shots are answered in time.
+- A department owes nothing after finishing unless it delivered a stale frame, and a right `count` is refused only as a delivery would be.
+- A new shot is at version 1, and its description and a department's list show its version.
+- Older databases open, and an earlier build's migrations fail on a database that this build has opened. The earlier builds themselves aren't run.
